@@ -1,0 +1,37 @@
+// Which colors the analyst confuses.
+import csv
+import ./color { Color, Tolerance }
+
+// One row of her table.
+pub data Confusion { color: Color, confused_with: Color }
+Confusion is csv.Csv
+
+pub data Vision { confusions: List<Confusion>, tolerance: Tolerance }
+
+pub fn parse(table_text: Str, tolerance: Tolerance) -> Vision {
+  Vision { confusions: csv.decode<Confusion>(table_text, ','), tolerance }
+}
+
+// A row works in both directions, but rows don't chain: she may confuse red with brown and brown
+// with green, and still tell red from green. Nobody can tell two nearly equal colors apart.
+pub fn Vision.confuses(self, first: Color, second: Color) -> Bool {
+  first.is_near(second, @tolerance) or @confusions.any(row => {
+    row.covers(first, second, @tolerance) or row.covers(second, first, @tolerance)
+  })
+}
+
+fn Confusion.covers(self, first: Color, second: Color, tolerance: Tolerance) -> Bool {
+  first.is_near(@color, tolerance) and second.is_near(@confused_with, tolerance)
+}
+
+pub proof fn order_is_ignored(vision: Vision, first: Color, second: Color) {
+  claim vision.confuses(first, second) == vision.confuses(second, first)
+}
+
+pub proof fn every_row_counts(vision: Vision) {
+  claim every row in vision.confusions { vision.confuses(row.color, row.confused_with) }
+}
+
+pub proof fn equal_colors_are_confused(vision: Vision, color: Color) {
+  claim vision.confuses(color, color)
+}

@@ -1,0 +1,33 @@
+import ./color
+
+const table_text = "color,confused_with\n#d62728,#8c564b\n#8c564b, #2ca02c\n"
+
+fn confuses(first: Str, second: Str, tolerance: Tolerance) -> Bool {
+  parse(table_text, tolerance).confuses(color.of(first), color.of(second))
+}
+
+test "a row works in both directions, and rows don't chain" {
+  expect confuses("#d62728", "#8c564b", 0) and confuses("#8c564b", "#d62728", 0)
+  expect confuses("#2ca02c", "#8c564b", 0)
+  expect not confuses("#d62728", "#2ca02c", 0)
+}
+
+test "a shade close to one in the table counts as that one" {
+  expect confuses("#d02a2a", "#8a5548", 5)
+  expect not confuses("#d02a2a", "#8a5548", 0)
+  expect not confuses("#ff7f0e", "#8c564b", 5)
+}
+
+test "nearly equal colors are confused without a row" {
+  expect confuses("#1f77b4", "#0072b2", 5)
+  expect not confuses("#1f77b4", "#56b4e9", 5)
+}
+
+test "a table that can't be understood is refused" {
+  expect parse("color,confused_with\nred,green\nred,gren\n", 5) fails csv.RecordError {
+    line: 3,
+    ..,
+  }
+
+  expect parse(each("red,green\n", "red,green\nblue,purple\n", ""), 5) fails _
+}

@@ -1,0 +1,53 @@
+import json
+import ./color
+
+data NoSuchTheme {}
+
+fn style_of(text: Str) -> Style { json.decode<Style>(text) }
+
+fn find_theme(id: Str) -> Style {
+  style_of(match id {
+    "company" =>
+      `{"palette": ["red", "green"], "colors": {"A": "navy", "B": "teal"}, "locked": ["A"]}`
+    "team" => `{"extends": "company", "colors": {"B": "gold"}, "background": "black"}`
+    "orphan" => `{"extends": "deleted", "locked": ["C"]}`
+    "hen" => `{"extends": "egg"}`
+    "egg" => `{"extends": "hen"}`
+    else => fail NoSuchTheme {}
+  })
+}
+
+fn resolved(text: Str) -> Style {
+  var style = style_of(text)
+  style.inherit_themes(id => find_theme(id))
+  style
+}
+
+fn colors_named(names: Str) -> List<Color> { names.words().map(name => color.of(name)) }
+
+test "the nearest style wins, and locks add up" {
+  style = resolved(`{"extends": "team", "palette": ["pink"], "locked": ["C"]}`)
+  expect style.colors_for(["A", "B", "C"]) == colors_named("navy gold pink")
+  expect style.locked == Set.of(["A", "C"])
+  expect style.background == color.of("black")
+}
+
+test "the data's order decides who gets which color of the palette" {
+  style = resolved(`{"extends": "company"}`)
+  expect style.colors_for(["X", "A", "Y", "Z"]) == colors_named("red navy green red")
+  expect style.colors_for(["A", "Y", "X"]) == colors_named("navy red green")
+}
+
+test "no color is made up for a style without a palette" {
+  expect style_of(`{"colors": {"A": "red"}}`).colors_for(["A", "B"]) fails NoColor { category: "B" }
+}
+
+test "themes that extend each other are refused" {
+  expect resolved(`{"extends": "hen"}`) fails ThemeCycle { theme: "hen" }
+}
+
+test "a broken chain fails, but keeps the locks that it found" {
+  var style = style_of(`{"extends": "orphan"}`)
+  expect style.inherit_themes(id => find_theme(id)) fails NoSuchTheme {}
+  expect style.locked.has("C")
+}

@@ -1,7 +1,4 @@
-// Reads series written as "1 2 _ | 3 4 5", where _ is a gap.
-fn rows_of(text: Str) -> List<Values> {
-  text.split('|').map(row => row.words().map(word => word.to_float()))
-}
+import ./samples { rows_of }
 
 fn first_and_last(kind: Kind, text: Str) -> Size {
   rows = rows_of(text)

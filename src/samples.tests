@@ -1,0 +1,26 @@
+// Short ways to write charts in tests.
+import ./charts { Chart, Place, Series }
+import ./color
+import ./shapes { Kind, Values }
+import ./vision { Vision }
+
+// She confuses red with green, and green with brown.
+pub fn analyst() -> Vision {
+  vision.parse("color,confused_with\nred,green\ngreen,brown\n", 0)
+}
+
+// Reads series written as "A:red B:green:labeled".
+pub fn chart_of(text: Str, kind: Kind = :line) -> Chart {
+  series = text.words().map(word => {
+    parts = word.split(':').list()
+    Series { category: parts[0], color: color.of(parts[1]), is_labeled: parts.size == 3 }
+  })
+
+  place = Place { dashboard: "sample", chart: text }
+  Chart { place, kind, background: color.of("white"), series }
+}
+
+// Reads values written as "1 2 _ | 3 4 5", where _ is a gap.
+pub fn rows_of(text: Str) -> List<Values> {
+  text.split('|').map(row => row.words().map(word => word.to_float()))
+}

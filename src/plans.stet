@@ -6,7 +6,14 @@ import ./problems { Problem }
 import ./triage
 import ./vision { Vision }
 
-pub data Plan { colors: Map<Text, Color> = Map() }
+// Each pattern is a fill for an area, and a dash style for a line.
+pub type Pattern = stripes | dots | crosshatch | grid
+
+pub data Plan {
+  colors: Map<Text, Color> = Map(),
+  patterns: Map<Text, Pattern> = Map(),
+  labels: Set<Text> = Set(),
+}
 
 // What a plan has to work with. `palette` has the colors that it may use, best first.
 pub data Limits { vision: Vision, palette: List<Color>, locked: Set<Text> }
@@ -15,6 +22,19 @@ pub fn Plan.color_of(self, series: Series) -> Color {
   @colors.get(series.category) else series.color
 }
 
+fn Plan.is_labeled(self, series: Series) -> Bool {
+  series.is_labeled or @labels.has(series.category)
+}
+
+// A label says which series is which, but doesn't help her follow one through a crossing or find
+// the border between two areas.
+pub fn Plan.solves(self, problem: Problem, vision: Vision) -> Bool {
+  not vision.confuses(@color_of(problem.first), @color_of(problem.second))
+    or @patterns.get(problem.first.category) != @patterns.get(problem.second.category)
+    or (problem.cause is :legend and (@is_labeled(problem.first) or @is_labeled(problem.second)))
+}
+
+// Tries colors, then patterns for what still crosses or touches, and then labels.
 pub fn propose(charts: [Chart], problems: [Problem], limits: Limits) -> Plan {
   // **Locked colors stay.**
   claim every category, _ in result.colors { not limits.locked.has(category) }
@@ -25,12 +45,21 @@ pub fn propose(charts: [Chart], problems: [Problem], limits: Limits) -> Plan {
   // **No new confusing pair.** Two series that she'd confuse afterward, she confused before.
   claim every chart in charts { adds_no_confusion(result.colors, chart, limits.vision) }
 
+  // **Every problem gets help.**
+  claim every problem in problems { is_helped(result, problem, limits.vision) }
+
   colors = choose_colors(charts, problems, limits)
   prove every chart in charts { adds_no_confusion(colors, chart, limits.vision) } by {
     standing_out_is_harmless(colors, chart, limits.vision)
   }
 
-  Plan { colors }
+  var plan = Plan { colors }
+  in_contact = problems.filter(
+    problem => problem.cause is not :legend and not plan.solves(problem, limits.vision)
+  )
+  plan.patterns = choose_patterns(in_contact)
+  plan.add_labels(problems, limits.vision)
+  plan
 }
 
 spec fn drawn_color(colors: Map<Text, Color>, series: Series) -> Color {
@@ -56,6 +85,21 @@ spec fn adds_no_confusion(colors: Map<Text, Color>, chart: Chart, vision: Vision
       }
     }
   }
+}
+
+spec fn is_helped(plan: Plan, problem: Problem, vision: Vision) -> Bool {
+  first_is_named = problem.first.is_labeled or plan.labels.has(problem.first.category)
+  second_is_named = problem.second.is_labeled or plan.labels.has(problem.second.category)
+  not vision.confuses(
+    drawn_color(plan.colors, problem.first),
+    drawn_color(plan.colors, problem.second),
+  )
+    or plan.patterns.get(problem.first.category) != plan.patterns.get(problem.second.category)
+    or if problem.cause is :legend {
+      first_is_named or second_is_named
+    } else {
+      first_is_named and second_is_named
+    }
 }
 
 fn choose_colors(charts: [Chart], problems: [Problem], limits: Limits) -> Map<Text, Color> {
@@ -97,6 +141,56 @@ fn Plan.fits(self, category: Str, color: Color, chart: Chart, vision: Vision) ->
   not vision.confuses(color, chart.background) and chart.series.all(other => {
     other.category == category or not vision.confuses(color, @color_of(other))
   })
+}
+
+// A pattern leaves the color as it is, so a locked category can have one.
+fn choose_patterns(problems: [Problem]) -> Map<Text, Pattern> {
+  var patterns = Map<Text, Pattern>()
+  triage.settle(problems, (category, rivals) => {
+    free = Pattern.all.first_where(pattern => rivals.all(rival => patterns.get(rival) != pattern))
+      else return false
+    patterns[category] = free
+    true
+  })
+
+  patterns
+}
+
+// One label solves a problem with the legend, so it goes to the category that has more unsolved
+// problems. Two series in contact both get one, which is all that's left to do for them.
+fn Plan.add_labels(edit self, problems: [Problem], vision: Vision) {
+  claim identical(@colors, old @colors)
+  claim every problem in problems { is_helped(self, problem, vision) }
+
+  unsolved = @count_unsolved(problems, vision)
+  for at, problem in problems {
+    invariant every done in problems[..at] { is_helped(self, done, vision) }
+
+    if @solves(problem, vision) { continue }
+    if problem.cause is not :legend {
+      @label(problem.first)
+      @label(problem.second)
+    } else if unsolved[problem.first.category] >= unsolved[problem.second.category] {
+      @label(problem.first)
+    } else {
+      @label(problem.second)
+    }
+  }
+}
+
+fn Plan.count_unsolved(self, problems: [Problem], vision: Vision) -> Map<Text, Int> {
+  var counts = Map<Text, Int>()
+  for problem in problems {
+    if @solves(problem, vision) { continue }
+    counts.increment(problem.first.category)
+    counts.increment(problem.second.category)
+  }
+
+  counts
+}
+
+fn Plan.label(edit self, series: Series) {
+  if not series.is_labeled { @labels.add(series.category) }
 }
 
 proof fn standing_out_is_harmless(colors: Map<Text, Color>, chart: Chart, vision: Vision) {

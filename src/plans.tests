@@ -1,5 +1,5 @@
 import ./color
-import ./samples { analyst, chart_of }
+import ./samples { analyst, chart_of, rows_of }
 
 fn limits_of(palette: Str, locked: Str) -> Limits {
   Limits {
@@ -15,7 +15,10 @@ fn tangled(charts: [Chart]) -> List<Problem> {
 }
 
 fn summary(plan: Plan) -> Text {
-  plan.colors.map((category, color) => "{category}={color}").join(" ")
+  changes = plan.colors.map((category, color) => "{category}={color}")
+    + plan.patterns.map((category, pattern) => "{category}={pattern.name}")
+    + plan.labels.map(category => "{category}=label")
+  changes.join(" ")
 }
 
 // Charts are separated by "|".
@@ -50,4 +53,83 @@ test "a color that one change frees can be used by another" {
     "blue pink",
     locked: "B D",
   ) == "C=#ffc0cb A=#0000ff"
+}
+
+test "when the palette runs out, a pattern is proposed" {
+  expect planned("A:red B:red C:red", "blue") == "A=#0000ff B=stripes"
+}
+
+test "two locked colors are told apart by a pattern" {
+  expect planned("A:red B:green", "blue", locked: "A B") == "A=stripes"
+}
+
+test "when the patterns run out too, both series get a label unless they have one" {
+  patterns = "A=stripes B=dots C=crosshatch D=grid"
+  expect planned("A:red B:red C:red D:red E:red", "") == patterns
+  expect planned("A:red B:red C:red D:red E:red F:red", "") == "{patterns} E=label F=label"
+  expect planned("A:red B:red C:red D:red E:red:labeled F:red", "") == "{patterns} F=label"
+}
+
+test "with no color left, one label does for the legend" {
+  chart = chart_of("A:red X:green B:brown")
+  found = problems.find(chart, rows_of("1 | 2 | 3"), analyst())
+  expect summary(propose([chart], found, limits_of("red", ""))) == "X=label"
+}
+
+// ## Generated dashboards, judged without the planner's helpers
+
+type Name = a | b | c | d | e | f | g
+type Hue = red | green | brown | blue | gold | white
+type Level = Int where 0 <= it <= 1
+data Line { name: Name, hue: Hue, is_labeled: Bool, level: Level }
+
+fn looks_alike(first: Color, second: Color) -> Bool {
+  pair = [first.text(), second.text()].sorted().join(" ")
+  first == second or pair == "#008000 #ff0000" or pair == "#008000 #a52a2a"
+}
+
+// Whether a category in this color would be confused with anything that's drawn beside it.
+fn clashes(plan: Plan, charts: [Chart], category: Str, new: Color) -> Bool {
+  charts.any(chart => {
+    others = chart.series.filter(series => series.category != category)
+    others.size < chart.series.size
+      and (new == chart.background
+        or others.any(other => looks_alike(new, plan.colors.get(other.category) else other.color)))
+  })
+}
+
+test "a plan changes only what it must, and uses up the palette first" (
+  drawn: [[Line; 6]; 3],
+  hues: List<Hue>,
+  locked: List<Name>,
+) {
+  var charts = List<Chart>(), found = List<Problem>()
+  for lines in drawn {
+    distinct = Map.of(lines, line => (line.name, line)).values()
+    words = distinct.map(line => {
+      "{line.name.name}:{line.hue.name}{if line.is_labeled { ":labeled" } else { "" }}"
+    })
+
+    chart = chart_of(words.join(" "))
+    found += problems.find(chart, distinct.map(line => [some(F64(line.level))]), analyst())
+    charts.push(chart)
+  }
+
+  limits = limits_of(hues.map(hue => hue.name).join(" "), locked.map(name => name.name).join(" "))
+  plan = propose(charts, found, limits)
+
+  for category, new in plan.colors {
+    expect limits.palette.has(new) and not limits.locked.has(category)
+    expect not clashes(plan, charts, category, new)
+  }
+
+  for category in plan.patterns.keys() + plan.labels.keys() {
+    expect not plan.colors.has(category)
+    expect limits.locked.has(category)
+      or limits.palette.all(new => clashes(plan, charts, category, new))
+  }
+
+  for category in plan.colors.keys() + plan.patterns.keys() + plan.labels.keys() {
+    expect found.any(p => p.first.category == category or p.second.category == category)
+  }
 }

@@ -3,9 +3,17 @@ import json { Json }
 import ./color { Color }
 import ./shapes { Kind }
 
-// The ids of a chart and of the dashboard that it's on.
-pub data Place { dashboard: Text, chart: Text }
+// The ids of a chart and of the dashboard that it's on, and a title that names both for a person.
+pub data Place { dashboard: Text, chart: Text, title: Text }
 pub Place is Json
+
+// A chart that couldn't be checked, or a whole dashboard if `chart` is none.
+pub data Unchecked { dashboard: Text, chart: Text?, title: Text, reason: Text }
+pub Unchecked is Json
+
+pub fn Place.unchecked(self, reason: Str) -> Unchecked {
+  Unchecked { dashboard: @dashboard, chart: @chart, title: @title, reason }
+}
 
 // A series that isn't labeled is named only in the legend.
 pub data Series { category: Text, color: Color, is_labeled: Bool }

@@ -16,7 +16,7 @@ pub fn chart_of(text: Str, kind: Kind = :line) -> Chart {
     Series { category: parts[0], color: color.of(parts[1]), is_labeled: parts.size == 3 }
   })
 
-  place = Place { dashboard: "sample", chart: text }
+  place = Place { dashboard: "sample", chart: text, title: "Sample" }
   Chart { place, kind, background: color.of("white"), series }
 }
 

@@ -1,0 +1,78 @@
+import ./color
+
+const one_dashboard = `{"dashboards": ["d"]}`
+
+// Answers the calls in order. An empty body stands for a 404.
+fn catalog_from(bodies: [Str]) -> Catalog {
+  replies = bodies.map(body => if body == "" { web.reply(404) } else { web.reply(200, body) })
+  with Http = web.FakeHttp { replies } {
+    fetch_catalog(web.Client { site: web.site("https://charts.example") })
+  }
+}
+
+fn reasons(catalog: Catalog) -> List<Text> {
+  catalog.unchecked.map(unchecked => "{unchecked.title}: {unchecked.reason}")
+}
+
+test "a chart inherits from its own theme before its dashboard, and a theme is fetched once" {
+  dashboard = `
+    {"title": "Sales", "style": {"extends": "base", "colors": {"A": "red", "B": "red"}},
+     "charts": [
+      {"id": "1", "title": "Revenue", "kind": "line", "query": "q", "style": {"extends": "own"}},
+      {"id": "2", "kind": "pie", "query": "q", "style": {"extends": "own"}}]}
+    `
+  base = `{"palette": ["navy"], "locked": ["A"]}`
+  catalog = catalog_from([one_dashboard, dashboard, base, `{"colors": {"B": "gold"}}`])
+
+  expect catalog.definitions.map(chart => chart.place.title) == ["Sales > Revenue", "Sales > 2"]
+  expect catalog.definitions[0].style.colors_for(["A", "B", "C"])
+    == [color.of("red"), color.of("gold"), color.of("navy")]
+  expect catalog.unchecked.is_empty() and catalog.locked == Set.of(["A"])
+}
+
+test "every page of the list is read, and a dashboard that's on two counts once" {
+  pages: [Str] = [`{"dashboards": ["a"], "next": "2"}`, `{"dashboards": ["a", "b"]}`]
+  expect catalog_from(pages + ["", ""]).unchecked.map(unchecked => unchecked.dashboard)
+    == ["a", "b"]
+}
+
+test "a list that never ends is refused" {
+  page = `{"dashboards": [], "next": "2"}`
+  expect catalog_from([page, page]) fails error.Error { status: 502, .. }
+}
+
+test "a broken chart is unchecked, its locks still count, and the others are kept" {
+  dashboard = `
+    {"charts": [
+      {"id": "map", "kind": "heatmap", "query": "q", "style": {"locked": ["A"]}},
+      {"id": "lost", "kind": "line", "query": "q", "style": {"extends": "gone", "locked": ["B"]}},
+      {"id": "loop", "kind": "line", "query": "q", "style": {"extends": "self"}},
+      {"id": "typo", "kind": "line", "query": "q", "style": {"palette": ["gren"]}},
+      {"id": "fine", "kind": "line", "query": "q"}]}
+    `
+  catalog = catalog_from([one_dashboard, dashboard, "", `{"extends": "self"}`])
+
+  expect reasons(catalog) == [
+    "d > map: heatmap is an unknown kind of chart",
+    "d > lost: theme gone is unavailable: the peer refused it: 404",
+    "d > loop: theme self inherits from itself",
+    `d > typo: its definition can't be read: "style.palette[0]": must be a CSS color`,
+  ]
+  expect catalog.definitions.map(chart => chart.place.chart) == ["fine"]
+  expect catalog.locked == Set.of(["A", "B"])
+}
+
+test "no chart is checked without its dashboard's theme" {
+  dashboard =
+    `{"style": {"extends": "gone"}, "charts": [{"id": "1", "kind": "line", "query": "q"}]}`
+  catalog = catalog_from([one_dashboard, dashboard, ""])
+  expect catalog.definitions.is_empty() and catalog.unchecked[0].chart == "1"
+}
+
+test "a dashboard whose charts can't be told apart by id is unchecked as a whole" {
+  catalog = catalog_from([
+    one_dashboard,
+    each(`{"charts": [{"id": "1"}, {"id": "1"}]}`, `{"charts": [{}]}`, "<html>"),
+  ])
+  expect catalog.unchecked.map(unchecked => (unchecked.dashboard, unchecked.chart)) == [("d", none)]
+}

@@ -1,0 +1,21 @@
+// The server that has each chart's current data.
+import json { Json }
+import web
+import ./shapes { Values }
+
+pub data Row { category: Text, values: Values }
+
+// The series in drawing order, on one x axis.
+pub data Table { series: List<Row> }
+  where has_distinct_categories(series), "a category is listed twice",
+    series.all(row => row.values.size == series[0].values.size), "the series differ in length"
+
+pub Table is Json
+
+fn has_distinct_categories(series: [Row]) -> Bool {
+  Set.of(series.map(row => row.category)).size == series.size
+}
+
+pub fn fetch_table(api: web.Client, query: Str) -> Table {
+  api.get_json<Table>("/series?query={query}")
+}

@@ -1,3 +1,92 @@
+// readable-charts TABLE
+//
+// Finds the colors in shared dashboards that a colorblind analyst would confuse, and proposes
+// replacements. CHARTS_URL and DATA_URL say where the two servers are.
+import cli
+import error
+import io
+import settings
+import web
+import ./chart_server
+import ./color { Color, Tolerance }
+import ./plans
+import ./report
+import ./surveys
 import ./vision
 
-fn main() {}
+// Okabe and Ito's colors, without black, which would vanish on a dark dashboard.
+const default_palette: List<Color> =
+  "#0072b2 #e69f00 #56b4e9 #cc79a7 #f0e442 #009e73 #d55e00".words().map(text => color.of(text))
+
+// Lists the colors that you'd confuse in the dashboards at CHARTS_URL, given the data at DATA_URL.
+data Options {
+  confusions: cli.File,      // a CSV file with the columns color and confused_with
+  palette: List<Color>,      // a color to offer as a replacement, best first (repeat it for more)
+  tolerance: Tolerance = 5,  // how near two colors are to count as one, where black to white is 100
+  timeout: Timeout = 10s,    // how long to wait for each answer
+}
+
+Options is cli.Cli { confusions as "TABLE", palette as "--color COLOR" }
+
+type Timeout = Duration where it > 0s, "must be more than zero"
+
+table Exit       | code: u8 {
+  complete       | 0
+  partly_checked | 1
+  bad_input      | 2
+  failed         | 3
+}
+
+data Failure { exit: Exit, message: LogLine }
+
+// Each token is optional, and goes only to its own server.
+fn connect(timeout: Duration) -> (web.Client, web.Client) {
+  charts_url = settings.url("CHARTS_URL") else fail error.bad_request("CHARTS_URL isn't set")
+  data_url = settings.url("DATA_URL") else fail error.bad_request("DATA_URL isn't set")
+  var charts_api = client(charts_url, timeout), data_api = client(data_url, timeout)
+  if settings.has("CHARTS_TOKEN") {
+    charts_api.auth = web.bearer_from_env("CHARTS_TOKEN", charts_url)
+  }
+
+  if settings.has("DATA_TOKEN") { data_api.auth = web.bearer_from_env("DATA_TOKEN", data_url) }
+  (charts_api, data_api)
+}
+
+// Every call only reads, so it's safe to make again.
+fn client(url: Url, timeout: Duration) -> web.Client {
+  web.Client { site: web.site(url), timeout, retry: web.Retry { max_attempts: 3 } }
+}
+
+fn run(options: Options) -> Exit {
+  analyst = vision.parse(io.read_text(options.confusions.path()), options.tolerance) catch e {
+    fail Failure { exit: :bad_input, message: "can't read the table: {e}" }
+  }
+
+  (charts_api, data_api) = connect(options.timeout) catch e {
+    fail Failure { exit: :bad_input, message: "{e}" }
+  }
+
+  catalog = chart_server.fetch_catalog(charts_api) catch e {
+    fail Failure { exit: :failed, message: "can't list the dashboards: {e}" }
+  }
+
+  survey = surveys.conduct(catalog, data_api, analyst)
+  palette = if options.palette.is_empty() { default_palette } else { options.palette }
+  limits = plans.Limits { vision: analyst, palette, locked: catalog.locked }
+  plan = plans.propose(survey.checked, survey.problems, limits)
+
+  io.write_stdout(report.render(survey, plan, analyst)) catch e {
+    fail Failure { exit: :failed, message: "can't print the report: {e}" }
+  }
+
+  if survey.unchecked.is_empty() { :complete } else { :partly_checked }
+}
+
+fn main() -> u8 {
+  options = cli.read<Options>("readable-charts") catch e { return cli.report(e) }
+  exit = run(options) catch e {
+    return io.report(e.exit.code, "readable-charts: {e.message}")
+  }
+
+  exit.code
+}

@@ -1,0 +1,55 @@
+// The ranked list that the analyst reads. It uses no color itself.
+import printf
+import ./charts { Series }
+import ./plans { Plan }
+import ./problems { Problem }
+import ./surveys { Survey }
+import ./vision { Vision }
+
+pub fn render(survey: Survey, plan: Plan, vision: Vision) -> Text {
+  var ranked = List<Text>()
+  for at, problem in survey.problems {
+    ranked.push("{at + 1}. {describe(problem)} {outcome(problem, plan, vision)}")
+  }
+
+  replacements = plan.colors.map((category, color) => "- {category}: the color {color}")
+    + plan.patterns.map((category, pattern) => "- {category}: the pattern {pattern.name}")
+    + plan.labels.map(category => "- {category}: a label")
+  unchecked = survey.unchecked.map(chart => "- {chart.title}: {chart.reason}")
+
+  "{headline(survey)}\n"
+    + section("Unchecked", unchecked)
+    + section("Problems, worst first", ranked)
+    + section("Replacements", replacements)
+}
+
+fn headline(survey: Survey) -> Text {
+  charts = survey.checked.size.with_noun("chart", "charts")
+  problems = survey.problems.size.with_noun("problem", "problems")
+  "Checked {charts}, and found {problems}."
+}
+
+// The lines hold other people's text, which mustn't be able to forge a line or steer the terminal.
+fn section(heading: Str, lines: [Text]) -> Text {
+  if lines.is_empty() { return "" }
+  var text = "\n{heading}\n"
+  for line in lines { text += "{printf.replace_control_chars(line)}\n" }
+  text
+}
+
+fn describe(problem: Problem) -> Text {
+  places = problem.contacts.with_noun("place", "places")
+  trouble = match problem.cause {
+    :crossing => "cross or meet in {places}"
+    :touching => "touch in {places}"
+    :legend => "are named only in the legend"
+  }
+
+  "{problem.place.title}: {name(problem.first)} and {name(problem.second)} {trouble}."
+}
+
+fn name(series: Series) -> Text { "{series.category} ({series.color})" }
+
+fn outcome(problem: Problem, plan: Plan, vision: Vision) -> Str {
+  if plan.solves(problem, vision) { "Fixed." } else { "Not fixed: only their labels differ." }
+}

@@ -5,3 +5,4 @@ limits src/main.stet
   may run nothing
   may connect to $CHARTS_URL with CHARTS_TOKEN, $DATA_URL with DATA_TOKEN
   may read $1
+  may edit $--out

@@ -1,4 +1,4 @@
-// readable-charts TABLE
+// readable-charts TABLE --out FILE
 //
 // Finds the colors in shared dashboards that a colorblind analyst would confuse, and proposes
 // replacements. CHARTS_URL and DATA_URL say where the two servers are.
@@ -9,6 +9,7 @@ import settings
 import web
 import ./chart_server
 import ./color { Color, Tolerance }
+import ./overrides
 import ./plans
 import ./report
 import ./surveys
@@ -21,6 +22,7 @@ const default_palette: List<Color> =
 // Lists the colors that you'd confuse in the dashboards at CHARTS_URL, given the data at DATA_URL.
 data Options {
   confusions: cli.File,      // a CSV file with the columns color and confused_with
+  out: cli.File,             // where to save the overrides, as JSON
   palette: List<Color>,      // a color to offer as a replacement, best first (repeat it for more)
   tolerance: Tolerance = 5,  // how near two colors are to count as one, where black to white is 100
   timeout: Timeout = 10s,    // how long to wait for each answer
@@ -57,11 +59,27 @@ fn client(url: Url, timeout: Duration) -> web.Client {
   web.Client { site: web.site(url), timeout, retry: web.Retry { max_attempts: 3 } }
 }
 
-fn run(options: Options) -> Exit {
-  analyst = vision.parse(io.read_text(options.confusions.path()), options.tolerance) catch e {
+fn read_vision(options: Options) -> vision.Vision {
+  table_file = options.confusions.path()
+  text = io.read_text(table_file) catch e {
     fail Failure { exit: :bad_input, message: "can't read the table: {e}" }
   }
 
+  would_overwrite = io.is_same_file(table_file, options.out.path()) catch e {
+    fail Failure { exit: :bad_input, message: "can't use --out: {e}" }
+  }
+
+  if would_overwrite {
+    fail Failure { exit: :bad_input, message: "--out would overwrite the table" }
+  }
+
+  vision.parse(text, options.tolerance) catch e {
+    fail Failure { exit: :bad_input, message: "can't read the table: {e}" }
+  }
+}
+
+fn run(options: Options) -> Exit {
+  analyst = read_vision(options)
   (charts_api, data_api) = connect(options.timeout) catch e {
     fail Failure { exit: :bad_input, message: "{e}" }
   }
@@ -75,8 +93,20 @@ fn run(options: Options) -> Exit {
   limits = plans.Limits { vision: analyst, palette, locked: catalog.locked }
   plan = plans.propose(survey.checked, survey.problems, limits)
 
+  // An outage mustn't replace her overrides with an empty set.
+  is_outage = survey.checked.is_empty() and not survey.unchecked.is_empty()
+  if not is_outage {
+    io.save(options.out.path(), overrides.render(survey, plan)) catch e {
+      fail Failure { exit: :failed, message: "can't save the overrides: {e}" }
+    }
+  }
+
   io.write_stdout(report.render(survey, plan, analyst)) catch e {
     fail Failure { exit: :failed, message: "can't print the report: {e}" }
+  }
+
+  if is_outage {
+    fail Failure { exit: :failed, message: "no chart could be checked, so no overrides were saved" }
   }
 
   if survey.unchecked.is_empty() { :complete } else { :partly_checked }

@@ -1,7 +1,8 @@
 // These tests run the real main against two fake servers, on a simulated machine.
+import json
 import server/scenarios {
   Behavior, CommandResult, FakeResponse, PeerRequest, Peers, checkpoint, peer_address, run_command,
-  set_peer, set_peer_behavior, write_file,
+  set_peer, set_peer_behavior, write_file, read_file,
 }
 
 with scenarios
@@ -59,12 +60,14 @@ Servers is Peers {
 
 fn Servers.set_page(edit self, name: Str, body: Str) { @pages[name] = body }
 
+fn Servers.remove_page(edit self, name: Str) { _ = @pages.swap_remove(name) }
+
 with Peers = good_day()
 
 // ## Running the tool
 
 const confusions = "color,confused_with\n#d62728,#2ca02c\n"
-const command = "table.csv"
+const command = "table.csv --out mine.json"
 
 fn with_servers(scene: fn()) {
   settings: [Str] = [
@@ -96,6 +99,14 @@ const full_report = """
 
   """
 
+fn saved() -> json.Doc {
+  json.parse(read_file("mine.json") else panic("the overrides were saved"))
+}
+
+fn saved_titles(list: Str) -> List<Text> {
+  saved().at(list).items().map(item => item.at("title").text())
+}
+
 // ## Tests
 
 test "it ranks the problems, and proposes replacements" {
@@ -122,11 +133,12 @@ test "a problem that only labels can help isn't called fixed" {
   })
 }
 
-test "a chart whose data comes too late is marked unchecked" {
+test "when no data comes in time, every chart is unchecked and her old overrides are kept" {
   with_servers(() => {
+    write_file("mine.json", "old")
     set_peer_behavior("data", Behavior { delay: 20s })
     run = run_command(command)
-    expect run.exit_code == 1
+    expect run.exit_code == 3 and read_file("mine.json") == "old"
     expect run.stdout.starts_with("Checked 0 charts, and found 0 problems.\n\nUnchecked\n")
     expect run.stdout.count("its data is unavailable") == 3
     expect run_command("{command} --timeout 30s").stdout == full_report
@@ -164,8 +176,95 @@ test "bad input is refused before any call" {
         "{command} --tolerance 101",
         "{command} --timeout 0s",
         "DATA_URL=nowhere {command}",
+        "table.csv --out ./table.csv",
       )
     )
     expect run.exit_code == 2 and run.stdout == "" and since.outgoing_calls("GET").is_empty()
+  })
+}
+
+test "the override file has each replacement once, and says where they apply" {
+  with_servers(() => {
+    Peers.remove_page("data share&year=2027")
+    Peers.set_page("data requests", series([("Errors", "1"), ("Served", "2"), ("Cached", "3")]))
+    run = run_command("{command} --color gold")
+    expect run.exit_code == 1 and run.stdout.contains("Unchecked\n- Sales > Share: its data is")
+    expected = `
+      {
+        "colors": {"Served": "#ffd700", "EMEA": "#ffd700"},
+        "patterns": {},
+        "labels": ["Errors"],
+        "applies_to": [
+          {"dashboard": "sales", "chart": "revenue", "title": "Sales > Revenue"},
+          {"dashboard": "ops", "chart": "requests", "title": "Operations > Requests"}
+        ],
+        "unchecked": [
+          {"dashboard": "sales", "chart": "share", "title": "Sales > Share",
+           "reason": "its data is unavailable: the peer refused it: 404"}
+        ]
+      }
+      `
+    expect read_file("mine.json") == "{json.pretty(expected)}\n"
+  })
+}
+
+test "a lock on an unchecked chart still holds in the others" {
+  with_servers(() => {
+    Peers.set_page(
+      "charts dashboards/ops",
+      operations.replace(`"palette"`, `"locked": ["EMEA"], "palette"`),
+    )
+    Peers.remove_page("data requests")
+    expect run_command(command).stdout.ends_with("Replacements\n- APAC: the color #e69f00\n")
+  })
+}
+
+test "nothing is called fixed if the overrides can't be saved" {
+  with_servers(() => {
+    run = run_command("table.csv --out missing/mine.json")
+    expect run.exit_code == 3 and run.stdout == "" and run.stderr.contains("can't save")
+  })
+}
+
+fn expect_every_chart_accounted_for() {
+  checked = saved_titles("applies_to")
+  unchecked = saved_titles("unchecked")
+  for (dashboard, title) in [
+    ("sales", "Sales > Share"),
+    ("sales", "Sales > Revenue"),
+    ("ops", "Operations > Requests"),
+  ] {
+    expect checked.has(title) != (unchecked.has(title) or unchecked.has(dashboard))
+  }
+}
+
+test "whichever calls fail, each chart is either checked or marked unchecked" {
+  with_servers(() => {
+    set_peer(each("charts", "data"), :flaky(60))
+    run = simulate(only: [], () => run_command(command))
+    if run.exit_code == 3 {
+      expect read_file("mine.json") is none
+      return
+    }
+
+    expect_every_chart_accounted_for()
+    is_complete = saved_titles("unchecked").is_empty()
+    expect run.exit_code == if is_complete { 0 } else { 1 }
+    expect (run.stdout == full_report) == is_complete
+  })
+}
+
+// A failed call rightly changes what's saved, so there's more than one correct new file.
+test "a crash, a power cut or a failing disk leaves the old override file or a whole new one" {
+  with_servers(() => {
+    write_file("mine.json", "old")
+    run = simulate(() => run_command(command))
+    if read_file("mine.json") == "old" {
+      expect run.exit_code is not 0 | 1
+    } else {
+      expect_every_chart_accounted_for()
+    }
+
+    expect run_command(command).stdout == full_report
   })
 }

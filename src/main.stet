@@ -23,7 +23,7 @@ const default_palette: List<Color> =
 data Options {
   confusions: cli.File,      // a CSV file with the columns color and confused_with
   out: cli.File,             // where to save the overrides, as JSON
-  palette: List<Color>,      // a color to offer as a replacement, best first (repeat it for more)
+  palette: List<Color>,      // a color to offer as a replacement, best first
   tolerance: Tolerance = 5,  // how near two colors are to count as one, where black to white is 100
   timeout: Timeout = 10s,    // how long to wait for each answer
 }

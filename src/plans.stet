@@ -108,6 +108,7 @@ fn choose_colors(charts: [Chart], problems: [Problem], limits: Limits) -> Map<Te
 
   var plan = Plan {}
   triage.settle(problems, (category, _) => {
+    // Whichever category triage offers, and in whatever order, both rules still hold.
     invariant every name, _ in plan.colors { not limits.locked.has(name) }
     invariant every chart in charts { stands_out(plan.colors, chart, limits.vision) }
 

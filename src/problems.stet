@@ -56,8 +56,6 @@ pub fn find(chart: Chart, rows: [Values], vision: Vision) -> List<Problem> {
 
   var problems = List<Problem>()
   for j, second in chart.series {
-    invariant every done in 0..j { covers(problems, chart, rows, vision, done, done) }
-
     for i, first in chart.series[..j] {
       invariant every done in 0..j { covers(problems, chart, rows, vision, done, done) }
       invariant covers(problems, chart, rows, vision, j, i)

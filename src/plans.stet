@@ -118,7 +118,7 @@ fn choose_colors(charts: [Chart], problems: [Problem], limits: Limits) -> Map<Te
   plan.colors
 }
 
-// Gives a category the first color that fits in all of its charts, or returns false.
+// Returns false if the category is locked, or the palette has no color for it.
 fn Plan.recolor(edit self, category: Str, charts: [Chart], limits: Limits) -> Bool {
   claim every name, _ in @colors { (old @colors).has(name) or not limits.locked.has(name) }
   claim every chart in charts {
@@ -126,14 +126,27 @@ fn Plan.recolor(edit self, category: Str, charts: [Chart], limits: Limits) -> Bo
   }
 
   if limits.locked.has(category) { return false }
-  for color in limits.palette {
-    if charts.all(chart => @fits(category, color, chart, limits.vision)) {
-      @colors[category] = color
-      return true
-    }
+  color = @best_color(category, charts, limits) else return false
+  @colors[category] = color
+  true
+}
+
+// Returns the first color that fits in all of a category's charts. One that only just fits comes
+// last, so that an orange isn't replaced by a slightly different orange.
+fn Plan.best_color(self, category: Str, charts: [Chart], limits: Limits) -> Color? {
+  claim if result is some(color) {
+    every chart in charts { @fits(category, color, chart, limits.vision) }
   }
 
-  false
+  wary = limits.vision.with_margin()
+  var fallback: Color? = none
+  for color in limits.palette {
+    if not charts.all(chart => @fits(category, color, chart, limits.vision)) { continue }
+    if charts.all(chart => @fits(category, color, chart, wary)) { return color }
+    if fallback is none { fallback = color }
+  }
+
+  fallback
 }
 
 // Every other series counts, even one that this doesn't touch today, since tomorrow's data may.

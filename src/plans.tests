@@ -55,6 +55,15 @@ test "a color that one change frees can be used by another" {
   ) == "C=#ffc0cb A=#0000ff"
 }
 
+test "a color that only just fits is used only if there's no other" {
+  analyst_with_shades = vision.parse("color,confused_with\n#ff7f0e,#2ca02c\n", 5)
+  chart = chart_of("A:#ff7f0e B:#2ca02c")
+  found = problems.find(chart, rows_of("1 | 1"), analyst_with_shades)
+  (palette, expected) = each(("#e69f00 #56b4e9", "A=#56b4e9"), ("#e69f00", "A=#e69f00"))
+  limits = Limits { ..limits_of(palette, ""), vision: analyst_with_shades }
+  expect summary(propose([chart], found, limits)) == expected
+}
+
 test "when the palette runs out, a pattern is proposed" {
   expect planned("A:red B:red C:red", "blue") == "A=#0000ff B=stripes"
 }

@@ -20,6 +20,9 @@ pub fn Vision.confuses(self, first: Color, second: Color) -> Bool {
   })
 }
 
+// The same table at twice the tolerance, or at the most that there is.
+pub fn Vision.with_margin(self) -> Vision { Vision { ..self, tolerance: min(@tolerance * 2, 100) } }
+
 fn Confusion.covers(self, first: Color, second: Color, tolerance: Tolerance) -> Bool {
   first.is_near(@color, tolerance) and second.is_near(@confused_with, tolerance)
 }

@@ -16,7 +16,7 @@ pub data Definition {
   query: Text,
   style: Style,
   labels_all: Bool,
-  labeled: Set<Text>,
+  labeled: List<Text>,
 }
 
 // `locked` has every lock that was seen, including those on unchecked charts.
@@ -37,7 +37,7 @@ data ChartBody is Json {
   query: Text,
   style: Style = Style {},
   labels_all: Bool = false,
-  labeled: Set<Text> = Set(),
+  labeled: List<Text> = [],
 }
 
 type Fetched<T> = found(T) | unavailable(Text)
@@ -86,7 +86,7 @@ fn Catalog.add_dashboard(edit self, id: Str, fetched: Fetched<Dashboard>, edit t
 
   var inherited = dashboard.style
   trouble = themes.resolve(edit inherited)
-  @locked.add_all(inherited.locked)
+  @locked.extend(inherited.locked)
 
   for at, name in chart_names(dashboard) {
     title = "{dashboard.title else id} > {name.title else name.id}"
@@ -130,7 +130,7 @@ fn Catalog.add_chart(
 
   var style = own
   trouble = themes.resolve(edit style)
-  @locked.add_all(style.locked)
+  @locked.extend(style.locked)
   if (trouble else inherited_trouble) is some(unusable) { fail unusable }
 
   style.inherit(inherited)

@@ -76,3 +76,10 @@ test "a dashboard whose charts can't be told apart by id is unchecked as a whole
   ])
   expect catalog.unchecked.map(unchecked => (unchecked.dashboard, unchecked.chart)) == [("d", none)]
 }
+
+test "a category may be locked or labeled twice" {
+  chart = `{"id": "1", "kind": "line", "query": "q", "labeled": ["A", "A"]}`
+  dashboard = `{"style": {"locked": ["A", "A"]}, "charts": [` + chart + "]}"
+  catalog = catalog_from([one_dashboard, dashboard])
+  expect catalog.definitions.size == 1 and catalog.locked == Set.of(["A"])
+}

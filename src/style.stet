@@ -6,7 +6,7 @@ pub data Style {
   extends: Text? = none,             // the theme that fills in what this style leaves out
   palette: List<Color> = [],         // dealt out to the other categories, in the data's order
   colors: Map<Text, Color> = Map(),  // the categories that have a color of their own
-  locked: Set<Text> = Set(),         // the categories whose color mustn't be replaced
+  locked: List<Text> = [],           // the categories whose color mustn't be replaced
   background: Color? = none,
 }
 
@@ -17,7 +17,7 @@ pub data NoColor { category: Text }
 
 // Fills in what this style leaves out. Locks add up, so a chart can't lift its theme's.
 pub fn Style.inherit(edit self, parent: Style) {
-  claim @locked.has_all(old @locked) and @locked.has_all(parent.locked)
+  claim @locked == old @locked + parent.locked
 
   @extends = parent.extends
   if @palette.is_empty() { @palette = parent.palette }
@@ -26,7 +26,7 @@ pub fn Style.inherit(edit self, parent: Style) {
     if not @colors.has(category) { @colors[category] = color }
   }
 
-  @locked.add_all(parent.locked)
+  @locked.extend(parent.locked)
 }
 
 // Inherits from the whole chain of themes. If it fails, it keeps what it had inherited by then.

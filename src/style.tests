@@ -28,7 +28,7 @@ fn colors_named(names: Str) -> List<Color> { names.words().map(name => color.of(
 test "the nearest style wins, and locks add up" {
   style = resolved(`{"extends": "team", "palette": ["pink"], "locked": ["C"]}`)
   expect style.colors_for(["A", "B", "C"]) == colors_named("navy gold pink")
-  expect style.locked == Set.of(["A", "C"])
+  expect style.locked == ["C", "A"]
   expect style.background == color.of("black")
 }
 

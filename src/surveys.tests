@@ -9,7 +9,7 @@ fn line_chart(palette: Str = "red green blue") -> Definition {
     query: "revenue by region",
     style: Style { palette: palette.words().map(name => color.of(name)) },
     labels_all: false,
-    labeled: Set.of(["B"]),
+    labeled: ["B"],
   }
 }
 

@@ -2,7 +2,7 @@
 
 ## Open questions
 - **Which servers?** SPEC.md names no product, so the program defines a small JSON API for each of
-  the two. A real dashboard product needs an adapter.
+  the two (see README.md). A real dashboard product needs an adapter.
 - **Does a replacement apply to an unchecked chart?** SPEC.md wants the same replacement in every
   chart, and also no new confusing pair. Nobody can promise the second for a chart whose colors are
   unknown, so the override file applies only to the charts that were checked, and names the rest.
@@ -11,8 +11,29 @@
 
 ## Rules that must always hold
 1. If I'd confuse two series that cross, touch or rely on the legend alone, it's on my list.
-2. A category gets the same replacement in every chart.
+2. A category gets the same replacement in every chart that was checked.
 3. No replacement gives me a new pair of colors to confuse.
 4. A locked color stays as it is.
 5. No problem is left without help: when the palette runs out, I get a pattern or a label.
 6. A chart that couldn't be checked is marked unchecked, and never passed off as fine.
+
+## Other rules
+- Crossing lines rank above touching areas, and those above legends. Then more contacts come first.
+- Two series rely on the legend alone if neither is labeled. With one label, she can work out the other.
+- Lines that only meet count as crossing, and a line isn't drawn across a gap.
+- In a stack, a zero or a gap lets its neighbors touch, and the positive and negative stacks touch at
+  the axis. Grouped bars touch the next bar on the same side of the axis. A pie's slice is the sum of
+  its values, if that's positive, and the last slice touches the first.
+- Two series of the same color are a problem too, as when a chart's palette repeats.
+- Opacity is ignored. Categories match by their exact text.
+- A lock that's seen anywhere, even on an unchecked chart, holds for that category everywhere, and a
+  style can't lift one that it inherits. A locked category can still get a pattern or a label.
+- A replacement is the first offered color that also fits at twice the tolerance, or else the first
+  that fits. Categories that share no chart may get the same one.
+- When no color fits, series in contact get a pattern, and a legend problem gets a label. If the
+  patterns run out too, both series get a label, and the report says that the problem isn't fixed.
+- A chart is also unchecked if its kind is unknown, its definition, theme or data can't be read, or a
+  series has no color. So is a whole dashboard that can't be read, or whose charts lack distinct ids.
+- An answer over 16 MiB, which is the HTTP client's own limit, counts as unavailable.
+- Each run replaces the override file. But if there were charts and none could be checked, the old
+  file is kept.

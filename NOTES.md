@@ -26,8 +26,10 @@
   its values, if that's positive, and the last slice touches the first.
 - Two series of the same color are a problem too, as when a chart's palette repeats.
 - Opacity is ignored. Categories match by their exact text.
-- A lock that's seen anywhere, even on an unchecked chart, holds for that category everywhere, and a
-  style can't lift one that it inherits. A locked category can still get a pattern or a label.
+- A lock that's seen anywhere holds for that category everywhere, and a style can't lift one that it
+  inherits. That includes a lock on a chart, dashboard or theme that's otherwise broken, and in the
+  themes that those extend. An answer that doesn't arrive, or isn't JSON, locks nothing. A locked
+  category can still get a pattern or a label.
 - A replacement is the first offered color that also fits at twice the tolerance, or else the first
   that fits. Categories that share no chart may get the same one.
 - When no color fits, series in contact get a pattern, and a legend problem gets a label. If the

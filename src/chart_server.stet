@@ -4,6 +4,7 @@ import json { Json }
 import tasks
 import web
 import ./charts { Place, Unchecked }
+import ./mentions { Mentions }
 import ./shapes { Kind }
 import ./style { Style, ThemeCycle }
 
@@ -43,15 +44,21 @@ data ChartBody is Json {
 type Fetched<T> = found(T) | unavailable(Text)
 data Unusable { reason: Text }
 
+// An answer that can't be decoded may still mention locks and themes.
+data Answer<T> { contents: Fetched<T>, mentions: Mentions = Mentions {} }
+
+// Each theme is fetched once, so that all the charts that share it see the same one.
+type Themes = Map<Text, Answer<Style>>
+
 // Fails only if the dashboards can't be listed. Any other trouble leaves something unchecked.
 pub fn fetch_catalog(api: web.Client) -> Catalog {
   ids = list_dashboards(api)
-  dashboards =
-    tasks.map(ids, max_tasks: max_calls_at_once, id => fetch<Dashboard>(api, "/dashboards/{id}"))
+  dashboards = tasks.map(ids, max_tasks: max_calls_at_once, id => fetch_dashboard(api, id))
+  themes = fetch_themes(api, dashboards.flat_map(answer => answer.mentions.themes))
 
-  var catalog = Catalog {}, themes = Themes { api }
+  var catalog = Catalog { locked: gather_locks(dashboards, themes) }
   for at, id in ids {
-    catalog.add_dashboard(id, dashboards[at], edit themes) catch e {
+    catalog.add_dashboard(id, dashboards[at].contents, themes) catch e {
       catalog.unchecked.push(Unchecked { dashboard: id, chart: none, title: id, reason: e.reason })
     }
   }
@@ -74,24 +81,61 @@ fn list_dashboards(api: web.Client) -> List<Text> {
   }
 }
 
-fn fetch<T: Json + Owned>(api: web.Client, path: Url) -> Fetched<T> {
-  :found(api.get_json<T>(path) catch e { return :unavailable(e.operator_message()) })
+fn fetch_dashboard(api: web.Client, id: Str) -> Answer<Dashboard> {
+  fetch<Dashboard>(api, "/dashboards/{id}", mentions.in_dashboard)
 }
 
-fn Catalog.add_dashboard(edit self, id: Str, fetched: Fetched<Dashboard>, edit themes: Themes) {
+fn fetch_theme(api: web.Client, id: Str) -> Answer<Style> {
+  fetch<Style>(api, "/themes/{id}", mentions.in_theme)
+}
+
+fn fetch<T: Json + Owned>(
+  api: web.Client,
+  path: Url,
+  find_mentions: fn(json.RawJson) -> Mentions,
+) -> Answer<T> {
+  source = api.get_json<json.RawJson>(path) catch e {
+    return Answer { contents: :unavailable(e.operator_message()) }
+  }
+
+  contents: Fetched<T> = (:found(source.decode<T>())) catch e { :unavailable("{e}") }
+  Answer { contents, mentions: find_mentions(source) }
+}
+
+// Fetches the named themes, and all that they extend.
+fn fetch_themes(api: web.Client, named: [Text]) -> Themes {
+  var themes: Themes = Map(), waiting = named.reversed()
+  while waiting.pop() is some(id) {
+    if themes.has(id) { continue }
+    answer = fetch_theme(api, id)
+    waiting.extend(answer.mentions.themes)
+    themes[id] = answer
+  }
+
+  themes
+}
+
+fn gather_locks(dashboards: [Answer<Dashboard>], themes: Themes) -> Set<Text> {
+  var locked = Set<Text>()
+  for answer in dashboards { locked.extend(answer.mentions.locked) }
+  for _, answer in themes { locked.extend(answer.mentions.locked) }
+  locked
+}
+
+fn Catalog.add_dashboard(edit self, id: Str, fetched: Fetched<Dashboard>, themes: Themes) {
   dashboard = match fetched {
     :found(found) => found
     :unavailable(why) => fail Unusable { reason: "the dashboard is unavailable: {why}" }
   }
 
-  var inherited = dashboard.style
-  trouble = themes.resolve(edit inherited)
-  @locked.extend(inherited.locked)
+  inherited: Fetched<Style> = (:found(resolved(dashboard.style, themes))) catch e {
+    :unavailable(e.reason)
+  }
 
   for at, name in chart_names(dashboard) {
     title = "{dashboard.title else id} > {name.title else name.id}"
     place = Place { dashboard: id, chart: name.id, title }
-    @add_chart(place, dashboard.charts[at], inherited, trouble, edit themes) catch e {
+    @definitions.push(define(place, dashboard.charts[at], inherited, themes)) catch e {
       @unchecked.push(place.unchecked(e.reason))
     }
   }
@@ -110,14 +154,12 @@ fn chart_names(dashboard: Dashboard) -> List<ChartName> {
   names
 }
 
-fn Catalog.add_chart(
-  edit self,
+fn define(
   place: Place,
   source: json.RawJson,
-  inherited: Style,
-  inherited_trouble: Unusable?,
-  edit themes: Themes,
-) {
+  inherited: Fetched<Style>,
+  themes: Themes,
+) -> Definition {
   ChartBody {
     kind: kind_name,
     query,
@@ -128,35 +170,30 @@ fn Catalog.add_chart(
     fail Unusable { reason: "its definition can't be read: {e}" }
   }
 
-  var style = own
-  trouble = themes.resolve(edit style)
-  @locked.extend(style.locked)
-  if (trouble else inherited_trouble) is some(unusable) { fail unusable }
-
-  style.inherit(inherited)
-  kind = Kind.from_name(kind_name)
-    else fail Unusable { reason: "{kind_name} is an unknown kind of chart" }
-  @definitions.push(Definition { place, kind, query, style, labels_all, labeled })
-}
-
-// Fetches each theme once, so that all the charts that share it see the same one.
-type Themes { api: read web.Client, by_id: Map<Text, Fetched<Style>> = Map() }
-
-// Gives a style as much as can be fetched of its themes, and returns why if that wasn't all.
-fn Themes.resolve(edit self, edit style: Style) -> Unusable? {
-  style.inherit_themes(id => @get(id)) catch e {
-    return match e {
-      Unusable(unusable) => unusable
-      ThemeCycle(cycle) => Unusable { reason: "theme {cycle.theme} inherits from itself" }
-    }
+  var style = resolved(own, themes)
+  match inherited {
+    :found(parent) => style.inherit(parent)
+    :unavailable(reason) => fail Unusable { reason }
   }
 
-  none
+  kind = Kind.from_name(kind_name)
+    else fail Unusable { reason: "{kind_name} is an unknown kind of chart" }
+  Definition { place, kind, query, style, labels_all, labeled }
 }
 
-fn Themes.get(edit self, id: Str) -> Style {
-  if not @by_id.has(id) { @by_id[id] = fetch<Style>(@api, "/themes/{id}") }
-  match @by_id[id] {
+// A style with all that it inherits from its themes.
+fn resolved(own: Style, themes: Themes) -> Style {
+  var style = own
+  style.inherit_themes(id => theme_named(id, themes)) catch ThemeCycle(cycle) {
+    fail Unusable { reason: "theme {cycle.theme} inherits from itself" }
+  }
+
+  style
+}
+
+fn theme_named(id: Str, themes: Themes) -> Style {
+  answer = themes.get(id) else panic("every theme that a style names was fetched")
+  match answer.contents {
     :found(theme) => theme
     :unavailable(why) => fail Unusable { reason: "theme {id} is unavailable: {why}" }
   }

@@ -83,3 +83,49 @@ test "a category may be locked or labeled twice" {
   catalog = catalog_from([one_dashboard, dashboard])
   expect catalog.definitions.size == 1 and catalog.locked == Set.of(["A"])
 }
+
+// Answers for one dashboard, and then for its themes in the order that they're named.
+fn locks_in(dashboard: Str, themes: [Str] = []) -> Text {
+  catalog_from([one_dashboard, dashboard] + themes).locked.keys().sorted().join(" ")
+}
+
+test "a lock counts however broken its chart or its dashboard is" {
+  expect locks_in(
+    each(
+      `{"charts": [{"id": "1", "kind": "line", "style": {"locked": ["a"]}}]}`,
+      `{"charts": [{"id": "1", "kind": "pie", "query": "q", "style": {"palette": ["gren"], "locked": ["a"]}}]}`,
+      `{"charts": [{"id": "1"}, {"id": "1", "style": {"locked": ["a"]}}]}`,
+      `{"charts": [7, {"style": {"locked": ["a"]}}]}`,
+      `{"charts": [], "style": {"background": "gren", "locked": ["a"]}}`,
+      `{"charts": [], "style": {"locked": [7, null, "a"]}}`,
+      `{"charts": [], "style": {"locked": "a"}}`,
+      `{"charts": [], "style": {"locked": ["a"], "locked": []}, "style": {}}`,
+      `{"style": {"l\u006fcked": ["\u0061"]}}`,
+    )
+  ) == "a"
+}
+
+test "a lock counts if it's inherited by something broken, or through a broken theme" {
+  dashboard = each(
+    `{"charts": [{"id": "1", "style": {"extends": "team"}}]}`,
+    `{"charts": [{"style": {"extends": "team"}}]}`,
+    `{"style": {"extends": "team", "palette": 7}}`,
+    `{"style": {"extends": "team"}, "charts": []}`,
+  )
+  team = each(
+    `{"extends": "company", "locked": ["a"]}`,
+    `{"extends": "company", "locked": ["a"], "palette": ["gren"]}`,
+  )
+  expect locks_in(dashboard, [team, `{"extends": "team", "locked": ["b"]}`]) == "a b"
+}
+
+test "locks add up, and a broken chain keeps the ones before the break" {
+  dashboard = `{"style": {"extends": "team", "locked": ["a"]}, "charts": []}`
+  themes: [Str] = [`{"extends": "company", "locked": []}`, `{"extends": "gone", "locked": ["b"]}`]
+  expect locks_in(dashboard, themes + [""]) == "a b"
+}
+
+test "only a style can lock a category" {
+  chart = `{"id": "1", "locked": ["b"], "style": {"colors": {"locked": "red"}}}`
+  expect locks_in(`{"locked": ["a"], "charts": [` + chart + "]}") == ""
+}

@@ -219,6 +219,16 @@ test "a lock on an unchecked chart still holds in the others" {
   })
 }
 
+test "a lock on a chart that can't be read still holds in the others" {
+  with_servers(() => {
+    rest = each(`"id": "2"`, `"id": "requests", "kind": "line", "query": "requests"`)
+    broken = `{"style": {"locked": ["EMEA"]}, ` + rest + "}, "
+    Peers.set_page("charts dashboards/ops", operations.replace(`{"id"`, broken + `{"id"`))
+    expect run_command(command).exit_code == 1
+    expect saved().at("colors").get("EMEA") is none and saved().at("colors").at("APAC").has_value()
+  })
+}
+
 test "nothing is called fixed if the overrides can't be saved" {
   with_servers(() => {
     run = run_command("table.csv --out missing/mine.json")

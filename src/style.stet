@@ -6,7 +6,7 @@ pub data Style {
   extends: Text? = none,             // the theme that fills in what this style leaves out
   palette: List<Color> = [],         // dealt out to the other categories, in the data's order
   colors: Map<Text, Color> = Map(),  // the categories that have a color of their own
-  locked: List<Text> = [],           // the categories whose color mustn't be replaced
+  locked: List<Text> = [],           // only validated here, since mentions.stet finds the locks
   background: Color? = none,
 }
 
@@ -15,21 +15,17 @@ pub Style is Json
 pub data ThemeCycle { theme: Text }
 pub data NoColor { category: Text }
 
-// Fills in what this style leaves out. Locks add up, so a chart can't lift its theme's.
+// Fills in what this style leaves out. Locks needn't be inherited, since each holds everywhere.
 pub fn Style.inherit(edit self, parent: Style) {
-  claim @locked == old @locked + parent.locked
-
   @extends = parent.extends
   if @palette.is_empty() { @palette = parent.palette }
   if @background is none { @background = parent.background }
   for category, color in parent.colors {
     if not @colors.has(category) { @colors[category] = color }
   }
-
-  @locked.extend(parent.locked)
 }
 
-// Inherits from the whole chain of themes. If it fails, it keeps what it had inherited by then.
+// Inherits from the whole chain of themes.
 pub fn Style.inherit_themes<E>(edit self, find_theme: fn(Str) -> Style fails E) {
   var seen = Set<Text>()
   while @extends is some(theme) {

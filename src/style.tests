@@ -25,10 +25,9 @@ fn resolved(text: Str) -> Style {
 
 fn colors_named(names: Str) -> List<Color> { names.words().map(name => color.of(name)) }
 
-test "the nearest style wins, and locks add up" {
+test "the nearest style wins" {
   style = resolved(`{"extends": "team", "palette": ["pink"], "locked": ["C"]}`)
   expect style.colors_for(["A", "B", "C"]) == colors_named("navy gold pink")
-  expect style.locked == ["C", "A"]
   expect style.background == color.of("black")
 }
 
@@ -46,8 +45,7 @@ test "themes that extend each other are refused" {
   expect resolved(`{"extends": "hen"}`) fails ThemeCycle { theme: "hen" }
 }
 
-test "a broken chain fails, but keeps the locks that it found" {
+test "a broken chain fails" {
   var style = style_of(`{"extends": "orphan"}`)
   expect style.inherit_themes(id => find_theme(id)) fails NoSuchTheme {}
-  expect style.locked.has("C")
 }

@@ -52,8 +52,23 @@ type Themes = Map<Text, Answer<Style>>
 
 // Fails only if the dashboards can't be listed. Any other trouble leaves something unchecked.
 pub fn fetch_catalog(api: web.Client) -> Catalog {
+  // **No lock is lost,** whatever becomes of the chart, dashboard or theme that has it.
+  claim if succeeds {
+    every fetch_dashboard(_, _) returned answer { has_locks(result.locked, answer.mentions) }
+  }
+
+  claim if succeeds {
+    every fetch_theme(_, _) returned answer { has_locks(result.locked, answer.mentions) }
+  }
+
+  // **No lock is left unread** in a theme that a dashboard or another theme names.
+  claim before gather_locks(_, _) {
+    (every fetch_dashboard(_, _) returned answer { has_fetched_themes(answer.mentions) })
+      and every fetch_theme(_, _) returned answer { has_fetched_themes(answer.mentions) }
+  }
+
   ids = list_dashboards(api)
-  dashboards = tasks.map(ids, max_tasks: max_calls_at_once, id => fetch_dashboard(api, id))
+  dashboards = fetch_dashboards(api, ids)
   themes = fetch_themes(api, dashboards.flat_map(answer => answer.mentions.themes))
 
   var catalog = Catalog { locked: gather_locks(dashboards, themes) }
@@ -64,6 +79,14 @@ pub fn fetch_catalog(api: web.Client) -> Catalog {
   }
 
   catalog
+}
+
+spec fn has_locks(locked: Set<Text>, found: Mentions) -> Bool {
+  every category in found.locked { locked.has(category) }
+}
+
+spec fn has_fetched_themes(found: Mentions) -> Bool {
+  every id in found.themes { fetch_theme(_, id) called }
 }
 
 fn list_dashboards(api: web.Client) -> List<Text> {
@@ -81,11 +104,28 @@ fn list_dashboards(api: web.Client) -> List<Text> {
   }
 }
 
+fn fetch_dashboards(api: web.Client, ids: [Text]) -> List<Answer<Dashboard>> {
+  claim result.size == ids.size
+  claim every fetch_dashboard(_, _) returned answer {
+    any kept in result { identical(kept, answer) }
+  }
+
+  tasks.map(ids, max_tasks: max_calls_at_once, id => fetch_dashboard(api, id))
+}
+
 fn fetch_dashboard(api: web.Client, id: Str) -> Answer<Dashboard> {
+  claim every web.Client.get_json<json.RawJson>(_, _) returned source {
+    result.mentions == mentions.in_dashboard(source)
+  }
+
   fetch<Dashboard>(api, "/dashboards/{id}", mentions.in_dashboard)
 }
 
 fn fetch_theme(api: web.Client, id: Str) -> Answer<Style> {
+  claim every web.Client.get_json<json.RawJson>(_, _) returned source {
+    result.mentions == mentions.in_theme(source)
+  }
+
   fetch<Style>(api, "/themes/{id}", mentions.in_theme)
 }
 
@@ -104,8 +144,24 @@ fn fetch<T: Json + Owned>(
 
 // Fetches the named themes, and all that they extend.
 fn fetch_themes(api: web.Client, named: [Text]) -> Themes {
+  claim every id in named { result.has(id) }
+  claim every _, answer in result {
+    every id in answer.mentions.themes { result.has(id) }
+  }
+
+  claim every id, _ in result { fetch_theme(_, id) called }
+  claim every fetch_theme(_, id) returned answer { identical(result.get(id), some(answer)) }
+
   var themes: Themes = Map(), waiting = named.reversed()
   while waiting.pop() is some(id) {
+    invariant every name in named { themes.has(name) or waiting.has(name) }
+    invariant every _, known in themes {
+      every name in known.mentions.themes { themes.has(name) or waiting.has(name) }
+    }
+
+    invariant every name, _ in themes { fetch_theme(_, name) called }
+    invariant every fetch_theme(_, name) returned known { identical(themes.get(name), some(known)) }
+
     if themes.has(id) { continue }
     answer = fetch_theme(api, id)
     waiting.extend(answer.mentions.themes)
@@ -116,6 +172,9 @@ fn fetch_themes(api: web.Client, named: [Text]) -> Themes {
 }
 
 fn gather_locks(dashboards: [Answer<Dashboard>], themes: Themes) -> Set<Text> {
+  claim every answer in dashboards { has_locks(result, answer.mentions) }
+  claim every _, answer in themes { has_locks(result, answer.mentions) }
+
   var locked = Set<Text>()
   for answer in dashboards { locked.extend(answer.mentions.locked) }
   for _, answer in themes { locked.extend(answer.mentions.locked) }

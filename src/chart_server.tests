@@ -129,3 +129,37 @@ test "only a style can lock a category" {
   chart = `{"id": "1", "locked": ["b"], "style": {"colors": {"locked": "red"}}}`
   expect locks_in(`{"locked": ["a"], "charts": [` + chart + "]}") == ""
 }
+
+type Field = id | title | kind | query | charts | style | extends | palette | locked
+type Junk = List<(Field, json.Sample)> where it.size <= 3
+
+// An object with these members, and junk on either side of them.
+fn damaged(members: Str, junk: Junk) -> Text {
+  var parts = junk.map(((field, value)) => "\"{field.name}\": {value.tree().json()}")
+  parts.insert(parts.size / 2, members)
+  "\{" + parts.join(", ") + "}"
+}
+
+test "no junk hides a lock" (junk: [Junk; 5]) {
+  chart_style = damaged(`"locked": ["a"], "extends": "team"`, junk[0])
+  chart = damaged(`"id": "1", "kind": "pie", "query": "q", "style": ` + chart_style, junk[1])
+  style = damaged(`"locked": ["b"]`, junk[2])
+  dashboard = damaged(`"charts": [` + chart + `], "style": ` + style, junk[3])
+
+  // The junk may name more themes, which all get the same answer.
+  theme = damaged(`"locked": ["c"]`, junk[4])
+  bodies: List<Str> = [one_dashboard, dashboard]
+  expect catalog_from(bodies + List.filled(100, theme[..])).locked.has_all(Set.of(["a", "b", "c"]))
+}
+
+test "half a surrogate pair is read alike in a lock, a theme's id and a category" {
+  chart = `{"id": "1", "kind": "pie", "query": "q", "labeled": ["\ud83d"]}`
+  dashboard = `{"style": {"extends": "\ud83d"}, "charts": [` + chart + "]}"
+  catalog = catalog_from([one_dashboard, dashboard, `{"locked": ["\ud83d"]}`])
+  expect catalog.locked.keys() == catalog.definitions[0].labeled
+}
+
+test "a lock counts beside a value that's nested too deep to parse" {
+  deep = "[".repeat(500) + "]".repeat(500)
+  expect locks_in(`{"charts": ` + deep + `, "style": {"locked": ["a"]}}`) == "a"
+}

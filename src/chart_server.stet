@@ -27,6 +27,12 @@ pub data Catalog {
   locked: Set<Text> = Set(),
 }
 
+// How often the catalog has a chart, or a whole dashboard if `chart` is none.
+pub spec fn Catalog.times_listed(self, dashboard: Text, chart: Text?) -> Int {
+  @definitions.count(each => each.place.is_at(dashboard, chart))
+    + @unchecked.count(each => each.is_at(dashboard, chart))
+}
+
 data ListPage is Json { dashboards: List<Text>, next: Text? }
 
 // Each chart is decoded by itself, so that a broken one doesn't hide the others.
@@ -67,15 +73,31 @@ pub fn fetch_catalog(api: web.Client) -> Catalog {
       and every fetch_theme(_, _) returned answer { has_fetched_themes(answer.mentions) }
   }
 
+  // **Every dashboard on the list is fetched.**
+  claim after list_dashboards(_) returned listed {
+    every id in listed { fetch_dashboard(_, id) called }
+  }
+
+  // **No chart goes missing, or is listed twice.**
+  claim if succeeds {
+    every fetch_dashboard(_, id) returned answer { is_accounted_for(result, id, answer.contents) }
+  }
+
   ids = list_dashboards(api)
   dashboards = fetch_dashboards(api, ids)
   themes = fetch_themes(api, dashboards.flat_map(answer => answer.mentions.themes))
 
   var catalog = Catalog { locked: gather_locks(dashboards, themes) }
   for at, id in ids {
-    catalog.add_dashboard(id, dashboards[at].contents, themes) catch e {
-      catalog.unchecked.push(Unchecked { dashboard: id, chart: none, title: id, reason: e.reason })
+    invariant every done in 0..at {
+      is_accounted_for(catalog, ids[done], dashboards[done].contents)
     }
+
+    invariant every left in at..ids.size {
+      every chart: Text? { catalog.times_listed(ids[left], chart) == 0 }
+    }
+
+    catalog.add_dashboard(id, dashboards[at].contents, themes)
   }
 
   catalog
@@ -89,10 +111,43 @@ spec fn has_fetched_themes(found: Mentions) -> Bool {
   every id in found.themes { fetch_theme(_, id) called }
 }
 
+spec fn is_accounted_for(catalog: Catalog, id: Text, fetched: Fetched<Dashboard>) -> Bool {
+  every chart: Text? {
+    catalog.times_listed(id, chart) == times_owed(fetched, chart)
+  }
+}
+
+// Each of a dashboard's charts is listed once. If they can't be named, the dashboard is instead.
+spec fn times_owed(fetched: Fetched<Dashboard>, chart: Text?) -> Int {
+  is_owed = if fetched is :found(dashboard) and chart_names(dashboard) returns names {
+    names.any(name => some(name.id) == chart)
+  } else {
+    chart is none
+  }
+
+  if is_owed { 1 } else { 0 }
+}
+
 fn list_dashboards(api: web.Client) -> List<Text> {
+  // It has what's on each page, once, and stops only at the last page.
+  claim if succeeds {
+    every web.Client.get_json<ListPage>(_, _) returned page {
+      every id in page.dashboards { result.has(id) }
+    }
+  }
+
+  claim if succeeds { result.all_distinct(id => id) }
+  claim if succeeds {
+    last web.Client.get_json<ListPage> returned page and page.next is none
+  }
+
   var ids = Set<Text>(), cursors = Set<Text>()
   var page = api.get_json<ListPage>("/dashboards")
   loop {
+    invariant every web.Client.get_json<ListPage>(_, _) returned earlier {
+      earlier == page or every id in earlier.dashboards { ids.has(id) }
+    }
+
     ids.extend(page.dashboards)
     cursor = page.next else return ids.keys()
     if cursors.has(cursor) {
@@ -106,9 +161,11 @@ fn list_dashboards(api: web.Client) -> List<Text> {
 
 fn fetch_dashboards(api: web.Client, ids: [Text]) -> List<Answer<Dashboard>> {
   claim result.size == ids.size
-  claim every fetch_dashboard(_, _) returned answer {
-    any kept in result { identical(kept, answer) }
+  claim every fetch_dashboard(_, id) returned answer {
+    any at in 0..ids.size { ids[at] == id and identical(result[at], answer) }
   }
+
+  claim every id in ids { fetch_dashboard(_, id) called }
 
   tasks.map(ids, max_tasks: max_calls_at_once, id => fetch_dashboard(api, id))
 }
@@ -182,16 +239,32 @@ fn gather_locks(dashboards: [Answer<Dashboard>], themes: Themes) -> Set<Text> {
 }
 
 fn Catalog.add_dashboard(edit self, id: Str, fetched: Fetched<Dashboard>, themes: Themes) {
-  dashboard = match fetched {
-    :found(found) => found
-    :unavailable(why) => fail Unusable { reason: "the dashboard is unavailable: {why}" }
+  claim identical(@locked, old @locked)
+  claim every other: Text {
+    every chart: Text? {
+      @times_listed(other, chart) - (old self).times_listed(other, chart)
+        == if other == id { times_owed(fetched, chart) } else { 0 }
+    }
   }
 
+  dashboard = match fetched {
+    :found(found) => found
+    :unavailable(why) => return @skip_dashboard(id, "the dashboard is unavailable: {why}")
+  }
+
+  names = chart_names(dashboard) catch e { return @skip_dashboard(id, e.reason) }
   inherited: Fetched<Style> = (:found(resolved(dashboard.style, themes))) catch e {
     :unavailable(e.reason)
   }
 
-  for at, name in chart_names(dashboard) {
+  for at, name in names {
+    invariant every other: Text {
+      every chart: Text? {
+        @times_listed(other, chart) - (old self).times_listed(other, chart)
+          == if other == id and names[..at].any(done => some(done.id) == chart) { 1 } else { 0 }
+      }
+    }
+
     title = "{dashboard.title else id} > {name.title else name.id}"
     place = Place { dashboard: id, chart: name.id, title }
     @definitions.push(define(place, dashboard.charts[at], inherited, themes)) catch e {
@@ -200,8 +273,20 @@ fn Catalog.add_dashboard(edit self, id: Str, fetched: Fetched<Dashboard>, themes
   }
 }
 
+fn Catalog.skip_dashboard(edit self, id: Str, reason: Str) {
+  @unchecked.push(Unchecked { dashboard: id, chart: none, title: id, reason })
+}
+
 // The override file names charts by id, so each needs its own.
 fn chart_names(dashboard: Dashboard) -> List<ChartName> {
+  claim if succeeds {
+    result.size == dashboard.charts.size and result.all_distinct(name => name.id)
+  }
+
+  claim if succeeds {
+    every at, chart in dashboard.charts { result[at] == chart.decode<ChartName>() }
+  }
+
   names = dashboard.charts.map(chart => {
     chart.decode<ChartName>() catch e { fail Unusable { reason: "a chart can't be named: {e}" } }
   })
@@ -219,6 +304,8 @@ fn define(
   inherited: Fetched<Style>,
   themes: Themes,
 ) -> Definition {
+  claim if succeeds { result.place == place }
+
   ChartBody {
     kind: kind_name,
     query,

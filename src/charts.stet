@@ -15,6 +15,14 @@ pub fn Place.unchecked(self, reason: Str) -> Unchecked {
   Unchecked { dashboard: @dashboard, chart: @chart, title: @title, reason }
 }
 
+pub spec fn Place.is_at(self, dashboard: Text, chart: Text?) -> Bool {
+  @dashboard == dashboard and some(@chart) == chart
+}
+
+pub spec fn Unchecked.is_at(self, dashboard: Text, chart: Text?) -> Bool {
+  @dashboard == dashboard and @chart == chart
+}
+
 // A series that isn't labeled is named only in the legend.
 pub data Series { category: Text, color: Color, is_labeled: Bool }
 

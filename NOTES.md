@@ -36,6 +36,7 @@
   patterns run out too, both series get a label, and the report says that the problem isn't fixed.
 - A chart is also unchecked if its kind is unknown, its definition, theme or data can't be read, or a
   series has no color. So is a whole dashboard that can't be read, or whose charts lack distinct ids.
+- Data can't be read if it has a NaN or an infinity, a repeated category, or series of different lengths.
 - An answer over 16 MiB, which is the HTTP client's own limit, counts as unavailable.
 - Each run replaces the override file. But if there were charts and none could be checked, the old
   file is kept.

@@ -3,7 +3,9 @@ import json { Json }
 import web
 import ./shapes { Values }
 
+// The JSON reader takes "NaN" for a number, and a line of those would seem to cross nothing.
 pub data Row { category: Text, values: Values }
+  where values.all(value => (value else 0.0).is_finite()), "a value isn't a finite number"
 
 // The series in drawing order, on one x axis.
 pub data Table { series: List<Row> }

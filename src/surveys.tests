@@ -50,6 +50,8 @@ test "data that's missing or makes no sense leaves the chart unchecked" {
     (200, table_of([flat, flat])),
     (200, table_of([flat, `{"category": "A", "values": [1]}`])),
     (200, table_of([`{"category": "A", "values": [1e999]}`])),
+    (200, table_of([flat, `{"category": "A", "values": [1, "NaN", 3]}`])),
+    (200, table_of([`{"category": "A", "values": ["-Infinity"]}`])),
   )
   survey = survey_of(line_chart(), body, u16(status))
   expect survey.checked.is_empty()

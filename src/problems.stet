@@ -26,6 +26,33 @@ spec fn is_trouble(chart: Chart, rows: [Values], vision: Vision, first: Int, sec
       or not (chart.series[first].is_labeled or chart.series[second].is_labeled))
 }
 
+// Whether a problem says just what's wrong between two of a chart's series.
+spec fn describes(
+  problem: Problem,
+  chart: Chart,
+  rows: [Values],
+  vision: Vision,
+  first: Int,
+  second: Int,
+) -> Bool {
+  is_trouble(chart, rows, vision, first, second)
+    and problem.place == chart.place
+    and problem.first == chart.series[first]
+    and problem.second == chart.series[second]
+    and problem.contacts == shapes.contacts(chart.kind, rows, first, second)
+    and match problem.cause {
+      :crossing => problem.contacts > 0 and chart.kind is :line
+      :touching => problem.contacts > 0 and chart.kind is not :line
+      :legend => problem.contacts == 0
+    }
+}
+
+spec fn is_real(problem: Problem, chart: Chart, rows: [Values], vision: Vision) -> Bool {
+  any j in 0..rows.size {
+    any i in 0..j { describes(problem, chart, rows, vision, i, j) }
+  }
+}
+
 // Whether the list has each problem between the series at `second` and the first `count` series.
 spec fn covers(
   problems: [Problem],
@@ -37,9 +64,7 @@ spec fn covers(
 ) -> Bool {
   every first in 0..count {
     if is_trouble(chart, rows, vision, first, second) {
-      any problem in problems {
-        problem.first == chart.series[first] and problem.second == chart.series[second]
-      }
+      any problem in problems { describes(problem, chart, rows, vision, first, second) }
     }
   }
 }
@@ -54,11 +79,30 @@ pub fn find(chart: Chart, rows: [Values], vision: Vision) -> List<Problem> {
   // **No false alarm** about colors that she can tell apart.
   claim every problem in result { vision.confuses(problem.first.color, problem.second.color) }
 
+  // **Each problem is real,** and has the right place, cause and number of contacts.
+  claim every problem in result { is_real(problem, chart, rows, vision) }
+
+  // **No pair is listed twice.**
+  claim if chart.series.all_distinct(series => series.category) {
+    result.all_distinct(problem => (problem.first.category, problem.second.category))
+  }
+
   var problems = List<Problem>()
   for j, second in chart.series {
     for i, first in chart.series[..j] {
       invariant every done in 0..j { covers(problems, chart, rows, vision, done, done) }
       invariant covers(problems, chart, rows, vision, j, i)
+      invariant every problem in problems {
+        any b in 0..=j {
+          any a in 0..b {
+            (b < j or a < i) and describes(problem, chart, rows, vision, a, b)
+          }
+        }
+      }
+
+      invariant if chart.series.all_distinct(series => series.category) {
+        problems.all_distinct(problem => (problem.first.category, problem.second.category))
+      }
 
       if not vision.confuses(first.color, second.color) { continue }
       contacts = shapes.contacts(chart.kind, rows, i, j)
@@ -70,9 +114,24 @@ pub fn find(chart: Chart, rows: [Values], vision: Vision) -> List<Problem> {
   problems
 }
 
+spec fn is_worse(problem: Problem, other: Problem) -> Bool {
+  if problem.cause == other.cause {
+    problem.contacts > other.contacts
+  } else {
+    problem.cause is :crossing or other.cause is :legend
+  }
+}
+
+pub spec fn is_ranked(problems: [Problem]) -> Bool {
+  every j in 0..problems.size {
+    every i in 0..j { not is_worse(problems[j], problems[i]) }
+  }
+}
+
 // Puts the worst first: by cause, and then by the most contacts. Ties keep their order.
 pub fn rank(edit problems: List<Problem>) {
   claim is_permutation(problems, old problems)
+  claim is_ranked(problems)
 
   problems.sort_by(problem => (Int(problem.cause), -problem.contacts))
 }

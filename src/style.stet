@@ -17,6 +17,13 @@ pub data NoColor { category: Text }
 
 // Fills in what this style leaves out. Locks needn't be inherited, since each holds everywhere.
 pub fn Style.inherit(edit self, parent: Style) {
+  // **The nearer style wins.**
+  claim @palette == if (old @palette).is_empty() { parent.palette } else { old @palette }
+  claim @background == (old @background else parent.background)
+  claim every category: Text {
+    @colors.get(category) == ((old @colors).get(category) else parent.colors.get(category))
+  }
+
   @extends = parent.extends
   if @palette.is_empty() { @palette = parent.palette }
   if @background is none { @background = parent.background }
@@ -38,8 +45,14 @@ pub fn Style.inherit_themes<E>(edit self, find_theme: fn(Str) -> Style fails E) 
 // Returns the color of each category, given in the data's order. One with a color of its own takes
 // no turn at the palette, which starts again when it runs out.
 pub fn Style.colors_for(self, categories: [Text]) -> List<Color> {
+  claim fails == (@palette.is_empty() and categories.any(category => not @colors.has(category)))
+  claim if succeeds { @are_colors_of(result, categories) }
+
   var colors = List<Color>(), turn = 0
-  for category in categories {
+  for at, category in categories {
+    invariant turn == categories[..at].count(earlier => not @colors.has(earlier))
+    invariant @are_colors_of(colors, categories[..at])
+
     if @colors.get(category) is some(own) {
       colors.push(own)
       continue
@@ -51,4 +64,14 @@ pub fn Style.colors_for(self, categories: [Text]) -> List<Color> {
   }
 
   colors
+}
+
+pub spec fn Style.are_colors_of(self, colors: [Color], categories: [Text]) -> Bool {
+  colors.size == categories.size and every at, category in categories {
+    turn = categories[..at].count(earlier => not @colors.has(earlier))
+    match @colors.get(category) {
+      some(own) => colors[at] == own
+      none => @palette.size > 0 and colors[at] == @palette[turn % @palette.size]
+    }
+  }
 }

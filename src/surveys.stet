@@ -34,12 +34,17 @@ pub fn conduct(catalog: Catalog, data_api: web.Client, vision: Vision) -> Survey
   // **What's unchecked stays so.**
   claim catalog.unchecked.is_prefix_of(result.unchecked)
 
-  // Each chart is examined as its data arrives, so that only a few charts' data is held at once.
-  findings = tasks.map(catalog.definitions, max_tasks: max_calls_at_once, definition => {
-    examine(definition, data_api, vision)
-  })
+  // **The list has just the problems that were found,** worst first.
+  claim every examine(_, _, _) returned finding { result.has_finding(finding) }
+  claim every problem in result.problems {
+    any examine(_, _, _) returned finding { finding.has_problem(problem) }
+  }
 
+  claim problems.is_ranked(result.problems)
+
+  findings = examine_all(catalog.definitions, data_api, vision)
   var survey = Survey { checked: [], problems: [], unchecked: catalog.unchecked }
+  spec examined = findings
   for at, finding in take findings {
     invariant every dashboard: Text {
       every chart: Text? {
@@ -49,15 +54,37 @@ pub fn conduct(catalog: Catalog, data_api: web.Client, vision: Vision) -> Survey
       }
     }
 
-    prove finding.is_at(
-      catalog.definitions[at].place.dashboard,
-      catalog.definitions[at].place.chart,
-    )
+    invariant every done in examined[..at] { survey.has_finding(done) }
+    invariant every problem in survey.problems {
+      any done in examined { done.has_problem(problem) }
+    }
+
     survey.record(finding)
   }
 
   problems.rank(edit survey.problems)
   survey
+}
+
+// Each chart is examined as its data arrives, so that only a few charts' data is held at once.
+fn examine_all(definitions: [Definition], data_api: web.Client, vision: Vision) -> List<Finding> {
+  claim result.size == definitions.size
+  claim every at, definition in definitions {
+    result[at].is_at(definition.place.dashboard, definition.place.chart)
+  }
+
+  claim every examine(_, _, _) returned finding { result.has(finding) }
+  claim every finding in result {
+    any examine(_, _, _) returned found { found == finding }
+  }
+
+  tasks.map(definitions, max_tasks: max_calls_at_once, definition => {
+    examine(definition, data_api, vision)
+  })
+}
+
+spec fn Finding.has_problem(self, problem: Problem) -> Bool {
+  self is :checked(_, found) and found.has(problem)
 }
 
 spec fn Finding.is_at(self, dashboard: Text, chart: Text?) -> Bool {
@@ -67,12 +94,25 @@ spec fn Finding.is_at(self, dashboard: Text, chart: Text?) -> Bool {
   }
 }
 
+spec fn Survey.has_finding(self, finding: Finding) -> Bool {
+  match finding {
+    :checked(chart, found) => @checked.has(chart)
+      and every problem in found { @problems.has(problem) }
+    :unchecked(unchecked) => @unchecked.has(unchecked)
+  }
+}
+
 fn Survey.record(edit self, take finding: Finding) {
   claim every dashboard: Text {
     every chart: Text? {
       @times_listed(dashboard, chart) - (old self).times_listed(dashboard, chart)
         == if (old finding).is_at(dashboard, chart) { 1 } else { 0 }
     }
+  }
+
+  claim @has_finding(old finding)
+  claim every problem in @problems {
+    (old @problems).has(problem) or (old finding).has_problem(problem)
   }
 
   match take finding {
@@ -89,6 +129,17 @@ fn examine(definition: Definition, data_api: web.Client, vision: Vision) -> Find
   claim if result is :checked(_, _) { data_server.fetch_table returned _ }
   claim result.is_at(definition.place.dashboard, definition.place.chart)
 
+  // **A chart is judged by its own data,** whenever that arrives and has colors.
+  claim if result is :checked(chart, found) {
+    any data_server.fetch_table(_, query) returned current {
+      query == definition.query
+        and is_drawn_from(chart, definition, current)
+        and found == problems.find(chart, current.series.map(row => row.values), vision)
+    }
+  }
+
+  claim if result is :unchecked(_) { data_server.fetch_table failed _ or draw failed _ }
+
   current = data_server.fetch_table(data_api, definition.query) catch e {
     return :unchecked(definition.place.unchecked("its data is unavailable: {e.operator_message()}"))
   }
@@ -101,7 +152,22 @@ fn examine(definition: Definition, data_api: web.Client, vision: Vision) -> Find
   :checked(chart, found)
 }
 
+spec fn is_drawn_from(chart: Chart, definition: Definition, current: Table) -> Bool {
+  categories = current.series.map(row => row.category)
+  chart.place == definition.place
+    and chart.kind == definition.kind
+    and (definition.style.background is none or definition.style.background == chart.background)
+    and chart.series.map(series => series.category) == categories
+    and chart.series.all_distinct(series => series.category)
+    and definition.style.are_colors_of(chart.series.map(series => series.color), categories)
+    and every series in chart.series {
+      series.is_labeled == (definition.labels_all or definition.labeled.has(series.category))
+    }
+}
+
 fn draw(definition: Definition, current: Table) -> Chart {
+  claim if succeeds { is_drawn_from(result, definition, current) }
+
   categories = current.series.map(row => row.category)
   colors = definition.style.colors_for(categories)
   series = List.filled_by(categories.size, at => Series {

@@ -62,3 +62,10 @@ test "a chart whose colors can't be worked out is unchecked" {
   expect survey_of(line_chart(palette: ""), table_of([flat])).unchecked[0].reason
     == "its style has no color for B"
 }
+
+test "a chart is drawn on its style's background, or else on white" {
+  plain = line_chart()
+  dark = Definition { ..plain, style: Style { ..plain.style, background: color.of("black") } }
+  expect survey_of(plain, table_of([flat])).checked[0].background == color.of("white")
+  expect survey_of(dark, table_of([flat])).checked[0].background == color.of("black")
+}

@@ -1,0 +1,164 @@
+# A slow model of what the analyst sees, written from README.md and NOTES.md. It reads the same
+# pages as the program. Colors are "#rrggbb", and values are whole numbers or None.
+import collections
+import functools
+import itertools
+import math
+import re
+
+Chart = collections.namedtuple("Chart", "title kind background names colors labeled rows")
+Problem = collections.namedtuple("Problem", "chart first second cause contacts")
+kinds = ["line", "stacked_area", "stacked_bar", "grouped_bar", "pie"]
+
+# ## Colors
+
+
+@functools.cache
+def oklab(color):
+    srgb = [channel / 255 for channel in bytes.fromhex(color[1:])]
+    r, g, b = [c / 12.92 if c <= 0.04045 else ((c + 0.055) / 1.055) ** 2.4 for c in srgb]
+    l = (0.4122214708 * r + 0.5363325363 * g + 0.0514459929 * b) ** (1 / 3)
+    m = (0.2119034982 * r + 0.6806995451 * g + 0.1073969566 * b) ** (1 / 3)
+    s = (0.0883024619 * r + 0.2817188376 * g + 0.6299787005 * b) ** (1 / 3)
+    return (
+        0.2104542553 * l + 0.7936177850 * m - 0.0040720468 * s,
+        1.9779984951 * l - 2.4285922050 * m + 0.4505937099 * s,
+        0.0259040371 * l + 0.7827717662 * m - 0.8086757660 * s,
+    )
+
+
+def distance(a, b):
+    return 100 * math.dist(oklab(a), oklab(b))
+
+
+def vision(table, tolerance):
+    """Returns a function that says whether she confuses two colors."""
+
+    @functools.cache
+    def confuses(a, b):
+        return distance(a, b) <= tolerance or any(
+            max(distance(a, x), distance(b, y)) <= tolerance
+            for row in table
+            for x, y in [row, row[::-1]]
+        )
+
+    return confuses
+
+
+# ## Shapes
+
+
+def line_contacts(rows):
+    for i, j in itertools.combinations(range(len(rows)), 2):
+        gaps = [None if None in pair else pair[0] - pair[1] for pair in zip(rows[i], rows[j])]
+        crossings = sum(bool(a and b) and a * b < 0 for a, b in zip(gaps, gaps[1:]))
+        yield from [(i, j)] * (gaps.count(0) + crossings)
+
+
+def stack_contacts(rows, *xs):
+    """Draws a stack at one position, or halfway between two, and finds the edges that it shares."""
+    owners = collections.defaultdict(set)
+    for side in (1, -1):
+        edge = 0
+        for at, row in enumerate(rows):
+            if height := sum(max(side * (row[x] or 0), 0) for x in xs):
+                owners[edge].add(at)
+                edge += side * height
+                owners[edge].add(at)
+    return {(min(pair), max(pair)) for pair in owners.values() if len(pair) == 2}
+
+
+def contacts(kind, rows):
+    """Yields a pair of series once for each place where they cross or touch."""
+    if kind == "line":
+        yield from line_contacts(rows)
+    if kind == "pie":
+        ring = [at for at, row in enumerate(rows) if sum(filter(None, row)) > 0]
+        yield from {(min(pair), max(pair)) for pair in zip(ring, ring[1:] + ring[:1])}
+    width = len(rows[0]) if rows else 0
+    for x in range(width):
+        if kind == "stacked_bar":
+            yield from stack_contacts(rows, x)
+        if kind == "stacked_area":
+            yield from stack_contacts(rows, x) | stack_contacts(rows, x, min(x + 1, width - 1))
+        if kind == "grouped_bar":
+            bars = [row[x] or 0 for row in rows]
+            yield from ((i, i + 1) for i in range(len(bars) - 1) if bars[i] * bars[i + 1] > 0)
+
+
+def problems(chart, confuses):
+    counts = collections.Counter(contacts(chart.kind, chart.rows))
+    for i, j in ((i, j) for j in range(len(chart.names)) for i in range(j)):
+        if not confuses(chart.colors[i], chart.colors[j]):
+            continue
+        if counts[i, j]:
+            yield Problem(chart, i, j, "cross" if chart.kind == "line" else "touch", counts[i, j])
+        elif not chart.labeled[i] and not chart.labeled[j]:
+            yield Problem(chart, i, j, "legend", 0)
+
+
+# ## Dashboards
+
+
+def lineage(pages, owner):
+    """The owner's style and then its themes. It ends in None if one is missing or comes again."""
+    styles, seen = [owner.get("style", {})], set()
+    while styles[-1] and (theme := styles[-1].get("extends")):
+        styles.append(None if theme in seen else pages.get(f"/themes/{theme}"))
+        seen.add(theme)
+    return styles
+
+
+def is_readable(style):
+    if style is None:
+        return False
+    colors = [*style.get("palette", []), *style.get("colors", {}).values()]
+    return all(re.fullmatch("#[0-9a-f]{6}", color) for color in colors)
+
+
+def draw(pages, title, definition, styles):
+    """Returns None if the chart can't be checked. The styles are nearest first."""
+    data = pages.get(f"/series?query={definition.get('query')}")
+    if not (data and definition.get("kind") in kinds and all(map(is_readable, styles))):
+        return None
+
+    def nearest(field, default):
+        return next((style[field] for style in styles if style.get(field)), default)
+
+    names = [row["category"] for row in data["series"]]
+    own_colors = collections.ChainMap(*(style.get("colors", {}) for style in styles))
+    turns = itertools.cycle(nearest("palette", [None]))
+    colors = [own_colors.get(name) or next(turns) for name in names]
+    if None in colors:
+        return None
+    labeled = names if definition.get("labels_all") else definition.get("labeled", [])
+    is_labeled = [name in labeled for name in names]
+    rows = [row["values"] for row in data["series"]]
+    background = nearest("background", "#ffffff")
+    return Chart(title, definition["kind"], background, names, colors, is_labeled, rows)
+
+
+def survey(pages):
+    """Returns the checked charts, the titles of what's unchecked, and the locked categories."""
+    checked, unchecked, locked = [], [], set()
+    lists = [page for path, page in pages.items() if re.fullmatch(r"/dashboards(\?.*)?", path)]
+    for name in dict.fromkeys(name for page in lists for name in page["dashboards"]):
+        dashboard = pages.get(f"/dashboards/{name}")
+        if dashboard is None:
+            unchecked.append(name)
+            continue
+        for owner in [dashboard, *dashboard["charts"]]:
+            for style in filter(None, lineage(pages, owner)):
+                locked.update(style.get("locked", []))
+        ids = {definition.get("id") for definition in dashboard["charts"]} - {None}
+        if len(ids) < len(dashboard["charts"]) or not is_readable(dashboard.get("style", {})):
+            unchecked.append(name)
+            continue
+        for definition in dashboard["charts"]:
+            title = f"{name} > {definition['id']}"
+            styles = lineage(pages, definition) + lineage(pages, dashboard)
+            if chart := draw(pages, title, definition, styles):
+                checked.append(chart)
+            else:
+                unchecked.append(title)
+    return checked, unchecked, locked

@@ -1,0 +1,110 @@
+#!/usr/bin/env python3
+# Judges the built program on small worlds that have every kind of chart, style and breakage.
+# An argument can raise the number of worlds.
+import collections
+import random
+import sys
+
+import judge
+import model
+
+world_count = int(sys.argv[1]) if sys.argv[1:] else 300
+categories = [f"c{n}" for n in range(24)]
+themes = [f"t{n}" for n in range(6)]
+
+
+def shade_of(color, spread):
+    channels = [c + rng.randint(-spread, spread) for c in bytes.fromhex(color[1:])]
+    return "#" + bytes(min(max(c, 0), 255) for c in channels).hex()
+
+
+def make_hues(tolerance):
+    """Has shades on both sides of the tolerance, but none so near it that rounding would decide."""
+    bases = [shade_of("#808080", 127) for _ in range(5)] + rng.sample(judge.okabe_ito, 2)
+    hues = ["#ffffff", *judge.okabe_ito]
+    for hue in ["#101010", *bases, *(shade_of(base, 25) for base in bases * 2 + ["#101010"])]:
+        if all(abs(model.distance(hue, other) - tolerance) > 0.05 for other in hues):
+            hues.append(hue)
+    return hues
+
+
+def sometimes(**fields):
+    """Each field is a pair of its chance and its value."""
+    return {name: value for name, (chance, value) in fields.items() if rng.random() < chance}
+
+
+def make_style(hues, parents):
+    style = sometimes(
+        extends=(0.7, rng.choice(parents) if parents else None),
+        palette=(0.5, rng.choices(hues, k=rng.randint(0, 6))),
+        colors=(0.4, {name: rng.choice(hues) for name in rng.sample(categories, 4)}),
+        locked=(0.15, rng.choices(categories, k=2)),
+        background=(0.3, rng.choice(["#101010", *rng.sample(hues, 1)])),
+    )
+    breakage = sometimes(extends=(0.03, rng.choice([*themes, "gone"])), palette=(0.03, ["gren"]))
+    return style | breakage
+
+
+def make_series():
+    width = rng.randint(0, 6)
+    values = rng.choice([[None, -2, -1, 0, 0, 1, 2, 3], [1, 2, 3], range(-20, 100)])
+    names = rng.sample(categories, rng.randint(0, 8))
+    return [{"category": name, "values": rng.choices(values, k=width)} for name in names]
+
+
+def make_chart(number, query, hues):
+    return sometimes(
+        id=(0.99, str(number) if rng.random() < 0.98 else "0"),
+        kind=(0.98, rng.choice(model.kinds * 10 + ["heatmap"])),
+        query=(0.95, query),
+        style=(0.5, make_style(hues, themes)),
+        labeled=(0.4, rng.sample(categories, 12)),
+        labels_all=(0.2, rng.random() < 0.7),
+    )
+
+
+def make_pages(hues):
+    names = ["plain", *(f"d{n}" for n in range(rng.randint(0, 5)))]
+    pages = {
+        "/dashboards": {"dashboards": names[:3], "next": "2"},
+        "/dashboards?cursor=2": {"dashboards": names[2:]},
+    }
+    for at, theme in enumerate(themes):
+        pages[f"/themes/{theme}"] = make_style(hues, themes[:at])
+    for name in names[1:]:
+        charts = [make_chart(n, f"{name}&{n}", hues) for n in range(rng.randint(0, 6))]
+        pages |= {
+            f"/series?query={name}&{n}": {"series": make_series()}
+            for n in range(len(charts))
+            if rng.random() < 0.95
+        }
+        if rng.random() < 0.95:
+            pages[f"/dashboards/{name}"] = {"style": make_style(hues, themes), "charts": charts}
+
+    # One chart can always be checked, or no overrides would be saved.
+    chart = {"id": "0", "kind": "line", "query": "plain"}
+    pages["/dashboards/plain"] = {"style": {"palette": rng.sample(hues, 3)}, "charts": [chart]}
+    pages["/series?query=plain"] = {"series": make_series()}
+    return pages
+
+
+seen = collections.Counter()
+for seed in range(world_count):
+    print(f"world {seed}: ", end="")
+    rng = random.Random(seed)
+    tolerance = rng.choice([None, None, 0, 3, 10])
+    hues = make_hues(5 if tolerance is None else tolerance)
+    table = [rng.sample(hues, 2) for _ in range(rng.randint(0, 20))]
+    offered = rng.choice([None, rng.sample(hues, 1), rng.sample(hues, 5)])
+    plan, problems = judge.check(make_pages(hues), table, tolerance, offered)
+
+    seen.update(key for key in plan if plan[key])
+    seen.update((problem.chart.kind, problem.cause == "legend") for problem in problems)
+    seen["complete"] += not plan["unchecked"]
+    seen["defaults"] += tolerance is None and offered is None and bool(plan["colors"])
+    seen["dark"] += any(p.chart.background == "#101010" for p in problems)
+
+# A generator that stopped making one of these would leave it untested.
+wanted = ["colors", "patterns", "labels", "unchecked", "complete", "defaults", "dark"]
+wanted += [(kind, is_legend) for kind in model.kinds for is_legend in (False, True)]
+assert all(seen[each] for each in wanted), seen

@@ -106,14 +106,18 @@ fn choose_colors(charts: [Chart], problems: [Problem], limits: Limits) -> Map<Te
   claim every category, _ in result { not limits.locked.has(category) }
   claim every chart in charts { stands_out(result, chart, limits.vision) }
 
-  var plan = Plan {}
-  triage.settle(problems, (category, _) => {
+  var plan = Plan {}, queue = triage.Queue(problems)
+  while queue.next() is some(category) {
     // Whichever category triage offers, and in whatever order, both rules still hold.
     invariant every name, _ in plan.colors { not limits.locked.has(name) }
     invariant every chart in charts { stands_out(plan.colors, chart, limits.vision) }
 
-    plan.recolor(category, charts, limits)
-  })
+    if plan.recolor(category, charts, limits) {
+      queue.settle(category)
+    } else {
+      queue.refuse(category)
+    }
+  }
 
   plan.colors
 }
@@ -159,15 +163,21 @@ fn Plan.fits(self, category: Str, color: Color, chart: Chart, vision: Vision) ->
 
 // A pattern leaves the color as it is, so a locked category can have one.
 fn choose_patterns(problems: [Problem]) -> Map<Text, Pattern> {
-  var patterns = Map<Text, Pattern>()
-  triage.settle(problems, (category, rivals) => {
-    free = Pattern.all.first_where(pattern => rivals.all(rival => patterns.get(rival) != pattern))
-      else return false
-    patterns[category] = free
-    true
-  })
+  var patterns = Map<Text, Pattern>(), queue = triage.Queue(problems)
+  while queue.next() is some(category) {
+    if free_pattern(patterns, queue.rivals[category]) is some(free) {
+      patterns[category] = free
+      queue.settle(category)
+    } else {
+      queue.refuse(category)
+    }
+  }
 
   patterns
+}
+
+fn free_pattern(patterns: Map<Text, Pattern>, rivals: [Text]) -> Pattern? {
+  Pattern.all.first_where(pattern => rivals.all(rival => patterns.get(rival) != pattern))
 }
 
 // One label solves a problem with the legend, so it goes to the category that has more unsolved

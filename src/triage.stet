@@ -2,60 +2,57 @@
 // fewest is vertex cover, which is too slow, so this is greedy.
 import ./problems { Problem }
 
-// `rivals` has the other category of each problem that this one is in.
-type Candidate { rivals: List<Text> = [], open_problems: Size = 0, is_refused: Bool = false }
-
-// Offers `change` the category with the most open problems, along with its rivals, until none is
-// left. `change` returns whether it settled all of that category's problems. A category that it
-// refused is offered again after other changes, which may have made room.
-pub fn settle(problems: [Problem], change: fn(Str, [Text]) -> Bool) {
-  var candidates = candidates_in(problems), has_progressed = true
-  while has_progressed {
-    has_progressed = false
-    for _, edit candidate in candidates { candidate.is_refused = false }
-    while busiest(candidates) is some(category) {
-      if change(category, candidates[category].rivals) {
-        close_problems(edit candidates, category)
-        has_progressed = true
-      } else {
-        candidates[category].is_refused = true
-      }
-    }
-  }
+// Offers the category with the most open problems, until none is left. The caller then settles all
+// of that category's problems, or refuses it. A category that was refused is offered again after
+// other changes, which may have made room.
+pub type Queue {
+  pub readonly rivals: Map<Text, List<Text>>,  // the other category of each problem that one is in
+  pub readonly settled: Set<Text> = Set(),
+  open_problems: Map<Text, Int>,
+  refused: Set<Text> = Set(),    // in this round
+  has_progressed: Bool = false,  // in this round
 }
 
-fn candidates_in(problems: [Problem]) -> Map<Text, Candidate> {
-  var candidates = Map<Text, Candidate>()
+pub fn Queue.new(problems: [Problem]) -> Queue {
+  var rivals = Map<Text, List<Text>>(), open_problems = Map<Text, Int>()
   for problem in problems {
-    for (own, rival) in [(problem.first, problem.second), (problem.second, problem.first)] {
-      edit candidate = candidates.get_or_insert(own.category, Candidate {})
-      candidate.rivals.push(rival.category)
-      candidate.open_problems += 1
-    }
+    rivals.get_or_insert(problem.first.category, []).push(problem.second.category)
+    rivals.get_or_insert(problem.second.category, []).push(problem.first.category)
+    open_problems.increment(problem.first.category)
+    open_problems.increment(problem.second.category)
   }
 
-  candidates
+  Queue { rivals, open_problems }
+}
+
+pub fn Queue.next(edit self) -> Text? {
+  if @busiest() is some(category) { return category }
+  if not @has_progressed { return none }
+  @has_progressed = false
+  @refused = Set()
+  @busiest()
+}
+
+pub fn Queue.refuse(edit self, category: Str) { @refused.add(category) }
+
+pub fn Queue.settle(edit self, category: Str) {
+  @has_progressed = true
+  @settled.add(category)
+  @open_problems[category] = 0
+  for rival in @rivals[category] {
+    if not @settled.has(rival) { @open_problems[rival] -= 1 }
+  }
 }
 
 // A tie goes to the category that the problems name first.
-fn busiest(candidates: Map<Text, Candidate>) -> Text? {
+fn Queue.busiest(self) -> Text? {
   var best: Text? = none, most = 0
-  for category, candidate in candidates {
-    if candidate.open_problems > most and not candidate.is_refused {
+  for category, count in @open_problems {
+    if count > most and not @refused.has(category) {
       best = category
-      most = candidate.open_problems
+      most = count
     }
   }
 
   best
-}
-
-fn close_problems(edit candidates: Map<Text, Candidate>, category: Str) {
-  candidates[category].open_problems = 0
-  for name in copy candidates[category].rivals {
-    edit rival = candidates[name]
-
-    // A rival with none left was settled earlier, which closed this problem too.
-    if rival.open_problems > 0 { rival.open_problems -= 1 }
-  }
 }

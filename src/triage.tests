@@ -7,15 +7,23 @@ fn problems_of(pairs: Str) -> List<Problem> {
   })
 }
 
-fn changed(pairs: Str, refused: Str) -> Text {
-  var names = ""
-  settle(problems_of(pairs), (category, _) => {
-    if refused.contains(category) { return false }
-    names += category
-    true
-  })
+// The categories that get settled, in order. `accepts` sees the ones so far, and the one on offer.
+fn settled(pairs: Str, accepts: fn(Str, Str) -> Bool) -> Text {
+  var names = "", queue = Queue(problems_of(pairs))
+  while queue.next() is some(category) {
+    if accepts(names, category) {
+      names += category
+      queue.settle(category)
+    } else {
+      queue.refuse(category)
+    }
+  }
 
   names
+}
+
+fn changed(pairs: Str, refused: Str) -> Text {
+  settled(pairs, (_, category) => not refused.contains(category))
 }
 
 test changed {
@@ -28,12 +36,5 @@ test changed {
 }
 
 test "a refused category is offered again after another has changed" {
-  var names = ""
-  settle(problems_of("AB AB CD"), (category, _) => {
-    if category != "C" and not names.contains("C") { return false }
-    names += category
-    true
-  })
-
-  expect names == "CA"
+  expect settled("AB AB CD", (names, category) => category == "C" or names.contains("C")) == "CA"
 }

@@ -36,6 +36,10 @@ pub fn Plan.solves(self, problem: Problem, vision: Vision) -> Bool {
 
 // Tries colors, then patterns for what still crosses or touches, and then labels.
 pub fn propose(charts: [Chart], problems: [Problem], limits: Limits) -> Plan {
+  proved require every problem in problems {
+    any chart in charts { problem.is_in(chart) }
+  }
+
   // **Locked colors stay.**
   claim every category, _ in result.colors { not limits.locked.has(category) }
 
@@ -48,9 +52,30 @@ pub fn propose(charts: [Chart], problems: [Problem], limits: Limits) -> Plan {
   // **Every problem gets help.**
   claim every problem in problems { is_helped(result, problem, limits.vision) }
 
+  // **The palette comes first.** Two colors are left alike only if neither can be replaced.
+  claim every problem in problems {
+    if colors_are_alike(result.colors, problem, limits.vision) {
+      not could_recolor(result.colors, problem.first.category, charts, limits)
+        and not could_recolor(result.colors, problem.second.category, charts, limits)
+    }
+  }
+
+  // **A new color is one that was offered,** for a category that had a problem.
+  claim every category, color in result.colors {
+    limits.palette.has(color) and problems.any(problem => problem.involves(category))
+  }
+
   colors = choose_colors(charts, problems, limits)
   prove every chart in charts { adds_no_confusion(colors, chart, limits.vision) } by {
     standing_out_is_harmless(colors, chart, limits.vision)
+  }
+
+  prove every problem in problems {
+    if colors_are_alike(colors, problem, limits.vision) {
+      not colors.has(problem.first.category) and not colors.has(problem.second.category)
+    }
+  } by {
+    one_new_color_is_enough(colors, problem, charts, limits.vision)
   }
 
   var plan = Plan { colors }
@@ -64,6 +89,34 @@ pub fn propose(charts: [Chart], problems: [Problem], limits: Limits) -> Plan {
 
 spec fn drawn_color(colors: Map<Text, Color>, series: Series) -> Color {
   colors.get(series.category) else series.color
+}
+
+spec fn colors_are_alike(colors: Map<Text, Color>, problem: Problem, vision: Vision) -> Bool {
+  vision.confuses(drawn_color(colors, problem.first), drawn_color(colors, problem.second))
+}
+
+spec fn could_recolor(
+  colors: Map<Text, Color>,
+  category: Text,
+  charts: [Chart],
+  limits: Limits,
+) -> Bool {
+  not limits.locked.has(category) and any new in limits.palette {
+    every chart in charts { would_stand_out(colors, category, new, chart, limits.vision) }
+  }
+}
+
+spec fn would_stand_out(
+  colors: Map<Text, Color>,
+  category: Text,
+  new: Color,
+  chart: Chart,
+  vision: Vision,
+) -> Bool {
+  (every series in chart.series { series.category != category })
+    or (not vision.confuses(new, chart.background) and every other in chart.series {
+      other.category == category or not vision.confuses(new, drawn_color(colors, other))
+    })
 }
 
 spec fn stands_out(colors: Map<Text, Color>, chart: Chart, vision: Vision) -> Bool {
@@ -105,12 +158,30 @@ spec fn is_helped(plan: Plan, problem: Problem, vision: Vision) -> Bool {
 fn choose_colors(charts: [Chart], problems: [Problem], limits: Limits) -> Map<Text, Color> {
   claim every category, _ in result { not limits.locked.has(category) }
   claim every chart in charts { stands_out(result, chart, limits.vision) }
+  claim every category, color in result {
+    limits.palette.has(color) and problems.any(problem => problem.involves(category))
+  }
+
+  claim every problem in problems {
+    result.has(problem.first.category)
+      or result.has(problem.second.category)
+      or not (could_recolor(result, problem.first.category, charts, limits)
+        or could_recolor(result, problem.second.category, charts, limits))
+  }
 
   var plan = Plan {}, queue = triage.Queue(problems)
   while queue.next() is some(category) {
-    // Whichever category triage offers, and in whatever order, both rules still hold.
+    // Whichever category triage offers, and in whatever order, these still hold.
     invariant every name, _ in plan.colors { not limits.locked.has(name) }
     invariant every chart in charts { stands_out(plan.colors, chart, limits.vision) }
+    invariant every name, color in plan.colors {
+      limits.palette.has(color) and problems.any(problem => problem.involves(name))
+    }
+
+    invariant every name: Text { queue.settled.has(name) == plan.colors.has(name) }
+    invariant every name: Text {
+      if queue.is_stuck(name) { not could_recolor(plan.colors, name, charts, limits) }
+    }
 
     if plan.recolor(category, charts, limits) {
       queue.settle(category)
@@ -129,6 +200,17 @@ fn Plan.recolor(edit self, category: Str, charts: [Chart], limits: Limits) -> Bo
     if stands_out(old @colors, chart, limits.vision) { stands_out(@colors, chart, limits.vision) }
   }
 
+  claim result == could_recolor(old @colors, category, charts, limits)
+  claim if result {
+    @colors.get(category) is some(new) and limits.palette.has(new)
+  } else {
+    identical(@colors, old @colors)
+  }
+
+  claim every other: Text {
+    other == category or @colors.get(other) == (old @colors).get(other)
+  }
+
   if limits.locked.has(category) { return false }
   color = @best_color(category, charts, limits) else return false
   @colors[category] = color
@@ -140,6 +222,13 @@ fn Plan.recolor(edit self, category: Str, charts: [Chart], limits: Limits) -> Bo
 fn Plan.best_color(self, category: Str, charts: [Chart], limits: Limits) -> Color? {
   claim if result is some(color) {
     every chart in charts { @fits(category, color, chart, limits.vision) }
+  }
+
+  claim if result is some(color) { limits.palette.has(color) }
+  claim if result is none {
+    every color in limits.palette {
+      any chart in charts { not @fits(category, color, chart, limits.vision) }
+    }
   }
 
   wary = limits.vision.with_margin()
@@ -155,6 +244,8 @@ fn Plan.best_color(self, category: Str, charts: [Chart], limits: Limits) -> Colo
 
 // Every other series counts, even one that this doesn't touch today, since tomorrow's data may.
 fn Plan.fits(self, category: Str, color: Color, chart: Chart, vision: Vision) -> Bool {
+  claim result == would_stand_out(@colors, category, color, chart, vision)
+
   if not chart.series.any(series => series.category == category) { return true }
   not vision.confuses(color, chart.background) and chart.series.all(other => {
     other.category == category or not vision.confuses(color, @color_of(other))
@@ -220,4 +311,17 @@ fn Plan.label(edit self, series: Series) {
 proof fn standing_out_is_harmless(colors: Map<Text, Color>, chart: Chart, vision: Vision) {
   require stands_out(colors, chart, vision)
   claim adds_no_confusion(colors, chart, vision)
+}
+
+proof fn one_new_color_is_enough(
+  colors: Map<Text, Color>,
+  problem: Problem,
+  charts: [Chart],
+  vision: Vision,
+) {
+  require any chart in charts { problem.is_in(chart) }
+  require every chart in charts { stands_out(colors, chart, vision) }
+  claim if colors.has(problem.first.category) or colors.has(problem.second.category) {
+    not colors_are_alike(colors, problem, vision)
+  }
 }

@@ -9,6 +9,20 @@ pub type Cause = crossing | touching | legend
 // `contacts` is the number of positions at which the two cross or touch.
 pub data Problem { place: Place, first: Series, second: Series, cause: Cause, contacts: Size }
 
+pub spec fn Problem.is_between(self, one: Text, other: Text) -> Bool {
+  (@first.category == one and @second.category == other)
+    or (@first.category == other and @second.category == one)
+}
+
+pub spec fn Problem.involves(self, category: Text) -> Bool {
+  @first.category == category or @second.category == category
+}
+
+// Whether it's between two categories that are drawn together in this chart.
+pub spec fn Problem.is_in(self, chart: Chart) -> Bool {
+  @first.category != @second.category and chart.series.has(@first) and chart.series.has(@second)
+}
+
 // If either series is labeled, she can work out the other from the legend.
 fn cause_between(kind: shapes.Kind, first: Series, second: Series, contacts: Size) -> Cause? {
   if contacts > 0 {
@@ -82,9 +96,10 @@ pub fn find(chart: Chart, rows: [Values], vision: Vision) -> List<Problem> {
   // **Each problem is real,** and has the right place, cause and number of contacts.
   claim every problem in result { is_real(problem, chart, rows, vision) }
 
-  // **No pair is listed twice.**
+  // **No pair is listed twice,** and no category is paired with itself.
   claim if chart.series.all_distinct(series => series.category) {
     result.all_distinct(problem => (problem.first.category, problem.second.category))
+      and every problem in result { problem.is_in(chart) }
   }
 
   var problems = List<Problem>()

@@ -41,6 +41,9 @@ pub fn conduct(catalog: Catalog, data_api: web.Client, vision: Vision) -> Survey
   }
 
   claim problems.is_ranked(result.problems)
+  claim every problem in result.problems {
+    any chart in result.checked { problem.is_in(chart) }
+  }
 
   findings = examine_all(catalog.definitions, data_api, vision)
   var survey = Survey { checked: [], problems: [], unchecked: catalog.unchecked }
@@ -73,6 +76,7 @@ fn examine_all(definitions: [Definition], data_api: web.Client, vision: Vision) 
     result[at].is_at(definition.place.dashboard, definition.place.chart)
   }
 
+  claim every finding in result { finding.is_consistent() }
   claim every examine(_, _, _) returned finding { result.has(finding) }
   claim every finding in result {
     any examine(_, _, _) returned found { found == finding }
@@ -81,6 +85,14 @@ fn examine_all(definitions: [Definition], data_api: web.Client, vision: Vision) 
   tasks.map(definitions, max_tasks: max_calls_at_once, definition => {
     examine(definition, data_api, vision)
   })
+}
+
+spec fn Finding.is_consistent(self) -> Bool {
+  if self is :checked(chart, found) {
+    every problem in found { problem.is_in(chart) }
+  } else {
+    true
+  }
 }
 
 spec fn Finding.has_problem(self, problem: Problem) -> Bool {
@@ -127,6 +139,7 @@ fn Survey.record(edit self, take finding: Finding) {
 fn examine(definition: Definition, data_api: web.Client, vision: Vision) -> Finding {
   // **No chart is checked without its data.**
   claim if result is :checked(_, _) { data_server.fetch_table returned _ }
+  claim result.is_consistent()
   claim result.is_at(definition.place.dashboard, definition.place.chart)
 
   // **A chart is judged by its own data,** whenever that arrives and has colors.

@@ -12,10 +12,59 @@ pub type Queue {
   refused: Set<Text> = Set(),    // in this round
   has_progressed: Bool = false,  // in this round
 }
+  claim are_mutual(@rivals)
+  claim every category: Text { @open_problems.has(category) == @rivals.has(category) }
+  claim every category, count in @open_problems {
+    count == if @settled.has(category) { 0 } else { count_open(@rivals, @settled, category) }
+  }
+
+spec fn rivals_of(rivals: Map<Text, List<Text>>, category: Text) -> [Text] {
+  rivals.get(category) else []
+}
+
+spec fn are_mutual(rivals: Map<Text, List<Text>>) -> Bool {
+  every one: Text {
+    every other: Text {
+      rivals_of(rivals, one).count_of(other) == rivals_of(rivals, other).count_of(one)
+    }
+  }
+}
+
+spec fn count_open(rivals: Map<Text, List<Text>>, settled: Set<Text>, category: Text) -> Int {
+  rivals_of(rivals, category).count(rival => not settled.has(rival))
+}
+
+pub spec fn Queue.are_rivals(self, one: Text, other: Text) -> Bool {
+  rivals_of(@rivals, one).has(other)
+}
+
+// Whether a category was refused, and nothing has been settled since.
+pub spec fn Queue.is_stuck(self, category: Text) -> Bool {
+  @refused.has(category) and not @has_progressed
+}
 
 pub fn Queue.new(problems: [Problem]) -> Queue {
+  claim every one: Text {
+    every other: Text {
+      result.are_rivals(one, other) == problems.any(problem => problem.is_between(one, other))
+    }
+  }
+
+  claim every category: Text {
+    not result.settled.has(category) and not result.is_stuck(category)
+  }
+
   var rivals = Map<Text, List<Text>>(), open_problems = Map<Text, Int>()
-  for problem in problems {
+  for at, problem in problems {
+    invariant are_mutual(rivals)
+    invariant every category: Text { open_problems.has(category) == rivals.has(category) }
+    invariant every category, count in open_problems { count == rivals_of(rivals, category).size }
+    invariant every one: Text {
+      every other: Text {
+        rivals_of(rivals, one).has(other) == problems[..at].any(done => done.is_between(one, other))
+      }
+    }
+
     rivals.get_or_insert(problem.first.category, []).push(problem.second.category)
     rivals.get_or_insert(problem.second.category, []).push(problem.first.category)
     open_problems.increment(problem.first.category)
@@ -26,6 +75,26 @@ pub fn Queue.new(problems: [Problem]) -> Queue {
 }
 
 pub fn Queue.next(edit self) -> Text? {
+  claim identical(@rivals, old @rivals) and identical(@settled, old @settled)
+  claim every category: Text {
+    if @is_stuck(category) { (old self).is_stuck(category) }
+  }
+
+  // It offers only a category that has an open problem.
+  claim if result is some(category) {
+    not @settled.has(category)
+      and rivals_of(@rivals, category).any(rival => not @settled.has(rival))
+  }
+
+  // **It doesn't give up early.** A problem is left open only if both its categories are stuck.
+  claim if result is none {
+    every one: Text {
+      every other: Text {
+        if @are_rivals(one, other) { @settled.has(one) or @settled.has(other) or @is_stuck(one) }
+      }
+    }
+  }
+
   if @busiest() is some(category) { return category }
   if not @has_progressed { return none }
   @has_progressed = false
@@ -33,19 +102,54 @@ pub fn Queue.next(edit self) -> Text? {
   @busiest()
 }
 
-pub fn Queue.refuse(edit self, category: Str) { @refused.add(category) }
+pub fn Queue.refuse(edit self, category: Str) {
+  claim identical(@rivals, old @rivals) and identical(@settled, old @settled)
+  claim every other: Text {
+    if @is_stuck(other) { other == category or (old self).is_stuck(other) }
+  }
+
+  @refused.add(category)
+}
 
 pub fn Queue.settle(edit self, category: Str) {
+  proved require @rivals.has(category) and not @settled.has(category)
+  claim identical(@rivals, old @rivals)
+  claim every other: Text {
+    not @is_stuck(other) and @settled.has(other) == (other == category or (old @settled).has(other))
+  }
+
   @has_progressed = true
   @settled.add(category)
   @open_problems[category] = 0
-  for rival in @rivals[category] {
+  for at, rival in @rivals[category] {
+    invariant every name: Text { @open_problems.has(name) == @rivals.has(name) }
+    invariant every name, count in @open_problems {
+      count
+        == if @settled.has(name) {
+          0
+        } else {
+          count_open(@rivals, old @settled, name) - @rivals[category][..at].count_of(name)
+        }
+    }
+
     if not @settled.has(rival) { @open_problems[rival] -= 1 }
+  }
+
+  prove every name, _ in @open_problems {
+    count_open(@rivals, @settled, name)
+      == count_open(@rivals, old @settled, name) - rivals_of(@rivals, name).count_of(category)
+  } by {
+    settling_closes(rivals_of(@rivals, name), old @settled, @settled, category)
   }
 }
 
 // A tie goes to the category that the problems name first.
 fn Queue.busiest(self) -> Text? {
+  claim if result is some(category) { @open_problems.get(category) is some(count) and count > 0 }
+  claim if result is none {
+    every category, count in @open_problems { count <= 0 or @refused.has(category) }
+  }
+
   var best: Text? = none, most = 0
   for category, count in @open_problems {
     if count > most and not @refused.has(category) {
@@ -55,4 +159,11 @@ fn Queue.busiest(self) -> Text? {
   }
 
   best
+}
+
+proof fn settling_closes(rivals: [Text], before: Set<Text>, after: Set<Text>, category: Text) {
+  require not before.has(category)
+  require every name: Text { after.has(name) == (name == category or before.has(name)) }
+  claim rivals.count(rival => not after.has(rival))
+    == rivals.count(rival => not before.has(rival)) - rivals.count_of(category)
 }

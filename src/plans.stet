@@ -29,6 +29,8 @@ fn Plan.is_labeled(self, series: Series) -> Bool {
 // A label says which series is which, but doesn't help her follow one through a crossing or find
 // the border between two areas.
 pub fn Plan.solves(self, problem: Problem, vision: Vision) -> Bool {
+  claim result == is_fixed(self, problem, vision)
+
   not vision.confuses(@color_of(problem.first), @color_of(problem.second))
     or @patterns.get(problem.first.category) != @patterns.get(problem.second.category)
     or (problem.cause is :legend and (@is_labeled(problem.first) or @is_labeled(problem.second)))
@@ -63,6 +65,29 @@ pub fn propose(charts: [Chart], problems: [Problem], limits: Limits) -> Plan {
   // **A new color is one that was offered,** for a category that had a problem.
   claim every category, color in result.colors {
     limits.palette.has(color) and problems.any(problem => problem.involves(category))
+  }
+
+  // **Patterns come next.** Two series in contact are left alike only if both have run out of them.
+  claim every problem in problems {
+    if problem.cause is not :legend and looks_alike(result, problem, limits.vision) {
+      is_out_of_patterns(result.patterns, problem.first.category, problems)
+        and is_out_of_patterns(result.patterns, problem.second.category, problems)
+    }
+  }
+
+  // **A pattern or a label is only for a problem that's still there.**
+  claim every category, _ in result.patterns {
+    any problem in problems {
+      problem.involves(category)
+        and problem.cause is not :legend
+        and colors_are_alike(result.colors, problem, limits.vision)
+    }
+  }
+
+  claim every category in result.labels {
+    any problem in problems {
+      problem.involves(category) and looks_alike(result, problem, limits.vision)
+    }
   }
 
   colors = choose_colors(charts, problems, limits)
@@ -140,19 +165,39 @@ spec fn adds_no_confusion(colors: Map<Text, Color>, chart: Chart, vision: Vision
   }
 }
 
+spec fn looks_alike(plan: Plan, problem: Problem, vision: Vision) -> Bool {
+  colors_are_alike(plan.colors, problem, vision)
+    and plan.patterns.get(problem.first.category) == plan.patterns.get(problem.second.category)
+}
+
+spec fn is_named(plan: Plan, series: Series) -> Bool {
+  series.is_labeled or plan.labels.has(series.category)
+}
+
+pub spec fn is_fixed(plan: Plan, problem: Problem, vision: Vision) -> Bool {
+  not looks_alike(plan, problem, vision)
+    or (problem.cause is :legend
+      and (is_named(plan, problem.first) or is_named(plan, problem.second)))
+}
+
 spec fn is_helped(plan: Plan, problem: Problem, vision: Vision) -> Bool {
-  first_is_named = problem.first.is_labeled or plan.labels.has(problem.first.category)
-  second_is_named = problem.second.is_labeled or plan.labels.has(problem.second.category)
-  not vision.confuses(
-    drawn_color(plan.colors, problem.first),
-    drawn_color(plan.colors, problem.second),
-  )
-    or plan.patterns.get(problem.first.category) != plan.patterns.get(problem.second.category)
-    or if problem.cause is :legend {
-      first_is_named or second_is_named
-    } else {
-      first_is_named and second_is_named
+  is_fixed(plan, problem, vision)
+    or (is_named(plan, problem.first) and is_named(plan, problem.second))
+}
+
+// Whether each pattern is taken by a category that this one crosses or touches.
+spec fn is_out_of_patterns(
+  patterns: Map<Text, Pattern>,
+  category: Text,
+  problems: [Problem],
+) -> Bool {
+  every pattern in Pattern.all {
+    any problem in problems {
+      problem.cause is not :legend
+        and problem.involves(category)
+        and patterns.get(problem.rival_of(category)) == pattern
     }
+  }
 }
 
 fn choose_colors(charts: [Chart], problems: [Problem], limits: Limits) -> Map<Text, Color> {
@@ -254,9 +299,38 @@ fn Plan.fits(self, category: Str, color: Color, chart: Chart, vision: Vision) ->
 
 // A pattern leaves the color as it is, so a locked category can have one.
 fn choose_patterns(problems: [Problem]) -> Map<Text, Pattern> {
+  proved require every problem in problems {
+    problem.cause is not :legend and problem.first.category != problem.second.category
+  }
+
+  claim every category, _ in result { problems.any(problem => problem.involves(category)) }
+  claim every problem in problems {
+    if result.get(problem.first.category) == result.get(problem.second.category) {
+      is_out_of_patterns(result, problem.first.category, problems)
+        and is_out_of_patterns(result, problem.second.category, problems)
+    }
+  }
+
   var patterns = Map<Text, Pattern>(), queue = triage.Queue(problems)
   while queue.next() is some(category) {
+    invariant every name: Text { queue.settled.has(name) == patterns.has(name) }
+    invariant every name, _ in patterns { problems.any(problem => problem.involves(name)) }
+    invariant every problem in problems {
+      patterns.get(problem.first.category) is none
+        or patterns.get(problem.first.category) != patterns.get(problem.second.category)
+    }
+
+    invariant every name: Text {
+      if queue.is_stuck(name) { is_out_of_patterns(patterns, name, problems) }
+    }
+
     if free_pattern(patterns, queue.rivals[category]) is some(free) {
+      prove every problem in problems {
+        if problem.involves(category) { patterns.get(problem.rival_of(category)) != free }
+      } by {
+        prove queue.are_rivals(category, problem.rival_of(category))
+      }
+
       patterns[category] = free
       queue.settle(category)
     } else {
@@ -274,8 +348,13 @@ fn free_pattern(patterns: Map<Text, Pattern>, rivals: [Text]) -> Pattern? {
 // One label solves a problem with the legend, so it goes to the category that has more unsolved
 // problems. Two series in contact both get one, which is all that's left to do for them.
 fn Plan.add_labels(edit self, problems: [Problem], vision: Vision) {
-  claim identical(@colors, old @colors)
+  claim identical(@colors, old @colors) and identical(@patterns, old @patterns)
   claim every problem in problems { is_helped(self, problem, vision) }
+  claim every category in @labels {
+    (old @labels).has(category) or any problem in problems {
+      problem.involves(category) and looks_alike(self, problem, vision)
+    }
+  }
 
   unsolved = @count_unsolved(problems, vision)
   for at, problem in problems {

@@ -7,11 +7,6 @@ import ./surveys { Survey }
 import ./vision { Vision }
 
 pub fn render(survey: Survey, plan: Plan, vision: Vision) -> Text {
-  var ranked = List<Text>()
-  for at, problem in survey.problems {
-    ranked.push("{at + 1}. {describe(problem)} {outcome(problem, plan, vision)}")
-  }
-
   replacements = plan.colors.map((category, color) => "- {category}: the color {color}")
     + plan.patterns.map((category, pattern) => "- {category}: the pattern {pattern.name}")
     + plan.labels.map(category => "- {category}: a label")
@@ -19,7 +14,7 @@ pub fn render(survey: Survey, plan: Plan, vision: Vision) -> Text {
 
   "{headline(survey)}\n"
     + section("Unchecked", unchecked)
-    + section("Problems, worst first", ranked)
+    + section("Problems, worst first", problem_lines(survey.problems, plan, vision))
     + section("Replacements", replacements)
 }
 
@@ -35,6 +30,19 @@ fn section(heading: Str, lines: [Text]) -> Text {
   var text = "\n{heading}\n"
   for line in lines { text += "{printf.replace_control_chars(line)}\n" }
   text
+}
+
+fn problem_lines(problems: [Problem], plan: Plan, vision: Vision) -> List<Text> {
+  claim result.size == problems.size
+
+  // **A problem is called fixed just if it is.**
+  claim every at, problem in problems {
+    result[at].ends_with("Fixed.") == plans.is_fixed(plan, problem, vision)
+  }
+
+  List.filled_by(problems.size, at => {
+    "{at + 1}. {describe(problems[at])} {outcome(problems[at], plan, vision)}"
+  })
 }
 
 fn describe(problem: Problem) -> Text {

@@ -79,6 +79,46 @@ fn read_vision(options: Options) -> vision.Vision {
 }
 
 fn run(options: Options) -> Exit {
+  // **What's saved keeps the chart server's locks, and lists each of its charts.**
+  claim before overrides.render(survey, plan) {
+    any chart_server.fetch_catalog(_) returned catalog {
+      (every category, _ in plan.colors { not catalog.locked.has(category) })
+        and survey.accounts_for(catalog)
+    }
+  }
+
+  // **What's saved is safe for her,** by her own table, and helps with every problem.
+  claim before overrides.render(survey, plan) {
+    any read_vision(_) returned analyst {
+      (every chart in survey.checked { plans.adds_no_confusion(plan.colors, chart, analyst) })
+        and every problem in survey.problems { plans.is_helped(plan, problem, analyst) }
+    }
+  }
+
+  claim before io.save(_, contents, _) {
+    any overrides.render(_, _) returned text { text.bytes == contents }
+  }
+
+  // **The report is about the plan that was saved.**
+  claim before report.render(survey, plan, _) {
+    survey.checked.is_empty()
+      or (io.save returned _ and any overrides.render(saved_survey, saved_plan) returned _ {
+        identical(saved_survey, survey) and identical(saved_plan, plan)
+      })
+  }
+
+  // **An outage leaves her old overrides alone.**
+  claim before overrides.render(survey, _) {
+    survey.checked.size > 0 or survey.unchecked.is_empty()
+  }
+
+  // **Success means that nothing was left unchecked.**
+  claim if succeeds {
+    every surveys.conduct(_, _, _) returned survey {
+      (result is :complete) == survey.unchecked.is_empty()
+    }
+  }
+
   analyst = read_vision(options)
   (charts_api, data_api) = connect(options.timeout) catch e {
     fail Failure { exit: :bad_input, message: "{e}" }

@@ -183,6 +183,21 @@ test "bad input is refused before any call" {
   })
 }
 
+test "each server's address is required" {
+  (given, missing) = each(("CHARTS_URL", "DATA_URL"), ("DATA_URL", "CHARTS_URL"))
+  settings: [Str] = ["{given}={peer_address("charts")}"]
+  scenarios.run(
+    main,
+    autostart: false,
+    settings: settings,
+    files: [("table.csv", confusions)],
+    () => {
+      run = run_command(command)
+      expect run.exit_code == 2 and run.stderr.contains("{missing} isn't set")
+    },
+  )
+}
+
 test "the override file has each replacement once, and says where they apply" {
   with_servers(() => {
     Peers.remove_page("data share&year=2027")

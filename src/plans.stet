@@ -154,7 +154,7 @@ spec fn stands_out(colors: Map<Text, Color>, chart: Chart, vision: Vision) -> Bo
   }
 }
 
-spec fn adds_no_confusion(colors: Map<Text, Color>, chart: Chart, vision: Vision) -> Bool {
+pub spec fn adds_no_confusion(colors: Map<Text, Color>, chart: Chart, vision: Vision) -> Bool {
   every first in chart.series {
     every second in chart.series {
       if first.category != second.category
@@ -180,7 +180,7 @@ pub spec fn is_fixed(plan: Plan, problem: Problem, vision: Vision) -> Bool {
       and (is_named(plan, problem.first) or is_named(plan, problem.second)))
 }
 
-spec fn is_helped(plan: Plan, problem: Problem, vision: Vision) -> Bool {
+pub spec fn is_helped(plan: Plan, problem: Problem, vision: Vision) -> Bool {
   is_fixed(plan, problem, vision)
     or (is_named(plan, problem.first) and is_named(plan, problem.second))
 }

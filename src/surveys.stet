@@ -14,9 +14,17 @@ const max_calls_at_once = 8
 pub data Survey { checked: List<Chart>, problems: List<Problem>, unchecked: List<Unchecked> }
 
 // How often the survey has a chart, or a whole dashboard if `chart` is none.
-pub spec fn Survey.times_listed(self, dashboard: Text, chart: Text?) -> Int {
+spec fn Survey.times_listed(self, dashboard: Text, chart: Text?) -> Int {
   @checked.count(each => each.place.is_at(dashboard, chart))
     + @unchecked.count(each => each.is_at(dashboard, chart))
+}
+
+pub spec fn Survey.accounts_for(self, catalog: Catalog) -> Bool {
+  every dashboard: Text {
+    every chart: Text? {
+      @times_listed(dashboard, chart) == catalog.times_listed(dashboard, chart)
+    }
+  }
 }
 
 type Finding = checked(Chart, List<Problem>) | unchecked(Unchecked)
@@ -25,11 +33,7 @@ pub fn conduct(catalog: Catalog, data_api: web.Client, vision: Vision) -> Survey
   // **No chart goes missing.**
   claim result.checked.size + result.unchecked.size
     == catalog.definitions.size + catalog.unchecked.size
-  claim every dashboard: Text {
-    every chart: Text? {
-      result.times_listed(dashboard, chart) == catalog.times_listed(dashboard, chart)
-    }
-  }
+  claim result.accounts_for(catalog)
 
   // **What's unchecked stays so.**
   claim catalog.unchecked.is_prefix_of(result.unchecked)

@@ -13,6 +13,18 @@ type Side = above | below
 pub fn contacts(kind: Kind, rows: [Values], first: Size, second: Size) -> Size {
   require first < second < rows.size
 
+  // **Lines that have no contact never change places.**
+  claim if kind is :line and result == 0 {
+    every x in 1..rows[first].size { not changes_places(rows[first], rows[second], x) }
+  }
+
+  // **Neighbors touch** if both have a bar or a layer on the same side of the axis.
+  claim if kind is :stacked_area | :stacked_bar | :grouped_bar
+      and second == first + 1
+      and result == 0 {
+    every x in 0..rows[first].size { not are_on_one_side(rows[first], rows[second], x) }
+  }
+
   width = rows[first].size
   match kind {
     :line => count_positions(width, x => lines_meet(rows[first], rows[second], x))
@@ -28,7 +40,24 @@ pub fn contacts(kind: Kind, rows: [Values], first: Size, second: Size) -> Size {
   }
 }
 
+// Whether each line is level with the other or above it, at one end of the stretch that leads to x.
+spec fn changes_places(first: [F64?], second: [F64?], x: Int) -> Bool {
+  (first.get(x - 1), second.get(x - 1), first.get(x), second.get(x))
+      is (some(some(a)), some(some(b)), some(some(next_a)), some(some(next_b)))
+    and (a >= b or next_a >= next_b)
+    and (b >= a or next_b >= next_a)
+}
+
+spec fn are_on_one_side(first: [F64?], second: [F64?], x: Int) -> Bool {
+  (first.get(x), second.get(x)) is (some(some(a)), some(some(b)))
+    and ((a > 0.0 and b > 0.0) or (a < 0.0 and b < 0.0))
+}
+
 fn count_positions(width: Size, is_contact: fn(Size) -> Bool) -> Size {
+  claim if result == 0 {
+    every x in 0..width { not is_contact(x) }
+  }
+
   var count: Size = 0
   for x in 0..width {
     if is_contact(x) { count += 1 }

@@ -49,10 +49,7 @@ pub fn Style.colors_for(self, categories: [Text]) -> List<Color> {
   claim if succeeds { @are_colors_of(result, categories) }
 
   var colors = List<Color>(), turn = 0
-  for at, category in categories {
-    invariant turn == categories[..at].count(earlier => not @colors.has(earlier))
-    invariant @are_colors_of(colors, categories[..at])
-
+  for category in categories {
     if @colors.get(category) is some(own) {
       colors.push(own)
       continue

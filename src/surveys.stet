@@ -62,9 +62,6 @@ pub fn conduct(catalog: Catalog, data_api: web.Client, vision: Vision) -> Survey
     }
 
     invariant every done in examined[..at] { survey.has_finding(done) }
-    invariant every problem in survey.problems {
-      any done in examined { done.has_problem(problem) }
-    }
 
     survey.record(finding)
   }

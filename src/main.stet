@@ -11,6 +11,7 @@ import ./chart_server
 import ./color { Color, Tolerance }
 import ./overrides
 import ./plans
+import ./problems
 import ./report
 import ./surveys
 import ./vision
@@ -95,6 +96,16 @@ fn run(options: Options) -> Exit {
     }
   }
 
+  // **Problems are found, and called fixed, by her own table.**
+  claim before problems.find(_, _, used) {
+    any read_vision(_) returned analyst { used == analyst }
+  }
+
+  claim before report.render(_, _, used) {
+    any read_vision(_) returned analyst { used == analyst }
+  }
+
+  // **What's saved is what was rendered.**
   claim before io.save(_, contents, _) {
     any overrides.render(_, _) returned text { text.bytes == contents }
   }

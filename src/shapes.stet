@@ -40,7 +40,7 @@ pub fn contacts(kind: Kind, rows: [Values], first: Size, second: Size) -> Size {
   }
 }
 
-// Whether each line is level with the other or above it, at one end of the stretch that leads to x.
+// Whether both lines are drawn from x - 1 to x, and neither stays strictly above the other.
 spec fn changes_places(first: [F64?], second: [F64?], x: Int) -> Bool {
   (first.get(x - 1), second.get(x - 1), first.get(x), second.get(x))
       is (some(some(a)), some(some(b)), some(some(next_a)), some(some(next_b)))

@@ -8,6 +8,8 @@
   unknown, so the override file applies only to the charts that were checked, and names the rest.
 - **What about a shade that isn't in her table?** No table lists every color, so a color counts as
   one of the table's if it's very close to it. Any other color is taken to be one that she can see.
+- **What about a lock on a dashboard or theme that's unavailable?** It can't be seen, so that category
+  may be recolored in the charts that were checked. The one that has the lock is left unchecked.
 
 ## Rules that must always hold
 1. If I'd confuse two series that cross, touch or rely on the legend alone, it's on my list.
@@ -18,7 +20,8 @@
 6. A chart that couldn't be checked is marked unchecked, and never passed off as fine.
 
 ## Other rules
-- Crossing lines rank above touching areas, and those above legends. Then more contacts come first.
+- Crossing lines rank above touching areas, and those above legends. Then more contacts come first,
+  and ties keep the order of the charts.
 - Two series rely on the legend alone if neither is labeled. With one label, she can work out the other.
 - Lines that only meet count as crossing, and a line isn't drawn across a gap.
 - In a stack, a zero or a gap lets its neighbors touch, and the positive and negative stacks touch at
@@ -36,7 +39,7 @@
   patterns run out too, both series get a label, and the report says that the problem isn't fixed.
 - A chart is also unchecked if its kind is unknown, its definition, theme or data can't be read, or a
   series has no color. So is a whole dashboard that can't be read, or whose charts lack distinct ids.
-- Data can't be read if it has a NaN or an infinity, a repeated category, or series of different lengths.
+- Data can't be read if it has a NaN, an infinity, a repeated category, or series of unequal length.
 - An answer over 16 MiB, which is the HTTP client's own limit, counts as unavailable.
 - Each run replaces the override file. But if there were charts and none could be checked, the old
   file is kept.

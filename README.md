@@ -33,7 +33,7 @@ bearer token. The table is a CSV file with the columns `color` and `confused_wit
 |-|-|
 | `--out FILE` | Where to save the overrides. Required. |
 | `--color COLOR` | A color to offer as a replacement. Repeat it, best first. The default is Okabe and Ito's palette, without black. |
-| `--tolerance N` | How near two colors are to count as one, in Oklab, where black to white is 100. The default is 5, and 0 matches the table exactly. |
+| `--tolerance N` | How near two colors are to count as one, in Oklab, where black to white is 100. The default is 5, and 0 matches the table to within a hundredth. |
 | `--timeout TIME` | How long to wait for each answer. The default is 10s, and a call is tried up to three times. |
 
 It exits with 0 if every chart was checked, 1 if some weren't, 2 for bad input or settings, and 3 if
@@ -62,21 +62,60 @@ All calls are GETs for JSON, and example/pages.json has a sample of each. `?` ma
 - The chart's style comes first, then its themes, then the dashboard's style, and then its themes.
 
 ## What's proved
+These hold of any run that ends. That it ends, and doesn't panic, is only tested.
+
+**Locks**
+- No category is recolored if a lock on it was found in any of the chart server's answers, however
+  broken the rest of that answer is. Every theme that's found named in an answer is asked for too.
+  Finding the locks and the themes' names within one answer's JSON is only tested.
+
+**Charts**
+- Every dashboard on the pages that were read is asked for, and reading stops only at a last page.
+  Each of its charts is listed exactly once, as checked or unchecked. If the dashboard can't be read
+  or its charts can't be named, it's listed once as unchecked instead.
+- A chart is checked only with the answer to its own query. One with a usable definition is unchecked
+  only if that data is unavailable, or a series has no color. Which definitions, themes and data
+  count as usable is only tested.
+- Each series has its style's color for that category, or else its turn of the palette in the data's
+  order. Of two styles, the nearer wins. The order in which a chart's styles and themes are combined
+  is only tested.
+
+**Problems**
+- The list has every pair that she'd confuse and that's in contact or wholly unlabeled, and no other.
+  Each has the right chart, colors, cause and number of contacts, and a chart yields no pair twice.
+- Crossings come first, then touching areas, then legends, and more contacts before fewer.
+- Two lines are in contact if they change places between two neighboring points. So are consecutive
+  bars or layers on the same side of the axis. The rest of the geometry, which includes pies, layers
+  with nothing between them, and how many contacts there are, is only tested.
+- Each row of the table counts as confusable, in both directions, and so does a color with itself.
+  Which other shades count, and which don't, is only tested.
+
+**Replacements**
 - No replacement makes two series confusable that weren't, and a new color isn't confusable with any
   other series, or the background, in any checked chart.
-- The plan recolors no category that it's told is locked. Gathering the locks is only tested.
-- For each problem, the plan makes the two series differ in color or pattern, or else labels them: one
-  for a legend problem, and both if they cross or touch.
-- In a chart, every confusable pair that's in contact or wholly unlabeled is found, no pair of colors
-  that she can tell apart is, and ranking drops none. Working out the colors and contacts is only tested.
-- Each row of the table counts as confusable, in both directions, and so does a color with itself.
-  Which other shades count is only tested.
-- A chart is checked only if its data was fetched, and the checked and unchecked add up to all that
-  the chart server's answers yielded. Reading those answers is only tested.
+- For each problem, the two series end up different in color or pattern, or else labeled: one for a
+  legend problem, and both if they cross or touch.
+- Their colors are left alike only if each is locked or has no offered color that would stand out,
+  given the other replacements. Two that cross or touch are left with just labels only if, for each,
+  all four patterns are taken by categories that it has such a problem with.
+- A new color is one of those offered, for a category that had a problem. A pattern is only for a
+  problem that colors left, and a label for one that colors and patterns left.
+- A problem's line ends in "Fixed." just if the two differ in color or pattern, or if it's a legend
+  problem and one of them is labeled.
+
+**The command**
+- The report and the override file are made from the same plan, and if any chart was checked, the
+  report comes only after the file is saved. If there were charts and none was checked, nothing is
+  saved. A run counts as complete only if nothing is unchecked.
 
 A category can't get different replacements in two charts, since the plan is keyed by category alone.
 
-Also only tested: the ranking's order, that the palette is used up before a pattern or a label, the
-text of the report and the override file, and what happens when a server, the disk or the power fails.
-A script checks the built program against a separate model on 1,200 charts. The replacements are
-chosen greedily, so they're few, but not always the fewest.
+## What's only tested
+Besides what's named above: reading the table and the options, which of several fitting colors is
+chosen, the exit codes, the text of the report and the override file, and what happens when a server,
+the disk or the power fails. The replacements are chosen greedily, so they're few, but not always
+the fewest.
+
+Two scripts compare the built program's report and file with a separate model, test/model.py. One has
+1,200 charts. The other has 300 small worlds, with every kind of chart, gaps and negative values,
+several tolerances and palettes, dark backgrounds, and broken charts and themes.

@@ -58,6 +58,8 @@ type Themes = Map<Text, Answer<Style>>
 
 // Fails only if the dashboards can't be listed. Any other trouble leaves something unchecked.
 pub fn fetch_catalog(api: web.Client) -> Catalog {
+  claim if succeeds { list_dashboards returned _ } else { list_dashboards failed _ }
+
   // **No lock is lost,** whatever becomes of the chart, dashboard or theme that has it.
   claim if succeeds {
     every fetch_dashboard(_, _) returned answer { has_locks(result.locked, answer.mentions) }

@@ -124,6 +124,7 @@ fn run(options: Options) -> Exit {
   }
 
   // **Success means that nothing was left unchecked.**
+  claim if succeeds { surveys.conduct returned _ and io.save returned _ }
   claim if succeeds {
     every surveys.conduct(_, _, _) returned survey {
       (result is :complete) == survey.unchecked.is_empty()

@@ -39,6 +39,7 @@ pub fn conduct(catalog: Catalog, data_api: web.Client, vision: Vision) -> Survey
   claim catalog.unchecked.is_prefix_of(result.unchecked)
 
   // **The list has just the problems that were found,** worst first.
+  claim every definition in catalog.definitions { examine(definition) called }
   claim every examine(_, _, _) returned finding { result.has_finding(finding) }
   claim every problem in result.problems {
     any examine(_, _, _) returned finding { finding.has_problem(problem) }
@@ -77,6 +78,7 @@ fn examine_all(definitions: [Definition], data_api: web.Client, vision: Vision) 
     result[at].is_at(definition.place.dashboard, definition.place.chart)
   }
 
+  claim every definition in definitions { examine(definition) called }
   claim every finding in result { finding.is_consistent() }
   claim every examine(_, _, _) returned finding { result.has(finding) }
   claim every finding in result {

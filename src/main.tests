@@ -244,6 +244,55 @@ test "a lock on a chart that can't be read still holds in the others" {
   })
 }
 
+// The report on one chart, on a dashboard with this background, whose series A, B and C all meet.
+fn report_on(style: Str, behind: Str = "white", options: Str = "") -> Text {
+  chart = `{"id": "1", "kind": "line", "query": "q", "style": ` + style + "}"
+  dashboard = `{"style": {"background": "` + behind + `"}, "charts": [` + chart + "]}"
+  Peers.set_page("charts dashboards", `{"dashboards": ["d"]}`)
+  Peers.set_page("charts dashboards/d", dashboard)
+  Peers.set_page("data q", series([("A", "1"), ("B", "1"), ("C", "1")]))
+  run_command("{command} {options}".trim()).stdout
+}
+
+test "a translucent series is judged by how it looks on its background" {
+  with_servers(() => {
+    style = `{"palette": ["#0000ff80", "#7f7fff", "gold"]}`
+    expect report_on(style).contains("A (#0000ff80) and B (#7f7fff) cross")
+    expect report_on(style, behind: "black") == "Checked 1 chart, and found 0 problems.\n"
+  })
+}
+
+test "translucent series are still confused if their solid colors are" {
+  with_servers(() => {
+    expect report_on(`{"palette": ["#d6272880", "#2ca02c80", "gold"]}`).contains("found 1 problem.")
+  })
+}
+
+test "a replacement doesn't look like a translucent series" {
+  with_servers(() => {
+    style = `{"palette": ["#d62728", "#2ca02c", "rgba(0, 140, 220, 0.65)"]}`
+    expect report_on(style, options: "--color #56b4e9 --color gold")
+      .ends_with("- A: the color #ffd700\n")
+  })
+}
+
+test "a transparent background shows what's behind it" {
+  with_servers(() => {
+    style = `{"palette": ["#d62728", "#2ca02c", "gold"], "background": "transparent"}`
+    (behind, expected) =
+      each(("transparent", "#000000"), ("white", "#000000"), ("black", "#ffffff"))
+    expect report_on(style, behind, "--color white --color black")
+      .ends_with("- A: the color {expected}\n")
+  })
+}
+
+test "a transparent series, such as a waterfall's spacer, isn't made visible" {
+  with_servers(() => {
+    expect report_on(`{"palette": ["transparent", "black"]}`)
+      == "Checked 1 chart, and found 0 problems.\n"
+  })
+}
+
 test "nothing is called fixed if the overrides can't be saved" {
   with_servers(() => {
     run = run_command("table.csv --out missing/mine.json")

@@ -65,17 +65,19 @@ def new_colors(plan, chart):
 
 
 def check_colors(plan, charts, locked, offered, confuses):
-    beside = collections.defaultdict(set)  # the colors that each category ends up beside
+    beside = collections.defaultdict(set)  # the colors that each category ends up beside, and on
     for chart in charts:
         after = new_colors(plan, chart)
         for i, name in enumerate(chart.names):
-            beside[name].update([chart.background, *after[:i], *after[i + 1 :]])
+            others = [chart.background, *after[:i], *after[i + 1 :]]
+            beside[name].update((other, chart.background) for other in others)
         for i, j in itertools.combinations(range(len(after)), 2):
-            was_confusing = confuses(chart.colors[i], chart.colors[j])
-            assert was_confusing or not confuses(after[i], after[j]), f"a new pair in {chart.title}"
+            was_confusing = confuses(chart.colors[i], chart.colors[j], chart.background)
+            is_confusing = confuses(after[i], after[j], chart.background)
+            assert was_confusing or not is_confusing, f"a new pair in {chart.title}"
 
     def fitting(name):
-        return [new for new in offered if not any(confuses(new, other) for other in beside[name])]
+        return [new for new in offered if not any(confuses(new, *other) for other in beside[name])]
 
     for name, color in plan["colors"].items():
         assert name not in locked, f"{name} is locked"
@@ -89,7 +91,7 @@ def report_line(problem, plan, confuses):
     after = new_colors(plan, chart)
     labeled = [chart.labeled[at] or chart.names[at] in plan["labels"] for at in pair]
     is_fixed = (
-        not confuses(*(after[at] for at in pair))
+        not confuses(*(after[at] for at in pair), chart.background)
         or len({plan["patterns"].get(chart.names[at]) for at in pair}) == 2
         or (problem.cause == "legend" and any(labeled))
     )

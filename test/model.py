@@ -1,5 +1,5 @@
 # A slow model of what the analyst sees, written from README.md and NOTES.md. It reads the same
-# pages as the program. Colors are "#rrggbb", and values are whole numbers or None.
+# pages as the program. Colors are "#rrggbb" or "#rrggbbaa", and values are whole numbers or None.
 import collections
 import functools
 import itertools
@@ -31,15 +31,30 @@ def distance(a, b):
     return 100 * math.dist(oklab(a), oklab(b))
 
 
+def painted(color, behind):
+    opacity = int(color[7:] or "ff", 16) / 255
+    channels = zip(bytes.fromhex(color[1:7]), bytes.fromhex(behind[1:]))
+    return "#" + bytes(round(top * opacity + low * (1 - opacity)) for top, low in channels).hex()
+
+
+def looks(color, background):
+    """The opaque colors that she may take this one for."""
+    return set() if color[7:] == "00" else {color[:7], painted(color, background)}
+
+
 def vision(table, tolerance):
-    """Returns a function that says whether she confuses two colors."""
+    """Returns a function that says whether she confuses two colors on a background."""
 
     @functools.cache
-    def confuses(a, b):
-        return distance(a, b) <= tolerance or any(
-            max(distance(a, x), distance(b, y)) <= tolerance
-            for row in table
-            for x, y in [row, row[::-1]]
+    def confuses(first, second, background):
+        return any(
+            distance(a, b) <= tolerance
+            or any(
+                max(distance(a, x), distance(b, y)) <= tolerance
+                for row in table
+                for x, y in [row, row[::-1]]
+            )
+            for a, b in itertools.product(looks(first, background), looks(second, background))
         )
 
     return confuses
@@ -89,7 +104,7 @@ def contacts(kind, rows):
 def problems(chart, confuses):
     counts = collections.Counter(contacts(chart.kind, chart.rows))
     for i, j in ((i, j) for j in range(len(chart.names)) for i in range(j)):
-        if not confuses(chart.colors[i], chart.colors[j]):
+        if not confuses(chart.colors[i], chart.colors[j], chart.background):
             continue
         if counts[i, j]:
             yield Problem(chart, i, j, "cross" if chart.kind == "line" else "touch", counts[i, j])
@@ -113,28 +128,33 @@ def is_readable(style):
     if style is None:
         return False
     colors = [*style.get("palette", []), *style.get("colors", {}).values()]
-    return all(re.fullmatch("#[0-9a-f]{6}", color) for color in colors)
+    return all(re.fullmatch("#([0-9a-f]{2}){3,4}", color) for color in colors)
 
 
-def draw(pages, title, definition, styles):
-    """Returns None if the chart can't be checked. The styles are nearest first."""
+def nearest(styles, field, default):
+    return next((style[field] for style in styles if style.get(field)), default)
+
+
+def draw(pages, title, definition, dashboard):
+    """Returns None if the chart can't be checked."""
+    layers = [lineage(pages, definition), lineage(pages, dashboard)]
+    styles = layers[0] + layers[1]
     data = pages.get(f"/series?query={definition.get('query')}")
     if not (data and definition.get("kind") in kinds and all(map(is_readable, styles))):
         return None
 
-    def nearest(field, default):
-        return next((style[field] for style in styles if style.get(field)), default)
-
     names = [row["category"] for row in data["series"]]
     own_colors = collections.ChainMap(*(style.get("colors", {}) for style in styles))
-    turns = itertools.cycle(nearest("palette", [None]))
+    turns = itertools.cycle(nearest(styles, "palette", [None]))
     colors = [own_colors.get(name) or next(turns) for name in names]
     if None in colors:
         return None
     labeled = names if definition.get("labels_all") else definition.get("labeled", [])
     is_labeled = [name in labeled for name in names]
     rows = [row["values"] for row in data["series"]]
-    background = nearest("background", "#ffffff")
+    background = "#ffffff"
+    for layer in reversed(layers):
+        background = painted(nearest(layer, "background", background), background)
     return Chart(title, definition["kind"], background, names, colors, is_labeled, rows)
 
 
@@ -156,8 +176,7 @@ def survey(pages):
             continue
         for definition in dashboard["charts"]:
             title = f"{name} > {definition['id']}"
-            styles = lineage(pages, definition) + lineage(pages, dashboard)
-            if chart := draw(pages, title, definition, styles):
+            if chart := draw(pages, title, definition, dashboard):
                 checked.append(chart)
             else:
                 unchecked.append(title)

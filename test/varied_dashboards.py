@@ -33,13 +33,18 @@ def sometimes(**fields):
     return {name: value for name, (chance, value) in fields.items() if rng.random() < chance}
 
 
+def paint_of(hue):
+    """A hue that's sometimes translucent, or wholly transparent."""
+    return hue + rng.choice([""] * 12 + ["00", "0a", "f5", f"{rng.randrange(255):02x}"])
+
+
 def make_style(hues, parents):
     style = sometimes(
         extends=(0.7, rng.choice(parents) if parents else None),
-        palette=(0.5, rng.choices(hues, k=rng.randint(0, 6))),
-        colors=(0.4, {name: rng.choice(hues) for name in rng.sample(categories, 4)}),
+        palette=(0.5, [paint_of(hue) for hue in rng.choices(hues, k=rng.randint(0, 6))]),
+        colors=(0.4, {name: paint_of(rng.choice(hues)) for name in rng.sample(categories, 4)}),
         locked=(0.15, rng.choices(categories, k=2)),
-        background=(0.3, rng.choice(["#101010", *rng.sample(hues, 1)])),
+        background=(0.3, paint_of(rng.choice(["#101010", *rng.sample(hues, 1)]))),
     )
     breakage = sometimes(extends=(0.03, rng.choice([*themes, "gone"])), palette=(0.03, ["gren"]))
     return style | breakage
@@ -88,23 +93,42 @@ def make_pages(hues):
     return pages
 
 
+def rounding_could_decide(pages, hues, tolerance):
+    """Whether blending made a color that make_hues would have left out."""
+    for chart in model.survey(pages)[0]:
+        looks = {chart.background}.union(*(model.looks(c, chart.background) for c in chart.colors))
+        for blend in looks.difference(hues):
+            others = {*looks, *hues} - {blend}
+            if any(abs(model.distance(blend, other) - tolerance) <= 0.05 for other in others):
+                return True
+    return False
+
+
 seen = collections.Counter()
 for seed in range(world_count):
     print(f"world {seed}: ", end="")
     rng = random.Random(seed)
     tolerance = rng.choice([None, None, 0, 3, 10])
-    hues = make_hues(5 if tolerance is None else tolerance)
+    reach = 5 if tolerance is None else tolerance
+    hues = make_hues(reach)
     table = [rng.sample(hues, 2) for _ in range(rng.randint(0, 20))]
     offered = rng.choice([None, rng.sample(hues, 1), rng.sample(hues, 5)])
-    plan, problems = judge.check(make_pages(hues), table, tolerance, offered)
+    pages = make_pages(hues)
+    while rounding_could_decide(pages, hues, reach):
+        pages = make_pages(hues)
+    plan, problems = judge.check(pages, table, tolerance, offered)
 
     seen.update(key for key in plan if plan[key])
     seen.update((problem.chart.kind, problem.cause == "legend") for problem in problems)
     seen["complete"] += not plan["unchecked"]
     seen["defaults"] += tolerance is None and offered is None and bool(plan["colors"])
     seen["dark"] += any(p.chart.background == "#101010" for p in problems)
+    seen["translucent"] += any(p.chart.colors[p.first][7:] for p in problems)
+    seen["transparent"] += any(c[7:] == "00" for p in problems for c in p.chart.colors)
+    seen["tinted"] += any(p.chart.background not in [*hues, "#101010"] for p in problems)
 
 # A generator that stopped making one of these would leave it untested.
 wanted = ["colors", "patterns", "labels", "unchecked", "complete", "defaults", "dark"]
+wanted += ["translucent", "transparent", "tinted"]
 wanted += [(kind, is_legend) for kind in model.kinds for is_legend in (False, True)]
 assert all(seen[each] for each in wanted), seen

@@ -28,7 +28,11 @@
   the axis. Grouped bars touch the next bar on the same side of the axis. A pie's slice is the sum of
   its values, if that's positive, and the last slice touches the first.
 - Two series of the same color are a problem too, as when a chart's palette repeats.
-- Opacity is ignored. Categories match by their exact text.
+- A translucent series counts both as its blend with the background and as its solid color. A wholly
+  transparent one takes up room, but is never a problem.
+- A chart's background lies over its dashboard's, and that over white.
+- A color in her table, or one that's offered, is taken as solid, so a replacement is opaque.
+- Categories match by their exact text.
 - A lock that's seen anywhere holds for that category everywhere, and a style can't lift one that it
   inherits. That includes a lock on a chart, dashboard or theme that's otherwise broken, and in the
   themes that those extend. An answer that doesn't arrive, or isn't JSON, locks nothing. A locked

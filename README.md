@@ -118,4 +118,4 @@ the fewest.
 
 Two scripts compare the built program's report and file with a separate model, test/model.py. One has
 1,200 charts. The other has 300 small worlds, with every kind of chart, gaps and negative values,
-several tolerances and palettes, dark backgrounds, and broken charts and themes.
+several tolerances and palettes, translucent colors, dark backgrounds, and broken charts and themes.

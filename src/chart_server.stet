@@ -4,18 +4,21 @@ import json { Json }
 import tasks
 import web
 import ./charts { Place, Unchecked }
+import ./color { Color }
 import ./mentions { Mentions }
 import ./shapes { Kind }
 import ./style { Style, ThemeCycle }
 
 const max_calls_at_once = 8
 
-// A chart before it has data. Its style includes all that it inherits.
+// A chart before it has data. Its style includes all that it inherits, and its background all that
+// shows through.
 pub data Definition {
   place: Place,
   kind: Kind,
   query: Text,
   style: Style,
+  background: Color,
   labels_all: Bool,
   labeled: List<Text>,
 }
@@ -319,14 +322,17 @@ fn define(
   }
 
   var style = resolved(own, themes)
-  match inherited {
-    :found(parent) => style.inherit(parent)
+  parent = match inherited {
+    :found(found) => found
     :unavailable(reason) => fail Unusable { reason }
   }
 
+  background = style.background_over(parent.background_over(color.of("white")))
+  style.inherit(parent)
+
   kind = Kind.from_name(kind_name)
     else fail Unusable { reason: "{kind_name} is an unknown kind of chart" }
-  Definition { place, kind, query, style, labels_all, labeled }
+  Definition { place, kind, query, style, background, labels_all, labeled }
 }
 
 // A style with all that it inherits from its themes.

@@ -1,4 +1,4 @@
-import ./color
+import ./samples { paints_named }
 
 const one_dashboard = `{"dashboards": ["d"]}`
 
@@ -25,9 +25,21 @@ test "a chart inherits from its own theme before its dashboard, and a theme is f
   catalog = catalog_from([one_dashboard, dashboard, base, `{"colors": {"B": "gold"}}`])
 
   expect catalog.definitions.map(chart => chart.place.title) == ["Sales > Revenue", "Sales > 2"]
-  expect catalog.definitions[0].style.colors_for(["A", "B", "C"])
-    == [color.of("red"), color.of("gold"), color.of("navy")]
+  expect catalog.definitions[0].style.colors_for(["A", "B", "C"]) == paints_named("red gold navy")
   expect catalog.unchecked.is_empty() and catalog.locked == Set.of(["A"])
+}
+
+fn background_of(chart_style: Str, dashboard_style: Str) -> Text {
+  chart = `{"id": "1", "kind": "line", "query": "q", "style": ` + chart_style + "}"
+  dashboard = `{"style": ` + dashboard_style + `, "charts": [` + chart + "]}"
+  catalog_from([one_dashboard, dashboard]).definitions[0].background.text()
+}
+
+test background_of {
+  `{}`, `{}`                                         => "#ffffff"
+  `{"background": "black"}`, `{"background": "red"}` => "#000000"
+  `{}`, `{"background": "#00000080"}`                => "#7f7f7f"  // It's painted only once.
+  `{"background": "#00000080"}`, `{"background": "red"}` => "#7f0000"
 }
 
 test "every page of the list is read, and a dashboard that's on two counts once" {

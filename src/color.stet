@@ -5,7 +5,14 @@ import colors
 // far.
 type Coordinate = Int where -10_000 <= it <= 10_000
 
-pub type Color { srgb: colors.Color, lightness: Coordinate, a: Coordinate, b: Coordinate }
+data Point { lightness: Coordinate, a: Coordinate, b: Coordinate }
+
+// What a style gives. It may be translucent, so it can't be compared until it's put on something.
+pub type Paint { srgb: colors.Color }
+
+// A translucent color counts both as its blend with the background, which is what she sees, and as
+// its solid color, which is what her table is likely to list. In an opaque one they're the same.
+pub type Color { srgb: colors.Color, solid: Point, blend: Point }
 
 // A distance between colors, where black to white is 100 and about 2 is just noticeable.
 pub type Tolerance = Int where 0 <= it <= 100
@@ -15,15 +22,50 @@ fn coordinate(value: F64) -> Coordinate {
     else panic("sRGB lies within Oklab's unit cube")
 }
 
+fn opaque(given: colors.Color) -> Color {
+  srgb = given.with_alpha(255)
+  (lightness, a, b) = srgb.to_oklab()
+  point = Point { lightness: coordinate(lightness), a: coordinate(a), b: coordinate(b) }
+  Color { srgb, solid: point, blend: point }
+}
+
+pub Paint is FromText {
+  misfit = "must be a CSS color"
+
+  fn read(text: Str) -> Paint? { Paint { srgb: try colors.parse(text.trim()) } }
+}
+
+pub Paint is Shown {
+  fn text(self) -> Text { "{@srgb}" }
+}
+
+// The opaque color that results, mixed in sRGB as a browser does.
+pub fn Paint.blend_with(self, behind: Color) -> Color {
+  alpha = @srgb.alpha()
+  opaque(
+    colors.rgb(
+      mix(@srgb.red(), behind.srgb.red(), alpha),
+      mix(@srgb.green(), behind.srgb.green(), alpha),
+      mix(@srgb.blue(), behind.srgb.blue(), alpha),
+    )
+  )
+}
+
+fn mix(top: Int, behind: Int, alpha: Int) -> u8 {
+  u8((top * alpha + behind * (255 - alpha) + 127) / 255)
+}
+
+// The color of a series that's drawn with this paint.
+pub fn Paint.drawn_on(self, background: Color) -> Color {
+  blend = @blend_with(background).blend
+  Color { srgb: @srgb, solid: if @srgb.alpha() == 0 { blend } else { opaque(@srgb).solid }, blend }
+}
+
 pub Color is FromText {
   misfit = "must be a CSS color"
 
-  // Reads any CSS color, and drops its opacity.
-  fn read(text: Str) -> Color? {
-    srgb = (try colors.parse(text.trim())).with_alpha(255)
-    (lightness, a, b) = srgb.to_oklab()
-    Color { srgb, lightness: coordinate(lightness), a: coordinate(a), b: coordinate(b) }
-  }
+  // A color in her table, or one that's offered, stands for its solid color.
+  fn read(text: Str) -> Color? { opaque((try Paint.read(text)).srgb) }
 }
 
 pub Color is Shown {
@@ -35,7 +77,18 @@ pub fn of(text: Str) -> Color {
   Color.read(text) else panic("a color in the source is valid")
 }
 
+pub fn Color.is_visible(self) -> Bool { @srgb.alpha() > 0 }
+
 pub fn Color.is_near(self, other: Color, tolerance: Tolerance) -> Bool {
+  other.is_near_point(@solid, tolerance)
+    or (@blend != @solid and other.is_near_point(@blend, tolerance))
+}
+
+fn Color.is_near_point(self, point: Point, tolerance: Tolerance) -> Bool {
+  @solid.is_near(point, tolerance) or (@blend != @solid and @blend.is_near(point, tolerance))
+}
+
+fn Point.is_near(self, other: Point, tolerance: Tolerance) -> Bool {
   square(@lightness - other.lightness) + square(@a - other.a) + square(@b - other.b)
     <= square(tolerance * 100)
 }

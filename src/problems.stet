@@ -39,6 +39,8 @@ fn cause_between(kind: shapes.Kind, first: Series, second: Series, contacts: Siz
 spec fn is_trouble(chart: Chart, rows: [Values], vision: Vision, first: Int, second: Int) -> Bool {
   0 <= first < second < chart.series.size
     and second < rows.size
+    and chart.series[first].color.is_visible()
+    and chart.series[second].color.is_visible()
     and vision.confuses(chart.series[first].color, chart.series[second].color)
     and (shapes.contacts(chart.kind, rows, first, second) > 0
       or not (chart.series[first].is_labeled or chart.series[second].is_labeled))
@@ -123,6 +125,8 @@ pub fn find(chart: Chart, rows: [Values], vision: Vision) -> List<Problem> {
         problems.all_distinct(problem => (problem.first.category, problem.second.category))
       }
 
+      // A transparent series is a spacer, which a new color would turn into data.
+      if not (first.color.is_visible() and second.color.is_visible()) { continue }
       if not vision.confuses(first.color, second.color) { continue }
       contacts = shapes.contacts(chart.kind, rows, i, j)
       cause = cause_between(chart.kind, first, second, contacts) else continue

@@ -1,12 +1,16 @@
 // Short ways to write charts in tests.
 import ./charts { Chart, Place, Series }
-import ./color
+import ./color { Paint }
 import ./shapes { Kind, Values }
 import ./vision { Vision }
 
 // She confuses red with green, and green with brown.
 pub fn analyst() -> Vision {
   vision.parse("color,confused_with\nred,green\ngreen,brown\n", 0)
+}
+
+pub fn paints_named(names: Str) -> List<Paint> {
+  names.words().map(name => Paint.read(name) else panic("a color in a test is valid"))
 }
 
 // Reads series written as "A:red B:green:labeled".

@@ -1,13 +1,13 @@
 // How a chart gets its colors. A chart, a dashboard and a theme each have a Style.
 import json { Json }
-import ./color { Color }
+import ./color { Color, Paint }
 
 pub data Style {
   extends: Text? = none,             // the theme that fills in what this style leaves out
-  palette: List<Color> = [],         // dealt out to the other categories, in the data's order
-  colors: Map<Text, Color> = Map(),  // the categories that have a color of their own
+  palette: List<Paint> = [],         // dealt out to the other categories, in the data's order
+  colors: Map<Text, Paint> = Map(),  // the categories that have a color of their own
   locked: List<Text> = [],           // only validated here, since mentions.stet finds the locks
-  background: Color? = none,
+  background: Paint? = none,
 }
 
 pub Style is Json
@@ -42,13 +42,17 @@ pub fn Style.inherit_themes<E>(edit self, find_theme: fn(Str) -> Style fails E) 
   }
 }
 
+pub fn Style.background_over(self, behind: Color) -> Color {
+  @background?.blend_with(behind) else behind
+}
+
 // Returns the color of each category, given in the data's order. One with a color of its own takes
 // no turn at the palette, which starts again when it runs out.
-pub fn Style.colors_for(self, categories: [Text]) -> List<Color> {
+pub fn Style.colors_for(self, categories: [Text]) -> List<Paint> {
   claim fails == (@palette.is_empty() and categories.any(category => not @colors.has(category)))
   claim if succeeds { @are_colors_of(result, categories) }
 
-  var colors = List<Color>(), turn = 0
+  var colors = List<Paint>(), turn = 0
   for category in categories {
     if @colors.get(category) is some(own) {
       colors.push(own)
@@ -63,7 +67,7 @@ pub fn Style.colors_for(self, categories: [Text]) -> List<Color> {
   colors
 }
 
-pub spec fn Style.are_colors_of(self, colors: [Color], categories: [Text]) -> Bool {
+pub spec fn Style.are_colors_of(self, colors: [Paint], categories: [Text]) -> Bool {
   colors.size == categories.size and every at, category in categories {
     turn = categories[..at].count(earlier => not @colors.has(earlier))
     match @colors.get(category) {

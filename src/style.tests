@@ -1,5 +1,5 @@
 import json
-import ./color
+import ./samples { paints_named }
 
 data NoSuchTheme {}
 
@@ -23,18 +23,16 @@ fn resolved(text: Str) -> Style {
   style
 }
 
-fn colors_named(names: Str) -> List<Color> { names.words().map(name => color.of(name)) }
-
 test "the nearest style wins" {
   style = resolved(`{"extends": "team", "palette": ["pink"], "locked": ["C"]}`)
-  expect style.colors_for(["A", "B", "C"]) == colors_named("navy gold pink")
-  expect style.background == color.of("black")
+  expect style.colors_for(["A", "B", "C"]) == paints_named("navy gold pink")
+  expect style.background == Paint.read("black")
 }
 
 test "the data's order decides who gets which color of the palette" {
   style = resolved(`{"extends": "company"}`)
-  expect style.colors_for(["X", "A", "Y", "Z"]) == colors_named("red navy green red")
-  expect style.colors_for(["A", "Y", "X"]) == colors_named("navy red green")
+  expect style.colors_for(["X", "A", "Y", "Z"]) == paints_named("red navy green red")
+  expect style.colors_for(["A", "Y", "X"]) == paints_named("navy red green")
 }
 
 test "no color is made up for a style without a palette" {

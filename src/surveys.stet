@@ -3,7 +3,6 @@ import tasks
 import web
 import ./chart_server { Catalog, Definition }
 import ./charts { Chart, Series, Unchecked }
-import ./color
 import ./data_server { Table }
 import ./problems { Problem }
 import ./vision { Vision }
@@ -172,12 +171,14 @@ spec fn is_drawn_from(chart: Chart, definition: Definition, current: Table) -> B
   categories = current.series.map(row => row.category)
   chart.place == definition.place
     and chart.kind == definition.kind
-    and (definition.style.background is none or definition.style.background == chart.background)
+    and chart.background == definition.background
     and chart.series.map(series => series.category) == categories
     and chart.series.all_distinct(series => series.category)
-    and definition.style.are_colors_of(chart.series.map(series => series.color), categories)
-    and every series in chart.series {
-      series.is_labeled == (definition.labels_all or definition.labeled.has(series.category))
+    and definition.style.colors_for(categories) returns paints
+    and definition.style.are_colors_of(paints, categories)
+    and every at, series in chart.series {
+      series.color == paints[at].drawn_on(definition.background)
+        and series.is_labeled == (definition.labels_all or definition.labeled.has(series.category))
     }
 }
 
@@ -185,13 +186,13 @@ fn draw(definition: Definition, current: Table) -> Chart {
   claim if succeeds { is_drawn_from(result, definition, current) }
 
   categories = current.series.map(row => row.category)
-  colors = definition.style.colors_for(categories)
+  paints = definition.style.colors_for(categories)
+  background = definition.background
   series = List.filled_by(categories.size, at => Series {
     category: categories[at],
-    color: colors[at],
+    color: paints[at].drawn_on(background),
     is_labeled: definition.labels_all or definition.labeled.has(categories[at]),
   })
 
-  background = definition.style.background else color.of("white")
   Chart { place: definition.place, kind: definition.kind, background, series }
 }

@@ -1,5 +1,6 @@
 import ./charts { Place }
-import ./samples { analyst }
+import ./color
+import ./samples { analyst, paints_named }
 import ./style { Style }
 
 fn line_chart(palette: Str = "red green blue") -> Definition {
@@ -7,7 +8,8 @@ fn line_chart(palette: Str = "red green blue") -> Definition {
     place: Place { dashboard: "d", chart: "c", title: "Sample" },
     kind: :line,
     query: "revenue by region",
-    style: Style { palette: palette.words().map(name => color.of(name)) },
+    style: Style { palette: paints_named(palette) },
+    background: color.of("white"),
     labels_all: false,
     labeled: ["B"],
   }
@@ -63,9 +65,9 @@ test "a chart whose colors can't be worked out is unchecked" {
     == "its style has no color for B"
 }
 
-test "a chart is drawn on its style's background, or else on white" {
+test "a chart is drawn on its definition's background" {
   plain = line_chart()
-  dark = Definition { ..plain, style: Style { ..plain.style, background: color.of("black") } }
+  dark = Definition { ..plain, background: color.of("black") }
   expect survey_of(plain, table_of([flat])).checked[0].background == color.of("white")
   expect survey_of(dark, table_of([flat])).checked[0].background == color.of("black")
 }

@@ -1,6 +1,7 @@
 #!/usr/bin/env python3
 # Checks that the built program's work grows about as fast as its input. It compares CPU time on a
 # world and on one that's eight times as large, so the machine's speed doesn't matter.
+import random
 import resource
 
 import judge
@@ -9,16 +10,32 @@ table = [("#d62728", "#2ca02c")]
 palette = ["#d62728", "#2ca02c", "#1f77b4", "#9467bd", "#7f7f7f"]
 
 
-def hosts(size):
-    """Each chart has a line for each of its own hosts."""
-    pages = {"/dashboards": {"dashboards": [f"d{d}" for d in range(size * 8)]}}
-    for d in range(size * 8):
-        charts = [{"id": str(c), "kind": "line", "query": f"{d}-{c}"} for c in range(20)]
-        pages[f"/dashboards/d{d}"] = {"style": {"palette": palette}, "charts": charts}
+def world(dashboards, pool=10**9, points=1, kind="line", locked_share=0):
+    """Each dashboard has its own theme and 20 charts, which draw their categories from the pool."""
+    rng = random.Random(1)
+    pages = {"/dashboards": {"dashboards": [f"d{d}" for d in range(dashboards)]}}
+    for d in range(dashboards):
+        charts = [{"id": str(c), "kind": kind, "query": f"{d}-{c}"} for c in range(20)]
+        locked = []
         for chart in charts:
-            series = [{"category": f"host-{chart['query']}-{n}", "values": [1]} for n in range(20)]
+            names = [f"host-{n}" for n in rng.sample(range(pool), rng.randint(10, 30))]
+            locked += [name for name in names if rng.random() < locked_share]
+            series = [{"category": name, "values": [1] * points} for name in names]
             pages[f"/series?query={chart['query']}"] = {"series": series}
+        pages[f"/dashboards/d{d}"] = {"style": {"extends": f"t{d}"}, "charts": charts}
+        pages[f"/themes/t{d}"] = {"palette": palette, "locked": locked}
     return pages
+
+
+ways_to_grow = {
+    "charts with their own categories": lambda size: world(8 * size),
+    "charts that share a few categories": lambda size: world(8 * size, pool=100),
+    "charts that share some categories": lambda size: world(8 * size, pool=1000 * size),
+    "charts whose colors are all locked": lambda size: world(8 * size, locked_share=1),
+    "points on lines": lambda size: world(2, points=200 * size),
+    "points in stacks": lambda size: world(2, points=200 * size, kind="stacked_area"),
+    "points in pies": lambda size: world(2, points=200 * size, kind="pie"),
+}
 
 
 def cpu_seconds(pages):
@@ -28,5 +45,8 @@ def cpu_seconds(pages):
     return after.ru_utime + after.ru_stime - before.ru_utime - before.ru_stime
 
 
-small, large = cpu_seconds(hosts(1)), cpu_seconds(hosts(8))
-assert large < 24 * small, f"8 times the input took {large / small:.0f} times as long"
+ratios = {way: cpu_seconds(make(8)) / cpu_seconds(make(1)) for way, make in ways_to_grow.items()}
+
+# Work that grows with the square of the input would take 64 times as long.
+too_slow = {way: round(ratio) for way, ratio in ratios.items() if ratio > 24}
+assert not too_slow, f"8 times the input took this many times as long: {too_slow}"

@@ -214,6 +214,7 @@ fn choose_colors(charts: [Chart], problems: [Problem], limits: Limits) -> Map<Te
         or could_recolor(result, problem.second.category, charts, limits))
   }
 
+  homes = index_charts(charts)
   var plan = Plan {}, queue = triage.Queue(problems)
   while queue.next() is some(category) {
     // Whichever category triage offers, and in whatever order, these still hold.
@@ -228,7 +229,7 @@ fn choose_colors(charts: [Chart], problems: [Problem], limits: Limits) -> Map<Te
       if queue.is_stuck(name) { not could_recolor(plan.colors, name, charts, limits) }
     }
 
-    if plan.recolor(category, charts, limits) {
+    if plan.recolor(category, charts, homes.get(category) else [], limits) {
       queue.settle(category)
     } else {
       queue.refuse(category)
@@ -238,8 +239,28 @@ fn choose_colors(charts: [Chart], problems: [Problem], limits: Limits) -> Map<Te
   plan.colors
 }
 
+// Whether these positions include every chart that has the category.
+spec fn are_homes(homes: [Size], category: Text, charts: [Chart]) -> Bool {
+  (every at in homes { at < charts.size }) and every at, chart in charts {
+    homes.has(at) or every series in chart.series { series.category != category }
+  }
+}
+
+// The positions of the charts that have each category.
+fn index_charts(charts: [Chart]) -> Map<Text, List<Size>> {
+  claim every category: Text { are_homes(result.get(category) else [], category, charts) }
+
+  var homes = Map<Text, List<Size>>()
+  for at, chart in charts {
+    for series in chart.series { homes.get_or_insert(series.category, []).push(at) }
+  }
+
+  homes
+}
+
 // Returns false if the category is locked, or the palette has no color for it.
-fn Plan.recolor(edit self, category: Str, charts: [Chart], limits: Limits) -> Bool {
+fn Plan.recolor(edit self, category: Str, charts: [Chart], homes: [Size], limits: Limits) -> Bool {
+  proved require are_homes(homes, category, charts)
   claim every name, _ in @colors { (old @colors).has(name) or not limits.locked.has(name) }
   claim every chart in charts {
     if stands_out(old @colors, chart, limits.vision) { stands_out(@colors, chart, limits.vision) }
@@ -257,14 +278,15 @@ fn Plan.recolor(edit self, category: Str, charts: [Chart], limits: Limits) -> Bo
   }
 
   if limits.locked.has(category) { return false }
-  color = @best_color(category, charts, limits) else return false
+  color = @best_color(category, charts, homes, limits) else return false
   @colors[category] = color
   true
 }
 
 // Returns the first color that fits in all of a category's charts. One that only just fits comes
 // last, so that an orange isn't replaced by a slightly different orange.
-fn Plan.best_color(self, category: Str, charts: [Chart], limits: Limits) -> Color? {
+fn Plan.best_color(self, category: Str, charts: [Chart], homes: [Size], limits: Limits) -> Color? {
+  proved require are_homes(homes, category, charts)
   claim if result is some(color) {
     every chart in charts { @fits(category, color, chart, limits.vision) }
   }
@@ -279,8 +301,8 @@ fn Plan.best_color(self, category: Str, charts: [Chart], limits: Limits) -> Colo
   wary = limits.vision.with_margin()
   var fallback: Color? = none
   for color in limits.palette {
-    if not charts.all(chart => @fits(category, color, chart, limits.vision)) { continue }
-    if charts.all(chart => @fits(category, color, chart, wary)) { return color }
+    if not homes.all(at => @fits(category, color, charts[at], limits.vision)) { continue }
+    if homes.all(at => @fits(category, color, charts[at], wary)) { return color }
     if fallback is none { fallback = color }
   }
 

@@ -2,6 +2,8 @@
 // fewest is vertex cover, which is too slow, so this is greedy.
 import ./problems { Problem }
 
+type Count = Int where it > 0
+
 // Offers the category with the most open problems, until none is left. The caller then settles all
 // of that category's problems, or refuses it. A category that was refused is offered again after
 // other changes, which may have made room.
@@ -9,8 +11,9 @@ pub type Queue {
   pub readonly rivals: Map<Text, List<Text>>,  // the other category of each problem that one is in
   pub readonly settled: Set<Text> = Set(),
   open_problems: Map<Text, Int>,
-  refused: Set<Text> = Set(),    // in this round
-  has_progressed: Bool = false,  // in this round
+  refused: Set<Text> = Set(),      // in this round
+  has_progressed: Bool = false,    // in this round
+  tied: List<(Text, Count)> = [],  // the busiest at the last count, with the next to offer last
 }
   claim are_mutual(@rivals)
   claim every category: Text { @open_problems.has(category) == @rivals.has(category) }
@@ -143,22 +146,40 @@ pub fn Queue.settle(edit self, category: Str) {
   }
 }
 
-// A tie goes to the category that the problems name first.
-fn Queue.busiest(self) -> Text? {
+// A tie goes to the category that the problems name first. Counts only fall, so one that was among
+// the busiest still is if its own hasn't changed, and there's no need to look at them all again.
+fn Queue.busiest(edit self) -> Text? {
   claim if result is some(category) { @open_problems.get(category) is some(count) and count > 0 }
   claim if result is none {
     every category, count in @open_problems { count <= 0 or @refused.has(category) }
   }
 
-  var best: Text? = none, most = 0
-  for category, count in @open_problems {
-    if count > most and not @refused.has(category) {
-      best = category
-      most = count
-    }
+  while @tied.pop() is some((category, count)) {
+    if @open_problems.get(category) == count { return category }
   }
 
-  best
+  @tied = @all_busiest().reversed()
+  @tied.pop()?.0
+}
+
+fn Queue.all_busiest(self) -> List<(Text, Count)> {
+  claim if result.is_empty() {
+    every category, count in @open_problems { count <= 0 or @refused.has(category) }
+  }
+
+  claim every entry in result { @open_problems.get(entry.0) == entry.1 }
+
+  var busiest = List<(Text, Count)>(), most = 0
+  for category, count in @open_problems {
+    invariant busiest.is_empty() == (most == 0)
+
+    if count < max(most, 1) or @refused.has(category) { continue }
+    if count > most { busiest.clear() }
+    most = count
+    busiest.push((category, count))
+  }
+
+  busiest
 }
 
 proof fn settling_closes(rivals: [Text], before: Set<Text>, after: Set<Text>, category: Text) {

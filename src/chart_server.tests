@@ -89,6 +89,12 @@ test "a dashboard whose charts can't be told apart by id is unchecked as a whole
   expect catalog.unchecked.map(unchecked => (unchecked.dashboard, unchecked.chart)) == [("d", none)]
 }
 
+test "a chart is checked though its style, its dashboard's or labels_all is null" {
+  chart = `{"id": "1", "kind": "line", "query": "q", "style": null, "labels_all": null}`
+  catalog = catalog_from([one_dashboard, `{"style": null, "charts": [` + chart + "]}"])
+  expect reasons(catalog).is_empty() and catalog.definitions.size == 1
+}
+
 test "a category may be locked or labeled twice" {
   chart = `{"id": "1", "kind": "line", "query": "q", "labeled": ["A", "A"]}`
   dashboard = `{"style": {"locked": ["A", "A"]}, "charts": [` + chart + "]}"

@@ -95,6 +95,41 @@ test "a chart is checked though its style, its dashboard's or labels_all is null
   expect reasons(catalog).is_empty() and catalog.definitions.size == 1
 }
 
+// The catalog when each object also has null for those of its optional fields that are named.
+fn catalog_with_nulls(names: [Str]) -> Catalog {
+  list = object_with(`"dashboards": ["d"]`, "next", names)
+  style = object_with(`"extends": "t"`, "colors palette locked background", names)
+  theme = object_with(`"name": "Plain"`, "extends colors palette locked background", names)
+  required = `"kind": "line", "query": "q", "id": `
+  bare = object_with(required + `"1"`, "title style labeled labels_all", names)
+  styled = object_with(required + `"2", "style": ` + style, "title labeled labels_all", names)
+  dashboard = object_with(`"charts": [` + "{bare}, {styled}]", "title style", names)
+  catalog_from([list, dashboard, theme])
+}
+
+fn object_with(members: Str, optional: Str, nulls: [Str]) -> Text {
+  added = optional.words().filter(name => nulls.has(name)).map(name => ", \"{name}\": null")
+  "\{{members}{added.join("")}}"
+}
+
+type Optional =
+  | next
+  | title
+  | style
+  | labeled
+  | labels_all
+  | extends
+  | colors
+  | palette
+  | locked
+  | background
+
+test "a null in any optional field is the same as leaving it out" (fields: List<Optional>) {
+  plain = catalog_with_nulls([])
+  expect plain.definitions.size == 2
+  expect catalog_with_nulls(fields.map(field => field.name)) == plain
+}
+
 test "a category may be locked or labeled twice" {
   chart = `{"id": "1", "kind": "line", "query": "q", "labeled": ["A", "A"]}`
   dashboard = `{"style": {"locked": ["A", "A"]}, "charts": [` + chart + "]}"

@@ -46,7 +46,8 @@ pattern is `stripes`, `dots`, `crosshatch` or `grid`, and on a line it stands fo
 follow the data's order, so run the command again when the data changes.
 
 ## The servers
-All calls are GETs for JSON, and example/pages.json has a sample of each. `?` marks an optional field.
+All calls are GETs for JSON, and example/pages.json has a sample of each. `?` marks a field that may
+be left out or null.
 
 | Server | Path | Answer |
 |-|-|-|

@@ -39,14 +39,14 @@ pub spec fn Catalog.times_listed(self, dashboard: Text, chart: Text?) -> Int {
 data ListPage is Json { dashboards: List<Text>, next: Text? }
 
 // Each chart is decoded by itself, so that a broken one doesn't hide the others.
-data Dashboard is Json { title: Text?, style: Style = Style {}, charts: List<json.RawJson> }
+data Dashboard is Json { title: Text?, style: Style?, charts: List<json.RawJson> }
 data ChartName is Json { id: Text, title: Text? }
 
 data ChartBody is Json {
   kind: Text,
   query: Text,
-  style: Style = Style {},
-  labels_all: Bool = false,
+  style: Style?,
+  labels_all: Bool?,
   labeled: List<Text> = [],
 }
 
@@ -332,12 +332,12 @@ fn define(
 
   kind = Kind.from_name(kind_name)
     else fail Unusable { reason: "{kind_name} is an unknown kind of chart" }
-  Definition { place, kind, query, style, background, labels_all, labeled }
+  Definition { place, kind, query, style, background, labels_all: labels_all else false, labeled }
 }
 
 // A style with all that it inherits from its themes.
-fn resolved(own: Style, themes: Themes) -> Style {
-  var style = own
+fn resolved(own: Style?, themes: Themes) -> Style {
+  var style = own else Style {}
   style.inherit_themes(id => theme_named(id, themes)) catch ThemeCycle(cycle) {
     fail Unusable { reason: "theme {cycle.theme} inherits from itself" }
   }

@@ -311,6 +311,15 @@ fn define(
 ) -> Definition {
   claim if succeeds { result.place == place }
 
+  // **A definition says what its chart does.**
+  claim if succeeds {
+    source.decode<ChartBody>() returns body
+      and result.query == body.query
+      and Kind.from_name(body.kind) == result.kind
+      and result.labels_all == (body.labels_all == true)
+      and result.labeled == body.labeled
+  }
+
   ChartBody {
     kind: kind_name,
     query,

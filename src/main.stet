@@ -96,6 +96,26 @@ fn run(options: Options) -> Exit {
     }
   }
 
+  // **What's saved is the planner's answer,** for the whole survey and with nothing more held back.
+  claim before overrides.render(survey, plan) {
+    any plans.propose(charts, found, limits) returned proposed {
+      identical(proposed, plan)
+        and charts == survey.checked
+        and found == survey.problems
+        and limits.palette
+          == (if options.palette.is_empty() { default_palette } else { options.palette })
+        and (any read_vision(_) returned analyst { limits.vision == analyst })
+        and any chart_server.fetch_catalog(_) returned catalog {
+          identical(limits.locked, catalog.locked)
+        }
+    }
+  }
+
+  // **No problem is dropped between the survey and the file.**
+  claim before overrides.render(survey, _) {
+    any surveys.conduct(_, _, _) returned conducted { identical(conducted, survey) }
+  }
+
   // **Problems are found, and called fixed, by her own table.**
   claim before problems.find(_, _, used) {
     any read_vision(_) returned analyst { used == analyst }

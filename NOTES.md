@@ -8,8 +8,23 @@
   unknown, so the override file applies only to the charts that were checked, and names the rest.
 - **What about a shade that isn't in her table?** No table lists every color, so a color counts as
   one of the table's if it's very close to it. Any other color is taken to be one that she can see.
+  So a row for #d62728 and #2ca02c doesn't catch the red #e41a1c crossing the green #4daf4a.
 - **What about a lock on a dashboard or theme that's unavailable?** It can't be seen, so that category
   may be recolored in the charts that were checked. The one that has the lock is left unchecked.
+- **Should it give up on a server that hangs?** Each call waits out all three tries, so a data server
+  that never answers holds up 1,200 charts for 75 minutes. Giving up after a run of timeouts would be
+  quick, but could leave charts unchecked whose data would have come. Nor is there a limit on the
+  pages of the list, so a server that always offers a new one is followed forever.
+- **Can an error come with status 200?** Unknown fields are ignored, so a theme of `{"error": "…"}`
+  counts as empty, and `{"series": [], "error": "…"}` as a chart with nothing on it. Both charts pass
+  as checked. Refusing unknown fields would stop that, but also any server that sends extra ones.
+- **Does a sliver keep two areas apart?** Any value but zero does, even one too thin to see. The
+  servers don't say how large a chart is drawn, so a threshold would be a guess.
+- **Should a poor run replace a good override file?** One checked chart is enough to replace it, and
+  so is a table with no rows. She then loses the other replacements until the next good run. The
+  alternative is to keep the old file, which may no longer be safe.
+- **Should a spacer be painted if its category is visible elsewhere?** By rule 2 it gets that
+  category's replacement, which makes it visible. The alternative is to treat it as locked.
 
 ## Rules that must always hold
 1. If I'd confuse two series that cross, touch or rely on the legend alone, it's on my list.

@@ -42,8 +42,11 @@ it couldn't list the dashboards, check any chart, or write its output.
 ## The override file
 `colors` and `patterns` map a category to its replacement, and `labels` lists the categories to name
 on the chart itself. They hold in every chart in `applies_to`, and not in those in `unchecked`. A
-pattern is `stripes`, `dots`, `crosshatch` or `grid`, and on a line it stands for a dash style. Colors
-follow the data's order, so run the command again when the data changes.
+pattern is `stripes`, `dots`, `crosshatch` or `grid`, and on a line it stands for a dash style.
+
+Apply the new colors after the palette has been dealt. Merged into a style's `colors`, they would
+shift the other series' colors. Colors follow the data's order, so run the command again when the
+data changes.
 
 ## The servers
 All calls are GETs for JSON, and example/pages.json has a sample of each. `?` marks a field that may
@@ -76,14 +79,16 @@ These hold of any run that ends. That it ends, and doesn't panic, is only tested
   or its charts can't be named, it's listed once as unchecked instead.
 - A chart is checked only with the answer to its own query. One with a usable definition is unchecked
   only if that data is unavailable, or a series has no color. Which definitions, themes and data
-  count as usable is only tested.
+  count as usable is only tested. So are the addresses that are asked, and that a definition is
+  filed under its own chart's id.
 - Each series has its style's color for that category, or else its turn of the palette in the data's
   order. Of two styles, the nearer wins. The order in which a chart's styles and themes are combined
-  is only tested.
+  is only tested, as are its background and how a translucent color blends with that.
 
 **Problems**
 - The list has every pair that she'd confuse and that's in contact or wholly unlabeled, and no other.
-  Each has the right chart, colors, cause and number of contacts, and a chart yields no pair twice.
+  A wholly transparent series is left out. Each problem has the right chart, colors, cause and number
+  of contacts, and a chart yields no pair twice.
 - Crossings come first, then touching areas, then legends, and more contacts before fewer.
 - Two lines are in contact if they change places between two neighboring points. So are consecutive
   bars or layers on the same side of the axis. The rest of the geometry, which includes pies, layers
@@ -120,3 +125,4 @@ the fewest.
 Two scripts compare the built program's report and file with a separate model, test/model.py. One has
 1,200 charts. The other has 300 small worlds, with every kind of chart, gaps and negative values,
 several tolerances and palettes, translucent colors, dark backgrounds, and broken charts and themes.
+A third checks that the time grows about as fast as the number of charts, categories and points.

@@ -64,6 +64,25 @@ fn Servers.remove_page(edit self, name: Str) { _ = @pages.swap_remove(name) }
 
 with Peers = good_day()
 
+// An object with one more member.
+fn with_member(object: Str, member: Str) -> Text { "\{{member}, {object.trim()[1..]}" }
+
+// An unlabeled chart, whose query is its id.
+fn chart_json(id: Str, style: Str = `{}`, kind: Str = "line") -> Text {
+  "\{\"id\": \"{id}\", \"query\": \"{id}\", \"kind\": \"{kind}\", \"style\": {style}}"
+}
+
+// Leaves one dashboard, with these charts and a palette of red and green.
+fn set_charts(charts: [Text]) {
+  Peers.set_page("charts dashboards", `{"dashboards": ["d"]}`)
+  Peers.set_page(
+    "charts dashboards/d",
+    `{"style": {"palette": ["#d62728", "#2ca02c"]}, "charts": [` + charts.join(", ") + "]}",
+  )
+}
+
+const crossing = series([("A", "1, 3"), ("B", "3, 1")])
+
 // ## Running the tool
 
 const confusions = "color,confused_with\n#d62728,#2ca02c\n"
@@ -297,6 +316,43 @@ test "nothing is called fixed if the overrides can't be saved" {
   with_servers(() => {
     run = run_command("table.csv --out missing/mine.json")
     expect run.exit_code == 3 and run.stdout == "" and run.stderr.contains("can't save")
+  })
+}
+
+test "an error that comes with status 200 leaves a chart unchecked, and its locks still hold" {
+  with_servers(() => {
+    set_charts([chart_json("c"), chart_json("e"), chart_json("f", `{"extends": "t"}`)])
+    Peers.set_page("data c", `{"series": [], "error": "query timed out"}`)
+    Peers.set_page("data e", with_member(crossing, `"error": ""`))
+    Peers.set_page("data f", crossing)
+    Peers.set_page("charts themes/t", `{"error": "not allowed", "locked": ["A"]}`)
+    report = """
+      Checked 1 chart, and found 1 problem.
+
+      Unchecked
+      - d > f: theme t is unavailable: the server reported the error "not allowed"
+      - d > c: its data is unavailable: the server reported the error "query timed out"
+
+      Problems, worst first
+      1. d > e: A (#d62728) and B (#2ca02c) cross or meet in 1 place. Fixed.
+
+      Replacements
+      - B: the color #0072b2
+
+      """
+    expect run_command(command) == CommandResult { exit_code: 1, stdout: report }
+  })
+}
+
+test "a list that comes with an error doesn't empty her overrides" {
+  with_servers(() => {
+    write_file("mine.json", "old")
+    Peers.set_page("charts dashboards", `{"dashboards": [], "error": "token expired"}`)
+    run = run_command(command)
+    expect run.exit_code == 3 and read_file("mine.json") == "old"
+    expect run.stderr.ends_with(
+      `can't list the dashboards: the server reported the error "token expired"` + "\n"
+    )
   })
 }
 

@@ -30,7 +30,7 @@ fn series(rows: [(Str, Str)]) -> Text {
   `{"series": [` + items.join(", ") + "]}"
 }
 
-// `pages` has each server's answers, by the path or the query.
+// `pages` has each server's answers, by the query, the cursor or else the path.
 shared type Servers { pages: Map<Text, Text> }
 
 fn good_day() -> Servers {
@@ -52,7 +52,8 @@ Servers is Peers {
   fn respond(edit self, request: PeerRequest) -> FakeResponse {
     expect request.route[0] == "GET"  // Nothing shared is ever changed.
     expect request.header("authorization") == "Bearer {request.peer}-placeholder"
-    name = request.query.get("query") else request.route[1..].join("/")
+    name =
+      request.query.get("query") else request.query.get("cursor") else request.route[1..].join("/")
     body = @pages.get("{request.peer} {name}") else return FakeResponse { status: 404 }
     FakeResponse { body }
   }
@@ -354,6 +355,44 @@ test "a list that comes with an error doesn't empty her overrides" {
       `can't list the dashboards: the server reported the error "token expired"` + "\n"
     )
   })
+}
+
+// A run's exit code, and which charts it checked and didn't, unless it kept her old file.
+fn outcome() -> Text {
+  write_file("mine.json", "old")
+  exit_code = run_command(command).exit_code
+  if read_file("mine.json") == "old" { return "{exit_code}" }
+  "{exit_code} {saved_titles("applies_to")} {saved_titles("unchecked")}"
+}
+
+fn expect_error_counts_as_no_answer(page: Str, error: Str) {
+  as_usual = outcome()
+  Peers.set_page(page, with_member(Peers.pages[page], `"error": ` + error))
+  with_error = outcome()
+  Peers.remove_page(page)
+  expect with_error == if error is "null" | "false" | `""` { as_usual } else { outcome() }
+}
+
+test "an answer with an error counts as no answer, whichever it is" {
+  with_servers(() => {
+    Peers.set_page("charts dashboards", `{"dashboards": ["sales"], "next": "2"}`)
+    Peers.set_page("charts 2", `{"dashboards": ["ops"]}`)
+    pages = Peers.pages.keys()
+    expect_error_counts_as_no_answer(pages[each(0..pages.size)], each(`"down"`, `""`, "[]"))
+  })
+}
+
+type Source = list | dashboard | theme | series
+
+test "any value is an error but null, false and empty text" (source: Source, error: json.Sample) {
+  page = match source {
+    :list => "charts dashboards"
+    :dashboard => "charts dashboards/ops"
+    :theme => "charts themes/team"
+    :series => "data revenue"
+  }
+
+  with_servers(() => expect_error_counts_as_no_answer(page, error.tree().json()))
 }
 
 fn expect_every_chart_accounted_for() {

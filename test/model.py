@@ -3,6 +3,7 @@
 import collections
 import functools
 import itertools
+import json
 import math
 import re
 
@@ -115,6 +116,10 @@ def problems(chart, confuses):
 # ## Dashboards
 
 
+def is_available(answer):
+    return answer is not None and json.dumps(answer.get("error")) in ["null", "false", '""']
+
+
 def lineage(pages, owner):
     """The owner's style and then its themes. It ends in None if one is missing or comes again."""
     styles, seen = [owner.get("style", {})], set()
@@ -125,8 +130,6 @@ def lineage(pages, owner):
 
 
 def is_readable(style):
-    if style is None:
-        return False
     colors = [*style.get("palette", []), *style.get("colors", {}).values()]
     return all(re.fullmatch("#([0-9a-f]{2}){3,4}", color) for color in colors)
 
@@ -140,7 +143,9 @@ def draw(pages, title, definition, dashboard):
     layers = [lineage(pages, definition), lineage(pages, dashboard)]
     styles = layers[0] + layers[1]
     data = pages.get(f"/series?query={definition.get('query')}")
-    if not (data and definition.get("kind") in kinds and all(map(is_readable, styles))):
+    if not all(map(is_available, [data, *layers[0][1:], *layers[1][1:]])):
+        return None
+    if not (definition.get("kind") in kinds and all(map(is_readable, styles))):
         return None
 
     names = [row["category"] for row in data["series"]]
@@ -171,7 +176,8 @@ def survey(pages):
             for style in filter(None, lineage(pages, owner)):
                 locked.update(style.get("locked", []))
         ids = {definition.get("id") for definition in dashboard["charts"]} - {None}
-        if len(ids) < len(dashboard["charts"]) or not is_readable(dashboard.get("style", {})):
+        is_usable = is_available(dashboard) and is_readable(dashboard.get("style", {}))
+        if len(ids) < len(dashboard["charts"]) or not is_usable:
             unchecked.append(name)
             continue
         for definition in dashboard["charts"]:

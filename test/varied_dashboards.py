@@ -11,6 +11,8 @@ import model
 world_count = int(sys.argv[1]) if sys.argv[1:] else 300
 categories = [f"c{n}" for n in range(24)]
 themes = [f"t{n}" for n in range(6)]
+no_errors = [None, False, ""]
+errors = ["timed out", " ", True, 0, [], {"code": 7}]
 
 
 def shade_of(color, spread):
@@ -86,6 +88,10 @@ def make_pages(hues):
         if rng.random() < 0.95:
             pages[f"/dashboards/{name}"] = {"style": make_style(hues, themes), "charts": charts}
 
+    for path, page in pages.items():
+        is_list = "dashboards" in page
+        page |= sometimes(error=(0.1, rng.choice(no_errors if is_list else no_errors + errors)))
+
     # One chart can always be checked, or no overrides would be saved.
     chart = {"id": "0", "kind": "line", "query": "plain"}
     pages["/dashboards/plain"] = {"style": {"palette": rng.sample(hues, 3)}, "charts": [chart]}
@@ -125,10 +131,11 @@ for seed in range(world_count):
     seen["dark"] += any(p.chart.background == "#101010" for p in problems)
     seen["translucent"] += any(p.chart.colors[p.first][7:] for p in problems)
     seen["transparent"] += any(c[7:] == "00" for p in problems for c in p.chart.colors)
+    seen["error"] += any("reported" in chart["reason"] for chart in plan["unchecked"])
     seen["tinted"] += any(p.chart.background not in [*hues, "#101010"] for p in problems)
 
 # A generator that stopped making one of these would leave it untested.
 wanted = ["colors", "patterns", "labels", "unchecked", "complete", "defaults", "dark"]
-wanted += ["translucent", "transparent", "tinted"]
+wanted += ["translucent", "transparent", "tinted", "error"]
 wanted += [(kind, is_legend) for kind in model.kinds for is_legend in (False, True)]
 assert all(seen[each] for each in wanted), seen

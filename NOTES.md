@@ -15,9 +15,6 @@
   that never answers holds up 1,200 charts for 75 minutes. Giving up after a run of timeouts would be
   quick, but could leave charts unchecked whose data would have come. Nor is there a limit on the
   pages of the list, so a server that always offers a new one is followed forever.
-- **Can an error come with status 200?** Unknown fields are ignored, so a theme of `{"error": "…"}`
-  counts as empty, and `{"series": [], "error": "…"}` as a chart with nothing on it. Both charts pass
-  as checked. Refusing unknown fields would stop that, but also any server that sends extra ones.
 - **Does a sliver keep two areas apart?** Any value but zero does, even one too thin to see. The
   servers don't say how large a chart is drawn, so a threshold would be a guess.
 - **Should a poor run replace a good override file?** One checked chart is enough to replace it, and
@@ -32,7 +29,8 @@
 3. No replacement gives me a new pair of colors to confuse.
 4. A locked color stays as it is.
 5. No problem is left without help: when the palette runs out, I get a pattern or a label.
-6. A chart that couldn't be checked is marked unchecked, and never passed off as fine.
+6. A chart that couldn't be checked is marked unchecked, and never passed off as fine. That includes
+   one whose dashboard, theme or data came with an error.
 
 ## Other rules
 - Crossing lines rank above touching areas, and those above legends. Then more contacts come first,
@@ -59,6 +57,8 @@
 - A chart is also unchecked if its kind is unknown, its definition, theme or data can't be read, or a
   series has no color. So is a whole dashboard that can't be read, or whose charts lack distinct ids.
 - Data can't be read if it has a NaN, an infinity, a repeated category, or series of unequal length.
+- If an answer repeats `error`, each one counts. The body of an answer whose status isn't 2xx is never
+  read, so its reason gives the status, and it locks nothing.
 - An answer over 16 MiB, which is the HTTP client's own limit, counts as unavailable.
 - Each run replaces the override file. But if there were charts and none could be checked, the old
   file is kept.

@@ -65,6 +65,11 @@ be left out or null.
   categories in the data's order, and repeated), `locked`? (categories) and `background`? (else white).
 - The chart's style comes first, then its themes, then the dashboard's style, and then its themes.
 
+Any answer is unavailable if it has a top-level `error` that isn't null, false or `""`, even with
+status 200. If the error is text, the reason quotes it, and the answer's locks still hold. No other
+form of error is recognized in such an answer: other fields, such as `errors`, are ignored, and a
+chart whose `series` is empty counts as checked.
+
 ## What's proved
 These hold of any run that ends. That it ends, and doesn't panic, is only tested.
 

@@ -1,8 +1,8 @@
 // The server that has the dashboards, their charts' definitions and the themes.
-import error
 import json { Json }
 import tasks
 import web
+import ./answers { Unavailable }
 import ./charts { Place, Unchecked }
 import ./color { Color }
 import ./mentions { Mentions }
@@ -53,7 +53,7 @@ data ChartBody is Json {
 type Fetched<T> = found(T) | unavailable(Text)
 data Unusable { reason: Text }
 
-// An answer that can't be decoded may still mention locks and themes.
+// An answer that has an error, or can't be decoded, may still mention locks and themes.
 data Answer<T> { contents: Fetched<T>, mentions: Mentions = Mentions {} }
 
 // Each theme is fetched once, so that all the charts that share it see the same one.
@@ -136,31 +136,31 @@ spec fn times_owed(fetched: Fetched<Dashboard>, chart: Text?) -> Int {
 fn list_dashboards(api: web.Client) -> List<Text> {
   // It has what's on each page, once, and stops only at the last page.
   claim if succeeds {
-    every web.Client.get_json<ListPage>(_, _) returned page {
+    every answers.fetch<ListPage>(_, _) returned page {
       every id in page.dashboards { result.has(id) }
     }
   }
 
   claim if succeeds { result.all_distinct(id => id) }
   claim if succeeds {
-    last web.Client.get_json<ListPage> returned page and page.next is none
+    last answers.fetch<ListPage> returned page and page.next is none
   }
 
   var ids = Set<Text>(), cursors = Set<Text>()
-  var page = api.get_json<ListPage>("/dashboards")
+  var page = answers.fetch<ListPage>(api, "/dashboards")
   loop {
-    invariant every web.Client.get_json<ListPage>(_, _) returned earlier {
+    invariant every answers.fetch<ListPage>(_, _) returned earlier {
       earlier == page or every id in earlier.dashboards { ids.has(id) }
     }
 
     ids.extend(page.dashboards)
     cursor = page.next else return ids.keys()
     if cursors.has(cursor) {
-      fail error.new(502, "the list's pages go around in a circle")
+      fail Unavailable { reason: "the list's pages go around in a circle" }
     }
 
     cursors.add(cursor)
-    page = api.get_json<ListPage>("/dashboards?cursor={cursor}")
+    page = answers.fetch<ListPage>(api, "/dashboards?cursor={cursor}")
   }
 }
 
@@ -196,12 +196,17 @@ fn fetch<T: Json + Owned>(
   path: Url,
   find_mentions: fn(json.RawJson) -> Mentions,
 ) -> Answer<T> {
-  source = api.get_json<json.RawJson>(path) catch e {
-    return Answer { contents: :unavailable(e.operator_message()) }
+  source = answers.fetch_raw(api, path) catch e {
+    return Answer { contents: :unavailable(e.reason) }
+  }
+
+  mentions = find_mentions(source)
+  answers.refuse_error(source) catch e {
+    return Answer { contents: :unavailable(e.reason), mentions }
   }
 
   contents: Fetched<T> = (:found(source.decode<T>())) catch e { :unavailable("{e}") }
-  Answer { contents, mentions: find_mentions(source) }
+  Answer { contents, mentions }
 }
 
 // Fetches the named themes, and all that they extend.

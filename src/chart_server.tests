@@ -50,7 +50,9 @@ test "every page of the list is read, and a dashboard that's on two counts once"
 
 test "a list that never ends is refused" {
   page = `{"dashboards": [], "next": "2"}`
-  expect catalog_from([page, page]) fails error.Error { status: 502, .. }
+  expect catalog_from([page, page]) fails Unavailable {
+    reason: "the list's pages go around in a circle",
+  }
 }
 
 test "a broken chart is unchecked, its locks still count, and the others are kept" {

@@ -1,6 +1,7 @@
 // The server that has each chart's current data.
 import json { Json }
 import web
+import ./answers
 import ./shapes { Values }
 
 // The JSON reader takes "NaN" for a number, and a line of those would seem to cross nothing.
@@ -19,5 +20,5 @@ fn has_distinct_categories(series: [Row]) -> Bool {
 }
 
 pub fn fetch_table(api: web.Client, query: Str) -> Table {
-  api.get_json<Table>("/series?query={query}")
+  answers.fetch<Table>(api, "/series?query={query}")
 }

@@ -6,6 +6,7 @@ import cli
 import error
 import io
 import settings
+import system
 import web
 import ./chart_server
 import ./color { Color, Tolerance }
@@ -157,7 +158,10 @@ fn run(options: Options) -> Exit {
   }
 
   catalog = chart_server.fetch_catalog(charts_api) catch e {
-    fail Failure { exit: :failed, message: "can't list the dashboards: {e}" }
+    fail Failure {
+      exit: :failed,
+      message: "can't list the dashboards: {system.unquoted_line(e.reason)}",
+    }
   }
 
   survey = surveys.conduct(catalog, data_api, analyst)

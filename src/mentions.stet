@@ -1,24 +1,16 @@
 // Finds the locks in one of the chart server's answers, and the themes that may have more. It
 // doesn't decode the answer, since a lock has to count however broken the rest is.
 import json { Node, RawJson }
+import ./answers
 
 pub data Mentions { locked: List<Text> = [], themes: List<Text> = [] }
 
-pub fn in_theme(source: RawJson) -> Mentions { in_styles([parse(source).root()]) }
+pub fn in_theme(source: RawJson) -> Mentions { in_styles([answers.parse(source).root()]) }
 
 pub fn in_dashboard(source: RawJson) -> Mentions {
-  document = parse(source)
+  document = answers.parse(source)
   dashboard = [document.root()]
   in_styles(values_of(dashboard, "style") + values_of(values_of(dashboard, "charts"), "style"))
-}
-
-fn parse(source: RawJson) -> json.Doc {
-  json.parse_with(source.text(), json.Options {
-    allow_duplicates: true,
-    keep_deeper_raw: true,
-  }) catch _ {
-    panic("a RawJson is valid JSON")
-  }
 }
 
 fn in_styles(styles: [Node]) -> Mentions {

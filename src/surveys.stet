@@ -156,7 +156,7 @@ fn examine(definition: Definition, data_api: web.Client, vision: Vision) -> Find
   claim if result is :unchecked(_) { data_server.fetch_table failed _ or draw failed _ }
 
   current = data_server.fetch_table(data_api, definition.query) catch e {
-    return :unchecked(definition.place.unchecked("its data is unavailable: {e.operator_message()}"))
+    return :unchecked(definition.place.unchecked("its data is unavailable: {e.reason}"))
   }
 
   chart = draw(definition, current) catch e {

@@ -1,0 +1,44 @@
+// Calls either server, and says when its answer is unavailable.
+import json { Json, RawJson }
+import web
+
+pub data Unavailable { reason: Text }
+
+// For an answer that's of no use unless it fits its type and has no error.
+pub fn fetch<T: Json + Owned>(api: web.Client, path: Url) -> T {
+  source = fetch_raw(api, path)
+  refuse_error(source)
+
+  // Unlike `source.decode`, this says that it's the response that doesn't fit.
+  web.Response { status: 200, body: source.text().bytes }.parse_json<T>() catch e {
+    fail Unavailable { reason: e.operator_message() }
+  }
+}
+
+pub fn fetch_raw(api: web.Client, path: Url) -> RawJson {
+  api.get_json<RawJson>(path) catch e { fail Unavailable { reason: e.operator_message() } }
+}
+
+// A server may send an error with status 200, beside fields that make it look like a good answer.
+pub fn refuse_error(source: RawJson) {
+  document = parse(source, max_depth: 1)
+  for member in document.root().as_object() else json.no_members {
+    if member.name != "error" { continue }
+    match member.value.value() {
+      :null | :bool(false) | :text("") => {}
+      :text(text) => fail Unavailable { reason: "the server reported the error \"{text}\"" }
+      else => fail Unavailable { reason: "the server reported an error" }
+    }
+  }
+}
+
+// A name may be repeated, and what's below `max_depth` is left unparsed.
+pub fn parse(source: RawJson, max_depth: Int = 100) -> json.Doc {
+  json.parse_with(source.text(), json.Options {
+    max_depth,
+    allow_duplicates: true,
+    keep_deeper_raw: true,
+  }) catch _ {
+    panic("a RawJson is valid JSON")
+  }
+}

@@ -86,6 +86,8 @@ These hold of any run that ends. That it ends, and doesn't panic, is only tested
   only if that data is unavailable, or a series has no color. Which definitions, themes and data
   count as usable is only tested. So are the addresses that are asked, and that a definition is
   filed under its own chart's id.
+- No page, dashboard, theme or data is used unless it arrived, and no error was found in it. Finding
+  the error within one answer's JSON is only tested.
 - Each series has its style's color for that category, or else its turn of the palette in the data's
   order. Of two styles, the nearer wins. The order in which a chart's styles and themes are combined
   is only tested, as are its background and how a translucent color blends with that.

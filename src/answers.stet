@@ -4,6 +4,13 @@ import web
 
 pub data Unavailable { reason: Text }
 
+// Whether there was a call, and each one got an answer that had no error.
+pub spec fn came_without_error() -> Bool {
+  web.Client.get_json returned _
+    and web.Client.get_json never failed
+    and every web.Client.get_json<RawJson>(_, _) returned source { refuse_error(source) returns _ }
+}
+
 // For an answer that's of no use unless it fits its type and has no error.
 pub fn fetch<T: Json + Owned>(api: web.Client, path: Url) -> T {
   source = fetch_raw(api, path)

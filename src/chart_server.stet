@@ -141,6 +141,7 @@ fn list_dashboards(api: web.Client) -> List<Text> {
     }
   }
 
+  claim if succeeds { answers.came_without_error() }
   claim if succeeds { result.all_distinct(id => id) }
   claim if succeeds {
     last answers.fetch<ListPage> returned page and page.next is none
@@ -149,6 +150,7 @@ fn list_dashboards(api: web.Client) -> List<Text> {
   var ids = Set<Text>(), cursors = Set<Text>()
   var page = answers.fetch<ListPage>(api, "/dashboards")
   loop {
+    invariant answers.came_without_error()
     invariant every answers.fetch<ListPage>(_, _) returned earlier {
       earlier == page or every id in earlier.dashboards { ids.has(id) }
     }
@@ -180,6 +182,8 @@ fn fetch_dashboard(api: web.Client, id: Str) -> Answer<Dashboard> {
     result.mentions == mentions.in_dashboard(source)
   }
 
+  claim if result.contents is :found(_) { answers.came_without_error() }
+
   fetch<Dashboard>(api, "/dashboards/{id}", mentions.in_dashboard)
 }
 
@@ -187,6 +191,8 @@ fn fetch_theme(api: web.Client, id: Str) -> Answer<Style> {
   claim every web.Client.get_json<json.RawJson>(_, _) returned source {
     result.mentions == mentions.in_theme(source)
   }
+
+  claim if result.contents is :found(_) { answers.came_without_error() }
 
   fetch<Style>(api, "/themes/{id}", mentions.in_theme)
 }

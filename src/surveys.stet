@@ -1,6 +1,7 @@
 // Draws every chart with its current data, and gathers what's wrong with it.
 import tasks
 import web
+import ./answers
 import ./chart_server { Catalog, Definition }
 import ./charts { Chart, Series, Unchecked }
 import ./data_server { Table }
@@ -139,8 +140,9 @@ fn Survey.record(edit self, take finding: Finding) {
 }
 
 fn examine(definition: Definition, data_api: web.Client, vision: Vision) -> Finding {
-  // **No chart is checked without its data.**
+  // **No chart is checked without its data,** or with data that came with an error.
   claim if result is :checked(_, _) { data_server.fetch_table returned _ }
+  claim if result is :checked(_, _) { answers.came_without_error() }
   claim result.is_consistent()
   claim result.is_at(definition.place.dashboard, definition.place.chart)
 

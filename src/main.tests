@@ -30,8 +30,13 @@ fn series(rows: [(Str, Str)]) -> Text {
   `{"series": [` + items.join(", ") + "]}"
 }
 
-// `pages` has each server's answers, by the query, the cursor or else the path.
-shared type Servers { pages: Map<Text, Text> }
+// `pages` has each server's answers, by the query, the cursor or else the path. One that's in
+// `delays` comes late.
+shared type Servers {
+  pages: Map<Text, Text>,
+  delays: Map<Text, Duration> = Map(),
+  is_list_endless: Bool = false,
+}
 
 fn good_day() -> Servers {
   Servers {
@@ -54,14 +59,23 @@ Servers is Peers {
     expect request.header("authorization") == "Bearer {request.peer}-placeholder"
     name =
       request.query.get("query") else request.query.get("cursor") else request.route[1..].join("/")
-    body = @pages.get("{request.peer} {name}") else return FakeResponse { status: 404 }
-    FakeResponse { body }
+    if @is_list_endless {
+      return FakeResponse { body: `{"dashboards": ["d"], "next": "` + name + `x"}`, delay_ms: 50 }
+    }
+
+    page = "{request.peer} {name}"
+    body = @pages.get(page) else return FakeResponse { status: 404 }
+    FakeResponse { body, delay_ms: (@delays.get(page) else 0s).ms() }
   }
 }
 
 fn Servers.set_page(edit self, name: Str, body: Str) { @pages[name] = body }
 
 fn Servers.remove_page(edit self, name: Str) { _ = @pages.swap_remove(name) }
+
+fn Servers.set_delay(edit self, name: Str, delay: Duration) { @delays[name] = delay }
+
+fn Servers.make_list_endless(edit self) { @is_list_endless = true }
 
 with Peers = good_day()
 
@@ -195,6 +209,7 @@ test "bad input is refused before any call" {
         "{command} --color gren",
         "{command} --tolerance 101",
         "{command} --timeout 0s",
+        "{command} --time-limit -1s",
         "DATA_URL=nowhere {command}",
         "table.csv --out ./table.csv",
       )
@@ -393,6 +408,50 @@ test "any value is an error but null, false and empty text" (source: Source, err
   }
 
   with_servers(() => expect_error_counts_as_no_answer(page, error.tree().json()))
+}
+
+fn timed_run(options: Str) -> (CommandResult, Duration) {
+  started = Clock.monotonic()
+  run = run_command("{command} {options}".trim())
+  (run, Clock.monotonic() - started)
+}
+
+// What a run may take beyond its time limit, to start and to save its file.
+const overhead = 100ms
+
+test "at the time limit, the data that came is checked and the rest is unchecked" {
+  (options, limit, count) = each(("--time-limit 2s", 2s, 40), ("--timeout 2m", 5m, 10))
+  with_servers(() => {
+    set_charts(List.filled_by(count, n => chart_json("{n}")))
+    for n in 0..count {
+      Peers.set_page("data {n}", crossing)
+      if n > 0 { Peers.set_delay("data {n}", 1h) }
+    }
+
+    (run, took) = timed_run(options)
+    expect run.exit_code == 1 and limit <= took <= limit + overhead
+    expect saved_titles("applies_to") == ["d > 0"]
+      and saved().at("colors").at("A").text() == "#0072b2"
+    expect run.stdout.count("its data is unavailable: the time limit was reached\n") == count - 1
+  })
+}
+
+test "a list that always has a new page is given up at the time limit" {
+  with_servers(() => {
+    write_file("mine.json", "old")
+    Peers.make_list_endless()
+    (run, took) = timed_run("--time-limit 2s")
+    expect run.exit_code == 3 and 2s <= took <= 2s + overhead and read_file("mine.json") == "old"
+    expect run.stderr.contains("can't list the dashboards: the time limit was reached")
+  })
+}
+
+test "a time limit needs a unit, and has to be more than zero" {
+  with_servers(() => {
+    (limit, complaint) = each(("0s", "zero"), ("90", "length"))
+    run = run_command("{command} --time-limit {limit}")
+    expect run.exit_code == 2 and run.stdout == "" and run.stderr.contains(complaint)
+  })
 }
 
 fn expect_every_chart_accounted_for() {

@@ -3,6 +3,7 @@
 // Finds the colors in shared dashboards that a colorblind analyst would confuse, and proposes
 // replacements. CHARTS_URL and DATA_URL say where the two servers are.
 import cli
+import cost
 import error
 import io
 import settings
@@ -28,6 +29,7 @@ data Options {
   palette: List<Color>,      // a color to offer as a replacement, best first
   tolerance: Tolerance = 5,  // how near two colors are to count as one, where black to white is 100
   timeout: Timeout = 10s,    // how long to wait for each answer
+  time_limit: Timeout = 5m,  // how long to wait for the servers in all
 }
 
 Options is cli.Cli { confusions as "TABLE", palette as "--color COLOR" }
@@ -78,6 +80,21 @@ fn read_vision(options: Options) -> vision.Vision {
   vision.parse(text, options.tolerance) catch e {
     fail Failure { exit: :bad_input, message: "can't read the table: {e}" }
   }
+}
+
+// Fails only if the dashboards can't be listed.
+fn ask_servers(
+  charts_api: web.Client,
+  data_api: web.Client,
+  analyst: vision.Vision,
+  time_left: Duration,
+) -> (chart_server.Catalog, surveys.Survey) {
+  // **Whatever the servers do, the wait for them ends in time.**
+  claim cost.wait_time() <= max(time_left, 0s)
+
+  catalog = chart_server.fetch_catalog(charts_api)
+  survey = surveys.conduct(catalog, data_api, analyst)
+  (catalog, survey)
 }
 
 fn run(options: Options) -> Exit {
@@ -152,19 +169,24 @@ fn run(options: Options) -> Exit {
     }
   }
 
+  // **The servers are asked once, and get no more than her time limit.**
+  claim never uses network except [ask_servers]
+  claim before ask_servers(_, _, _, time_left) {
+    ask_servers never called and time_left <= options.time_limit
+  }
+
   analyst = read_vision(options)
   (charts_api, data_api) = connect(options.timeout) catch e {
     fail Failure { exit: :bad_input, message: "{e}" }
   }
 
-  catalog = chart_server.fetch_catalog(charts_api) catch e {
+  (catalog, survey) = ask_servers(charts_api, data_api, analyst, options.time_limit) catch e {
     fail Failure {
       exit: :failed,
       message: "can't list the dashboards: {system.unquoted_line(e.reason)}",
     }
   }
 
-  survey = surveys.conduct(catalog, data_api, analyst)
   palette = if options.palette.is_empty() { default_palette } else { options.palette }
   limits = plans.Limits { vision: analyst, palette, locked: catalog.locked }
   plan = plans.propose(survey.checked, survey.problems, limits)

@@ -446,6 +446,55 @@ test "a list that always has a new page is given up at the time limit" {
   })
 }
 
+type Seconds = Int where 0 <= it <= 3
+
+test "however late each answer is, just the charts whose data came in time are checked" (
+  delays: [Seconds; 8],
+  spare: [Seconds; 3],
+) {
+  queries: [Str] = ["share&year=2027", "revenue", "requests"]  // Each begins with its chart's id.
+  with_servers(() => {
+    write_file("mine.json", "old")
+    for at, page in Peers.pages.keys() { Peers.set_delay(page, 1s * delays[at]) }
+    limit = 1s * spare.sum() + 500ms
+    since = checkpoint()
+    (run, took) = timed_run("--time-limit {limit}")
+    deadline = since.since + limit.ms()
+    expect took <= limit + overhead and since.outgoing_calls("GET").all(call => call.at < deadline)
+
+    in_time = queries.filter(query => since.outgoing_calls("GET /series").any(call => {
+      call.contains(query.percent_encode())
+        and call.at + Peers.delays["data {query}"].ms() < deadline
+    }))
+
+    expect "{run.stdout}{run.stderr}".contains("time limit") == (in_time.size < 3)
+    if in_time.is_empty() {
+      expect run.exit_code == 3 and read_file("mine.json") == "old"
+      return
+    }
+
+    expect run.exit_code == if in_time.size < 3 { 1 } else { 0 }
+    checked = saved().at("applies_to").items().map(item => item.at("chart").text())
+    expect checked.size == in_time.size and checked.all(id => in_time.any(q => q.starts_with(id)))
+    expect_every_chart_accounted_for()
+  })
+}
+
+test "no way of stalling outlasts the time limit" {
+  with_servers(() => {
+    write_file("mine.json", "old")
+    stalling = each(
+      Behavior { response: :stall },
+      Behavior { send_duration: 1h },
+      Behavior { response: :status(503), headers: [("retry-after", "20")] },
+    )
+    set_peer_behavior(each("charts", "data"), stalling)
+    (run, took) = timed_run("--time-limit 2s --timeout {each("900ms", "980ms", "1h")}")
+    expect run.exit_code == 3 and took <= 2s + overhead and read_file("mine.json") == "old"
+    expect "{run.stdout}{run.stderr}".contains("time limit")
+  })
+}
+
 test "a time limit needs a unit, and has to be more than zero" {
   with_servers(() => {
     (limit, complaint) = each(("0s", "zero"), ("90", "length"))

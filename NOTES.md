@@ -11,10 +11,6 @@
   So a row for #d62728 and #2ca02c doesn't catch the red #e41a1c crossing the green #4daf4a.
 - **What about a lock on a dashboard or theme that's unavailable?** It can't be seen, so that category
   may be recolored in the charts that were checked. The one that has the lock is left unchecked.
-- **Should it give up on a server that hangs?** Each call waits out all three tries, so a data server
-  that never answers holds up 1,200 charts for 75 minutes. Giving up after a run of timeouts would be
-  quick, but could leave charts unchecked whose data would have come. Nor is there a limit on the
-  pages of the list, so a server that always offers a new one is followed forever.
 - **Does a sliver keep two areas apart?** Any value but zero does, even one too thin to see. The
   servers don't say how large a chart is drawn, so a threshold would be a guess.
 - **Should a poor run replace a good override file?** One checked chart is enough to replace it, and
@@ -30,7 +26,8 @@
 4. A locked color stays as it is.
 5. No problem is left without help: when the palette runs out, I get a pattern or a label.
 6. A chart that couldn't be checked is marked unchecked, and never passed off as fine. That includes
-   one whose dashboard, theme or data came with an error.
+   one whose dashboard, theme or data came with an error, or didn't come in time.
+7. Whatever the servers do, I wait for them no longer than my time limit.
 
 ## Other rules
 - Crossing lines rank above touching areas, and those above legends. Then more contacts come first,
@@ -59,6 +56,8 @@
 - Data can't be read if it has a NaN, an infinity, a repeated category, or series of unequal length.
 - If an answer repeats `error`, each one counts. The body of an answer whose status isn't 2xx is never
   read, so its reason gives the status, and it locks nothing.
+- A call isn't tried again if the pause before that would pass the time limit, as a long Retry-After
+  may. Its reason then gives the last failure, and names the time limit.
 - An answer over 16 MiB, which is the HTTP client's own limit, counts as unavailable.
 - Each run replaces the override file. But if there were charts and none could be checked, the old
   file is kept.

@@ -35,9 +35,16 @@ bearer token. The table is a CSV file with the columns `color` and `confused_wit
 | `--color COLOR` | A color to offer as a replacement. Repeat it, best first. The default is Okabe and Ito's palette, without black. |
 | `--tolerance N` | How near two colors are to count as one, in Oklab, where black to white is 100. The default is 5, and 0 matches the table to within a hundredth. |
 | `--timeout TIME` | How long to wait for each answer. The default is 10s, and a call is tried up to three times. |
+| `--time-limit TIME` | How long to wait for the servers in all, from the start of the run. The default is 5m. |
+
+At the time limit, no more calls are started or waited for, and whatever hasn't arrived is
+unavailable. The data that did arrive is still checked, saved and reported, however long that takes.
+No data is asked for until every dashboard and theme has come or been given up, so keep `--timeout`
+under a third of the limit, or one that hangs can use it all up.
 
 It exits with 0 if every chart was checked, 1 if some weren't, 2 for bad input or settings, and 3 if
-it couldn't list the dashboards, check any chart, or write its output.
+it couldn't list the dashboards, check any chart, or write its output. Without the whole list, or if
+there were charts and none was checked, it keeps the old override file.
 
 ## The override file
 `colors` and `patterns` map a category to its replacement, and `labels` lists the categories to name
@@ -117,6 +124,9 @@ These hold of any run that ends. That it ends, and doesn't panic, is only tested
   problem and one of them is labeled.
 
 **The command**
+- All its waits for the servers add up to no more than what's left of the time limit as it begins to
+  ask them. That rests on Stet's model of waits, which is tested. That the limit counts from the start,
+  and that it neither gives up sooner nor starts a call afterward, is only tested.
 - The report and the override file are made from the same plan, and if any chart was checked, the
   report comes only after the file is saved. If there were charts and none was checked, nothing is
   saved. A run counts as complete only if nothing is unchecked.

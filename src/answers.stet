@@ -1,8 +1,16 @@
 // Calls either server, and says when its answer is unavailable.
 import json { Json, RawJson }
+import tasks
 import web
 
 pub data Unavailable { reason: Text }
+
+// Every call only reads, so it's safe to make again.
+pub fn client(url: Url, timeout: Duration) -> web.Client {
+  web.Client { site: web.site(url), timeout, retry: web.Retry { max_attempts: 3 } }
+}
+
+const longest_pause = 200ms  // That client pauses for up to this long before its third try.
 
 // Whether there was a call, and each one got an answer that had no error.
 pub spec fn came_without_error() -> Bool {
@@ -23,7 +31,23 @@ pub fn fetch<T: Json + Owned>(api: web.Client, path: Url) -> T {
 }
 
 pub fn fetch_raw(api: web.Client, path: Url) -> RawJson {
-  api.get_json<RawJson>(path) catch e { fail Unavailable { reason: e.operator_message() } }
+  refuse_if_late()
+  api.get_json<RawJson>(path) catch e {
+    refuse_if_late()  // The client takes the run's deadline for a timeout like any other.
+    var reason = e.operator_message()
+
+    // It also gives up early, without saying so, if its next pause would pass the deadline.
+    if e.retry_advice() is :retry and tasks.deadline_left() <= max(e.wait(), longest_pause) {
+      reason += ", and the time limit didn't allow another try"
+    }
+
+    fail Unavailable { reason }
+  }
+}
+
+// The run's time limit is the only thing that cancels a task here.
+fn refuse_if_late() {
+  if tasks.is_canceled() { fail Unavailable { reason: "the time limit was reached" } }
 }
 
 // A server may send an error with status 200, beside fields that make it look like a good answer.

@@ -8,7 +8,9 @@ import error
 import io
 import settings
 import system
+import tasks
 import web
+import ./answers
 import ./chart_server
 import ./color { Color, Tolerance }
 import ./overrides
@@ -49,18 +51,13 @@ data Failure { exit: Exit, message: LogLine }
 fn connect(timeout: Duration) -> (web.Client, web.Client) {
   charts_url = settings.url("CHARTS_URL") else fail error.bad_request("CHARTS_URL isn't set")
   data_url = settings.url("DATA_URL") else fail error.bad_request("DATA_URL isn't set")
-  var charts_api = client(charts_url, timeout), data_api = client(data_url, timeout)
+  var charts_api = answers.client(charts_url, timeout), data_api = answers.client(data_url, timeout)
   if settings.has("CHARTS_TOKEN") {
     charts_api.auth = web.bearer_from_env("CHARTS_TOKEN", charts_url)
   }
 
   if settings.has("DATA_TOKEN") { data_api.auth = web.bearer_from_env("DATA_TOKEN", data_url) }
   (charts_api, data_api)
-}
-
-// Every call only reads, so it's safe to make again.
-fn client(url: Url, timeout: Duration) -> web.Client {
-  web.Client { site: web.site(url), timeout, retry: web.Retry { max_attempts: 3 } }
 }
 
 fn read_vision(options: Options) -> vision.Vision {
@@ -92,10 +89,14 @@ fn ask_servers(
   // **Whatever the servers do, the wait for them ends in time.**
   claim cost.wait_time() <= max(time_left, 0s)
 
-  catalog = chart_server.fetch_catalog(charts_api)
-  survey = surveys.conduct(catalog, data_api, analyst)
-  (catalog, survey)
+  tasks.limit_waits(time_left, () => {
+    catalog = chart_server.fetch_catalog(charts_api)
+    survey = surveys.conduct(catalog, data_api, analyst)
+    (catalog, survey)
+  })
 }
+
+fn time_since(start: MonotonicTime) -> Duration { Clock.monotonic() - start }
 
 fn run(options: Options) -> Exit {
   // **What's saved keeps the chart server's locks, and lists each of its charts.**
@@ -169,18 +170,22 @@ fn run(options: Options) -> Exit {
     }
   }
 
-  // **The servers are asked once, and get no more than her time limit.**
+  // **The servers are asked once, and get just what's left of her time limit.**
   claim never uses network except [ask_servers]
   claim before ask_servers(_, _, _, time_left) {
-    ask_servers never called and time_left <= options.time_limit
+    ask_servers never called
+      and last time_since returned spent
+      and time_left == options.time_limit - spent
   }
 
+  started = Clock.monotonic()
   analyst = read_vision(options)
   (charts_api, data_api) = connect(options.timeout) catch e {
     fail Failure { exit: :bad_input, message: "{e}" }
   }
 
-  (catalog, survey) = ask_servers(charts_api, data_api, analyst, options.time_limit) catch e {
+  time_left = options.time_limit - time_since(started)
+  (catalog, survey) = ask_servers(charts_api, data_api, analyst, time_left) catch e {
     fail Failure {
       exit: :failed,
       message: "can't list the dashboards: {system.unquoted_line(e.reason)}",
@@ -204,7 +209,12 @@ fn run(options: Options) -> Exit {
   }
 
   if is_outage {
-    fail Failure { exit: :failed, message: "no chart could be checked, so no overrides were saved" }
+    is_late = time_since(started) >= options.time_limit
+    in_time: LogLine = if is_late { " within the time limit" } else { "" }
+    fail Failure {
+      exit: :failed,
+      message: "no chart could be checked{in_time}, so no overrides were saved",
+    }
   }
 
   if survey.unchecked.is_empty() { :complete } else { :partly_checked }

@@ -495,6 +495,16 @@ test "no way of stalling outlasts the time limit" {
   })
 }
 
+test "the time limit is named if it was reached, though the chart was broken anyway" {
+  with_servers(() => {
+    set_charts([chart_json("c", `{"extends": "team", "palette": 7}`)])
+    (delay, in_time) = each((0s, ""), (1h, " within the time limit"))
+    Peers.set_delay("charts themes/team", delay)
+    expect run_command("{command} --time-limit 2s").stderr
+      .ends_with("no chart could be checked{in_time}, so no overrides were saved\n")
+  })
+}
+
 test "a time limit needs a unit, and has to be more than zero" {
   with_servers(() => {
     (limit, complaint) = each(("0s", "zero"), ("90", "length"))

@@ -2,7 +2,9 @@
 # Checks that the built program stops at its time limit, on real sockets and by the real clock.
 import itertools
 import json
+import os
 import pathlib
+import subprocess
 import time
 
 import judge
@@ -68,3 +70,17 @@ for pages in [
     ended = run(pages)
     assert ended.returncode == 3 and saved.read_text() == "old"
     assert "time limit" in ended.stdout + ended.stderr
+
+# The limit counts from the start, so a table that's slow to come leaves no time for the servers.
+judge.bodies["/dashboards"] = b'{"dashboards": []}'
+os.mkfifo("slow.csv")
+url = f"http://127.0.0.1:{judge.server.server_port}"
+late = subprocess.Popen(
+    [os.environ["PROGRAM"], "slow.csv", "--out", "mine.json", "--time-limit=500ms"],
+    env={**os.environ, "CHARTS_URL": url, "DATA_URL": url},
+    stderr=subprocess.PIPE,
+)
+with open("slow.csv", "w") as table:
+    time.sleep(0.6)
+    table.write("color,confused_with\nred,green\n")
+assert b"time limit" in late.communicate(timeout=leeway)[1] and late.returncode == 3

@@ -64,7 +64,7 @@ for chart_count in [40, 12_000]:
 
 for pages in [
     world(40, next="0"),
-    world(1200, style={"extends": "0"}),
+    world(20_000, style={"extends": "0"}),
     world(40, dashboards=[f"hung-{n}" for n in range(100_000)]),
 ]:
     ended = run(pages)

@@ -27,11 +27,24 @@ def world(dashboards, pool=10**9, points=1, kind="line", locked_share=0):
     return pages
 
 
+def inheriting(count):
+    """As many empty charts as there are themes in the one chain that they all inherit."""
+    chart = {"kind": "line", "query": "q", "style": {"extends": "0"}}
+    return {
+        "/dashboards": {"dashboards": ["d"]},
+        "/dashboards/d": {"charts": [{"id": str(n), **chart} for n in range(count)]},
+        "/series?query=q": {"series": []},
+        **{f"/themes/{n}": {"extends": str(n + 1)} for n in range(count)},
+        f"/themes/{count}": {"palette": palette},
+    }
+
+
 ways_to_grow = {
     "charts with their own categories": lambda size: world(8 * size),
     "charts that share a few categories": lambda size: world(8 * size, pool=100),
     "charts that share some categories": lambda size: world(8 * size, pool=1000 * size),
     "charts whose colors are all locked": lambda size: world(8 * size, locked_share=1),
+    "charts and the themes they share": lambda size: inheriting(1200 * size),
     "points on lines": lambda size: world(2, points=200 * size),
     "points in stacks": lambda size: world(2, points=200 * size, kind="stacked_area"),
     "points in pies": lambda size: world(2, points=200 * size, kind="pie"),

@@ -142,4 +142,5 @@ the fewest.
 Two scripts compare the built program's report and file with a separate model, test/model.py. One has
 1,200 charts. The other has 300 small worlds, with every kind of chart, gaps and negative values,
 several tolerances and palettes, translucent colors, dark backgrounds, and broken charts and themes.
-A third checks that the time grows about as fast as the number of charts, categories and points.
+A third checks that the time grows about as fast as the number of charts, categories, points and
+themes. A fourth checks the time limit by the real clock, against servers that hang or never end.

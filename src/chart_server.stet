@@ -59,6 +59,9 @@ data Answer<T> { contents: Fetched<T>, mentions: Mentions = Mentions {} }
 // Each theme is fetched once, so that all the charts that share it see the same one.
 type Themes = Map<Text, Answer<Style>>
 
+// Each theme that a chart or a dashboard names, with all that it inherits, or why it can't be used.
+type WholeThemes = Map<Text, Fetched<Style>>
+
 // Fails only if the dashboards can't be listed. Any other trouble leaves something unchecked.
 pub fn fetch_catalog(api: web.Client) -> Catalog {
   claim if succeeds { list_dashboards returned _ } else { list_dashboards failed _ }
@@ -90,7 +93,9 @@ pub fn fetch_catalog(api: web.Client) -> Catalog {
 
   ids = list_dashboards(api)
   dashboards = fetch_dashboards(api, ids)
-  themes = fetch_themes(api, dashboards.flat_map(answer => answer.mentions.themes))
+  named = dashboards.flat_map(answer => answer.mentions.themes)
+  themes = fetch_themes(api, named)
+  whole_themes = complete_themes(named, themes)
 
   var catalog = Catalog { locked: gather_locks(dashboards, themes) }
   for at, id in ids {
@@ -102,7 +107,7 @@ pub fn fetch_catalog(api: web.Client) -> Catalog {
       every chart: Text? { catalog.times_listed(ids[left], chart) == 0 }
     }
 
-    catalog.add_dashboard(id, dashboards[at].contents, themes)
+    catalog.add_dashboard(id, dashboards[at].contents, whole_themes)
   }
 
   catalog
@@ -254,7 +259,7 @@ fn gather_locks(dashboards: [Answer<Dashboard>], themes: Themes) -> Set<Text> {
   locked
 }
 
-fn Catalog.add_dashboard(edit self, id: Str, fetched: Fetched<Dashboard>, themes: Themes) {
+fn Catalog.add_dashboard(edit self, id: Str, fetched: Fetched<Dashboard>, themes: WholeThemes) {
   claim identical(@locked, old @locked)
   claim every other: Text {
     every chart: Text? {
@@ -318,7 +323,7 @@ fn define(
   place: Place,
   source: json.RawJson,
   inherited: Fetched<Style>,
-  themes: Themes,
+  themes: WholeThemes,
 ) -> Definition {
   claim if succeeds { result.place == place }
 
@@ -342,11 +347,7 @@ fn define(
   }
 
   var style = resolved(own, themes)
-  parent = match inherited {
-    :found(found) => found
-    :unavailable(reason) => fail Unusable { reason }
-  }
-
+  parent = usable(inherited)
   background = style.background_over(parent.background_over(color.of("white")))
   style.inherit(parent)
 
@@ -356,8 +357,35 @@ fn define(
 }
 
 // A style with all that it inherits from its themes.
-fn resolved(own: Style?, themes: Themes) -> Style {
+fn resolved(own: Style?, themes: WholeThemes) -> Style {
   var style = own else Style {}
+  if style.extends is some(id) {
+    style.inherit(usable(themes.get(id) else panic("every theme that a style names was completed")))
+  }
+
+  style
+}
+
+fn usable(style: Fetched<Style>) -> Style {
+  match style {
+    :found(found) => found
+    :unavailable(reason) => fail Unusable { reason }
+  }
+}
+
+// A chain may be as long as the time limit allowed, so it's followed once and not for each chart.
+fn complete_themes(named: [Text], themes: Themes) -> WholeThemes {
+  var whole: WholeThemes = Map()
+  for id in named {
+    if whole.has(id) { continue }
+    whole[id] = (:found(whole_theme(id, themes))) catch e { :unavailable(e.reason) }
+  }
+
+  whole
+}
+
+fn whole_theme(first: Str, themes: Themes) -> Style {
+  var style = Style { extends: first }
   style.inherit_themes(id => theme_named(id, themes)) catch ThemeCycle(cycle) {
     fail Unusable { reason: "theme {cycle.theme} inherits from itself" }
   }

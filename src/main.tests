@@ -328,6 +328,41 @@ test "a transparent series, such as a waterfall's spacer, isn't made visible" {
   })
 }
 
+// A red line crosses a green one, and in another chart these categories have these colors.
+fn report_beside_waterfall(colors: Str) -> CommandResult {
+  set_charts([chart_json("c"), chart_json("w", `{"colors": ` + colors + "}", "stacked_bar")])
+  Peers.set_page("data c", crossing)
+  Peers.set_page("data w", crossing)
+  run_command(command)
+}
+
+test "a spacer isn't painted for the sake of another chart" {
+  with_servers(() => {
+    report = """
+      Checked 2 charts, and found 1 problem.
+
+      Problems, worst first
+      1. d > c: A (#d62728) and B (#2ca02c) cross or meet in 1 place. Fixed.
+
+      Replacements
+      - B: the color #0072b2
+
+      """
+    expect report_beside_waterfall(`{"A": "transparent", "B": "#000000"}`)
+      == CommandResult { stdout: report }
+  })
+}
+
+test "a spacer's category can have a pattern, and one that's only faint can have a color" {
+  with_servers(() => {
+    (colors, expected) = each(
+      (`{"A": "transparent", "B": "#12345600"}`, "- A: the pattern stripes\n"),
+      (`{"A": "#00000001", "B": "#000000"}`, "- A: the color #0072b2\n"),
+    )
+    expect report_beside_waterfall(colors).stdout.ends_with("Replacements\n{expected}")
+  })
+}
+
 test "nothing is called fixed if the overrides can't be saved" {
   with_servers(() => {
     run = run_command("table.csv --out missing/mine.json")

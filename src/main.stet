@@ -107,6 +107,15 @@ fn run(options: Options) -> Exit {
     }
   }
 
+  // **A series that's wholly transparent is never given a color.**
+  claim before overrides.render(survey, plan) {
+    every chart in survey.checked {
+      every series in chart.series {
+        series.color.is_visible() or not plan.colors.has(series.category)
+      }
+    }
+  }
+
   // **What's saved is safe for her,** by her own table, and helps with every problem.
   claim before overrides.render(survey, plan) {
     any read_vision(_) returned analyst {

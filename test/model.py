@@ -184,6 +184,7 @@ def survey(pages):
             title = f"{name} > {definition['id']}"
             if chart := draw(pages, title, definition, dashboard):
                 checked.append(chart)
+                locked.update(n for n, color in zip(chart.names, chart.colors) if color[7:] == "00")
             else:
                 unchecked.append(title)
     return checked, unchecked, locked

@@ -16,8 +16,6 @@
 - **Should a poor run replace a good override file?** One checked chart is enough to replace it, and
   so is a table with no rows. She then loses the other replacements until the next good run. The
   alternative is to keep the old file, which may no longer be safe.
-- **Should a spacer be painted if its category is visible elsewhere?** By rule 2 it gets that
-  category's replacement, which makes it visible. The alternative is to treat it as locked.
 
 ## Rules that must always hold
 1. If I'd confuse two series that cross, touch or rely on the legend alone, it's on my list.
@@ -28,6 +26,7 @@
 6. A chart that couldn't be checked is marked unchecked, and never passed off as fine. That includes
    one whose dashboard, theme or data came with an error, or didn't come in time.
 7. Whatever the servers do, I wait for them no longer than my time limit.
+8. A series that's wholly transparent is never given a color.
 
 ## Other rules
 - Crossing lines rank above touching areas, and those above legends. Then more contacts come first,

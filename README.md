@@ -51,6 +51,10 @@ there were charts and none was checked, it keeps the old override file.
 on the chart itself. They hold in every chart in `applies_to`, and not in those in `unchecked`. A
 pattern is `stripes`, `dots`, `crosshatch` or `grid`, and on a line it stands for a dash style.
 
+A category that's wholly transparent in any checked chart, such as a waterfall's base, counts as
+locked. It can still get a pattern or a label for the sake of other charts, but neither is drawn on a
+wholly transparent series.
+
 Apply the new colors after the palette has been dealt. Merged into a style's `colors`, they would
 shift the other series' colors. Colors follow the data's order, so run the command again when the
 data changes.
@@ -84,6 +88,7 @@ These hold of any run that ends. That it ends, and doesn't panic, is only tested
 - No category is recolored if a lock on it was found in any of the chart server's answers, however
   broken the rest of that answer is. Every theme that's found named in an answer is asked for too.
   Finding the locks and the themes' names within one answer's JSON is only tested.
+- Nor is one that's wholly transparent in a checked chart. Reading a color's opacity is only tested.
 
 **Charts**
 - Every dashboard on the pages that were read is asked for, and reading stops only at a last page.

@@ -134,7 +134,10 @@ fn run(options: Options) -> Exit {
           == (if options.palette.is_empty() { default_palette } else { options.palette })
         and (any read_vision(_) returned analyst { limits.vision == analyst })
         and any chart_server.fetch_catalog(_) returned catalog {
-          identical(limits.locked, catalog.locked)
+          every category: Text {
+            limits.locked.has(category)
+              == (catalog.locked.has(category) or survey.has_spacer(category))
+          }
         }
     }
   }
@@ -202,7 +205,8 @@ fn run(options: Options) -> Exit {
   }
 
   palette = if options.palette.is_empty() { default_palette } else { options.palette }
-  limits = plans.Limits { vision: analyst, palette, locked: catalog.locked }
+  locked = catalog.locked.union(survey.spacers())
+  limits = plans.Limits { vision: analyst, palette, locked }
   plan = plans.propose(survey.checked, survey.problems, limits)
 
   // An outage mustn't replace her overrides with an empty set.

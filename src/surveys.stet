@@ -27,6 +27,29 @@ pub spec fn Survey.accounts_for(self, catalog: Catalog) -> Bool {
   }
 }
 
+pub spec fn Survey.has_spacer(self, category: Text) -> Bool {
+  any chart in @checked {
+    any series in chart.series {
+      series.category == category and not series.color.is_visible()
+    }
+  }
+}
+
+// The categories that are wholly transparent in some checked chart, where a color would show as
+// data.
+pub fn Survey.spacers(self) -> Set<Text> {
+  claim every category: Text { result.has(category) == @has_spacer(category) }
+
+  var spacers = Set<Text>()
+  for chart in @checked {
+    for series in chart.series {
+      if not series.color.is_visible() { spacers.add(series.category) }
+    }
+  }
+
+  spacers
+}
+
 type Finding = checked(Chart, List<Problem>) | unchecked(Unchecked)
 
 pub fn conduct(catalog: Catalog, data_api: web.Client, vision: Vision) -> Survey {

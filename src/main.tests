@@ -218,6 +218,20 @@ test "bad input is refused before any call" {
   })
 }
 
+test "a table with no rows is refused, and her overrides are kept" {
+  with_servers(() => {
+    write_file("mine.json", "old")
+    (rows, options) = each(("\n", ""), ("\n\n\n", " --time-limit 90s"), ("", ""), ("\r\n\r\n", ""))
+    write_file("table.csv", "color,confused_with{rows}")
+    since = checkpoint()
+
+    // As with any bad table, that comes before the servers' addresses are looked at.
+    expect run_command("{each("", "DATA_URL=nowhere ")}{command}{options}")
+      == CommandResult { exit_code: 2, stderr: "readable-charts: the table has no rows\n" }
+    expect read_file("mine.json") == "old" and since.outgoing_calls("GET").is_empty()
+  })
+}
+
 test "each server's address is required" {
   (given, missing) = each(("CHARTS_URL", "DATA_URL"), ("DATA_URL", "CHARTS_URL"))
   settings: [Str] = ["{given}={peer_address("charts")}"]

@@ -147,6 +147,9 @@ fn run(options: Options) -> Exit {
     any surveys.conduct(_, _, _) returned conducted { identical(conducted, survey) }
   }
 
+  // **No chart is judged, and nothing is saved, by a table that says nothing.**
+  claim before ask_servers(_, _, analyst, _) { not analyst.confusions.is_empty() }
+
   // **Problems are found, and called fixed, by her own table.**
   claim before problems.find(_, _, used) {
     any read_vision(_) returned analyst { used == analyst }

@@ -122,6 +122,9 @@ for seed in range(world_count):
     pages = make_pages(hues)
     while rounding_could_decide(pages, hues, reach):
         pages = make_pages(hues)
+    if not table:
+        assert judge.run(pages, table, []).returncode == 2
+        table = [("#ffffff", "#ffffff")]  # the row that says least
     plan, problems = judge.check(pages, table, tolerance, offered)
 
     seen.update(key for key in plan if plan[key])

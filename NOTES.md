@@ -13,8 +13,8 @@
   may be recolored in the charts that were checked. The one that has the lock is left unchecked.
 - **Does a sliver keep two areas apart?** Any value but zero does, even one too thin to see. The
   servers don't say how large a chart is drawn, so a threshold would be a guess.
-- **Should a poor run replace a good override file?** One checked chart is enough to replace it, and
-  so is a table with no rows. She then loses the other replacements until the next good run. The
+- **Should a poor run replace a good override file?** One checked chart is enough to replace it.
+  She then loses the other replacements until the next good run. The
   alternative is to keep the old file, which may no longer be safe.
 
 ## Rules that must always hold

@@ -28,6 +28,7 @@ Replacements
 
 For real servers, set `CHARTS_URL` and `DATA_URL`, and `CHARTS_TOKEN` or `DATA_TOKEN` if one needs a
 bearer token. The table is a CSV file with the columns `color` and `confused_with`, in any CSS notation.
+It needs at least one row.
 
 | Option | Meaning |
 |-|-|
@@ -129,6 +130,7 @@ These hold of any run that ends. That it ends, and doesn't panic, is only tested
   problem and one of them is labeled.
 
 **The command**
+- A table with no rows is refused before either server is asked.
 - All its waits for the servers add up to no more than what's left of the time limit as it begins to
   ask them. That rests on Stet's model of waits, which is tested. That the limit counts from the start,
   and that it neither gives up sooner nor starts a call afterward, is only tested.

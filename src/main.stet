@@ -74,9 +74,15 @@ fn read_vision(options: Options) -> vision.Vision {
     fail Failure { exit: :bad_input, message: "--out would overwrite the table" }
   }
 
-  vision.parse(text, options.tolerance) catch e {
+  analyst = vision.parse(text, options.tolerance) catch e {
     fail Failure { exit: :bad_input, message: "can't read the table: {e}" }
   }
+
+  if analyst.confusions.is_empty() {
+    fail Failure { exit: :bad_input, message: "the table has no rows" }
+  }
+
+  analyst
 }
 
 // Fails only if the dashboards can't be listed.

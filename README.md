@@ -103,7 +103,10 @@ These hold of any run that ends. That it ends, and doesn't panic, is only tested
   the error within one answer's JSON is only tested.
 - Each series has its style's color for that category, or else its turn of the palette in the data's
   order. Of two styles, the nearer wins. The order in which a chart's styles and themes are combined
-  is only tested, as are its background and how a translucent color blends with that.
+  is only tested.
+- A chart is judged on the background in its own style, or else its theme's, painted over the one that
+  it inherits, and that over white. That the inherited one is its dashboard's is only tested. So are
+  what a theme inherits from other themes, and how a translucent color blends.
 
 **Problems**
 - The list has every pair that she'd confuse and that's in contact or wholly unlabeled, and no other.

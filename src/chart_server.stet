@@ -4,7 +4,7 @@ import tasks
 import web
 import ./answers { Unavailable }
 import ./charts { Place, Unchecked }
-import ./color { Color }
+import ./color { Color, Paint }
 import ./mentions { Mentions }
 import ./shapes { Kind }
 import ./style { Style, ThemeCycle }
@@ -336,6 +336,16 @@ fn define(
       and result.labeled == body.labeled
   }
 
+  // **A chart is judged on its own background,** over its dashboard's, and that over white.
+  claim if succeeds {
+    source.decode<ChartBody>() returns body
+      and inherited is :found(dashboard_style)
+      and result.background == painted(
+        given_background(body.style, themes),
+        painted(dashboard_style.background, color.of("white")),
+      )
+  }
+
   ChartBody {
     kind: kind_name,
     query,
@@ -354,6 +364,18 @@ fn define(
   kind = Kind.from_name(kind_name)
     else fail Unusable { reason: "{kind_name} is an unknown kind of chart" }
   Definition { place, kind, query, style, background, labels_all: labels_all else false, labeled }
+}
+
+// The background that a style gives, or else the one that its theme does.
+spec fn given_background(own: Style?, themes: WholeThemes) -> Paint? {
+  style = own else return none
+  if style.background is some(paint) { return paint }
+  id = style.extends else return none
+  if themes.get(id) is some(:found(theme)) { theme.background } else { none }
+}
+
+spec fn painted(paint: Paint?, behind: Color) -> Color {
+  if paint is some(top) { top.blend_with(behind) } else { behind }
 }
 
 // A style with all that it inherits from its themes.

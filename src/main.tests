@@ -325,6 +325,15 @@ test "a replacement doesn't look like a translucent series" {
   })
 }
 
+test "a replacement stands out from the background in its chart's style" {
+  with_servers(() => {
+    set_charts([chart_json("c", `{"background": "#0072b2"}`)])
+    Peers.set_page("data c", crossing)
+    run = run_command(command)
+    expect run.exit_code == 0 and run.stdout.ends_with("Replacements\n- A: the color #e69f00\n")
+  })
+}
+
 test "a transparent background shows what's behind it" {
   with_servers(() => {
     style = `{"palette": ["#d62728", "#2ca02c", "gold"], "background": "transparent"}`

@@ -79,8 +79,19 @@ be left out or null.
 
 Any answer is unavailable if it has a top-level `error` that isn't null, false or `""`, even with
 status 200. If the error is text, the reason quotes it, and the answer's locks still hold. No other
-form of error is recognized in such an answer: other fields, such as `errors`, are ignored, and a
-chart whose `series` is empty counts as checked.
+form of error is recognized. Other unknown fields, such as `errors`, are ignored, and a chart whose
+`series` is empty counts as checked. An answer whose status isn't 2xx is unavailable, and isn't read.
+
+## Limits
+- It speaks only the two APIs above. A real dashboard product needs an adapter.
+- Overrides don't apply to unchecked charts, so a category keeps its old color there.
+- A shade counts as one in the table only if it's within the tolerance. By default, a row for #d62728
+  and #2ca02c doesn't catch the red #e41a1c crossing the green #4daf4a. Add a row, or raise `--tolerance`.
+- A lock that never arrives can't be kept. If the dashboard or theme that has it doesn't come, its
+  charts are unchecked, but that category may be recolored in the others.
+- Any value but zero keeps two areas apart, even one that's too thin to see.
+- One checked chart is enough to replace the override file. After a poor run, the other charts'
+  replacements are gone until the next good one.
 
 ## What's proved
 These hold of any run that ends. That it ends, and doesn't panic, is only tested.
@@ -99,8 +110,9 @@ These hold of any run that ends. That it ends, and doesn't panic, is only tested
   only if that data is unavailable, or a series has no color. Which definitions, themes and data
   count as usable is only tested. So are the addresses that are asked, and that a definition is
   filed under its own chart's id.
-- No page, dashboard, theme or data is used unless it arrived, and no error was found in it. Finding
-  the error within one answer's JSON is only tested.
+- No page, dashboard, theme or data counts as available unless it arrived, and no error was found in
+  it. Finding the error within one answer's JSON is only tested, and so is that an unavailable theme
+  leaves its charts unchecked.
 - Each series has its style's color for that category, or else its turn of the palette in the data's
   order. Of two styles, the nearer wins. The order in which a chart's styles and themes are combined
   is only tested.
@@ -151,6 +163,7 @@ the fewest.
 
 Two scripts compare the built program's report and file with a separate model, test/model.py. One has
 1,200 charts. The other has 300 small worlds, with every kind of chart, gaps and negative values,
-several tolerances and palettes, translucent colors, dark backgrounds, and broken charts and themes.
+several tolerances and palettes, translucent colors, dark backgrounds, broken charts and themes, and
+answers with errors.
 A third checks that the time grows about as fast as the number of charts, categories, points and
 themes. A fourth checks the time limit by the real clock, against servers that hang or never end.

@@ -146,9 +146,8 @@ These hold of any run that ends. That it ends, and doesn't panic, is only tested
 
 **The command**
 - A table with no rows is refused before either server is asked.
-- All its waits for the servers add up to no more than what's left of the time limit as it begins to
-  ask them. That rests on Stet's model of waits, which is tested. That the limit counts from the start,
-  and that it neither gives up sooner nor starts a call afterward, is only tested.
+- Every call to a server is made in one stage, which runs once and is given what's left of the time
+  limit. That it keeps to that time, and that the limit counts from the start, is only tested.
 - The report and the override file are made from the same plan, and if any chart was checked, the
   report comes only after the file is saved. If there were charts and none was checked, nothing is
   saved. A run counts as complete only if nothing is unchecked.

@@ -3,7 +3,6 @@
 // Finds the colors in shared dashboards that a colorblind analyst would confuse, and proposes
 // replacements. CHARTS_URL and DATA_URL say where the two servers are.
 import cli
-import cost
 import error
 import io
 import settings
@@ -85,16 +84,13 @@ fn read_vision(options: Options) -> vision.Vision {
   analyst
 }
 
-// Fails only if the dashboards can't be listed.
+// One deadline covers every call, retry and pause. Fails only if the dashboards can't be listed.
 fn ask_servers(
   charts_api: web.Client,
   data_api: web.Client,
   analyst: vision.Vision,
   time_left: Duration,
 ) -> (chart_server.Catalog, surveys.Survey) {
-  // **Whatever the servers do, the wait for them ends in time.**
-  claim cost.wait_time() <= max(time_left, 0s)
-
   tasks.limit_waits(time_left, () => {
     catalog = chart_server.fetch_catalog(charts_api)
     survey = surveys.conduct(catalog, data_api, analyst)

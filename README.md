@@ -92,6 +92,7 @@ form of error is recognized. Other unknown fields, such as `errors`, are ignored
 - Any value but zero keeps two areas apart, even one that's too thin to see.
 - One checked chart is enough to replace the override file. After a poor run, the other charts'
   replacements are gone until the next good one.
+- Only the time limit stops a list that never ends, and its ids are held in memory until then.
 
 ## What's proved
 These hold of any run that ends. That it ends, and doesn't panic, is only tested.

@@ -1,9 +1,7 @@
 # Notes
 
 ## Open questions
-- **Should the body of a 4xx or 5xx answer be read?** The rule on `error` is taken to be about answers
-  that would otherwise pass. Any other is unavailable by its status alone, which its reason gives. So
-  an error in its body isn't quoted, and a lock there isn't seen.
+None.
 
 ## Rules that must always hold
 1. If I'd confuse two series that cross, touch or rely on the legend alone, it's on my list.
@@ -15,11 +13,25 @@
    one whose dashboard, theme or data came with an error, or didn't come in time.
 7. Whatever the servers do, I wait for them no longer than my time limit.
 8. A series that's wholly transparent is never given a color.
+9. No replacement looks, to a kind that I named, like another series or the background in any checked
+   chart that has it.
+10. Naming a kind never takes a problem off my list.
+11. `--compare` calls two colors confused just when a run with the same table and options would.
 
 ## Other rules
 - The two servers speak the JSON APIs in README.md, and no other.
 - Overrides don't apply to an unchecked chart, where they might make a new confusing pair.
 - The tolerance alone decides which shades count as a color in her table.
+- She also confuses two colors if one named kind sees them within the tolerance of each other. That
+  counts wherever confusion does. Her table's rows apply to the real colors only.
+- A kind is written in lower case, and its strength in digits alone. It can be named only once,
+  whatever the strengths.
+- With a kind, the table may be left out or have no rows. A file without the two columns' names, even
+  an empty one, is unreadable, and is always refused.
+- A problem is "predicted" only if its real colors aren't near and no row covers them. That goes by
+  the colors that it had before any replacement.
+- `--compare` prints each color as #rrggbb, and pairs a color that's given twice with itself. It ignores
+  `--out`, and the other options that only a run uses, so long as their values are valid.
 - Crossing lines rank above touching areas, and those above legends. Then more contacts come first,
   and ties keep the order of the charts.
 - Two series rely on the legend alone if neither is labeled. With one label, she can work out the other.
@@ -29,8 +41,8 @@
   its values, if that's positive, and the last slice touches the first.
 - Any value but zero keeps two areas apart, however thin it's drawn.
 - Two series of the same color are a problem too, as when a chart's palette repeats.
-- A translucent series counts both as its blend with the background and as its solid color. A wholly
-  transparent one takes up room, but is never a problem.
+- A translucent series counts both as its blend with the background and as its solid color, and a
+  kind sees each of those. A wholly transparent one takes up room, but is never a problem.
 - A chart's background lies over its dashboard's, and that over white.
 - A color in her table, or one that's offered, is taken as solid, so a replacement is opaque.
 - Categories match by their exact text.
@@ -45,6 +57,7 @@
 - A chart is also unchecked if its kind is unknown, its definition, theme or data can't be read, or a
   series has no color. So is a whole dashboard that can't be read, or whose charts lack distinct ids.
 - Data can't be read if it has a NaN, an infinity, a repeated category, or series of unequal length.
+- The body of an answer that isn't 2xx isn't read, so an error there isn't quoted and a lock isn't seen.
 - If an answer repeats `error`, each one counts.
 - A call isn't tried again if the pause before that would pass the time limit, as a long Retry-After
   may. Its reason then gives the last failure, and names the time limit.

@@ -12,7 +12,7 @@ pub type Paint { srgb: colors.Color }
 
 // A translucent color counts both as its blend with the background, which is what she sees, and as
 // its solid color, which is what her table is likely to list. In an opaque one they're the same.
-pub type Color { srgb: colors.Color, solid: Point, blend: Point }
+pub type Color { srgb: colors.Color, blend_srgb: colors.Color, solid: Point, blend: Point }
 
 // A distance between colors, where black to white is 100 and about 2 is just noticeable.
 pub type Tolerance = Int where 0 <= it <= 100
@@ -26,7 +26,7 @@ fn opaque(given: colors.Color) -> Color {
   srgb = given.with_alpha(255)
   (lightness, a, b) = srgb.to_oklab()
   point = Point { lightness: coordinate(lightness), a: coordinate(a), b: coordinate(b) }
-  Color { srgb, solid: point, blend: point }
+  Color { srgb, blend_srgb: srgb, solid: point, blend: point }
 }
 
 pub Paint is FromText {
@@ -57,8 +57,9 @@ fn mix(top: Int, behind: Int, alpha: Int) -> u8 {
 
 // The color of a series that's drawn with this paint.
 pub fn Paint.drawn_on(self, background: Color) -> Color {
-  blend = @blend_with(background).blend
-  Color { srgb: @srgb, solid: if @srgb.alpha() == 0 { blend } else { opaque(@srgb).solid }, blend }
+  blended = @blend_with(background)
+  solid = if @srgb.alpha() == 0 { blended } else { opaque(@srgb) }
+  Color { ..blended, srgb: @srgb, solid: solid.solid }
 }
 
 pub Color is FromText {
@@ -78,6 +79,14 @@ pub fn of(text: Str) -> Color {
 }
 
 pub fn Color.is_visible(self) -> Bool { @srgb.alpha() > 0 }
+
+// Changes both the solid color and the blend. A wholly transparent color has only its blend.
+pub fn Color.transformed(self, change: fn(colors.Color) -> colors.Color) -> Color {
+  blended = opaque(change(@blend_srgb))
+  if @srgb == @blend_srgb { return blended }
+  solid = if @is_visible() { opaque(change(@srgb.with_alpha(255))) } else { blended }
+  Color { ..blended, srgb: solid.srgb.with_alpha(@srgb.alpha()), solid: solid.solid }
+}
 
 pub fn Color.is_near(self, other: Color, tolerance: Tolerance) -> Bool {
   other.is_near_point(@solid, tolerance)

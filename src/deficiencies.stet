@@ -1,6 +1,6 @@
 // Estimates how colors look with a kind of colorblindness.
 import colors
-import ./color { Color }
+import ./color { Color, Tolerance }
 
 // How much of the linear red, green and blue goes into one new channel.
 type Weights = [F64; 3]
@@ -37,8 +37,11 @@ pub Deficiency is Shown {
   fn text(self) -> Text { @spelling }
 }
 
-// A translucent color is blended first, so this has both its blend and its solid color as they're
-// seen.
+pub fn Deficiency.confuses(self, first: Color, second: Color, tolerance: Tolerance) -> Bool {
+  @view_of(first).is_near(@view_of(second), tolerance)
+}
+
+// A translucent color is blended first, and then both its blend and its solid color are simulated.
 pub fn Deficiency.view_of(self, color: Color) -> Color {
   color.transformed(srgb => simulate(@kind, @strength, srgb))
 }

@@ -1,8 +1,6 @@
-import ./samples { paints_named }
+import ./samples { kinds_named, paints_named }
 
-fn named(text: Str) -> Deficiency {
-  Deficiency.read(text) else panic("a kind in a test is valid")
-}
+fn named(text: Str) -> Deficiency { kinds_named(text)[0] }
 
 fn seen(deficiency: Str, real: Str) -> Text { named(deficiency).view_of(color.of(real)).text() }
 

@@ -12,6 +12,7 @@ import web
 import ./answers
 import ./chart_server
 import ./color { Color, Tolerance }
+import ./deficiencies { Deficiency }
 import ./overrides
 import ./plans
 import ./problems
@@ -25,15 +26,21 @@ const default_palette: List<Color> =
 
 // Lists the colors that you'd confuse in the dashboards at CHARTS_URL, given the data at DATA_URL.
 data Options {
-  confusions: cli.File,      // a CSV file with the columns color and confused_with
-  out: cli.File,             // where to save the overrides, as JSON
-  palette: List<Color>,      // a color to offer as a replacement, best first
+  confusions: cli.File,  // a CSV file with the columns color and confused_with
+  deficiencies: Deficiencies,  // protan, deutan or tritan, with any strength as in deutan:80
+  out: cli.File,  // where to save the overrides, as JSON
+  palette: List<Color>,  // a color to offer as a replacement, best first
   tolerance: Tolerance = 5,  // how near two colors are to count as one, where black to white is 100
-  timeout: Timeout = 10s,    // how long to wait for each answer
+  timeout: Timeout = 10s,  // how long to wait for each answer
   time_limit: Timeout = 5m,  // how long to wait for the servers in all
 }
 
-Options is cli.Cli { confusions as "TABLE", palette as "--color COLOR" }
+Options is cli.Cli {
+  confusions as "TABLE", deficiencies as "--vision KIND", palette as "--color COLOR"
+}
+
+type Deficiencies = List<Deficiency>
+  where Set.of(it.map(deficiency => deficiency.kind)).size == it.size, "names a kind twice"
 
 type Timeout = Duration where it > 0s, "must be more than zero"
 
@@ -81,7 +88,7 @@ fn read_vision(options: Options) -> vision.Vision {
     fail Failure { exit: :bad_input, message: "the table has no rows" }
   }
 
-  analyst
+  vision.Vision { ..analyst, deficiencies: options.deficiencies }
 }
 
 // One deadline covers every call, retry and pause. Fails only if the dashboards can't be listed.

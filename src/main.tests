@@ -210,6 +210,9 @@ test "bad input is refused before any call" {
         "{command} --tolerance 101",
         "{command} --timeout 0s",
         "{command} --time-limit -1s",
+        "{command} --vision deuteranope",
+        "{command} --vision deutan:0",
+        "{command} --vision deutan:101",
         "DATA_URL=nowhere {command}",
         "table.csv --out ./table.csv",
       )
@@ -611,5 +614,50 @@ test "a crash, a power cut or a failing disk leaves the old override file or a w
     }
 
     expect run_command(command).stdout == full_report
+  })
+}
+
+// ## Kinds of colorblindness
+
+test "a kind can't be named twice, even with another strength" {
+  with_servers(() => {
+    between = each("", "--vision protan ")
+    run = run_command(
+      "--out o.json --vision deutan {between}--vision {each("deutan", "deutan:80")} table.csv"
+    )
+    expect run.exit_code == 2 and run.stdout == "" and run.stderr.contains("twice")
+  })
+}
+
+// The whole report on one chart in which only A and B are confused.
+fn report_of(problem: Str, replacement: Str) -> CommandResult {
+  CommandResult {
+    stdout: "Checked 1 chart, and found 1 problem.\n\n"
+      + "Problems, worst first\n1. d > c: {problem}\n\nReplacements\n- {replacement}\n",
+  }
+}
+
+test "a replacement has to stand out to her kind too, and by twice the tolerance if it can" {
+  with_servers(() => {
+    style = `{"palette": ["#d62728", "#2ca02c", "#9467bd"], "locked": ["B", "C"]}`
+    set_charts([chart_json("c", style)])
+    Peers.set_page("data c", series([("A", "1, 3"), ("B", "3, 1"), ("C", "9, 9")]))
+    (options, expected) = each(
+      ("", "the color #0072b2"),
+      (" --vision protan", "the color #56b4e9"),
+      (" --vision protan --color #0072b2 --color #e69f00", "the color #e69f00"),
+      (" --vision protan --color #0072b2", "the pattern stripes"),
+    )
+    expect run_command("{command}{options}")
+      == report_of("A (#d62728) and B (#2ca02c) cross or meet in 1 place. Fixed.", "A: {expected}")
+  })
+}
+
+test "a replacement doesn't look like the background to her kind" {
+  with_servers(() => {
+    set_charts([chart_json("c", `{"background": "#9467bd"}`)])
+    Peers.set_page("data c", crossing)
+    (options, expected) = each(("", "#0072b2"), (" --vision protan", "#56b4e9"))
+    expect run_command("{command}{options}").stdout.ends_with("- A: the color {expected}\n")
   })
 }

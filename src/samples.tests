@@ -1,12 +1,17 @@
 // Short ways to write charts in tests.
 import ./charts { Chart, Place, Series }
 import ./color { Paint }
+import ./deficiencies { Deficiency }
 import ./shapes { Kind, Values }
 import ./vision { Vision }
 
 // She confuses red with green, and green with brown.
 pub fn analyst() -> Vision {
   vision.parse("color,confused_with\nred,green\ngreen,brown\n", 0)
+}
+
+pub fn kinds_named(names: Str) -> List<Deficiency> {
+  names.words().map(name => Deficiency.read(name) else panic("a kind in a test is valid"))
 }
 
 pub fn paints_named(names: Str) -> List<Paint> {

@@ -1,26 +1,40 @@
 // Which colors the analyst confuses.
 import csv
 import ./color { Color, Tolerance }
+import ./deficiencies { Deficiency }
 
 // One row of her table.
 pub data Confusion { color: Color, confused_with: Color }
 Confusion is csv.Csv
 
-pub data Vision { confusions: List<Confusion>, tolerance: Tolerance }
+// `deficiencies` has the kinds that she named, in her order.
+pub data Vision {
+  confusions: List<Confusion>,
+  tolerance: Tolerance,
+  deficiencies: List<Deficiency> = [],
+}
 
 pub fn parse(table_text: Str, tolerance: Tolerance) -> Vision {
   Vision { confusions: csv.decode<Confusion>(table_text, ','), tolerance }
 }
 
-// A row works in both directions, but rows don't chain: she may confuse red with brown and brown
-// with green, and still tell red from green. Nobody can tell two nearly equal colors apart.
+// Nobody can tell two nearly equal colors apart.
 pub fn Vision.confuses(self, first: Color, second: Color) -> Bool {
-  first.is_near(second, @tolerance) or @confusions.any(row => {
+  first.is_near(second, @tolerance)
+    or @has_row_for(first, second)
+    or @deficiencies.any(deficiency => deficiency.confuses(first, second, @tolerance))
+}
+
+// A row works in both directions, but rows don't chain: she may confuse red with brown and brown
+// with green, and still tell red from green. It's about the real colors, and not how a kind sees
+// them.
+fn Vision.has_row_for(self, first: Color, second: Color) -> Bool {
+  @confusions.any(row => {
     row.covers(first, second, @tolerance) or row.covers(second, first, @tolerance)
   })
 }
 
-// The same table at twice the tolerance, or at the most that there is.
+// The same table and kinds at twice the tolerance, or at the most that there is.
 pub fn Vision.with_margin(self) -> Vision { Vision { ..self, tolerance: min(@tolerance * 2, 100) } }
 
 fn Confusion.covers(self, first: Color, second: Color, tolerance: Tolerance) -> Bool {

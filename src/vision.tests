@@ -1,4 +1,5 @@
 import ./color
+import ./samples { kinds_named }
 
 const table_text = "color,confused_with\n#d62728,#8c564b\n#8c564b, #2ca02c\n"
 
@@ -30,4 +31,28 @@ test "a table that can't be understood is refused" {
   }
 
   expect parse(each("red,green\n", "red,green\nblue,purple\n", ""), 5) fails _
+}
+
+fn analyst_with(kinds: Str, rows: Str = "", tolerance: Tolerance = 5) -> Vision {
+  Vision { ..parse("color,confused_with\n{rows}", tolerance), deficiencies: kinds_named(kinds) }
+}
+
+fn confuses_red_and_green(kinds: Str, tolerance: Tolerance) -> Bool {
+  analyst_with(kinds, "", tolerance).confuses(color.of("#d62728"), color.of("#2ca02c"))
+}
+
+test confuses_red_and_green {
+  "", 5                     => false
+  "deutan", 5               => true
+  "deutan", 3               => false
+  "deutan:80", 5            => false
+  "protan tritan", 5        => false
+  "protan deutan tritan", 5 => true
+}
+
+test "a row isn't applied to the colors that a kind sees" {
+  // Deutan sees #d62728 as #8b7c1f.
+  analyst = analyst_with("deutan", "#8b7c1f,white")
+  expect analyst.confuses(color.of("#8b7c1f"), color.of("white"))
+  expect not analyst.confuses(color.of("#d62728"), color.of("white"))
 }

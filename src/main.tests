@@ -661,3 +661,38 @@ test "a replacement doesn't look like the background to her kind" {
     expect run_command("{command}{options}").stdout.ends_with("- A: the color {expected}\n")
   })
 }
+
+// The report's line on two unlabeled series with this palette.
+fn problem_line(palette: Str, kinds: Str, kind: Str = "line", data: Str = crossing) -> Text {
+  set_charts([chart_json("c", `{"palette": [` + palette + "]}", kind)])
+  Peers.set_page("data c", data)
+  options = kinds.words().map(name => "--vision {name}").join(" ")
+  run_command("{command} {options}").stdout.lines()[3]
+}
+
+test "a problem that only kinds find names each that does, as she wrote them and in her order" {
+  with_servers(() => {
+    (kinds, named) = each(
+      ("protan tritan deutan:100", "protan, deutan:100"),
+      ("deutan protan:90 tritan", "deutan, protan:90"),
+      ("deutan:10 protan", "protan"),
+    )
+    expect problem_line(`"#0072b2", "#7b68c0"`, kinds)
+      == "1. d > c: A (#0072b2) and B (#7b68c0) cross or meet in 1 place (predicted for {named}). Fixed."
+  })
+}
+
+test "areas that touch and legends can be predicted too" {
+  with_servers(() => {
+    (kind, trouble) = each(("pie", "touch in 1 place"), ("line", "are named only in the legend"))
+    expect problem_line(`"#ff7f0e", "#2ca02c"`, "protan", kind, series([("A", "1"), ("B", "2")]))
+      == "1. d > c: A (#ff7f0e) and B (#2ca02c) {trouble} (predicted for protan). Fixed."
+  })
+}
+
+test "a problem isn't called predicted if the colors are near, or in her table" {
+  with_servers(() => {
+    expect problem_line(each(`"#d62728", "#2ca02c"`, `"gold", "gold"`), "deutan")
+      .ends_with(" cross or meet in 1 place. Fixed.")
+  })
+}

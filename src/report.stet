@@ -4,7 +4,7 @@ import ./charts { Series }
 import ./plans { Plan }
 import ./problems { Problem }
 import ./surveys { Survey }
-import ./vision { Vision }
+import ./vision { Reason, Vision }
 
 pub fn render(survey: Survey, plan: Plan, vision: Vision) -> Text {
   replacements = plan.colors.map((category, color) => "- {category}: the color {color}")
@@ -41,11 +41,11 @@ fn problem_lines(problems: [Problem], plan: Plan, vision: Vision) -> List<Text> 
   }
 
   List.filled_by(problems.size, at => {
-    "{at + 1}. {describe(problems[at])} {outcome(problems[at], plan, vision)}"
+    "{at + 1}. {describe(problems[at], vision)} {outcome(problems[at], plan, vision)}"
   })
 }
 
-fn describe(problem: Problem) -> Text {
+fn describe(problem: Problem, vision: Vision) -> Text {
   places = problem.contacts.with_noun("place", "places")
   trouble = match problem.cause {
     :crossing => "cross or meet in {places}"
@@ -53,8 +53,21 @@ fn describe(problem: Problem) -> Text {
     :legend => "are named only in the legend"
   }
 
-  "{problem.place.title}: {name(problem.first)} and {name(problem.second)} {trouble}."
+  pair = "{name(problem.first)} and {name(problem.second)}"
+  "{problem.place.title}: {pair} {trouble}{prediction(problem, vision)}."
 }
+
+// A problem that only kinds find is an estimate, so the report says so.
+fn prediction(problem: Problem, vision: Vision) -> Text {
+  reasons = vision.reasons(problem.first.color, problem.second.color)
+  if reasons.all(reason => reason is :predicted(_)) {
+    " (predicted for {listed(reasons)})"
+  } else {
+    ""
+  }
+}
+
+fn listed(reasons: [Reason]) -> Text { reasons.map(reason => reason.text()).join(", ") }
 
 fn name(series: Series) -> Text { "{series.category} ({series.color})" }
 

@@ -25,6 +25,31 @@ pub fn Vision.confuses(self, first: Color, second: Color) -> Bool {
     or @deficiencies.any(deficiency => deficiency.confuses(first, second, @tolerance))
 }
 
+// Why she confuses two colors.
+pub type Reason = near | in_table | predicted(Deficiency)
+
+pub Reason is Shown {
+  fn text(self) -> Text {
+    match self {
+      :near => "near"
+      :in_table => "table"
+      :predicted(deficiency) => deficiency.text()
+    }
+  }
+}
+
+// Every reason that applies, with the kinds last and in her order.
+pub fn Vision.reasons(self, first: Color, second: Color) -> List<Reason> {
+  var reasons = List<Reason>()
+  if first.is_near(second, @tolerance) { reasons.push(:near) }
+  if @has_row_for(first, second) { reasons.push(:in_table) }
+  for deficiency in @deficiencies {
+    if deficiency.confuses(first, second, @tolerance) { reasons.push(:predicted(deficiency)) }
+  }
+
+  reasons
+}
+
 // A row works in both directions, but rows don't chain: she may confuse red with brown and brown
 // with green, and still tell red from green. It's about the real colors, and not how a kind sees
 // them.

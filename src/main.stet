@@ -1,4 +1,4 @@
-// readable-charts TABLE --out FILE
+// readable-charts [TABLE] [--vision KIND]... --out FILE
 //
 // Finds the colors in shared dashboards that a colorblind analyst would confuse, and proposes
 // replacements. CHARTS_URL and DATA_URL say where the two servers are.
@@ -26,14 +26,14 @@ const default_palette: List<Color> =
 
 // Lists the colors that you'd confuse in the dashboards at CHARTS_URL, given the data at DATA_URL.
 data Options {
-  confusions: cli.File,  // a CSV file with the columns color and confused_with
+  confusions: cli.File?,  // a CSV file with the columns color and confused_with
   deficiencies: Deficiencies,  // protan, deutan or tritan, with any strength as in deutan:80
   out: cli.File,  // where to save the overrides, as JSON
   palette: List<Color>,  // a color to offer as a replacement, best first
   tolerance: Tolerance = 5,  // how near two colors are to count as one, where black to white is 100
   timeout: Timeout = 10s,  // how long to wait for each answer
   time_limit: Timeout = 5m,  // how long to wait for the servers in all
-}
+} where confusions is not none or not deficiencies.is_empty(), "a TABLE or --vision is needed"
 
 Options is cli.Cli {
   confusions as "TABLE", deficiencies as "--vision KIND", palette as "--color COLOR"
@@ -66,13 +66,12 @@ fn connect(timeout: Duration) -> (web.Client, web.Client) {
   (charts_api, data_api)
 }
 
-fn read_vision(options: Options) -> vision.Vision {
-  table_file = options.confusions.path()
+fn read_table(table_file: Path, out: Path) -> List<vision.Confusion> {
   text = io.read_text(table_file) catch e {
     fail Failure { exit: :bad_input, message: "can't read the table: {e}" }
   }
 
-  would_overwrite = io.is_same_file(table_file, options.out.path()) catch e {
+  would_overwrite = io.is_same_file(table_file, out) catch e {
     fail Failure { exit: :bad_input, message: "can't use --out: {e}" }
   }
 
@@ -80,15 +79,22 @@ fn read_vision(options: Options) -> vision.Vision {
     fail Failure { exit: :bad_input, message: "--out would overwrite the table" }
   }
 
-  analyst = vision.parse(text, options.tolerance) catch e {
+  vision.parse_table(text) catch e {
     fail Failure { exit: :bad_input, message: "can't read the table: {e}" }
   }
+}
 
-  if analyst.confusions.is_empty() {
+fn read_vision(options: Options) -> vision.Vision {
+  confusions = match options.confusions {
+    some(file) => read_table(file.path(), options.out.path())
+    none => []
+  }
+
+  if confusions.is_empty() and options.deficiencies.is_empty() {
     fail Failure { exit: :bad_input, message: "the table has no rows" }
   }
 
-  vision.Vision { ..analyst, deficiencies: options.deficiencies }
+  vision.Vision { confusions, tolerance: options.tolerance, deficiencies: options.deficiencies }
 }
 
 // One deadline covers every call, retry and pause. Fails only if the dashboards can't be listed.
@@ -125,7 +131,7 @@ fn run(options: Options) -> Exit {
     }
   }
 
-  // **What's saved is safe for her,** by her own table, and helps with every problem.
+  // **What's saved is safe for her,** by her own table and kinds, and helps with every problem.
   claim before overrides.render(survey, plan) {
     any read_vision(_) returned analyst {
       (every chart in survey.checked { plans.adds_no_confusion(plan.colors, chart, analyst) })
@@ -156,10 +162,12 @@ fn run(options: Options) -> Exit {
     any surveys.conduct(_, _, _) returned conducted { identical(conducted, survey) }
   }
 
-  // **No chart is judged, and nothing is saved, by a table that says nothing.**
-  claim before ask_servers(_, _, analyst, _) { not analyst.confusions.is_empty() }
+  // **No chart is judged, and nothing is saved, without a row or a kind to go by.**
+  claim before ask_servers(_, _, analyst, _) {
+    not analyst.confusions.is_empty() or not analyst.deficiencies.is_empty()
+  }
 
-  // **Problems are found, and called fixed, by her own table.**
+  // **Problems are found, and called fixed, by her own table and kinds.**
   claim before problems.find(_, _, used) {
     any read_vision(_) returned analyst { used == analyst }
   }

@@ -623,7 +623,7 @@ test "a kind can't be named twice, even with another strength" {
   with_servers(() => {
     between = each("", "--vision protan ")
     run = run_command(
-      "--out o.json --vision deutan {between}--vision {each("deutan", "deutan:80")} table.csv"
+      "--out o.json --vision deutan {between}--vision {each("deutan", "deutan:80")}"
     )
     expect run.exit_code == 2 and run.stdout == "" and run.stderr.contains("twice")
   })
@@ -694,5 +694,53 @@ test "a problem isn't called predicted if the colors are near, or in her table" 
   with_servers(() => {
     expect problem_line(each(`"#d62728", "#2ca02c"`, `"gold", "gold"`), "deutan")
       .ends_with(" cross or meet in 1 place. Fixed.")
+  })
+}
+
+test "with a kind, the table can be left out or have no rows" {
+  with_servers(() => {
+    set_charts([chart_json("c")])
+    Peers.set_page("data c", crossing)
+    write_file("table.csv", "color,confused_with\n")
+    start = each("--out mine.json", command)
+    problem = "A (#d62728) and B (#2ca02c) cross or meet in 1 place (predicted for deutan). Fixed."
+    expect run_command("{start} --vision protan --vision deutan")
+      == report_of(problem, "A: the color #0072b2")
+    expect saved().at("colors").json() == `{"A":"#0072b2"}`
+
+    expect run_command("{start} --vision protan")
+      == CommandResult { stdout: "Checked 1 chart, and found 0 problems.\n" }
+    expect saved().at("colors").json() == `{}`
+  })
+}
+
+test "a kind can confuse a translucent series by its blend alone" {
+  with_servers(() => {
+    set_charts([chart_json("c", `{"palette": ["#d6272880", "#8fbc8f"], "locked": ["A", "B"]}`)])
+    Peers.set_page("data c", crossing)
+    problem =
+      "A (#d6272880) and B (#8fbc8f) cross or meet in 1 place (predicted for deutan). Fixed."
+    expect run_command("--out mine.json --vision deutan")
+      == report_of(problem, "A: the pattern stripes")
+  })
+}
+
+test "without a table, she's told of --vision" {
+  with_servers(() => {
+    since = checkpoint()
+    run = run_command("--out mine.json")
+    expect run.exit_code == 2 and run.stdout == "" and run.stderr.contains("--vision")
+    expect since.outgoing_calls("GET").is_empty()
+  })
+}
+
+test "a table that can't be read, or would be overwritten, is refused even with a kind" {
+  with_servers(() => {
+    write_file("bad.csv", each("color,confused_with\nred,gren\n", "red,green\n", ""))
+    start =
+      each("bad.csv --out mine.json", "missing.csv --out mine.json", "table.csv --out table.csv")
+    run = run_command("{start} --vision deutan")
+    expect run.exit_code == 2 and run.stdout == "" and run.stderr.contains("the table")
+    expect read_file("mine.json") is none and read_file("table.csv") == confusions
   })
 }

@@ -1,5 +1,5 @@
 import ./color
-import ./samples { analyst, chart_of, rows_of }
+import ./samples { analyst, analyst_with, chart_of, rows_of }
 
 fn limits_of(palette: Str, locked: Str) -> Limits {
   Limits {
@@ -56,7 +56,7 @@ test "a color that one change frees can be used by another" {
 }
 
 test "a color that only just fits is used only if there's no other" {
-  analyst_with_shades = vision.parse("color,confused_with\n#ff7f0e,#2ca02c\n", 5)
+  analyst_with_shades = analyst_with("#ff7f0e,#2ca02c\n", 5)
   chart = chart_of("A:#ff7f0e B:#2ca02c")
   found = problems.find(chart, rows_of("1 | 1"), analyst_with_shades)
   (palette, expected) = each(("#e69f00 #56b4e9", "A=#56b4e9"), ("#e69f00", "A=#e69f00"))

@@ -6,8 +6,11 @@ import ./shapes { Kind, Values }
 import ./vision { Vision }
 
 // She confuses red with green, and green with brown.
-pub fn analyst() -> Vision {
-  vision.parse("color,confused_with\nred,green\ngreen,brown\n", 0)
+pub fn analyst() -> Vision { analyst_with("red,green\ngreen,brown\n", 0) }
+
+pub fn analyst_with(rows: Str, tolerance: color.Tolerance, kinds: Str = "") -> Vision {
+  confusions = vision.parse_table("color,confused_with\n{rows}")
+  Vision { confusions, tolerance, deficiencies: kinds_named(kinds) }
 }
 
 pub fn kinds_named(names: Str) -> List<Deficiency> {

@@ -11,12 +11,10 @@ Confusion is csv.Csv
 pub data Vision {
   confusions: List<Confusion>,
   tolerance: Tolerance,
-  deficiencies: List<Deficiency> = [],
+  deficiencies: List<Deficiency>,
 }
 
-pub fn parse(table_text: Str, tolerance: Tolerance) -> Vision {
-  Vision { confusions: csv.decode<Confusion>(table_text, ','), tolerance }
-}
+pub fn parse_table(text: Str) -> List<Confusion> { csv.decode<Confusion>(text, ',') }
 
 // Nobody can tell two nearly equal colors apart.
 pub fn Vision.confuses(self, first: Color, second: Color) -> Bool {

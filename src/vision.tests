@@ -1,10 +1,10 @@
 import ./color
-import ./samples { kinds_named }
+import ./samples { analyst_with }
 
-const table_text = "color,confused_with\n#d62728,#8c564b\n#8c564b, #2ca02c\n"
+const rows = "#d62728,#8c564b\n#8c564b, #2ca02c\n"
 
 fn confuses(first: Str, second: Str, tolerance: Tolerance) -> Bool {
-  parse(table_text, tolerance).confuses(color.of(first), color.of(second))
+  analyst_with(rows, tolerance).confuses(color.of(first), color.of(second))
 }
 
 test "a row works in both directions, and rows don't chain" {
@@ -25,20 +25,16 @@ test "nearly equal colors are confused without a row" {
 }
 
 test "a table that can't be understood is refused" {
-  expect parse("color,confused_with\nred,green\nred,gren\n", 5) fails csv.RecordError {
+  expect parse_table("color,confused_with\nred,green\nred,gren\n") fails csv.RecordError {
     line: 3,
     ..,
   }
 
-  expect parse(each("red,green\n", "red,green\nblue,purple\n", ""), 5) fails _
-}
-
-fn analyst_with(kinds: Str, rows: Str = "", tolerance: Tolerance = 5) -> Vision {
-  Vision { ..parse("color,confused_with\n{rows}", tolerance), deficiencies: kinds_named(kinds) }
+  expect parse_table(each("red,green\n", "red,green\nblue,purple\n", "")) fails _
 }
 
 fn confuses_red_and_green(kinds: Str, tolerance: Tolerance) -> Bool {
-  analyst_with(kinds, "", tolerance).confuses(color.of("#d62728"), color.of("#2ca02c"))
+  analyst_with("", tolerance, kinds).confuses(color.of("#d62728"), color.of("#2ca02c"))
 }
 
 test confuses_red_and_green {
@@ -52,7 +48,7 @@ test confuses_red_and_green {
 
 test "a row isn't applied to the colors that a kind sees" {
   // Deutan sees #d62728 as #8b7c1f.
-  analyst = analyst_with("deutan", "#8b7c1f,white")
+  analyst = analyst_with("#8b7c1f,white", 5, "deutan")
   expect analyst.confuses(color.of("#8b7c1f"), color.of("white"))
   expect not analyst.confuses(color.of("#d62728"), color.of("white"))
 }

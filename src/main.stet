@@ -1,4 +1,5 @@
 // readable-charts [TABLE] [--vision KIND]... --out FILE
+// readable-charts [TABLE] [--vision KIND]... --compare COLOR --compare COLOR...
 //
 // Finds the colors in shared dashboards that a colorblind analyst would confuse, and proposes
 // replacements. CHARTS_URL and DATA_URL say where the two servers are.
@@ -26,21 +27,28 @@ const default_palette: List<Color> =
 
 // Lists the colors that you'd confuse in the dashboards at CHARTS_URL, given the data at DATA_URL.
 data Options {
-  confusions: cli.File?,  // a CSV file with the columns color and confused_with
+  confusions: cli.File?,       // a CSV file with the columns color and confused_with
   deficiencies: Deficiencies,  // protan, deutan or tritan, with any strength as in deutan:80
-  out: cli.File,  // where to save the overrides, as JSON
-  palette: List<Color>,  // a color to offer as a replacement, best first
+  out: cli.File?,              // where to save the overrides, as JSON (required without --compare)
+  // only say which of these colors you would confuse
+  compared: Compared,
+  palette: List<Color>,      // a color to offer as a replacement, best first
   tolerance: Tolerance = 5,  // how near two colors are to count as one, where black to white is 100
-  timeout: Timeout = 10s,  // how long to wait for each answer
+  timeout: Timeout = 10s,    // how long to wait for each answer
   time_limit: Timeout = 5m,  // how long to wait for the servers in all
 } where confusions is not none or not deficiencies.is_empty(), "a TABLE or --vision is needed"
 
 Options is cli.Cli {
-  confusions as "TABLE", deficiencies as "--vision KIND", palette as "--color COLOR"
+  confusions as "TABLE",
+  deficiencies as "--vision KIND",
+  compared as "--compare COLOR",
+  palette as "--color COLOR"
 }
 
 type Deficiencies = List<Deficiency>
   where Set.of(it.map(deficiency => deficiency.kind)).size == it.size, "names a kind twice"
+
+type Compared = List<Color> where it.size != 1, "needs at least two colors"
 
 type Timeout = Duration where it > 0s, "must be more than zero"
 
@@ -66,12 +74,12 @@ fn connect(timeout: Duration) -> (web.Client, web.Client) {
   (charts_api, data_api)
 }
 
-fn read_table(table_file: Path, out: Path) -> List<vision.Confusion> {
+fn read_table(table_file: Path, out: Path?) -> List<vision.Confusion> {
   text = io.read_text(table_file) catch e {
     fail Failure { exit: :bad_input, message: "can't read the table: {e}" }
   }
 
-  would_overwrite = io.is_same_file(table_file, out) catch e {
+  would_overwrite = (out is some(out_file) and io.is_same_file(table_file, out_file)) catch e {
     fail Failure { exit: :bad_input, message: "can't use --out: {e}" }
   }
 
@@ -84,9 +92,10 @@ fn read_table(table_file: Path, out: Path) -> List<vision.Confusion> {
   }
 }
 
-fn read_vision(options: Options) -> vision.Vision {
+// `out` is the file that will be saved, if there is one.
+fn read_vision(options: Options, out: Path?) -> vision.Vision {
   confusions = match options.confusions {
-    some(file) => read_table(file.path(), options.out.path())
+    some(file) => read_table(file.path(), out)
     none => []
   }
 
@@ -113,7 +122,7 @@ fn ask_servers(
 
 fn time_since(start: MonotonicTime) -> Duration { Clock.monotonic() - start }
 
-fn run(options: Options) -> Exit {
+fn run(options: Options, out: Path) -> Exit {
   // **What's saved keeps the chart server's locks, and lists each of its charts.**
   claim before overrides.render(survey, plan) {
     any chart_server.fetch_catalog(_) returned catalog {
@@ -133,7 +142,7 @@ fn run(options: Options) -> Exit {
 
   // **What's saved is safe for her,** by her own table and kinds, and helps with every problem.
   claim before overrides.render(survey, plan) {
-    any read_vision(_) returned analyst {
+    any read_vision(_, _) returned analyst {
       (every chart in survey.checked { plans.adds_no_confusion(plan.colors, chart, analyst) })
         and every problem in survey.problems { plans.is_helped(plan, problem, analyst) }
     }
@@ -147,7 +156,7 @@ fn run(options: Options) -> Exit {
         and found == survey.problems
         and limits.palette
           == (if options.palette.is_empty() { default_palette } else { options.palette })
-        and (any read_vision(_) returned analyst { limits.vision == analyst })
+        and (any read_vision(_, _) returned analyst { limits.vision == analyst })
         and any chart_server.fetch_catalog(_) returned catalog {
           every category: Text {
             limits.locked.has(category)
@@ -169,11 +178,11 @@ fn run(options: Options) -> Exit {
 
   // **Problems are found, and called fixed, by her own table and kinds.**
   claim before problems.find(_, _, used) {
-    any read_vision(_) returned analyst { used == analyst }
+    any read_vision(_, _) returned analyst { used == analyst }
   }
 
   claim before report.render(_, _, used) {
-    any read_vision(_) returned analyst { used == analyst }
+    any read_vision(_, _) returned analyst { used == analyst }
   }
 
   // **What's saved is what was rendered.**
@@ -211,7 +220,7 @@ fn run(options: Options) -> Exit {
   }
 
   started = Clock.monotonic()
-  analyst = read_vision(options)
+  analyst = read_vision(options, out)
   (charts_api, data_api) = connect(options.timeout) catch e {
     fail Failure { exit: :bad_input, message: "{e}" }
   }
@@ -232,7 +241,7 @@ fn run(options: Options) -> Exit {
   // An outage mustn't replace her overrides with an empty set.
   is_outage = survey.checked.is_empty() and not survey.unchecked.is_empty()
   if not is_outage {
-    io.save(options.out.path(), overrides.render(survey, plan)) catch e {
+    io.save(out, overrides.render(survey, plan)) catch e {
       fail Failure { exit: :failed, message: "can't save the overrides: {e}" }
     }
   }
@@ -253,9 +262,27 @@ fn run(options: Options) -> Exit {
   if survey.unchecked.is_empty() { :complete } else { :partly_checked }
 }
 
+fn compare(options: Options) -> Exit {
+  analyst = read_vision(options, none)
+  for at, first in options.compared {
+    lines = options.compared[at + 1..].map(second => report.comparison(first, second, analyst))
+    io.write_stdout(lines.join("")) catch e {
+      fail Failure { exit: :failed, message: "can't print the comparison: {e}" }
+    }
+  }
+
+  :complete
+}
+
+fn dispatch(options: Options) -> Exit {
+  if not options.compared.is_empty() { return compare(options) }
+  out = options.out else fail Failure { exit: :bad_input, message: "--out is needed (see --help)" }
+  run(options, out.path())
+}
+
 fn main() -> u8 {
   options = cli.read<Options>("readable-charts") catch e { return cli.report(e) }
-  exit = run(options) catch e {
+  exit = dispatch(options) catch e {
     return io.report(e.exit.code, "readable-charts: {e.message}")
   }
 

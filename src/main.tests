@@ -744,3 +744,90 @@ test "a table that can't be read, or would be overwritten, is refused even with 
     expect read_file("mine.json") is none and read_file("table.csv") == confusions
   })
 }
+
+// ## Comparing colors
+
+// Neither server has an address.
+fn without_servers(scene: fn()) { scenarios.run(main, autostart: false, scene) }
+
+const three_colors = "--compare #d62728 --compare #2ca02c --compare #ff7f0e"
+
+test "each color is compared with each later one" {
+  without_servers(() => {
+    lines = """
+      #d62728 and #2ca02c: confused (deutan)
+      #d62728 and #ff7f0e: distinct
+      #2ca02c and #ff7f0e: confused (protan)
+
+      """
+    expect run_command("--vision deutan --vision protan {three_colors}")
+      == CommandResult { stdout: lines }
+  })
+}
+
+test "a comparison goes by each kind's strength" {
+  without_servers(() => {
+    write_file("t.csv", "color,confused_with\n")
+    lines = """
+      #d62728 and #2ca02c: distinct
+      #d62728 and #ff7f0e: distinct
+      #2ca02c and #ff7f0e: confused (protan:90)
+
+      """
+    expect run_command("t.csv --vision deutan:80 --vision protan:90 --vision tritan {three_colors}")
+      == CommandResult { stdout: lines }
+  })
+}
+
+test "a comparison takes the colors as solid, and gives every reason in order" {
+  without_servers(() => {
+    write_file("t.csv", "color,confused_with\ngreen,red\n")
+    options = "t.csv --tolerance 9 --vision tritan --vision protan"
+    lines = """
+      #ff0000 and #008000: confused (table, protan)
+      #ff0000 and #fe0000: confused (near, tritan, protan)
+      #008000 and #fe0000: confused (table, protan)
+
+      """
+    expect run_command("{options} --compare red --compare green --compare #FE000080")
+      == CommandResult { stdout: lines }
+
+    write_file("t.csv", "color,confused_with\nblack,black\n")
+    expect run_command("t.csv --vision tritan:5 --compare black --compare transparent").stdout
+      == "#000000 and #000000: confused (near, table, tritan:5)\n"
+  })
+}
+
+test "a comparison needs two colors, and a row or a kind" {
+  without_servers(() => {
+    write_file("t.csv", "color,confused_with\n")
+    (options, complaint) = each(
+      ("--compare red --compare green", "--vision"),
+      ("t.csv --compare red --compare green", "no rows"),
+      ("missing.csv --vision deutan --compare red --compare green", "can't read the table"),
+      ("--vision deutan --compare red", "two colors"),
+      ("--vision deutan --compare red --out o.json", "two colors"),
+      ("--vision deutan --compare red --compare gren", "CSS color"),
+    )
+    run = run_command(options)
+    expect run.exit_code == 2 and run.stdout == "" and run.stderr.contains(complaint)
+  })
+}
+
+test "a comparison asks no server and writes no file, even with --out" {
+  with_servers(() => {
+    since = checkpoint()
+    out = each("", " --out mine.json", " --out table.csv")
+    expect run_command("table.csv --compare #d62728 --compare #2ca02c{out}")
+      == CommandResult { stdout: "#d62728 and #2ca02c: confused (table)\n" }
+    expect since.outgoing_calls("GET").is_empty()
+    expect read_file("mine.json") is none and read_file("table.csv") == confusions
+  })
+}
+
+test "without --compare, --out is still needed" {
+  with_servers(() => {
+    expect run_command(each("table.csv", "missing.csv", "--vision deutan"))
+      == CommandResult { exit_code: 2, stderr: "readable-charts: --out is needed (see --help)\n" }
+  })
+}

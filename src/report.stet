@@ -1,6 +1,7 @@
-// The ranked list that the analyst reads. It uses no color itself.
+// The ranked list and the comparisons that the analyst reads. They use no color themselves.
 import printf
 import ./charts { Series }
+import ./color { Color }
 import ./plans { Plan }
 import ./problems { Problem }
 import ./surveys { Survey }
@@ -73,4 +74,11 @@ fn name(series: Series) -> Text { "{series.category} ({series.color})" }
 
 fn outcome(problem: Problem, plan: Plan, vision: Vision) -> Str {
   if plan.solves(problem, vision) { "Fixed." } else { "Not fixed: only their labels differ." }
+}
+
+// One line of what --compare prints.
+pub fn comparison(first: Color, second: Color, vision: Vision) -> Text {
+  reasons = vision.reasons(first, second)
+  verdict = if reasons.is_empty() { "distinct" } else { "confused ({listed(reasons)})" }
+  "{first} and {second}: {verdict}\n"
 }

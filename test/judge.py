@@ -103,6 +103,9 @@ def report_line(problem, plan, confuses):
         "touch": f"touch in {counted(problem.contacts, 'place')}",
         "legend": "are named only in the legend",
     }[problem.cause]
+    reasons = confuses(*(chart.colors[at] for at in pair), chart.background)
+    if "near" not in reasons and "table" not in reasons:
+        trouble += f" (predicted for {', '.join(reasons)})"
     outcome = "Fixed." if is_fixed else "Not fixed: only their labels differ."
     return f"{chart.title}: {names} {trouble}. {outcome}"
 
@@ -111,14 +114,28 @@ def section(heading, lines):
     return f"\n{heading}\n" + "".join(f"{line}\n" for line in lines) if lines else ""
 
 
-def check(pages, table, tolerance=None, offered=None):
+def check_comparison(colors, table, tolerance, deficiencies):
+    options = [f"--tolerance={tolerance}", *(f"--vision={each}" for each in deficiencies)]
+    ended = run({}, table, options + [f"--compare={color}" for color in colors])
+    assert ended.returncode == 0, ended.stderr
+
+    confuses = model.vision(table, tolerance, deficiencies)
+    pairs = itertools.combinations(colors, 2)
+    for line, (first, second) in zip(ended.stdout.splitlines(), pairs, strict=True):
+        reasons = confuses(first, second, "#ffffff")
+        verdict = f"confused ({', '.join(reasons)})" if reasons else "distinct"
+        assert line == f"{first} and {second}: {verdict}", f"{line!r} should be {verdict}"
+
+
+def check(pages, table, tolerance=None, offered=None, deficiencies=()):
     """Returns the plan and the problems. An option that's None is left to the program's default."""
     options = [f"--color={color}" for color in offered or []]
+    options += [f"--vision={each}" for each in deficiencies]
     if tolerance is not None:
         options.append(f"--tolerance={tolerance}")
     ended = run(pages, table, options)
 
-    confuses = model.vision(table, 5 if tolerance is None else tolerance)
+    confuses = model.vision(table, 5 if tolerance is None else tolerance, deficiencies)
     charts, unchecked, locked = model.survey(pages)
     assert ended.returncode == (1 if unchecked else 0), ended.stderr
     with open("mine.json") as file:

@@ -13,11 +13,33 @@ kinds = ["line", "stacked_area", "stacked_bar", "grouped_bar", "pie"]
 
 # ## Colors
 
+matrices = {
+    "protan": [
+        (0.152286, 1.052583, -0.204868),
+        (0.114503, 0.786281, 0.099216),
+        (-0.003882, -0.048116, 1.051998),
+    ],
+    "deutan": [
+        (0.367322, 0.860646, -0.227968),
+        (0.280085, 0.672501, 0.047413),
+        (-0.011820, 0.042940, 0.968881),
+    ],
+    "tritan": [
+        (1.255528, -0.076749, -0.178779),
+        (-0.078411, 0.930809, 0.147602),
+        (0.004733, 0.691367, 0.303900),
+    ],
+}
+
+
+def linear(color):
+    srgb = [channel / 255 for channel in bytes.fromhex(color[1:])]
+    return [c / 12.92 if c <= 0.04045 else ((c + 0.055) / 1.055) ** 2.4 for c in srgb]
+
 
 @functools.cache
 def oklab(color):
-    srgb = [channel / 255 for channel in bytes.fromhex(color[1:])]
-    r, g, b = [c / 12.92 if c <= 0.04045 else ((c + 0.055) / 1.055) ** 2.4 for c in srgb]
+    r, g, b = linear(color)
     l = (0.4122214708 * r + 0.5363325363 * g + 0.0514459929 * b) ** (1 / 3)
     m = (0.2119034982 * r + 0.6806995451 * g + 0.1073969566 * b) ** (1 / 3)
     s = (0.0883024619 * r + 0.2817188376 * g + 0.6299787005 * b) ** (1 / 3)
@@ -43,20 +65,35 @@ def looks(color, background):
     return set() if color[7:] == "00" else {color[:7], painted(color, background)}
 
 
-def vision(table, tolerance):
-    """Returns a function that says whether she confuses two colors on a background."""
+@functools.cache
+def seen_by(deficiency, color):
+    """How an opaque color looks to a kind, which is written as for --vision."""
+    kind, _, percent = deficiency.partition(":")
+    share = int(percent or 100) / 100
+    real = linear(color)
+    full = [sum(weight * light for weight, light in zip(row, real)) for row in matrices[kind]]
+    clipped = [min(max((1 - share) * old + share * new, 0), 1) for old, new in zip(real, full)]
+    srgb = [12.92 * c if c <= 0.0031308 else 1.055 * c ** (1 / 2.4) - 0.055 for c in clipped]
+    return "#" + bytes(round(255 * c) for c in srgb).hex()
+
+
+def vision(table, tolerance, deficiencies):
+    """Returns a function that lists her reasons, if any, to confuse two colors on a background."""
+
+    def is_near(a, b):
+        return distance(a, b) <= tolerance
 
     @functools.cache
     def confuses(first, second, background):
-        return any(
-            distance(a, b) <= tolerance
-            or any(
-                max(distance(a, x), distance(b, y)) <= tolerance
-                for row in table
-                for x, y in [row, row[::-1]]
-            )
-            for a, b in itertools.product(looks(first, background), looks(second, background))
-        )
+        pairs = list(itertools.product(looks(first, background), looks(second, background)))
+        rows = table + [row[::-1] for row in table]
+        applies = {
+            "near": any(is_near(a, b) for a, b in pairs),
+            "table": any(is_near(a, x) and is_near(b, y) for a, b in pairs for x, y in rows),
+        }
+        for each in deficiencies:
+            applies[each] = any(is_near(seen_by(each, a), seen_by(each, b)) for a, b in pairs)
+        return [reason for reason in applies if applies[reason]]
 
     return confuses
 

@@ -1,16 +1,18 @@
 #!/usr/bin/env python3
 # Judges the built program on small worlds that have every kind of chart, style and breakage.
-# An argument can raise the number of worlds.
+# In the second half of them, she names kinds of colorblindness. An argument can raise their number.
 import collections
+import itertools
 import random
 import sys
 
 import judge
 import model
 
-world_count = int(sys.argv[1]) if sys.argv[1:] else 300
+world_count = int(sys.argv[1]) if sys.argv[1:] else 600
 categories = [f"c{n}" for n in range(24)]
 themes = [f"t{n}" for n in range(6)]
+fixed_hues = ["#ffffff", *judge.okabe_ito]
 no_errors = [None, False, ""]
 errors = ["timed out", " ", True, 0, [], {"code": 7}]
 
@@ -20,12 +22,28 @@ def shade_of(color, spread):
     return "#" + bytes(min(max(c, 0), 255) for c in channels).hex()
 
 
-def make_hues(tolerance):
+def is_borderline(first, second, tolerance, deficiencies):
+    """Whether they're so near the tolerance, really or to a kind, that rounding would decide."""
+    views = [(model.seen_by(each, first), model.seen_by(each, second)) for each in deficiencies]
+    pairs = [(first, second), *views]
+    return any(abs(model.distance(a, b) - tolerance) <= 0.05 for a, b in pairs)
+
+
+def make_deficiencies(tolerance):
+    while True:
+        kinds = rng.sample(list(model.matrices), rng.randint(1, 3))
+        named = [kind + rng.choice(["", "", ":100", f":{rng.randint(1, 100)}"]) for kind in kinds]
+        pairs = itertools.combinations(fixed_hues, 2)
+        if not any(is_borderline(*pair, tolerance, named) for pair in pairs):
+            return named
+
+
+def make_hues(tolerance, deficiencies):
     """Has shades on both sides of the tolerance, but none so near it that rounding would decide."""
     bases = [shade_of("#808080", 127) for _ in range(5)] + rng.sample(judge.okabe_ito, 2)
-    hues = ["#ffffff", *judge.okabe_ito]
+    hues = list(fixed_hues)
     for hue in ["#101010", *bases, *(shade_of(base, 25) for base in bases * 2 + ["#101010"])]:
-        if all(abs(model.distance(hue, other) - tolerance) > 0.05 for other in hues):
+        if not any(is_borderline(hue, other, tolerance, deficiencies) for other in hues):
             hues.append(hue)
     return hues
 
@@ -99,13 +117,13 @@ def make_pages(hues):
     return pages
 
 
-def rounding_could_decide(pages, hues, tolerance):
+def rounding_could_decide(pages, hues, tolerance, deficiencies):
     """Whether blending made a color that make_hues would have left out."""
     for chart in model.survey(pages)[0]:
         looks = {chart.background}.union(*(model.looks(c, chart.background) for c in chart.colors))
         for blend in looks.difference(hues):
             others = {*looks, *hues} - {blend}
-            if any(abs(model.distance(blend, other) - tolerance) <= 0.05 for other in others):
+            if any(is_borderline(blend, other, tolerance, deficiencies) for other in others):
                 return True
     return False
 
@@ -116,16 +134,18 @@ for seed in range(world_count):
     rng = random.Random(seed)
     tolerance = rng.choice([None, None, 0, 3, 10])
     reach = 5 if tolerance is None else tolerance
-    hues = make_hues(reach)
+    deficiencies = make_deficiencies(reach) if seed >= world_count // 2 else []
+    hues = make_hues(reach, deficiencies)
     table = [rng.sample(hues, 2) for _ in range(rng.randint(0, 20))]
     offered = rng.choice([None, rng.sample(hues, 1), rng.sample(hues, 5)])
     pages = make_pages(hues)
-    while rounding_could_decide(pages, hues, reach):
+    while rounding_could_decide(pages, hues, reach, deficiencies):
         pages = make_pages(hues)
-    if not table:
+    if not table and not deficiencies:
         assert judge.run(pages, table, []).returncode == 2
         table = [("#ffffff", "#ffffff")]  # the row that says least
-    plan, problems = judge.check(pages, table, tolerance, offered)
+    plan, problems = judge.check(pages, table, tolerance, offered, deficiencies)
+    judge.check_comparison(hues, table, reach, deficiencies)
 
     seen.update(key for key in plan if plan[key])
     seen.update((problem.chart.kind, problem.cause == "legend") for problem in problems)
@@ -136,9 +156,17 @@ for seed in range(world_count):
     seen["transparent"] += any(c[7:] == "00" for p in problems for c in p.chart.colors)
     seen["error"] += any("reported" in chart["reason"] for chart in plan["unchecked"])
     seen["tinted"] += any(p.chart.background not in [*hues, "#101010"] for p in problems)
+    seen["no rows"] += not table
+
+    confuses = model.vision(table, reach, deficiencies)
+    for chart, first, second, *_ in problems:
+        pair = chart.colors[first], chart.colors[second]
+        reason = confuses(*pair, chart.background)[0].partition(":")[0]
+        seen[reason, any(color[7:] for color in pair)] += 1  # and whether either is translucent
 
 # A generator that stopped making one of these would leave it untested.
 wanted = ["colors", "patterns", "labels", "unchecked", "complete", "defaults", "dark"]
-wanted += ["translucent", "transparent", "tinted", "error"]
+wanted += ["translucent", "transparent", "tinted", "error", "no rows"]
+wanted += itertools.product(["near", "table", *model.matrices], (False, True))
 wanted += [(kind, is_legend) for kind in model.kinds for is_legend in (False, True)]
 assert all(seen[each] for each in wanted), seen

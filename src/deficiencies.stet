@@ -16,7 +16,21 @@ table Kind | red: Weights                     | green: Weights                  
 type Strength = Int where 1 <= it <= 100
 
 // A kind and its strength. It's shown just as she wrote it.
-pub type Deficiency { pub readonly kind: Kind, strength: Strength, spelling: Text }
+pub type Deficiency {
+  pub readonly kind: Kind,
+  strength: Strength,
+  spelling: Text,
+  known_views: Frozen<Map<Color, Color>>,  // a cache, which copies share
+}
+  claim every color, view in @known_views {
+    simulate_color(@kind, @strength, color) returns _
+      and view == simulate_color(@kind, @strength, color)
+  }
+
+// Whether they differ only in their caches.
+pub spec fn Deficiency.is_same_as(self, other: Deficiency) -> Bool {
+  @kind == other.kind and @strength == other.strength and @spelling == other.spelling
+}
 
 pub Deficiency is FromText {
   misfit =
@@ -29,6 +43,7 @@ pub Deficiency is FromText {
       kind: try Kind.from_name(name),
       strength: try Strength.of(strength),
       spelling: text,
+      known_views: Frozen.of(Map()),
     }
   }
 }
@@ -37,13 +52,43 @@ pub Deficiency is Shown {
   fn text(self) -> Text { @spelling }
 }
 
+pub spec fn Deficiency.sees_alike(self, first: Color, second: Color, tolerance: Tolerance) -> Bool {
+  simulate_color(@kind, @strength, first) returns _
+    and simulate_color(@kind, @strength, second) returns _
+    and simulate_color(@kind, @strength, first)
+      .is_near(simulate_color(@kind, @strength, second), tolerance)
+}
+
 pub fn Deficiency.confuses(self, first: Color, second: Color, tolerance: Tolerance) -> Bool {
+  // **The cache changes no answer.**
+  claim result == @sees_alike(first, second, tolerance)
+
   @view_of(first).is_near(@view_of(second), tolerance)
 }
 
+// Gives the same answers, but sooner for these colors. Simulating a color takes far longer than
+// comparing two, and each one is compared many times.
+pub fn Deficiency.prepared_for(self, expected: [Color]) -> Deficiency {
+  claim result.is_same_as(self)
+
+  var views = Map<Color, Color>()
+  for color in expected {
+    if not views.has(color) { views[color] = simulate_color(@kind, @strength, color) }
+  }
+
+  Deficiency { ..self, known_views: Frozen.of(views) }
+}
+
+fn Deficiency.view_of(self, color: Color) -> Color {
+  claim simulate_color(@kind, @strength, color) returns _
+    and result == simulate_color(@kind, @strength, color)
+
+  @known_views.get(color) else simulate_color(@kind, @strength, color)
+}
+
 // A translucent color is blended first, and then both its blend and its solid color are simulated.
-pub fn Deficiency.view_of(self, color: Color) -> Color {
-  color.transformed(srgb => simulate(@kind, @strength, srgb))
+fn simulate_color(kind: Kind, strength: Strength, color: Color) -> Color {
+  color.transformed(srgb => simulate(kind, strength, srgb))
 }
 
 fn simulate(kind: Kind, strength: Strength, srgb: colors.Color) -> colors.Color {

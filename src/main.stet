@@ -156,7 +156,7 @@ fn run(options: Options, out: Path) -> Exit {
         and found == survey.problems
         and limits.palette
           == (if options.palette.is_empty() { default_palette } else { options.palette })
-        and (any read_vision(_, _) returned analyst { limits.vision == analyst })
+        and (any read_vision(_, _) returned analyst { limits.vision.is_same_as(analyst) })
         and any chart_server.fetch_catalog(_) returned catalog {
           every category: Text {
             limits.locked.has(category)
@@ -182,7 +182,7 @@ fn run(options: Options, out: Path) -> Exit {
   }
 
   claim before report.render(_, _, used) {
-    any read_vision(_, _) returned analyst { used == analyst }
+    any read_vision(_, _) returned analyst { used.is_same_as(analyst) }
   }
 
   // **What's saved is what was rendered.**
@@ -235,7 +235,8 @@ fn run(options: Options, out: Path) -> Exit {
 
   palette = if options.palette.is_empty() { default_palette } else { options.palette }
   locked = catalog.locked.union(survey.spacers())
-  limits = plans.Limits { vision: analyst, palette, locked }
+  prepared = analyst.prepared_for(survey.colors() + palette)
+  limits = plans.Limits { vision: prepared, palette, locked }
   plan = plans.propose(survey.checked, survey.problems, limits)
 
   // An outage mustn't replace her overrides with an empty set.
@@ -246,7 +247,7 @@ fn run(options: Options, out: Path) -> Exit {
     }
   }
 
-  io.write_stdout(report.render(survey, plan, analyst)) catch e {
+  io.write_stdout(report.render(survey, plan, prepared)) catch e {
     fail Failure { exit: :failed, message: "can't print the report: {e}" }
   }
 
@@ -263,7 +264,7 @@ fn run(options: Options, out: Path) -> Exit {
 }
 
 fn compare(options: Options) -> Exit {
-  analyst = read_vision(options, none)
+  analyst = read_vision(options, none).prepared_for(options.compared)
   for at, first in options.compared {
     lines = options.compared[at + 1..].map(second => report.comparison(first, second, analyst))
     io.write_stdout(lines.join("")) catch e {

@@ -117,7 +117,7 @@ spec fn drawn_color(colors: Map<Text, Color>, series: Series) -> Color {
 }
 
 spec fn colors_are_alike(colors: Map<Text, Color>, problem: Problem, vision: Vision) -> Bool {
-  vision.confuses(drawn_color(colors, problem.first), drawn_color(colors, problem.second))
+  vision.sees_alike(drawn_color(colors, problem.first), drawn_color(colors, problem.second))
 }
 
 spec fn could_recolor(
@@ -139,16 +139,16 @@ spec fn would_stand_out(
   vision: Vision,
 ) -> Bool {
   (every series in chart.series { series.category != category })
-    or (not vision.confuses(new, chart.background) and every other in chart.series {
-      other.category == category or not vision.confuses(new, drawn_color(colors, other))
+    or (not vision.sees_alike(new, chart.background) and every other in chart.series {
+      other.category == category or not vision.sees_alike(new, drawn_color(colors, other))
     })
 }
 
 spec fn stands_out(colors: Map<Text, Color>, chart: Chart, vision: Vision) -> Bool {
   every series in chart.series {
     if colors.get(series.category) is some(new) {
-      not vision.confuses(new, chart.background) and every other in chart.series {
-        other.category == series.category or not vision.confuses(new, drawn_color(colors, other))
+      not vision.sees_alike(new, chart.background) and every other in chart.series {
+        other.category == series.category or not vision.sees_alike(new, drawn_color(colors, other))
       }
     }
   }
@@ -158,8 +158,8 @@ pub spec fn adds_no_confusion(colors: Map<Text, Color>, chart: Chart, vision: Vi
   every first in chart.series {
     every second in chart.series {
       if first.category != second.category
-          and vision.confuses(drawn_color(colors, first), drawn_color(colors, second)) {
-        vision.confuses(first.color, second.color)
+          and vision.sees_alike(drawn_color(colors, first), drawn_color(colors, second)) {
+        vision.sees_alike(first.color, second.color)
       }
     }
   }
@@ -279,6 +279,12 @@ fn Plan.recolor(edit self, category: Str, charts: [Chart], homes: [Size], limits
 
   if limits.locked.has(category) { return false }
   color = @best_color(category, charts, homes, limits) else return false
+  prove every other: Color {
+    limits.vision.sees_alike(other, color) == limits.vision.sees_alike(color, other)
+  } by {
+    vision.order_is_ignored(limits.vision, other, color)
+  }
+
   @colors[category] = color
   true
 }
@@ -288,13 +294,17 @@ fn Plan.recolor(edit self, category: Str, charts: [Chart], homes: [Size], limits
 fn Plan.best_color(self, category: Str, charts: [Chart], homes: [Size], limits: Limits) -> Color? {
   proved require are_homes(homes, category, charts)
   claim if result is some(color) {
-    every chart in charts { @fits(category, color, chart, limits.vision) }
+    every chart in charts {
+      would_stand_out(@colors, category, color, chart, limits.vision)
+    }
   }
 
   claim if result is some(color) { limits.palette.has(color) }
   claim if result is none {
     every color in limits.palette {
-      any chart in charts { not @fits(category, color, chart, limits.vision) }
+      any chart in charts {
+        not would_stand_out(@colors, category, color, chart, limits.vision)
+      }
     }
   }
 

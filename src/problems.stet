@@ -41,7 +41,7 @@ spec fn is_trouble(chart: Chart, rows: [Values], vision: Vision, first: Int, sec
     and second < rows.size
     and chart.series[first].color.is_visible()
     and chart.series[second].color.is_visible()
-    and vision.confuses(chart.series[first].color, chart.series[second].color)
+    and vision.sees_alike(chart.series[first].color, chart.series[second].color)
     and (shapes.contacts(chart.kind, rows, first, second) > 0
       or not (chart.series[first].is_labeled or chart.series[second].is_labeled))
 }
@@ -97,7 +97,7 @@ pub fn find(chart: Chart, rows: [Values], vision: Vision) -> List<Problem> {
   claim every j in 0..rows.size { covers(result, chart, rows, vision, j, j) }
 
   // **No false alarm** about colors that she can tell apart.
-  claim every problem in result { vision.confuses(problem.first.color, problem.second.color) }
+  claim every problem in result { vision.sees_alike(problem.first.color, problem.second.color) }
 
   // **Each problem is real,** and has the right place, cause and number of contacts.
   claim every problem in result { is_real(problem, chart, rows, vision) }
@@ -108,6 +108,7 @@ pub fn find(chart: Chart, rows: [Values], vision: Vision) -> List<Problem> {
       and every problem in result { problem.is_in(chart) }
   }
 
+  prepared = vision.prepared_for(chart.series.map(series => series.color))
   var problems = List<Problem>()
   for j, second in chart.series {
     for i, first in chart.series[..j] {
@@ -127,7 +128,7 @@ pub fn find(chart: Chart, rows: [Values], vision: Vision) -> List<Problem> {
 
       // A transparent series is a spacer, which a new color would turn into data.
       if not (first.color.is_visible() and second.color.is_visible()) { continue }
-      if not vision.confuses(first.color, second.color) { continue }
+      if not prepared.confuses(first.color, second.color) { continue }
       contacts = shapes.contacts(chart.kind, rows, i, j)
       cause = cause_between(chart.kind, first, second, contacts) else continue
       problems.push(Problem { place: chart.place, first, second, cause, contacts })

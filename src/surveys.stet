@@ -4,6 +4,7 @@ import web
 import ./answers
 import ./chart_server { Catalog, Definition }
 import ./charts { Chart, Series, Unchecked }
+import ./color { Color }
 import ./data_server { Table }
 import ./problems { Problem }
 import ./vision { Vision }
@@ -48,6 +49,17 @@ pub fn Survey.spacers(self) -> Set<Text> {
   }
 
   spacers
+}
+
+// Each color that a checked chart has as a series or as its background.
+pub fn Survey.colors(self) -> List<Color> {
+  var colors = List<Color>()
+  for chart in @checked {
+    colors.push(chart.background)
+    for series in chart.series { colors.push(series.color) }
+  }
+
+  colors
 }
 
 type Finding = checked(Chart, List<Problem>) | unchecked(Unchecked)

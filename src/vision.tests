@@ -1,5 +1,5 @@
 import ./color
-import ./samples { analyst_with }
+import ./samples { analyst_with, paints_named }
 
 const rows = "#d62728,#8c564b\n#8c564b, #2ca02c\n"
 
@@ -51,4 +51,23 @@ test "a row isn't applied to the colors that a kind sees" {
   analyst = analyst_with("#8b7c1f,white", 5, "deutan")
   expect analyst.confuses(color.of("#8b7c1f"), color.of("white"))
   expect not analyst.confuses(color.of("#d62728"), color.of("white"))
+}
+
+type Hue = red | green | brown | olive | orange | purple | blue | teal
+data Sample { hue: Hue, is_translucent: Bool }
+
+fn Sample.color(self) -> Color {
+  paint = "{color.of(@hue.name)}{if @is_translucent { "80" } else { "" }}"
+  paints_named(paint)[0].drawn_on(color.of("white"))
+}
+
+test "being prepared for some colors changes no answer" (
+  expected: List<Sample>,
+  first: Sample,
+  second: Sample,
+) {
+  analyst = analyst_with("red,green", 10, "tritan protan:90 deutan")
+  prepared = analyst.prepared_for(expected.map(sample => sample.color()))
+  expect "{prepared.reasons(first.color(), second.color())}"
+    == "{analyst.reasons(first.color(), second.color())}"
 }

@@ -94,6 +94,19 @@ fn read_table(table_file: Path, out: Path?) -> List<vision.Confusion> {
 
 // `out` is the file that will be saved, if there is one.
 fn read_vision(options: Options, out: Path?) -> vision.Vision {
+  // **A run and a comparison both go by her own table, kinds and tolerance.**
+  claim if succeeds {
+    identical(result.deficiencies, options.deficiencies) and result.tolerance == options.tolerance
+  }
+
+  claim if succeeds {
+    if options.confusions is none {
+      result.confusions.is_empty()
+    } else {
+      any vision.parse_table(_) returned rows { result.confusions == rows }
+    }
+  }
+
   confusions = match options.confusions {
     some(file) => read_table(file.path(), out)
     none => []
@@ -145,6 +158,15 @@ fn run(options: Options, out: Path) -> Exit {
     any read_vision(_, _) returned analyst {
       (every chart in survey.checked { plans.adds_no_confusion(plan.colors, chart, analyst) })
         and every problem in survey.problems { plans.is_helped(plan, problem, analyst) }
+    }
+  }
+
+  // **No replacement looks like another series or the background** to a kind that she named.
+  claim before overrides.render(survey, plan) {
+    every deficiency in options.deficiencies {
+      every chart in survey.checked {
+        plans.stands_out_to(deficiency, options.tolerance, plan.colors, chart)
+      }
     }
   }
 
@@ -264,6 +286,15 @@ fn run(options: Options, out: Path) -> Exit {
 }
 
 fn compare(options: Options) -> Exit {
+  // **It judges as a run would.**
+  claim before report.comparison(_, _, used) {
+    any read_vision(_, _) returned analyst { used.agrees_with(analyst) }
+  }
+
+  // **It asks no server, and writes no file.**
+  claim never uses network
+  claim never uses files except [io.read_text, io.is_same_file]
+
   analyst = read_vision(options, none).prepared_for(options.compared)
   for at, first in options.compared {
     lines = options.compared[at + 1..].map(second => report.comparison(first, second, analyst))

@@ -1,7 +1,8 @@
 // Proposes replacements. A plan is keyed by category alone, so it can't treat one differently in
 // two charts.
 import ./charts { Chart, Series }
-import ./color { Color }
+import ./color { Color, Tolerance }
+import ./deficiencies { Deficiency }
 import ./problems { Problem }
 import ./triage
 import ./vision { Vision }
@@ -149,6 +150,24 @@ spec fn stands_out(colors: Map<Text, Color>, chart: Chart, vision: Vision) -> Bo
     if colors.get(series.category) is some(new) {
       not vision.sees_alike(new, chart.background) and every other in chart.series {
         other.category == series.category or not vision.sees_alike(new, drawn_color(colors, other))
+      }
+    }
+  }
+}
+
+// Whether this kind tells each new color from the background, and from the other series as they end
+// up.
+pub spec fn stands_out_to(
+  deficiency: Deficiency,
+  tolerance: Tolerance,
+  colors: Map<Text, Color>,
+  chart: Chart,
+) -> Bool {
+  every series in chart.series {
+    if colors.get(series.category) is some(new) {
+      not deficiency.sees_alike(new, chart.background, tolerance) and every other in chart.series {
+        other.category == series.category
+          or not deficiency.sees_alike(new, drawn_color(colors, other), tolerance)
       }
     }
   }

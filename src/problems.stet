@@ -138,6 +138,34 @@ pub fn find(chart: Chart, rows: [Values], vision: Vision) -> List<Problem> {
   problems
 }
 
+// **Naming a kind never takes a problem off her list.**
+pub proof fn kinds_only_add(chart: Chart, rows: [Values], fewer: Vision, more: Vision) {
+  require rows.size == chart.series.size
+  require more.confusions == fewer.confusions and more.tolerance == fewer.tolerance
+  require every named in fewer.deficiencies {
+    any kept in more.deficiencies { kept.is_same_as(named) }
+  }
+
+  require find(chart, rows, fewer) returns _ and find(chart, rows, more) returns _
+  claim every problem in find(chart, rows, fewer) { find(chart, rows, more).has(problem) } by {
+    stays_listed(problem, find(chart, rows, more), chart, rows, fewer, more)
+  }
+}
+
+proof fn stays_listed(
+  problem: Problem,
+  after: [Problem],
+  chart: Chart,
+  rows: [Values],
+  fewer: Vision,
+  more: Vision,
+) {
+  require is_real(problem, chart, rows, fewer)
+  require more.sees_alike(problem.first.color, problem.second.color)
+  require every j in 0..rows.size { covers(after, chart, rows, more, j, j) }
+  claim after.has(problem)
+}
+
 spec fn is_worse(problem: Problem, other: Problem) -> Bool {
   if problem.cause == other.cause {
     problem.contacts > other.contacts

@@ -78,6 +78,9 @@ fn outcome(problem: Problem, plan: Plan, vision: Vision) -> Str {
 
 // One line of what --compare prints.
 pub fn comparison(first: Color, second: Color, vision: Vision) -> Text {
+  // **Two colors are called distinct just if she doesn't confuse them.**
+  claim result.ends_with("distinct\n") == not vision.sees_alike(first, second)
+
   reasons = vision.reasons(first, second)
   verdict = if reasons.is_empty() { "distinct" } else { "confused ({listed(reasons)})" }
   "{first} and {second}: {verdict}\n"

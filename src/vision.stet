@@ -63,6 +63,8 @@ pub Reason is Shown {
 
 // Every reason that applies, with the kinds last and in her order.
 pub fn Vision.reasons(self, first: Color, second: Color) -> List<Reason> {
+  claim result.is_empty() == not @sees_alike(first, second)
+
   var reasons = List<Reason>()
   if first.is_near(second, @tolerance) { reasons.push(:near) }
   if @has_row_for(first, second) { reasons.push(:in_table) }

@@ -51,15 +51,30 @@ ways_to_grow = {
 }
 
 
-def cpu_seconds(pages):
+def colorful(dashboards):
+    """Each dashboard has its own colors too."""
+    rng = random.Random(1)
+    pages = world(dashboards)
+    for d in range(dashboards):
+        pages[f"/themes/t{d}"]["palette"] = [f"#{rng.randrange(1 << 24):06x}" for _ in range(30)]
+    return pages
+
+
+def cpu_seconds(pages, options=()):
     before = resource.getrusage(resource.RUSAGE_CHILDREN)
-    assert judge.run(pages, table, []).returncode == 0
+    assert judge.run(pages, table, options).returncode == 0
     after = resource.getrusage(resource.RUSAGE_CHILDREN)
     return after.ru_utime + after.ru_stime - before.ru_utime - before.ru_stime
 
 
 ratios = {way: cpu_seconds(make(8)) / cpu_seconds(make(1)) for way, make in ways_to_grow.items()}
+kinds = ["--vision=protan", "--vision=deutan", "--vision=tritan:80"]
+ratios["colors that kinds see"] = cpu_seconds(colorful(256), kinds) / cpu_seconds(colorful(32), kinds)
 
 # Work that grows with the square of the input would take 64 times as long.
 too_slow = {way: round(ratio) for way, ratio in ratios.items() if ratio > 24}
 assert not too_slow, f"8 times the input took this many times as long: {too_slow}"
+
+# If a color were simulated for each comparison, this would take about 14 times as long.
+slowdown = cpu_seconds(world(64), kinds) / cpu_seconds(world(64))
+assert slowdown < 8, f"three kinds took {slowdown:.0f} times as long as none"

@@ -28,11 +28,13 @@ Replacements
 
 For real servers, set `CHARTS_URL` and `DATA_URL`, and `CHARTS_TOKEN` or `DATA_TOKEN` if one needs a
 bearer token. The table is a CSV file with the columns `color` and `confused_with`, in any CSS notation.
-It needs at least one row.
+It needs at least one row, unless you name a kind with `--vision`. Then it may be left out too.
 
 | Option | Meaning |
 |-|-|
-| `--out FILE` | Where to save the overrides. Required. |
+| `--out FILE` | Where to save the overrides. Required, except with `--compare`. |
+| `--vision KIND` | Your kind of colorblindness: `protan`, `deutan` or `tritan`. A strength from 1 to 100 may follow, as in `deutan:80`, and is 100 by default. If you're unsure, repeat it for other kinds. |
+| `--compare COLOR` | Give it at least twice to try out colors, in place of checking dashboards. |
 | `--color COLOR` | A color to offer as a replacement. Repeat it, best first. The default is Okabe and Ito's palette, without black. |
 | `--tolerance N` | How near two colors are to count as one, in Oklab, where black to white is 100. The default is 5, and 0 matches the table to within a hundredth. |
 | `--timeout TIME` | How long to wait for each answer. The default is 10s, and a call is tried up to three times. |
@@ -46,6 +48,31 @@ under a third of the limit, or one that hangs can use it all up.
 It exits with 0 if every chart was checked, 1 if some weren't, 2 for bad input or settings, and 3 if
 it couldn't list the dashboards, check any chart, or write its output. Without the whole list, or if
 there were charts and none was checked, it keeps the old override file.
+
+## Naming your kind
+A table can't cover colors that you haven't met, such as the replacements. With `--vision`, two colors
+also count as confused if one of the kinds that you name sees them within the tolerance of each other.
+That holds for problems, replacements and backgrounds alike. A problem that only kinds find says so,
+as in `cross or meet in 1 place (predicted for deutan, protan:90). Fixed.`
+
+**The simulation is an estimate.** It uses Machado's matrices (2009), and a lower strength goes part of
+the way from the real color. Your eyes and your screen may differ. Small marks are harder to tell apart
+than large areas, so **thin lines may call for a higher `--tolerance`.**
+
+To choose a kind, strength and tolerance, try some colors that you know:
+
+    tmp/main example/confusions.csv --vision deutan --compare '#d62728' --compare '#2ca02c' --compare '#1f77b4'
+
+```text
+#d62728 and #2ca02c: confused (table, deutan)
+#d62728 and #1f77b4: distinct
+#2ca02c and #1f77b4: distinct
+```
+
+The reasons are `near` if the real colors are within the tolerance, `table` if a row covers them, and
+then each kind that confuses them. This asks no server, needs no settings and writes no file. It exits
+with 0 whatever it finds. It takes the colors as solid, so to try a translucent series, give its blend
+with the background too.
 
 ## The override file
 `colors` and `patterns` map a category to its replacement, and `labels` lists the categories to name
@@ -130,11 +157,13 @@ These hold of any run that ends. That it ends, and doesn't panic, is only tested
   bars or layers on the same side of the axis. The rest of the geometry, which includes pies, layers
   with nothing between them, and how many contacts there are, is only tested.
 - Each row of the table counts as confusable, in both directions, and so does a color with itself.
-  Which other shades count, and which don't, is only tested.
+  So do two colors that a named kind sees as near. How a kind sees a color, and which shades are near,
+  is only tested.
+- Given the same data, naming a kind takes no problem off a chart's list.
 
 **Replacements**
 - No replacement makes two series confusable that weren't, and a new color isn't confusable with any
-  other series, or the background, in any checked chart.
+  other series, or the background, in any checked chart. That holds for each kind that was named.
 - For each problem, the two series end up different in color or pattern, or else labeled: one for a
   legend problem, and both if they cross or touch.
 - Their colors are left alike only if each is locked or has no offered color that would stand out,
@@ -146,7 +175,11 @@ These hold of any run that ends. That it ends, and doesn't panic, is only tested
   problem and one of them is labeled.
 
 **The command**
-- A table with no rows is refused before either server is asked.
+- Unless a kind is named, no server is asked without a table that has a row.
+- `--compare` calls a pair distinct just if a run with the same table and options wouldn't confuse
+  those solid colors. It asks no server and writes no file. Which pairs it prints, and the reasons
+  that it gives, are only tested.
+- Remembering how a kind sees each color, which saves time, never changes whether two are confused.
 - Every call to a server is made in one stage, which runs once and is given what's left of the time
   limit. That it keeps to that time, and that the limit counts from the start, is only tested.
 - The report and the override file are made from the same plan, and if any chart was checked, the
@@ -157,13 +190,14 @@ A category can't get different replacements in two charts, since the plan is key
 
 ## What's only tested
 Besides what's named above: reading the table and the options, which of several fitting colors is
-chosen, the exit codes, the text of the report and the override file, and what happens when a server,
-the disk or the power fails. The replacements are chosen greedily, so they're few, but not always
-the fewest.
+chosen, the exit codes, the text of the report and the override file, which problems are called
+predicted, and what happens when a server, the disk or the power fails. The replacements are chosen
+greedily, so they're few, but not always the fewest.
 
 Two scripts compare the built program's report and file with a separate model, test/model.py. One has
-1,200 charts. The other has 300 small worlds, with every kind of chart, gaps and negative values,
+1,200 charts. The other has 600 small worlds, with every kind of chart, gaps and negative values,
 several tolerances and palettes, translucent colors, dark backgrounds, broken charts and themes, and
-answers with errors.
-A third checks that the time grows about as fast as the number of charts, categories, points and
-themes. A fourth checks the time limit by the real clock, against servers that hang or never end.
+answers with errors. Half of them name kinds of colorblindness, and each tries `--compare` too. A
+third checks that the time grows about as fast as the number of charts, categories, points, themes and
+colors, and that kinds add little to it. A fourth checks the time limit by the real clock, against
+servers that hang or never end.

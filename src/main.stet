@@ -30,12 +30,11 @@ data Options {
   confusions: cli.File?,       // a CSV file with the columns color and confused_with
   deficiencies: Deficiencies,  // protan, deutan or tritan, with any strength as in deutan:80
   out: cli.File?,              // where to save the overrides, as JSON (required without --compare)
-  // only say which of these colors you would confuse
-  compared: Compared,
-  palette: List<Color>,      // a color to offer as a replacement, best first
-  tolerance: Tolerance = 5,  // how near two colors are to count as one, where black to white is 100
-  timeout: Timeout = 10s,    // how long to wait for each answer
-  time_limit: Timeout = 5m,  // how long to wait for the servers in all
+  compared: Compared,          // a color to try out, in place of checking the dashboards
+  palette: List<Color>,        // a color to offer as a replacement, best first
+  tolerance: Tolerance = 5,    // how near two colors count as one, where black to white is 100
+  timeout: Timeout = 10s,      // how long to wait for each answer
+  time_limit: Timeout = 5m,    // how long to wait for the servers in all
 } where confusions is not none or not deficiencies.is_empty(), "a TABLE or --vision is needed"
 
 Options is cli.Cli {

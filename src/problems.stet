@@ -92,6 +92,7 @@ spec fn covers(
 // `rows` has the values of each of the chart's series.
 pub fn find(chart: Chart, rows: [Values], vision: Vision) -> List<Problem> {
   require rows.size == chart.series.size
+  require rows.all(values => values.size == rows[0].size)
 
   // **Nothing is missed.**
   claim every j in 0..rows.size { covers(result, chart, rows, vision, j, j) }
@@ -140,7 +141,7 @@ pub fn find(chart: Chart, rows: [Values], vision: Vision) -> List<Problem> {
 
 // **Naming a kind never takes a problem off her list.**
 pub proof fn kinds_only_add(chart: Chart, rows: [Values], fewer: Vision, more: Vision) {
-  require rows.size == chart.series.size
+  require rows.size == chart.series.size and rows.all(values => values.size == rows[0].size)
   require more.confusions == fewer.confusions and more.tolerance == fewer.tolerance
   require every named in fewer.deficiencies {
     any kept in more.deficiencies { kept.is_same_as(named) }

@@ -116,6 +116,7 @@ pub fn Queue.refuse(edit self, category: Str) {
 
 pub fn Queue.settle(edit self, category: Str) {
   proved require @rivals.has(category) and not @settled.has(category)
+  require @rivals.has(category)  // Tests' calls aren't proved.
   claim identical(@rivals, old @rivals)
   claim every other: Text {
     not @is_stuck(other) and @settled.has(other) == (other == category or (old @settled).has(other))

@@ -1,7 +1,11 @@
 # Notes
 
 ## Open questions
-None.
+- Should `--keep` hold on to a color that she confuses with a series, if she'd confuse the category's
+  own color with that series too? I took that for a new pair of colors (rule 3), so it's dropped,
+  unless the other series gets a new color.
+- If two series in contact have the same old pattern and no color fits, should both keep it? I took
+  "help as they do now" to mean that one gets another pattern, since labels wouldn't fix the problem.
 
 ## Rules that must always hold
 1. If I'd confuse two series that cross, touch or rely on the legend alone, it's on my list.
@@ -17,6 +21,9 @@ None.
    chart that has it.
 10. Naming a kind never takes a problem off my list.
 11. `--compare` calls two colors confused just when a run with the same table and options would.
+12. With `--keep`, a second run on the same dashboards, data and options changes no replacement.
+13. With `--keep`, each replacement in the old file is either in the new one or listed as dropped.
+14. Without `--keep`, the old file makes no difference to a run's answer.
 
 ## Other rules
 - The two servers speak the JSON APIs in README.md, and no other.
@@ -50,7 +57,7 @@ None.
   inherits. That includes a lock on a chart, dashboard or theme that's otherwise broken, and in the
   themes that those extend. A locked category can still get a pattern or a label.
 - A lock that never arrives can't be kept, and an answer that isn't JSON locks nothing.
-- A replacement is the first offered color that also fits at twice the tolerance, or else the first
+- A new replacement is the first offered color that also fits at twice the tolerance, or else the first
   that fits. Categories that share no chart may get the same one.
 - When no color fits, series in contact get a pattern, and a legend problem gets a label. If the
   patterns run out too, both series get a label, and the report says that the problem isn't fixed.
@@ -63,3 +70,14 @@ None.
   may. Its reason then gives the last failure, and names the time limit.
 - An answer over 16 MiB, which is the HTTP client's own limit, counts as unavailable.
 - One checked chart is enough to replace the override file, and so is a whole list with no charts.
+- Rules 3, 4, 8 and 9 outrank `--keep`. An old color is dropped if its category is now locked or wholly
+  transparent, or if it doesn't stand out beside the day's other replacements as a new one has to. It
+  needn't fit at twice the tolerance.
+- Of two old colors that clash only with each other, the one that's earlier in the file stays. A series
+  with no problem is never recolored to make room for an old color.
+- A new pattern never undoes what an old pattern fixes, even in a legend.
+- A replacement is "kept" if the old file has the same one. One that changes is listed twice: the new
+  one under `Replacements`, and the old one under `Dropped`. Kept colors come before new ones.
+- If no chart could be checked, the file stays as it is, so all of its replacements are listed as kept.
+- A color in the old file may be in any CSS notation, and is taken as solid. An empty file, or one that
+  repeats a name, is invalid. Its other fields are ignored. It's read before the table.

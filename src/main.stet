@@ -171,7 +171,7 @@ fn run(options: Options, out: Path) -> Exit {
 
   // **What's saved is the planner's answer,** for the whole survey and with nothing more held back.
   claim before overrides.render(survey, plan) {
-    any plans.propose(charts, found, limits) returned proposed {
+    any plans.propose(charts, found, limits, _) returned proposed {
       identical(proposed, plan)
         and charts == survey.checked
         and found == survey.problems
@@ -258,7 +258,7 @@ fn run(options: Options, out: Path) -> Exit {
   locked = catalog.locked.union(survey.spacers())
   prepared = analyst.prepared_for(survey.colors() + palette)
   limits = plans.Limits { vision: prepared, palette, locked }
-  plan = plans.propose(survey.checked, survey.problems, limits)
+  plan = plans.propose(survey.checked, survey.problems, limits, plans.Plan {})
 
   // An outage mustn't replace her overrides with an empty set.
   is_outage = survey.checked.is_empty() and not survey.unchecked.is_empty()

@@ -27,18 +27,31 @@ fn Plan.is_labeled(self, series: Series) -> Bool {
   series.is_labeled or @labels.has(series.category)
 }
 
+fn Plan.leaves_colors_alike(self, problem: Problem, vision: Vision) -> Bool {
+  vision.confuses(@color_of(problem.first), @color_of(problem.second))
+}
+
+fn Plan.patterns_differ(self, problem: Problem) -> Bool {
+  @patterns.get(problem.first.category) != @patterns.get(problem.second.category)
+}
+
 // A label says which series is which, but doesn't help her follow one through a crossing or find
 // the border between two areas.
 pub fn Plan.solves(self, problem: Problem, vision: Vision) -> Bool {
   claim result == is_fixed(self, problem, vision)
 
-  not vision.confuses(@color_of(problem.first), @color_of(problem.second))
-    or @patterns.get(problem.first.category) != @patterns.get(problem.second.category)
+  not @leaves_colors_alike(problem, vision)
+    or @patterns_differ(problem)
     or (problem.cause is :legend and (@is_labeled(problem.first) or @is_labeled(problem.second)))
 }
 
-// Tries colors, then patterns for what still crosses or touches, and then labels.
-pub fn propose(charts: [Chart], problems: [Problem], limits: Limits) -> Plan {
+fn Plan.unsolved(self, problems: [Problem], vision: Vision) -> List<Problem> {
+  problems.filter(problem => not @solves(problem, vision))
+}
+
+// Starts from the previous plan. For the problems that it leaves, this tries colors, then patterns
+// for what still crosses or touches, and then labels.
+pub fn propose(charts: [Chart], problems: [Problem], limits: Limits, previous: Plan) -> Plan {
   proved require every problem in problems {
     any chart in charts { problem.is_in(chart) }
   }
@@ -91,7 +104,7 @@ pub fn propose(charts: [Chart], problems: [Problem], limits: Limits) -> Plan {
     }
   }
 
-  colors = choose_colors(charts, problems, limits)
+  colors = choose_colors(charts, previous.unsolved(problems, limits.vision), limits)
   prove every chart in charts { adds_no_confusion(colors, chart, limits.vision) } by {
     standing_out_is_harmless(colors, chart, limits.vision)
   }
@@ -104,11 +117,8 @@ pub fn propose(charts: [Chart], problems: [Problem], limits: Limits) -> Plan {
     one_new_color_is_enough(colors, problem, charts, limits.vision)
   }
 
-  var plan = Plan { colors }
-  in_contact = problems.filter(
-    problem => problem.cause is not :legend and not plan.solves(problem, limits.vision)
-  )
-  plan.patterns = choose_patterns(in_contact)
+  var plan = Plan { ..previous, colors }
+  plan.add_patterns(problems, limits.vision)
   plan.add_labels(problems, limits.vision)
   plan
 }
@@ -349,7 +359,20 @@ fn Plan.fits(self, category: Str, color: Color, chart: Chart, vision: Vision) ->
 }
 
 // A pattern leaves the color as it is, so a locked category can have one.
-fn choose_patterns(problems: [Problem]) -> Map<Text, Pattern> {
+fn Plan.add_patterns(edit self, problems: [Problem], vision: Vision) {
+  in_contact =
+    problems.filter(problem => problem.cause is not :legend and not @solves(problem, vision))
+  fixed =
+    problems.filter(problem => @patterns_differ(problem) and @leaves_colors_alike(problem, vision))
+  @patterns = choose_patterns(in_contact, fixed, @patterns)
+}
+
+// `fixed` has the problems that the previous patterns fix, which a new pattern mustn't undo.
+fn choose_patterns(
+  problems: [Problem],
+  fixed: [Problem],
+  previous: Map<Text, Pattern>,
+) -> Map<Text, Pattern> {
   proved require every problem in problems {
     problem.cause is not :legend and problem.first.category != problem.second.category
   }
@@ -362,7 +385,8 @@ fn choose_patterns(problems: [Problem]) -> Map<Text, Pattern> {
     }
   }
 
-  var patterns = Map<Text, Pattern>(), queue = triage.Queue(problems)
+  told_apart = triage.Queue(fixed)
+  var patterns = copy previous, queue = triage.Queue(problems)
   while queue.next() is some(category) {
     invariant every name: Text { queue.settled.has(name) == patterns.has(name) }
     invariant every name, _ in patterns { problems.any(problem => problem.involves(name)) }
@@ -375,7 +399,8 @@ fn choose_patterns(problems: [Problem]) -> Map<Text, Pattern> {
       if queue.is_stuck(name) { is_out_of_patterns(patterns, name, problems) }
     }
 
-    if free_pattern(patterns, queue.rivals[category]) is some(free) {
+    rivals = queue.rivals[category] + (told_apart.rivals.get(category) else [])
+    if free_pattern(patterns, rivals) is some(free) {
       prove every problem in problems {
         if problem.involves(category) { patterns.get(problem.rival_of(category)) != free }
       } by {

@@ -21,10 +21,27 @@ fn summary(plan: Plan) -> Text {
   changes.join(" ")
 }
 
+// Reads what `summary` writes.
+fn plan_of(text: Str) -> Plan {
+  var plan = Plan {}
+  for word in text.words() {
+    (category, some(change)) = word.cut('=') else panic("a change in a test is valid")
+    if change == "label" {
+      plan.labels.add(category)
+    } else if Pattern.from_name(change) is some(pattern) {
+      plan.patterns[category] = pattern
+    } else {
+      plan.colors[category] = color.of(change)
+    }
+  }
+
+  plan
+}
+
 // Charts are separated by "|".
-fn planned(charts_text: Str, palette: Str, locked: Str = "") -> Text {
+fn planned(charts_text: Str, palette: Str, locked: Str = "", previous: Str = "") -> Text {
   charts = charts_text.split('|').map(text => chart_of(text))
-  summary(propose(charts, tangled(charts), limits_of(palette, locked)))
+  summary(propose(charts, tangled(charts), limits_of(palette, locked), plan_of(previous)))
 }
 
 test "one change serves every chart" {
@@ -61,7 +78,7 @@ test "a color that only just fits is used only if there's no other" {
   found = problems.find(chart, rows_of("1 | 1"), analyst_with_shades)
   (palette, expected) = each(("#e69f00 #56b4e9", "A=#56b4e9"), ("#e69f00", "A=#e69f00"))
   limits = Limits { ..limits_of(palette, ""), vision: analyst_with_shades }
-  expect summary(propose([chart], found, limits)) == expected
+  expect summary(propose([chart], found, limits, Plan {})) == expected
 }
 
 test "when the palette runs out, a pattern is proposed" {
@@ -82,7 +99,43 @@ test "when the patterns run out too, both series get a label unless they have on
 test "with no color left, one label does for the legend" {
   chart = chart_of("A:red X:green B:brown")
   found = problems.find(chart, rows_of("1 | 2 | 3"), analyst())
-  expect summary(propose([chart], found, limits_of("red", ""))) == "X=label"
+  expect summary(propose([chart], found, limits_of("red", ""), Plan {})) == "X=label"
+}
+
+// ## Starting from a previous plan
+
+test "patterns and labels are carried over, even without a problem" {
+  expect planned("A:red B:blue", "gold", previous: "B=dots A=label") == "B=dots A=label"
+}
+
+test "a problem that an old pattern fixes gets nothing more" {
+  expect planned("A:red B:green", "blue", previous: "B=dots") == "B=dots"
+}
+
+test "an old label is enough for a legend, but not for a crossing" {
+  chart = chart_of("A:red B:green")
+  (rows, expected) = each(("1 | 2", "B=label"), ("1 | 1", "A=#0000ff B=label"))
+  found = problems.find(chart, rows_of(rows), analyst())
+  expect summary(propose([chart], found, limits_of("blue", ""), plan_of("B=label"))) == expected
+}
+
+test "of two series with the same old pattern, one gets a color, or else another pattern" {
+  expect planned("A:red B:green", "blue", previous: "A=dots B=dots") == "A=#0000ff A=dots B=dots"
+  expect planned("A:red B:green", "", previous: "A=dots B=dots") == "A=stripes B=dots"
+}
+
+test "an old pattern stays if no other is free" {
+  previous = "A=stripes B=dots C=crosshatch D=grid E=grid"
+  expect planned("A:red B:red C:red D:red E:red", "", previous: previous)
+    == "{previous} D=label E=label"
+}
+
+test "a new pattern doesn't undo what an old one fixes" {
+  charts = [chart_of("A:red B:green"), chart_of("B:green C:brown")]
+  found =
+    problems.find(charts[0], rows_of(each("1 | 1", "1 | 2")), analyst()) + tangled(charts[1..])
+  expect summary(propose(charts, found, limits_of("", ""), plan_of("A=stripes")))
+    == "A=stripes B=dots"
 }
 
 // ## Generated dashboards, judged without the planner's helpers
@@ -125,7 +178,7 @@ test "a plan changes only what it must, and uses up the palette first" (
   }
 
   limits = limits_of(hues.map(hue => hue.name).join(" "), locked.map(name => name.name).join(" "))
-  plan = propose(charts, found, limits)
+  plan = propose(charts, found, limits, Plan {})
 
   for category, new in plan.colors {
     expect limits.palette.has(new) and not limits.locked.has(category)

@@ -1,5 +1,7 @@
 // Proposes replacements. A plan is keyed by category alone, so it can't treat one differently in
 // two charts.
+part keeping
+
 import ./charts { Chart, Series }
 import ./color { Color, Tolerance }
 import ./deficiencies { Deficiency }
@@ -104,7 +106,7 @@ pub fn propose(charts: [Chart], problems: [Problem], limits: Limits, previous: P
     }
   }
 
-  colors = choose_colors(charts, previous.unsolved(problems, limits.vision), limits)
+  colors = choose_colors(charts, problems, limits, previous)
   prove every chart in charts { adds_no_confusion(colors, chart, limits.vision) } by {
     standing_out_is_harmless(colors, chart, limits.vision)
   }
@@ -229,44 +231,21 @@ spec fn is_out_of_patterns(
   }
 }
 
-fn choose_colors(charts: [Chart], problems: [Problem], limits: Limits) -> Map<Text, Color> {
-  claim every category, _ in result { not limits.locked.has(category) }
-  claim every chart in charts { stands_out(result, chart, limits.vision) }
-  claim every category, color in result {
-    limits.palette.has(color) and problems.any(problem => problem.involves(category))
-  }
-
-  claim every problem in problems {
-    result.has(problem.first.category)
-      or result.has(problem.second.category)
-      or not (could_recolor(result, problem.first.category, charts, limits)
-        or could_recolor(result, problem.second.category, charts, limits))
-  }
-
-  homes = index_charts(charts)
-  var plan = Plan {}, queue = triage.Queue(problems)
+// A category that has a color already keeps it.
+fn Plan.add_colors(edit self, problems: [Problem], charts: [Chart], homes: Homes, limits: Limits) {
+  var queue = triage.Queue(problems)
   while queue.next() is some(category) {
-    // Whichever category triage offers, and in whatever order, these still hold.
-    invariant every name, _ in plan.colors { not limits.locked.has(name) }
-    invariant every chart in charts { stands_out(plan.colors, chart, limits.vision) }
-    invariant every name, color in plan.colors {
-      limits.palette.has(color) and problems.any(problem => problem.involves(name))
-    }
-
-    invariant every name: Text { queue.settled.has(name) == plan.colors.has(name) }
-    invariant every name: Text {
-      if queue.is_stuck(name) { not could_recolor(plan.colors, name, charts, limits) }
-    }
-
-    if plan.recolor(category, charts, homes.get(category) else [], limits) {
+    if not @colors.has(category)
+        and @recolor(category, charts, homes.get(category) else [], limits) {
       queue.settle(category)
     } else {
       queue.refuse(category)
     }
   }
-
-  plan.colors
 }
+
+// The positions of the charts that have each category.
+type Homes = Map<Text, List<Size>>
 
 // Whether these positions include every chart that has the category.
 spec fn are_homes(homes: [Size], category: Text, charts: [Chart]) -> Bool {
@@ -275,8 +254,7 @@ spec fn are_homes(homes: [Size], category: Text, charts: [Chart]) -> Bool {
   }
 }
 
-// The positions of the charts that have each category.
-fn index_charts(charts: [Chart]) -> Map<Text, List<Size>> {
+fn index_charts(charts: [Chart]) -> Homes {
   claim every category: Text { are_homes(result.get(category) else [], category, charts) }
 
   var homes = Map<Text, List<Size>>()

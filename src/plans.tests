@@ -138,6 +138,49 @@ test "a new pattern doesn't undo what an old one fixes" {
     == "A=stripes B=dots"
 }
 
+test "a color is carried over, even without a problem and if it isn't offered" {
+  expect planned("A:red B:blue", "pink", previous: "A=gold") == "A=#ffd700"
+}
+
+test "a problem that an old color fixes gets nothing more, and new colors avoid it" {
+  expect planned("A:red B:green", "gold", previous: "B=blue") == "B=#0000ff"
+  expect planned("A:red B:red C:red", "blue gold", previous: "C=blue") == "C=#0000ff A=#ffd700"
+}
+
+test "an old color is dropped if it's locked, or looks like a series or the background" {
+  expect planned("A:red B:green", "blue", locked: "A", previous: "A=gold") == "B=#0000ff"
+  expect planned("A:red B:blue", "pink", previous: "B={each("green", "red", "white")}") == ""
+  expect planned("A:red B:green | A:red C:gold", "blue", previous: "A=gold") == "A=#0000ff"
+}
+
+test "old colors that fit only together are kept together, and dropped together" {
+  previous = "C=pink B=gold A=blue"
+  expect planned("A:pink B:blue C:gold", "", previous: previous) == "C=#ffc0cb B=#ffd700 A=#0000ff"
+  expect planned("A:pink B:blue C:gold", "", locked: "A", previous: previous) == ""
+}
+
+test "of two old colors that clash, the earlier stays unless it has to go anyway" {
+  previous = "B=blue C=pink A=blue D=black"
+  expect planned("A:red B:gold", "", previous: previous) == "B=#0000ff C=#ffc0cb D=#000000"
+  expect planned("A:red B:gold | B:gold E:blue", "", previous: previous)
+    == "C=#ffc0cb A=#0000ff D=#000000"
+}
+
+test "an old color stays if today's help makes room for it" {
+  expect planned("A:red B:green", "blue", previous: "A=green") == "A=#008000 B=#0000ff"
+  expect planned("A:red B:green", "blue", locked: "B", previous: "A=green") == "A=#0000ff"
+}
+
+test "an old color outlasts the one that made room for it, if that's replaced" {
+  charts = "X:gold Y:gold | X:gold Z:pink | X:gold B:green | A:red B:green"
+  expect planned(charts, "blue", locked: "Y", previous: "X=pink B=gold") == "B=#ffd700 X=#0000ff"
+}
+
+test "a color that's dropped is free for another category" {
+  charts = "A:red B:green C:gold | C:gold D:blue"
+  expect planned(charts, "blue pink", previous: "C=blue") == "A=#0000ff"
+}
+
 // ## Generated dashboards, judged without the planner's helpers
 
 type Name = a | b | c | d | e | f | g
@@ -160,11 +203,7 @@ fn clashes(plan: Plan, charts: [Chart], category: Str, new: Color) -> Bool {
   })
 }
 
-test "a plan changes only what it must, and uses up the palette first" (
-  drawn: [[Line; 6]; 3],
-  hues: List<Hue>,
-  locked: List<Name>,
-) {
+fn world_of(drawn: [[Line; 6]]) -> (List<Chart>, List<Problem>) {
   var charts = List<Chart>(), found = List<Problem>()
   for lines in drawn {
     distinct = Map.of(lines, line => (line.name, line)).values()
@@ -177,7 +216,20 @@ test "a plan changes only what it must, and uses up the palette first" (
     charts.push(chart)
   }
 
-  limits = limits_of(hues.map(hue => hue.name).join(" "), locked.map(name => name.name).join(" "))
+  (charts, found)
+}
+
+fn limits_for(hues: [Hue], locked: [Name]) -> Limits {
+  limits_of(hues.map(hue => hue.name).join(" "), locked.map(name => name.name).join(" "))
+}
+
+test "a plan changes only what it must, and uses up the palette first" (
+  drawn: [[Line; 6]; 3],
+  hues: List<Hue>,
+  locked: List<Name>,
+) {
+  (charts, found) = world_of(drawn)
+  limits = limits_for(hues, locked)
   plan = propose(charts, found, limits, Plan {})
 
   for category, new in plan.colors {
@@ -194,4 +246,45 @@ test "a plan changes only what it must, and uses up the palette first" (
   for category in plan.colors.keys() + plan.patterns.keys() + plan.labels.keys() {
     expect found.any(p => p.first.category == category or p.second.category == category)
   }
+}
+
+type Change = color(Hue) | pattern(Pattern) | label
+
+fn plan_with(changes: [(Name, Change)]) -> Plan {
+  var plan = Plan {}
+  for (name, change) in changes {
+    match change {
+      :color(hue) => plan.colors[name.name] = color.of(hue.name)
+      :pattern(pattern) => plan.patterns[name.name] = pattern
+      :label => plan.labels.add(name.name)
+    }
+  }
+
+  plan
+}
+
+test "whatever the previous plan, a color is dropped just if it has to be, and then all is settled" (
+  drawn: [[Line; 6]; 3],
+  hues: List<Hue>,
+  locked: List<Name>,
+  changes: List<(Name, Change)>,
+) {
+  (charts, found) = world_of(drawn)
+  limits = limits_for(hues, locked)
+  previous = plan_with(changes)
+  plan = propose(charts, found, limits, previous)
+
+  for category, color in plan.colors {
+    expect not limits.locked.has(category) and not clashes(plan, charts, category, color)
+  }
+
+  for category, color in previous.colors {
+    expect plan.colors.get(category) == color
+      or limits.locked.has(category)
+      or clashes(plan, charts, category, color)
+  }
+
+  expect previous.patterns.all((category, _) => plan.patterns.has(category))
+  expect plan.labels.has_all(previous.labels)
+  expect summary(propose(charts, found, limits, plan)) == summary(plan)
 }

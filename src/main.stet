@@ -1,4 +1,4 @@
-// readable-charts [TABLE] [--vision KIND]... --out FILE
+// readable-charts [TABLE] [--vision KIND]... --out FILE [--keep]
 // readable-charts [TABLE] [--vision KIND]... --compare COLOR --compare COLOR...
 //
 // Finds the colors in shared dashboards that a colorblind analyst would confuse, and proposes
@@ -30,6 +30,7 @@ data Options {
   confusions: cli.File?,       // a CSV file with the columns color and confused_with
   deficiencies: Deficiencies,  // protan, deutan or tritan, with any strength as in deutan:80
   out: cli.File?,              // where to save the overrides, as JSON (required without --compare)
+  keep: Bool,                  // start from the overrides that are already at --out
   compared: Compared,          // a color to try out, in place of checking the dashboards
   palette: List<Color>,        // a color to offer as a replacement, best first
   tolerance: Tolerance = 5,    // how near two colors count as one, where black to white is 100
@@ -116,6 +117,17 @@ fn read_vision(options: Options, out: Path?) -> vision.Vision {
   }
 
   vision.Vision { confusions, tolerance: options.tolerance, deficiencies: options.deficiencies }
+}
+
+fn read_overrides(out: Path) -> plans.Plan {
+  contents = io.read(out) catch e {
+    if e.reason is :missing { return plans.Plan {} }
+    fail Failure { exit: :bad_input, message: "can't read the overrides: {e}" }
+  }
+
+  overrides.parse(contents) catch e {
+    fail Failure { exit: :bad_input, message: "can't read the overrides: {e}" }
+  }
 }
 
 // One deadline covers every call, retry and pause. Fails only if the dashboards can't be listed.
@@ -241,6 +253,7 @@ fn run(options: Options, out: Path) -> Exit {
   }
 
   started = Clock.monotonic()
+  previous = if options.keep { read_overrides(out) } else { plans.Plan {} }
   analyst = read_vision(options, out)
   (charts_api, data_api) = connect(options.timeout) catch e {
     fail Failure { exit: :bad_input, message: "{e}" }
@@ -256,9 +269,9 @@ fn run(options: Options, out: Path) -> Exit {
 
   palette = if options.palette.is_empty() { default_palette } else { options.palette }
   locked = catalog.locked.union(survey.spacers())
-  prepared = analyst.prepared_for(survey.colors() + palette)
+  prepared = analyst.prepared_for(survey.colors() + palette + previous.colors.values())
   limits = plans.Limits { vision: prepared, palette, locked }
-  plan = plans.propose(survey.checked, survey.problems, limits, plans.Plan {})
+  plan = plans.propose(survey.checked, survey.problems, limits, previous)
 
   // An outage mustn't replace her overrides with an empty set.
   is_outage = survey.checked.is_empty() and not survey.unchecked.is_empty()

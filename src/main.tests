@@ -831,3 +831,93 @@ test "without --compare, --out is still needed" {
       == CommandResult { exit_code: 2, stderr: "readable-charts: --out is needed (see --help)\n" }
   })
 }
+
+// ## Keeping replacements
+
+const keeping = "table.csv --out mine.json --keep"
+
+// The ticket's chart c, in this style, and an old file with these replacements.
+fn set_yesterday(style: Str = `{}`, colors: Str = "", patterns: Str = "", labels: Str = "") {
+  write_file("table.csv", "{confusions}#ff7f0e,#bcbd22\n")
+  write_file("mine.json", replacements_json(colors, patterns, labels))
+  set_charts([chart_json("c", style)])
+  Peers.set_page("data c", crossing)
+}
+
+fn replacements_json(colors: Str = "", patterns: Str = "", labels: Str = "") -> Text {
+  `{"colors":{` + colors + `},"patterns":{` + patterns + `},"labels":[` + labels + "]}"
+}
+
+fn expect_saved(colors: Str = "", patterns: Str = "", labels: Str = "") {
+  expect saved().at("colors").json() == "\{{colors}}"
+  expect saved().at("patterns").json() == "\{{patterns}}"
+  expect saved().at("labels").json() == "[{labels}]"
+}
+
+test "the old file's replacements are saved again, but only with --keep" {
+  with_servers(() => {
+    set_yesterday(colors: `"B":"Indigo"`, patterns: `"A":"dots"`, labels: `"B"`)
+    expect run_command(keeping).exit_code == 0
+    expect_saved(colors: `"B":"#4b0082"`, patterns: `"A":"dots"`, labels: `"B"`)
+    expect run_command(command).exit_code == 0
+    expect_saved(colors: `"A":"#0072b2"`)
+  })
+}
+
+test "an old file that's invalid is refused before the settings, and stays as it is" {
+  without_servers(() => {
+    contents: Text = each(
+      `{"colors": {"A": "#00`,
+      `{"colors": {"A": "#0072b2"}, "patterns": {"B": "waves"}, "labels": [], "applies_to": [], "unchecked": []}`,
+      "",
+      "[]",
+      `{"patterns": {}, "labels": []}`,
+      `{"colors": {}, "labels": []}`,
+      `{"colors": {}, "patterns": {}}`,
+      `{"colors": null, "patterns": {}, "labels": []}`,
+      replacements_json(colors: `"A": "gren"`),
+      replacements_json(colors: `"A": "red", "A": "blue"`),
+      replacements_json(labels: "7"),
+    )
+    write_file("t.csv", confusions)
+    write_file("o.json", contents)
+    run = run_command(each("t.csv --out o.json --keep", "--vision deutan --keep --out o.json"))
+    expect run.exit_code == 2 and run.stdout == "" and run.stderr.contains("overrides")
+    expect read_file("o.json") == contents
+  })
+}
+
+test "an old file that can't be read isn't taken for a missing one" {
+  with_servers(() => {
+    since = checkpoint()
+    run = run_command("table.csv --keep --out {each(".", "table.csv", "table.csv/mine.json")}")
+    expect run.exit_code == 2 and run.stdout == "" and run.stderr.contains("overrides")
+    expect since.outgoing_calls("GET").is_empty() and read_file("table.csv") == confusions
+  })
+}
+
+test "the old file's other fields are ignored" {
+  with_servers(() => {
+    set_yesterday()
+    write_file("mine.json", with_member(replacements_json(`"B":"#5500aa"`), `"applies_to": 7`))
+    expect run_command(keeping).exit_code == 0
+    expect_saved(colors: `"B":"#5500aa"`)
+  })
+}
+
+test "a comparison ignores --keep" {
+  without_servers(() => {
+    write_file("t.csv", confusions)
+    write_file("o.json", "not JSON")
+    expect run_command("t.csv --out o.json --keep --compare #d62728 --compare #2ca02c")
+      == CommandResult { stdout: "#d62728 and #2ca02c: confused (table)\n" }
+  })
+}
+
+test "whatever fails, a replacement that still fits isn't lost" {
+  with_servers(() => {
+    set_yesterday(colors: `"B":"#5500aa"`)
+    _ = simulate(() => run_command(keeping))
+    expect_saved(colors: `"B":"#5500aa"`)
+  })
+}

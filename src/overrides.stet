@@ -28,3 +28,15 @@ pub fn render(survey: Survey, plan: Plan) -> Text {
 
   "{json.pretty(json.encode(overrides))}\n"
 }
+
+// What a later run needs of the file. Each field is required, so that some other JSON file can't
+// pass for an empty plan and be overwritten.
+data Replacements { colors: Map<Text, Color>, patterns: Map<Text, Pattern>, labels: Set<Text> }
+
+Replacements is Json
+
+// It's strict so that a category that's named twice is refused, and doesn't lose a replacement.
+pub fn parse(contents: [u8]) -> Plan {
+  saved = json.decode_strict<Replacements>(contents, ignores_unknown_names: true)
+  Plan { colors: saved.colors, patterns: saved.patterns, labels: saved.labels }
+}

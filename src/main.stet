@@ -214,7 +214,7 @@ fn run(options: Options, out: Path) -> Exit {
     any read_vision(_, _) returned analyst { used == analyst }
   }
 
-  claim before report.render(_, _, used) {
+  claim before report.render(_, _, _, used) {
     any read_vision(_, _) returned analyst { used.is_same_as(analyst) }
   }
 
@@ -224,7 +224,7 @@ fn run(options: Options, out: Path) -> Exit {
   }
 
   // **The report is about the plan that was saved.**
-  claim before report.render(survey, plan, _) {
+  claim before report.render(survey, plan, _, _) {
     survey.checked.is_empty()
       or (io.save returned _ and any overrides.render(saved_survey, saved_plan) returned _ {
         identical(saved_survey, survey) and identical(saved_plan, plan)
@@ -281,7 +281,8 @@ fn run(options: Options, out: Path) -> Exit {
     }
   }
 
-  io.write_stdout(report.render(survey, plan, prepared)) catch e {
+  in_file = if is_outage { previous } else { plan }
+  io.write_stdout(report.render(survey, in_file, previous, prepared)) catch e {
     fail Failure { exit: :failed, message: "can't print the report: {e}" }
   }
 

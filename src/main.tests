@@ -921,3 +921,95 @@ test "whatever fails, a replacement that still fits isn't lost" {
     expect_saved(colors: `"B":"#5500aa"`)
   })
 }
+
+const fixed_crossing = "A (#d62728) and B (#2ca02c) cross or meet in 1 place. Fixed."
+
+test "with no old file the report is as usual, and a second run keeps everything" {
+  with_servers(() => {
+    write_file("table.csv", "{confusions}#ff7f0e,#bcbd22\n")
+    set_charts([chart_json("c")])
+    Peers.set_page("data c", crossing)
+    expect run_command(keeping) == report_of(fixed_crossing, "A: the color #0072b2")
+    expect_saved(colors: `"A":"#0072b2"`)
+
+    first_file = read_file("mine.json")
+    expect run_command(keeping) == report_of(fixed_crossing, "A: the color #0072b2 (kept)")
+    expect read_file("mine.json") == first_file
+  })
+}
+
+test "a problem that an old color or pattern fixes gets nothing more" {
+  with_servers(() => {
+    (colors, patterns, line) =
+      each((`"B":"#5500aa"`, "", "B: the color #5500aa"), ("", `"B":"dots"`, "B: the pattern dots"))
+    set_yesterday(colors: colors, patterns: patterns)
+    expect run_command(keeping) == report_of(fixed_crossing, "{line} (kept)")
+    expect_saved(colors, patterns)
+  })
+}
+
+test "the other problems get help around what's kept" {
+  with_servers(() => {
+    set_yesterday(`{"palette": ["#d62728", "#2ca02c", "#ff7f0e", "#bcbd22"]}`, `"B":"#0072b2"`)
+    Peers.set_page("data c", series([("A", "1, 3"), ("B", "3, 1"), ("C", "5, 7"), ("D", "7, 5")]))
+    run = run_command(keeping)
+    expect run.exit_code == 0 and run.stdout.count("Fixed.") == 2
+    expect run.stdout.ends_with(
+      "Replacements\n- B: the color #0072b2 (kept)\n- C: the color #56b4e9\n"
+    )
+    expect_saved(colors: `"B":"#0072b2","C":"#56b4e9"`)
+  })
+}
+
+test "an old color is dropped if it's now locked, or would paint a spacer" {
+  with_servers(() => {
+    set_yesterday(colors: `"A":"#5500aa"`)
+    style = each(`{"locked": ["A"]}`, `{"colors": {"A": "transparent"}}`)
+    set_charts([chart_json("c"), chart_json("w", style)])
+    Peers.set_page("data w", crossing)
+    expect run_command(keeping).stdout
+      .ends_with("Replacements\n- B: the color #0072b2\n\nDropped\n- A: the color #5500aa\n")
+    expect_saved(colors: `"B":"#0072b2"`)
+  })
+}
+
+test "an old color is dropped if it would give her a new pair to confuse" {
+  with_servers(() => {
+    (style, color, options) = each(
+      (`{"palette": ["#d62728", "#1f77b4"]}`, "#2ca02c", ""),
+      (`{"palette": ["#9467bd", "black"]}`, "#0072b2", " --vision protan"),
+      (`{"palette": ["gold", "black"], "background": "#9467bd"}`, "#0072b2", " --vision protan"),
+    )
+    set_yesterday(style, `"B":"` + color + `"`)
+    report = "Checked 1 chart, and found 0 problems.\n\nDropped\n- B: the color {color}\n"
+    expect run_command("{keeping}{options}") == CommandResult { stdout: report }
+    expect_saved()
+  })
+}
+
+test "a replacement that changes is listed as new, and as dropped" {
+  with_servers(() => {
+    set_yesterday(`{"locked": ["A", "B"]}`, patterns: `"A":"dots","B":"dots"`)
+    ending = """
+      Replacements
+      - A: the pattern stripes
+      - B: the pattern dots (kept)
+
+      Dropped
+      - A: the pattern dots
+
+      """
+    expect run_command(keeping).stdout.ends_with(ending)
+    expect_saved(patterns: `"A":"stripes","B":"dots"`)
+  })
+}
+
+test "when no chart can be checked, the file stays and nothing is called dropped" {
+  with_servers(() => {
+    set_yesterday(`{"locked": ["A"]}`, `"A":"#5500aa"`)
+    Peers.remove_page("data c")
+    run = run_command(keeping)
+    expect run.exit_code == 3 and run.stdout.ends_with("- A: the color #5500aa (kept)\n")
+    expect read_file("mine.json") == replacements_json(`"A":"#5500aa"`)
+  })
+}

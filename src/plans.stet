@@ -25,6 +25,15 @@ pub fn Plan.color_of(self, series: Series) -> Color {
   @colors.get(series.category) else series.color
 }
 
+// The replacements that the other plan lacks, or has changed.
+pub fn Plan.without(self, other: Plan) -> Plan {
+  Plan {
+    colors: @colors.filter((category, color) => other.colors.get(category) != color),
+    patterns: @patterns.filter((category, pattern) => other.patterns.get(category) != pattern),
+    labels: @labels.difference(other.labels),
+  }
+}
+
 fn Plan.is_labeled(self, series: Series) -> Bool {
   series.is_labeled or @labels.has(series.category)
 }

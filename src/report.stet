@@ -7,16 +7,32 @@ import ./problems { Problem }
 import ./surveys { Survey }
 import ./vision { Reason, Vision }
 
-pub fn render(survey: Survey, plan: Plan, vision: Vision) -> Text {
-  replacements = plan.colors.map((category, color) => "- {category}: the color {color}")
-    + plan.patterns.map((category, pattern) => "- {category}: the pattern {pattern.name}")
-    + plan.labels.map(category => "- {category}: a label")
+pub fn render(survey: Survey, plan: Plan, previous: Plan, vision: Vision) -> Text {
   unchecked = survey.unchecked.map(chart => "- {chart.title}: {chart.reason}")
 
   "{headline(survey)}\n"
     + section("Unchecked", unchecked)
     + section("Problems, worst first", problem_lines(survey.problems, plan, vision))
-    + section("Replacements", replacements)
+    + section("Replacements", replacement_lines(plan, previous))
+    + section("Dropped", replacement_lines(previous.without(plan), Plan {}))
+}
+
+// Marks the replacements that the previous plan has too.
+fn replacement_lines(plan: Plan, previous: Plan) -> List<Text> {
+  colors = plan.colors.map((category, color) => {
+    "- {category}: the color {color}{mark(previous.colors.get(category) == color)}"
+  })
+
+  patterns = plan.patterns.map((category, pattern) => {
+    "- {category}: the pattern {pattern.name}{mark(previous.patterns.get(category) == pattern)}"
+  })
+
+  labels = plan.labels.map(category => "- {category}: a label{mark(previous.labels.has(category))}")
+  colors + patterns + labels
+}
+
+fn mark(is_kept: Bool) -> Str {
+  if is_kept { " (kept)" } else { "" }
 }
 
 fn headline(survey: Survey) -> Text {

@@ -130,6 +130,11 @@ fn read_overrides(out: Path) -> plans.Plan {
   }
 }
 
+// A category that isn't in any checked chart may still be in an unchecked one.
+fn still_wanted(previous: plans.Plan, survey: surveys.Survey) -> plans.Plan {
+  if survey.unchecked.is_empty() { previous.limited_to(survey.checked) } else { previous }
+}
+
 // One deadline covers every call, retry and pause. Fails only if the dashboards can't be listed.
 fn ask_servers(
   charts_api: web.Client,
@@ -271,7 +276,7 @@ fn run(options: Options, out: Path) -> Exit {
   locked = catalog.locked.union(survey.spacers())
   prepared = analyst.prepared_for(survey.colors() + palette + previous.colors.values())
   limits = plans.Limits { vision: prepared, palette, locked }
-  plan = plans.propose(survey.checked, survey.problems, limits, previous)
+  plan = plans.propose(survey.checked, survey.problems, limits, still_wanted(previous, survey))
 
   // An outage mustn't replace her overrides with an empty set.
   is_outage = survey.checked.is_empty() and not survey.unchecked.is_empty()

@@ -1,8 +1,8 @@
 // These tests run the real main against two fake servers, on a simulated machine.
 import json
 import server/scenarios {
-  Behavior, CommandResult, FakeResponse, PeerRequest, Peers, checkpoint, peer_address, run_command,
-  set_peer, set_peer_behavior, write_file, read_file,
+  Behavior, CommandResult, FakeResponse, PeerRequest, Peers, check_concurrent, checkpoint,
+  peer_address, run_command, set_peer, set_peer_behavior, write_file, read_file,
 }
 
 with scenarios
@@ -1011,5 +1011,70 @@ test "when no chart can be checked, the file stays and nothing is called dropped
     run = run_command(keeping)
     expect run.exit_code == 3 and run.stdout.ends_with("- A: the color #5500aa (kept)\n")
     expect read_file("mine.json") == replacements_json(`"A":"#5500aa"`)
+  })
+}
+
+// A has no problem today, and Z is in no chart.
+fn set_quiet_day() {
+  set_yesterday(colors: `"A":"#e69f00"`, patterns: `"Z":"grid"`, labels: `"Z"`)
+  Peers.set_page(
+    "charts dashboards/d",
+    Peers.pages["charts dashboards/d"].replace("#2ca02c", "#1f77b4"),
+  )
+}
+
+test "a category that's in no chart loses its replacements" {
+  with_servers(() => {
+    set_quiet_day()
+    report = """
+      Checked 1 chart, and found 0 problems.
+
+      Replacements
+      - A: the color #e69f00 (kept)
+
+      Dropped
+      - Z: the pattern grid
+      - Z: a label
+
+      """
+    expect run_command(keeping) == CommandResult { stdout: report }
+    expect_saved(colors: `"A":"#e69f00"`)
+  })
+}
+
+test "it keeps them while a chart or a dashboard is unchecked" {
+  with_servers(() => {
+    set_quiet_day()
+    (page, before, after) = each(
+      ("charts dashboards/d", `"charts": [`, `"charts": [` + chart_json("down") + ", "),
+      ("charts dashboards", `["d"`, `["d", "down"`),
+    )
+    Peers.set_page(page, Peers.pages[page].replace(before, after))
+    ending = """
+      Replacements
+      - A: the color #e69f00 (kept)
+      - Z: the pattern grid (kept)
+      - Z: a label (kept)
+
+      """
+    run = run_command(keeping)
+    expect run.exit_code == 1 and run.stdout.ends_with(ending)
+    expect_saved(colors: `"A":"#e69f00"`, patterns: `"Z":"grid"`, labels: `"Z"`)
+  })
+}
+
+test "a lock on an unchecked chart drops an old color, even one that no checked chart has" {
+  with_servers(() => {
+    set_yesterday(colors: `"Y":"#5500aa","Z":"#5500aa"`)
+    set_charts([chart_json("c"), chart_json("down", `{"locked": ["Z"]}`)])
+    expect run_command(keeping).stdout.ends_with("Dropped\n- Z: the color #5500aa\n")
+    expect_saved(colors: `"Y":"#5500aa","A":"#0072b2"`)
+  })
+}
+
+test "two runs at once both keep her replacements" {
+  with_servers(() => {
+    set_yesterday(colors: `"B":"#5500aa"`)
+    check_concurrent(keeping, "{keeping} --color gold")
   })
 }

@@ -34,6 +34,16 @@ pub fn Plan.without(self, other: Plan) -> Plan {
   }
 }
 
+// The replacements for the categories that these charts have.
+pub fn Plan.limited_to(self, charts: [Chart]) -> Plan {
+  homes = index_charts(charts)
+  Plan {
+    colors: @colors.filter((category, _) => homes.has(category)),
+    patterns: @patterns.filter((category, _) => homes.has(category)),
+    labels: @labels.filter(category => homes.has(category)),
+  }
+}
+
 fn Plan.is_labeled(self, series: Series) -> Bool {
   series.is_labeled or @labels.has(series.category)
 }

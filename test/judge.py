@@ -12,6 +12,7 @@ import urllib.parse
 import model
 
 okabe_ito = "#0072b2 #e69f00 #56b4e9 #cc79a7 #f0e442 #009e73 #d55e00".split()
+no_plan = {"colors": {}, "patterns": {}, "labels": []}
 bodies = {}
 
 
@@ -56,6 +57,16 @@ def run(pages, table, options):
     return ended
 
 
+def read_saved():
+    with open("mine.json") as file:
+        return json.load(file)
+
+
+def save(plan):
+    with open("mine.json", "w") as file:
+        json.dump(plan, file)
+
+
 def counted(count, noun):
     return f"{count:,} {noun}{'' if count == 1 else 's'}"
 
@@ -64,7 +75,7 @@ def new_colors(plan, chart):
     return [plan["colors"].get(name, color) for name, color in zip(chart.names, chart.colors)]
 
 
-def check_colors(plan, charts, locked, offered, confuses):
+def check_colors(plan, wanted, charts, locked, offered, confuses):
     beside = collections.defaultdict(set)  # the colors that each category ends up beside, and on
     for chart in charts:
         after = new_colors(plan, chart)
@@ -76,25 +87,89 @@ def check_colors(plan, charts, locked, offered, confuses):
             is_confusing = confuses(after[i], after[j], chart.background)
             assert was_confusing or not is_confusing, f"a new pair in {chart.title}"
 
-    def fitting(name):
-        return [new for new in offered if not any(confuses(new, *other) for other in beside[name])]
+    def fits(name, color):
+        return name not in locked and not any(confuses(color, *other) for other in beside[name])
 
     for name, color in plan["colors"].items():
-        assert name not in locked, f"{name} is locked"
-        assert color in fitting(name), f"{name}'s new color doesn't stand out"
-    for name in {*plan["patterns"], *plan["labels"]} - locked:
-        assert not fitting(name), f"{name} could have had a color"
+        assert fits(name, color), f"{name} is locked, or its color doesn't stand out"
+        assert color in [*offered, wanted["colors"].get(name)], f"{name}'s color wasn't offered"
+    for name, color in without(wanted, plan)["colors"].items():
+        assert not fits(name, color), f"{name} could have kept its color"
+    added = without(plan, wanted)
+    for name in {*added["patterns"], *added["labels"]}:
+        assert not any(fits(name, new) for new in offered), f"{name} could have had a color"
+
+
+def only(plan, is_included):
+    """The replacements for which is_included(field, name) holds."""
+    return {
+        "colors": {n: new for n, new in plan["colors"].items() if is_included("colors", n)},
+        "patterns": {n: new for n, new in plan["patterns"].items() if is_included("patterns", n)},
+        "labels": dict.fromkeys(n for n in plan["labels"] if is_included("labels", n)),
+    }
+
+
+def is_in_both(plan, other, field, name):
+    return name in other[field] and (field == "labels" or plan[field][name] == other[field][name])
+
+
+def without(plan, other):
+    return only(plan, lambda field, name: not is_in_both(plan, other, field, name))
+
+
+def names_in(problem):
+    return problem.chart.names[problem.first], problem.chart.names[problem.second]
+
+
+def labeled_in(problem, plan):
+    chart, pair = problem.chart, (problem.first, problem.second)
+    return [chart.labeled[at] or chart.names[at] in plan["labels"] for at in pair]
+
+
+def solves(plan, problem, confuses):
+    after = new_colors(plan, problem.chart)
+    return (
+        not confuses(after[problem.first], after[problem.second], problem.chart.background)
+        or len({plan["patterns"].get(name) for name in names_in(problem)}) == 2
+        or (problem.cause == "legend" and any(labeled_in(problem, plan)))
+    )
+
+
+def check_changes(plan, wanted, charts, problems, confuses):
+    """Each new replacement has to be for a problem that the old ones leave."""
+    added, dropped = without(plan, wanted), without(wanted, plan)
+    carried = {**wanted, "colors": without(wanted, dropped)["colors"]}
+    troubled = {name for p in problems if not solves(carried, p, confuses) for name in names_in(p)}
+    assert {*added["patterns"], *added["labels"]} <= troubled
+    assert not dropped["labels"] and {*dropped["patterns"]} <= {*added["patterns"]}
+
+    # A category that had a problem may also stay recolored to leave room for another's color.
+    had_trouble = {name for problem in problems for name in names_in(problem)}
+    for name in added["colors"].keys() - troubled:
+        assert carried["colors"] and name in had_trouble and any(
+            confuses(chart.colors[chart.names.index(name)], plan["colors"][other], chart.background)
+            for chart in charts
+            if name in chart.names
+            for other in (plan["colors"].keys() & chart.names) - {name}
+        ), f"{name} didn't need a color"
+
+
+def replacement_lines(plan, previous):
+    lines = {
+        "colors": {n: f"- {n}: the color {new}" for n, new in plan["colors"].items()},
+        "patterns": {n: f"- {n}: the pattern {new}" for n, new in plan["patterns"].items()},
+        "labels": {n: f"- {n}: a label" for n in plan["labels"]},
+    }
+    return [
+        line + (" (kept)" if is_in_both(plan, previous, field, name) else "")
+        for field in lines
+        for name, line in lines[field].items()
+    ]
 
 
 def report_line(problem, plan, confuses):
     chart, pair = problem.chart, (problem.first, problem.second)
-    after = new_colors(plan, chart)
-    labeled = [chart.labeled[at] or chart.names[at] in plan["labels"] for at in pair]
-    is_fixed = (
-        not confuses(*(after[at] for at in pair), chart.background)
-        or len({plan["patterns"].get(chart.names[at]) for at in pair}) == 2
-        or (problem.cause == "legend" and any(labeled))
-    )
+    is_fixed, labeled = solves(plan, problem, confuses), labeled_in(problem, plan)
     assert is_fixed or all(labeled), f"no help in {chart.title}"
 
     names = " and ".join(f"{chart.names[at]} ({chart.colors[at]})" for at in pair)
@@ -127,40 +202,37 @@ def check_comparison(colors, table, tolerance, deficiencies):
         assert line == f"{first} and {second}: {verdict}", f"{line!r} should be {verdict}"
 
 
-def check(pages, table, tolerance=None, offered=None, deficiencies=()):
+def check(pages, table, tolerance=None, offered=None, deficiencies=(), keep=False):
     """Returns the plan and the problems. An option that's None is left to the program's default."""
+    previous = read_saved() if keep else no_plan
     options = [f"--color={color}" for color in offered or []]
     options += [f"--vision={each}" for each in deficiencies]
     if tolerance is not None:
         options.append(f"--tolerance={tolerance}")
-    ended = run(pages, table, options)
+    ended = run(pages, table, options + ["--keep"] * keep)
 
     confuses = model.vision(table, 5 if tolerance is None else tolerance, deficiencies)
     charts, unchecked, locked = model.survey(pages)
     assert ended.returncode == (1 if unchecked else 0), ended.stderr
-    with open("mine.json") as file:
-        plan = json.load(file)
+    plan = read_saved()
     assert [chart["title"] for chart in plan["applies_to"]] == [chart.title for chart in charts]
     assert sorted(chart["title"] for chart in plan["unchecked"]) == sorted(unchecked)
-    check_colors(plan, charts, locked, offered or okabe_ito, confuses)
+    drawn = {name for chart in charts for name in chart.names}
+    wanted = only(previous, lambda _, name: unchecked or name in drawn)
+    check_colors(plan, wanted, charts, locked, offered or okabe_ito, confuses)
 
     problems = [problem for chart in charts for problem in model.problems(chart, confuses)]
-    troubled = {p.chart.names[at] for p in problems for at in (p.first, p.second)}
-    assert {*plan["colors"], *plan["patterns"], *plan["labels"]} <= troubled
+    check_changes(plan, wanted, charts, problems, confuses)
 
     # The sort is stable, so ties stay in the order of the charts.
     problems.sort(key=lambda p: (["cross", "touch", "legend"].index(p.cause), -p.contacts))
     ranked = [f"{n}. {report_line(p, plan, confuses)}" for n, p in enumerate(problems, 1)]
-    replacements = (
-        [f"- {name}: the color {color}" for name, color in plan["colors"].items()]
-        + [f"- {name}: the pattern {pattern}" for name, pattern in plan["patterns"].items()]
-        + [f"- {name}: a label" for name in plan["labels"]]
-    )
     report = (
         f"Checked {counted(len(charts), 'chart')}, and found {counted(len(problems), 'problem')}.\n"
         + section("Unchecked", [f"- {c['title']}: {c['reason']}" for c in plan["unchecked"]])
         + section("Problems, worst first", ranked)
-        + section("Replacements", replacements)
+        + section("Replacements", replacement_lines(plan, previous))
+        + section("Dropped", replacement_lines(without(previous, plan), no_plan))
     )
     for line, expected in itertools.zip_longest(ended.stdout.split("\n"), report.split("\n")):
         assert line == expected, f"{line!r} should be {expected!r}"

@@ -1,6 +1,7 @@
 #!/usr/bin/env python3
 # Judges the built program on small worlds that have every kind of chart, style and breakage.
 # In the second half of them, she names kinds of colorblindness. An argument can raise their number.
+# Each world then has a second day, on which she keeps her replacements.
 import collections
 import itertools
 import random
@@ -117,6 +118,35 @@ def make_pages(hues):
     return pages
 
 
+def shuffle_series(pages):
+    """The colors follow the data's order, so this deals them afresh."""
+    for page in pages.values():
+        rng.shuffle(page.get("series", []))
+
+
+def with_additions(plan, hues):
+    """Adds replacements as if from other days, with other dashboards and options."""
+    some = lambda: rng.sample(categories, rng.choice([0, 0, 3, 20]))
+    return {
+        "colors": plan["colors"] | {name: rng.choice(hues) for name in some()},
+        "patterns": plan["patterns"] | {name: rng.choice(["stripes", "dots"]) for name in some()},
+        "labels": list(dict.fromkeys(plan["labels"] + some())),
+    }
+
+
+def check_next_day(previous, *world):
+    judge.save(previous)
+    plan, _ = judge.check(*world, keep=True)
+    again, _ = judge.check(*world, keep=True)
+    assert repr(again) == repr(plan), "a second run changed the file"
+
+    dropped = judge.without(previous, plan)
+    for field in dropped:
+        seen["dropped", field] += bool(dropped[field])
+        seen["kept", field] += len(dropped[field]) < len(previous[field])
+        seen["changed", field] += any(name in plan[field] for name in dropped[field])
+
+
 def rounding_could_decide(pages, hues, tolerance, deficiencies):
     """Whether blending made a color that make_hues would have left out."""
     for chart in model.survey(pages)[0]:
@@ -164,9 +194,15 @@ for seed in range(world_count):
         reason = confuses(*pair, chart.background)[0].partition(":")[0]
         seen[reason, any(color[7:] for color in pair)] += 1  # and whether either is translucent
 
+    shuffle_series(pages)
+    if not rounding_could_decide(pages, hues, reach, deficiencies):
+        check_next_day(with_additions(plan, hues), pages, table, tolerance, offered, deficiencies)
+
 # A generator that stopped making one of these would leave it untested.
 wanted = ["colors", "patterns", "labels", "unchecked", "complete", "defaults", "dark"]
 wanted += ["translucent", "transparent", "tinted", "error", "no rows"]
 wanted += itertools.product(["near", "table", *model.matrices], (False, True))
 wanted += [(kind, is_legend) for kind in model.kinds for is_legend in (False, True)]
+wanted += itertools.product(["kept", "dropped"], judge.no_plan)
+wanted += [("changed", "colors"), ("changed", "patterns")]
 assert all(seen[each] for each in wanted), seen

@@ -15,7 +15,7 @@ fn choose_colors(
   wanted = previous.colors.filter((category, _) => not limits.locked.has(category))
   var plan = Plan { ..previous, colors: wanted }, kept = Set.of(wanted.keys())
   loop {
-    plan.add_colors(plan.unsolved(problems, limits.vision), charts, homes, limits)
+    plan.add_colors(problems, charts, homes, limits)
     var has_changed = false
     while plan.drop_misfits(edit kept, charts, homes, limits.vision)
         or plan.restore(wanted, edit kept, charts, homes, limits.vision) {

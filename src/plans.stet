@@ -66,10 +66,6 @@ pub fn Plan.solves(self, problem: Problem, vision: Vision) -> Bool {
     or (problem.cause is :legend and (@is_labeled(problem.first) or @is_labeled(problem.second)))
 }
 
-fn Plan.unsolved(self, problems: [Problem], vision: Vision) -> List<Problem> {
-  problems.filter(problem => not @solves(problem, vision))
-}
-
 // Starts from the previous plan. For the problems that it leaves, this tries colors, then patterns
 // for what still crosses or touches, and then labels.
 pub fn propose(charts: [Chart], problems: [Problem], limits: Limits, previous: Plan) -> Plan {
@@ -252,7 +248,7 @@ spec fn is_out_of_patterns(
 
 // A category that has a color already keeps it.
 fn Plan.add_colors(edit self, problems: [Problem], charts: [Chart], homes: Homes, limits: Limits) {
-  var queue = triage.Queue(problems)
+  var queue = triage.Queue(problems, problem => not @solves(problem, limits.vision))
   while queue.next() is some(category) {
     if not @colors.has(category)
         and @recolor(category, charts, homes.get(category) else [], limits) {
@@ -357,61 +353,22 @@ fn Plan.fits(self, category: Str, color: Color, chart: Chart, vision: Vision) ->
 
 // A pattern leaves the color as it is, so a locked category can have one.
 fn Plan.add_patterns(edit self, problems: [Problem], vision: Vision) {
-  in_contact =
-    problems.filter(problem => problem.cause is not :legend and not @solves(problem, vision))
-  fixed =
-    problems.filter(problem => @patterns_differ(problem) and @leaves_colors_alike(problem, vision))
-  @patterns = choose_patterns(in_contact, fixed, @patterns)
-}
-
-// `fixed` has the problems that the previous patterns fix, which a new pattern mustn't undo.
-fn choose_patterns(
-  problems: [Problem],
-  fixed: [Problem],
-  previous: Map<Text, Pattern>,
-) -> Map<Text, Pattern> {
-  proved require every problem in problems {
-    problem.cause is not :legend and problem.first.category != problem.second.category
-  }
-
-  claim every category, _ in result { problems.any(problem => problem.involves(category)) }
-  claim every problem in problems {
-    if result.get(problem.first.category) == result.get(problem.second.category) {
-      is_out_of_patterns(result, problem.first.category, problems)
-        and is_out_of_patterns(result, problem.second.category, problems)
-    }
-  }
-
-  told_apart = triage.Queue(fixed)
-  var patterns = copy previous, queue = triage.Queue(problems)
+  // A new pattern mustn't undo what the previous ones fix.
+  fixed = triage.Queue(
+    problems,
+    problem => @patterns_differ(problem) and @leaves_colors_alike(problem, vision),
+  )
+  var queue =
+    triage.Queue(problems, problem => problem.cause is not :legend and not @solves(problem, vision))
   while queue.next() is some(category) {
-    invariant every name: Text { queue.settled.has(name) == patterns.has(name) }
-    invariant every name, _ in patterns { problems.any(problem => problem.involves(name)) }
-    invariant every problem in problems {
-      patterns.get(problem.first.category) is none
-        or patterns.get(problem.first.category) != patterns.get(problem.second.category)
-    }
-
-    invariant every name: Text {
-      if queue.is_stuck(name) { is_out_of_patterns(patterns, name, problems) }
-    }
-
-    rivals = queue.rivals[category] + (told_apart.rivals.get(category) else [])
-    if free_pattern(patterns, rivals) is some(free) {
-      prove every problem in problems {
-        if problem.involves(category) { patterns.get(problem.rival_of(category)) != free }
-      } by {
-        prove queue.are_rivals(category, problem.rival_of(category))
-      }
-
-      patterns[category] = free
+    rivals = queue.rivals[category] + (fixed.rivals.get(category) else [])
+    if free_pattern(@patterns, rivals) is some(free) {
+      @patterns[category] = free
       queue.settle(category)
     } else {
       queue.refuse(category)
     }
   }
-
-  patterns
 }
 
 fn free_pattern(patterns: Map<Text, Pattern>, rivals: [Text]) -> Pattern? {

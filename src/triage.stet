@@ -46,10 +46,12 @@ pub spec fn Queue.is_stuck(self, category: Text) -> Bool {
   @refused.has(category) and not @has_progressed
 }
 
-pub fn Queue.new(problems: [Problem]) -> Queue {
+// Only the problems that are included count.
+pub fn Queue.new(problems: [Problem], is_included: fn(Problem) -> Bool) -> Queue {
   claim every one: Text {
     every other: Text {
-      result.are_rivals(one, other) == problems.any(problem => problem.is_between(one, other))
+      result.are_rivals(one, other)
+        == problems.any(problem => is_included(problem) and problem.is_between(one, other))
     }
   }
 
@@ -64,10 +66,12 @@ pub fn Queue.new(problems: [Problem]) -> Queue {
     invariant every category, count in open_problems { count == rivals_of(rivals, category).size }
     invariant every one: Text {
       every other: Text {
-        rivals_of(rivals, one).has(other) == problems[..at].any(done => done.is_between(one, other))
+        rivals_of(rivals, one).has(other)
+          == problems[..at].any(done => is_included(done) and done.is_between(one, other))
       }
     }
 
+    if not is_included(problem) { continue }
     rivals.get_or_insert(problem.first.category, []).push(problem.second.category)
     rivals.get_or_insert(problem.second.category, []).push(problem.first.category)
     open_problems.increment(problem.first.category)

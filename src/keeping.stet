@@ -11,10 +11,26 @@ fn choose_colors(
   limits: Limits,
   previous: Plan,
 ) -> Map<Text, Color> {
+  claim every category, _ in result { not limits.locked.has(category) }
+  claim every chart in charts { stands_out(result, chart, limits.vision) }
+  claim are_kept_or_offered(result, problems, limits, previous)
+  claim every problem in problems {
+    tells_apart(previous, problem)
+      or not colors_are_alike(result, problem, limits.vision)
+      or result.has(problem.first.category)
+      or result.has(problem.second.category)
+      or is_out_of_colors(result, problem, charts, limits)
+  }
+
   homes = index_charts(charts)
   wanted = previous.colors.filter((category, _) => not limits.locked.has(category))
   var plan = Plan { ..previous, colors: wanted }, kept = Set.of(wanted.keys())
   loop {
+    invariant identical(plan.patterns, previous.patterns)
+      and identical(plan.labels, previous.labels)
+    invariant every category, _ in plan.colors { not limits.locked.has(category) }
+    invariant are_kept_or_offered(plan.colors, problems, limits, previous)
+
     plan.add_colors(problems, charts, homes, limits)
     var has_changed = false
     while plan.drop_misfits(edit kept, charts, homes, limits.vision)
@@ -22,8 +38,9 @@ fn choose_colors(
       has_changed = true
     }
 
-    if not has_changed { return kept_first(plan.colors, wanted) }
+    if not has_changed { return plan.colors }
     while plan.take_back_new_colors(kept, charts, homes, limits.vision) {}
+    plan.colors = kept_first(plan.colors, wanted)
   }
 }
 
@@ -36,8 +53,20 @@ fn Plan.drop_misfits(
   homes: Homes,
   vision: Vision,
 ) -> Bool {
+  proved require is_index_of(homes, charts)
+  claim only_loses_colors(old self, self)
+  claim if not result {
+    identical(self, old self) and every chart in charts { stands_out(@colors, chart, vision) }
+  }
+
   var has_dropped = false
-  for category in reverse @colors.keys() {
+  categories = @colors.keys()
+  for at, category in reverse categories {
+    invariant has_dropped
+      or (identical(self, old self) and every done in categories[at..] {
+        every chart in charts { would_stand_out(@colors, done, @colors[done], chart, vision) }
+      })
+
     if @fits_everywhere(category, @colors[category], charts, homes, vision) { continue }
     @colors.swap_remove(category)
     kept.swap_remove(category)
@@ -56,6 +85,14 @@ fn Plan.restore(
   homes: Homes,
   vision: Vision,
 ) -> Bool {
+  proved require is_index_of(homes, charts)
+  claim identical(@patterns, old @patterns) and identical(@labels, old @labels)
+  claim every category, color in @colors {
+    (old @colors).get(category) == color or wanted.get(category) == color
+  }
+
+  claim if not result { identical(self, old self) }
+
   var has_restored = false
   for category, color in wanted {
     if kept.has(category) or not @fits_everywhere(category, color, charts, homes, vision) {
@@ -78,6 +115,8 @@ fn Plan.take_back_new_colors(
   homes: Homes,
   vision: Vision,
 ) -> Bool {
+  claim only_loses_colors(old self, self)
+
   var has_removed = false
   for category in reverse @colors.keys() {
     if kept.has(category) { continue }
@@ -108,12 +147,23 @@ fn Plan.fits_everywhere(
   homes: Homes,
   vision: Vision,
 ) -> Bool {
+  proved require is_index_of(homes, charts)
+  claim result == every chart in charts { would_stand_out(@colors, category, color, chart, vision) }
+
   (homes.get(category) else []).all(at => @fits(category, color, charts[at], vision))
 }
 
 // The same colors, with those that were kept first and in their old order.
 fn kept_first(colors: Map<Text, Color>, wanted: Map<Text, Color>) -> Map<Text, Color> {
+  claim every category: Text { result.get(category) == colors.get(category) }
+
   var ordered = wanted.filter((category, color) => colors.get(category) == color)
   for category, color in colors { ordered[category] = color }
   ordered
+}
+
+spec fn only_loses_colors(before: Plan, after: Plan) -> Bool {
+  identical(after.patterns, before.patterns)
+    and identical(after.labels, before.labels)
+    and every category, color in after.colors { before.colors.get(category) == color }
 }

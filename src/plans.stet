@@ -49,6 +49,8 @@ fn Plan.is_labeled(self, series: Series) -> Bool {
 }
 
 fn Plan.leaves_colors_alike(self, problem: Problem, vision: Vision) -> Bool {
+  claim result == colors_are_alike(@colors, problem, vision)
+
   vision.confuses(@color_of(problem.first), @color_of(problem.second))
 }
 
@@ -85,39 +87,44 @@ pub fn propose(charts: [Chart], problems: [Problem], limits: Limits, previous: P
   // **Every problem gets help.**
   claim every problem in problems { is_helped(result, problem, limits.vision) }
 
-  // **The palette comes first.** Two colors are left alike only if neither can be replaced.
+  // **The palette comes first.** Two colors are left alike only if neither can be replaced, or if
+  // the previous plan tells the series apart.
   claim every problem in problems {
-    if colors_are_alike(result.colors, problem, limits.vision) {
-      not could_recolor(result.colors, problem.first.category, charts, limits)
-        and not could_recolor(result.colors, problem.second.category, charts, limits)
+    if colors_are_alike(result.colors, problem, limits.vision)
+        and not tells_apart(previous, problem) {
+      is_out_of_colors(result.colors, problem, charts, limits)
     }
   }
 
   // **A new color is one that was offered,** for a category that had a problem.
-  claim every category, color in result.colors {
-    limits.palette.has(color) and problems.any(problem => problem.involves(category))
-  }
+  claim are_kept_or_offered(result.colors, problems, limits, previous)
 
   // **Patterns come next.** Two series in contact are left alike only if both have run out of them.
   claim every problem in problems {
     if problem.cause is not :legend and looks_alike(result, problem, limits.vision) {
-      is_out_of_patterns(result.patterns, problem.first.category, problems)
-        and is_out_of_patterns(result.patterns, problem.second.category, problems)
+      is_out_of_patterns(result, problem.first.category, problems, limits.vision, previous)
+        and is_out_of_patterns(result, problem.second.category, problems, limits.vision, previous)
     }
   }
 
-  // **A pattern or a label is only for a problem that's still there.**
-  claim every category, _ in result.patterns {
-    any problem in problems {
-      problem.involves(category)
-        and problem.cause is not :legend
-        and colors_are_alike(result.colors, problem, limits.vision)
-    }
+  // **A new pattern or label is only for a problem that's still there,** and that the previous ones
+  // don't fix. Nothing else changes them.
+  claim every category: Text {
+    result.patterns.get(category) == previous.patterns.get(category)
+      or (result.patterns.has(category) and any problem in problems {
+        problem.involves(category)
+          and problem.cause is not :legend
+          and colors_are_alike(result.colors, problem, limits.vision)
+          and not tells_apart(previous, problem)
+      })
   }
 
+  claim every category in previous.labels { result.labels.has(category) }
   claim every category in result.labels {
-    any problem in problems {
-      problem.involves(category) and looks_alike(result, problem, limits.vision)
+    previous.labels.has(category) or any problem in problems {
+      problem.involves(category)
+        and looks_alike(result, problem, limits.vision)
+        and not tells_apart(previous, problem)
     }
   }
 
@@ -146,6 +153,30 @@ spec fn drawn_color(colors: Map<Text, Color>, series: Series) -> Color {
 
 spec fn colors_are_alike(colors: Map<Text, Color>, problem: Problem, vision: Vision) -> Bool {
   vision.sees_alike(drawn_color(colors, problem.first), drawn_color(colors, problem.second))
+}
+
+spec fn is_out_of_colors(
+  colors: Map<Text, Color>,
+  problem: Problem,
+  charts: [Chart],
+  limits: Limits,
+) -> Bool {
+  not could_recolor(colors, problem.first.category, charts, limits)
+    and not could_recolor(colors, problem.second.category, charts, limits)
+}
+
+spec fn are_kept_or_offered(
+  colors: Map<Text, Color>,
+  problems: [Problem],
+  limits: Limits,
+  previous: Plan,
+) -> Bool {
+  every category, color in colors {
+    previous.colors.get(category) == color
+      or (limits.palette.has(color) and any problem in problems {
+        problem.involves(category) and not tells_apart(previous, problem)
+      })
+  }
 }
 
 spec fn could_recolor(
@@ -220,10 +251,19 @@ spec fn is_named(plan: Plan, series: Series) -> Bool {
   series.is_labeled or plan.labels.has(series.category)
 }
 
-pub spec fn is_fixed(plan: Plan, problem: Problem, vision: Vision) -> Bool {
-  not looks_alike(plan, problem, vision)
+spec fn has_unlike_patterns(plan: Plan, problem: Problem) -> Bool {
+  plan.patterns.get(problem.first.category) != plan.patterns.get(problem.second.category)
+}
+
+// Whether the plan's patterns or labels fix a problem, whatever the colors.
+spec fn tells_apart(plan: Plan, problem: Problem) -> Bool {
+  has_unlike_patterns(plan, problem)
     or (problem.cause is :legend
       and (is_named(plan, problem.first) or is_named(plan, problem.second)))
+}
+
+pub spec fn is_fixed(plan: Plan, problem: Problem, vision: Vision) -> Bool {
+  not colors_are_alike(plan.colors, problem, vision) or tells_apart(plan, problem)
 }
 
 pub spec fn is_helped(plan: Plan, problem: Problem, vision: Vision) -> Bool {
@@ -231,25 +271,86 @@ pub spec fn is_helped(plan: Plan, problem: Problem, vision: Vision) -> Bool {
     or (is_named(plan, problem.first) and is_named(plan, problem.second))
 }
 
-// Whether each pattern is taken by a category that this one crosses or touches.
+spec fn bears_on_patterns(plan: Plan, problem: Problem, vision: Vision) -> Bool {
+  colors_are_alike(plan.colors, problem, vision)
+    and (problem.cause is not :legend or has_unlike_patterns(plan, problem))
+}
+
+// Whether each pattern is taken by a category of a like color, which this one crosses or touches,
+// or which the previous patterns tell it from.
 spec fn is_out_of_patterns(
-  patterns: Map<Text, Pattern>,
+  plan: Plan,
   category: Text,
   problems: [Problem],
+  vision: Vision,
+  previous: Plan,
 ) -> Bool {
   every pattern in Pattern.all {
     any problem in problems {
-      problem.cause is not :legend
+      colors_are_alike(plan.colors, problem, vision)
+        and (problem.cause is not :legend or has_unlike_patterns(previous, problem))
         and problem.involves(category)
-        and patterns.get(problem.rival_of(category)) == pattern
+        and plan.patterns.get(problem.rival_of(category)) == pattern
     }
   }
 }
 
 // A category that has a color already keeps it.
 fn Plan.add_colors(edit self, problems: [Problem], charts: [Chart], homes: Homes, limits: Limits) {
-  var queue = triage.Queue(problems, problem => not @solves(problem, limits.vision))
+  proved require is_index_of(homes, charts)
+  claim identical(@patterns, old @patterns) and identical(@labels, old @labels)
+  claim every category, color in old @colors { @colors.get(category) == color }
+  claim every chart in charts {
+    if stands_out(old @colors, chart, limits.vision) { stands_out(@colors, chart, limits.vision) }
+  }
+
+  claim every category, color in @colors {
+    (old @colors).has(category)
+      or (not limits.locked.has(category)
+        and limits.palette.has(color)
+        and any problem in problems {
+          problem.involves(category) and not is_fixed(old self, problem, limits.vision)
+        })
+  }
+
+  claim every problem in problems {
+    is_fixed(old self, problem, limits.vision)
+      or @colors.has(problem.first.category)
+      or @colors.has(problem.second.category)
+      or is_out_of_colors(@colors, problem, charts, limits)
+  }
+
+  is_open = problems.map(problem => not @solves(problem, limits.vision))
+  prove every at, problem in problems { is_open[at] == not is_fixed(self, problem, limits.vision) }
+  var queue = triage.Queue(problems, is_open)
   while queue.next() is some(category) {
+    // Whichever category triage offers, and in whatever order, these still hold.
+    invariant identical(@patterns, old @patterns) and identical(@labels, old @labels)
+    invariant every name, color in old @colors { @colors.get(name) == color }
+    invariant every chart in charts {
+      if stands_out(old @colors, chart, limits.vision) { stands_out(@colors, chart, limits.vision) }
+    }
+
+    invariant every name, color in @colors {
+      (old @colors).has(name)
+        or (not limits.locked.has(name) and limits.palette.has(color) and any problem in problems {
+          problem.involves(name) and not is_fixed(old self, problem, limits.vision)
+        })
+    }
+
+    invariant every name in queue.settled { @colors.has(name) }
+    invariant every name: Text {
+      if queue.is_stuck(name) {
+        @colors.has(name) or not could_recolor(@colors, name, charts, limits)
+      }
+    }
+
+    prove any problem in problems {
+      problem.involves(category) and not is_fixed(old self, problem, limits.vision)
+    } by {
+      prove any rival: Text { queue.are_rivals(category, rival) }
+    }
+
     if not @colors.has(category)
         and @recolor(category, charts, homes.get(category) else [], limits) {
       queue.settle(category)
@@ -267,6 +368,10 @@ spec fn are_homes(homes: [Size], category: Text, charts: [Chart]) -> Bool {
   (every at in homes { at < charts.size }) and every at, chart in charts {
     homes.has(at) or every series in chart.series { series.category != category }
   }
+}
+
+spec fn is_index_of(homes: Homes, charts: [Chart]) -> Bool {
+  every category: Text { are_homes(homes.get(category) else [], category, charts) }
 }
 
 fn index_charts(charts: [Chart]) -> Homes {
@@ -353,17 +458,112 @@ fn Plan.fits(self, category: Str, color: Color, chart: Chart, vision: Vision) ->
 
 // A pattern leaves the color as it is, so a locked category can have one.
 fn Plan.add_patterns(edit self, problems: [Problem], vision: Vision) {
+  proved require every problem in problems { problem.first.category != problem.second.category }
+  claim identical(@colors, old @colors) and identical(@labels, old @labels)
+  claim every category: Text {
+    @patterns.get(category) == (old @patterns).get(category)
+      or (@patterns.has(category) and any problem in problems {
+        problem.involves(category)
+          and problem.cause is not :legend
+          and not is_fixed(old self, problem, vision)
+      })
+  }
+
+  claim every problem in problems {
+    if colors_are_alike(@colors, problem, vision) and has_unlike_patterns(old self, problem) {
+      has_unlike_patterns(self, problem)
+    }
+  }
+
+  claim every problem in problems {
+    if problem.cause is not :legend and looks_alike(self, problem, vision) {
+      is_out_of_patterns(self, problem.first.category, problems, vision, old self)
+        and is_out_of_patterns(self, problem.second.category, problems, vision, old self)
+    }
+  }
+
+  is_open = problems.map(problem => problem.cause is not :legend and not @solves(problem, vision))
+  needs_its_patterns =
+    problems.map(problem => @patterns_differ(problem) and @leaves_colors_alike(problem, vision))
+  prove every at, problem in problems {
+    is_open[at] == (problem.cause is not :legend and not is_fixed(self, problem, vision))
+      and needs_its_patterns[at]
+        == (has_unlike_patterns(self, problem) and colors_are_alike(@colors, problem, vision))
+  }
+
   // A new pattern mustn't undo what the previous ones fix.
-  fixed = triage.Queue(
-    problems,
-    problem => @patterns_differ(problem) and @leaves_colors_alike(problem, vision),
-  )
-  var queue =
-    triage.Queue(problems, problem => problem.cause is not :legend and not @solves(problem, vision))
+  fixed = triage.Queue(problems, needs_its_patterns)
+  var queue = triage.Queue(problems, is_open)
   while queue.next() is some(category) {
+    invariant identical(@colors, old @colors) and identical(@labels, old @labels)
+    invariant every name: Text {
+      if queue.settled.has(name) {
+        @patterns.has(name) and any problem in problems {
+          problem.involves(name)
+            and problem.cause is not :legend
+            and not is_fixed(old self, problem, vision)
+        }
+      } else {
+        @patterns.get(name) == (old @patterns).get(name)
+      }
+    }
+
+    invariant every problem in problems {
+      if colors_are_alike(@colors, problem, vision)
+          and (has_unlike_patterns(old self, problem)
+            or (problem.cause is not :legend
+              and (queue.settled.has(problem.first.category)
+                or queue.settled.has(problem.second.category)))) {
+        has_unlike_patterns(self, problem)
+      }
+    }
+
+    invariant every name: Text {
+      if queue.is_stuck(name) { is_out_of_patterns(self, name, problems, vision, old self) }
+    }
+
+    prove any problem in problems {
+      problem.involves(category)
+        and problem.cause is not :legend
+        and not is_fixed(old self, problem, vision)
+    } by {
+      prove any rival: Text { queue.are_rivals(category, rival) }
+    }
+
     rivals = queue.rivals[category] + (fixed.rivals.get(category) else [])
+    prove every problem in problems {
+      if problem.involves(category) and bears_on_patterns(old self, problem, vision) {
+        rivals.has(problem.rival_of(category))
+      }
+    } by {
+      prove queue.are_rivals(category, problem.rival_of(category))
+        or fixed.are_rivals(category, problem.rival_of(category))
+    }
+
+    prove every rival in rivals {
+      any problem in problems {
+        problem.is_between(category, rival) and bears_on_patterns(old self, problem, vision)
+      }
+    } by {
+      prove queue.are_rivals(category, rival) or fixed.are_rivals(category, rival)
+    }
+
     if free_pattern(@patterns, rivals) is some(free) {
+      prove every problem in problems {
+        if problem.involves(category) and bears_on_patterns(old self, problem, vision) {
+          @patterns.get(problem.rival_of(category)) != free
+        }
+      } by {
+        prove rivals.has(problem.rival_of(category))
+      }
+
       @patterns[category] = free
+      prove every problem in problems {
+        if problem.involves(category) and bears_on_patterns(old self, problem, vision) {
+          has_unlike_patterns(self, problem)
+        }
+      }
+
       queue.settle(category)
     } else {
       queue.refuse(category)
@@ -372,6 +572,16 @@ fn Plan.add_patterns(edit self, problems: [Problem], vision: Vision) {
 }
 
 fn free_pattern(patterns: Map<Text, Pattern>, rivals: [Text]) -> Pattern? {
+  claim if result is some(free) {
+    every rival in rivals { patterns.get(rival) != free }
+  }
+
+  claim if result is none {
+    every pattern in Pattern.all {
+      any rival in rivals { patterns.get(rival) == pattern }
+    }
+  }
+
   Pattern.all.first_where(pattern => rivals.all(rival => patterns.get(rival) != pattern))
 }
 
@@ -380,9 +590,10 @@ fn free_pattern(patterns: Map<Text, Pattern>, rivals: [Text]) -> Pattern? {
 fn Plan.add_labels(edit self, problems: [Problem], vision: Vision) {
   claim identical(@colors, old @colors) and identical(@patterns, old @patterns)
   claim every problem in problems { is_helped(self, problem, vision) }
+  claim every category in old @labels { @labels.has(category) }
   claim every category in @labels {
     (old @labels).has(category) or any problem in problems {
-      problem.involves(category) and looks_alike(self, problem, vision)
+      problem.involves(category) and not is_fixed(old self, problem, vision)
     }
   }
 

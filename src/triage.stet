@@ -46,12 +46,13 @@ pub spec fn Queue.is_stuck(self, category: Text) -> Bool {
   @refused.has(category) and not @has_progressed
 }
 
-// Only the problems that are included count.
-pub fn Queue.new(problems: [Problem], is_included: fn(Problem) -> Bool) -> Queue {
+// `is_included` says which of the problems count.
+pub fn Queue.new(problems: [Problem], is_included: [Bool]) -> Queue {
+  require is_included.size == problems.size
   claim every one: Text {
     every other: Text {
       result.are_rivals(one, other)
-        == problems.any(problem => is_included(problem) and problem.is_between(one, other))
+        == any at, problem in problems { is_included[at] and problem.is_between(one, other) }
     }
   }
 
@@ -67,11 +68,11 @@ pub fn Queue.new(problems: [Problem], is_included: fn(Problem) -> Bool) -> Queue
     invariant every one: Text {
       every other: Text {
         rivals_of(rivals, one).has(other)
-          == problems[..at].any(done => is_included(done) and done.is_between(one, other))
+          == any done in 0..at { is_included[done] and problems[done].is_between(one, other) }
       }
     }
 
-    if not is_included(problem) { continue }
+    if not is_included[at] { continue }
     rivals.get_or_insert(problem.first.category, []).push(problem.second.category)
     rivals.get_or_insert(problem.second.category, []).push(problem.first.category)
     open_problems.increment(problem.first.category)

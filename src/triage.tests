@@ -9,7 +9,8 @@ fn problems_of(pairs: Str) -> List<Problem> {
 
 // The categories that get settled, in order. `accepts` sees the ones so far, and the one on offer.
 fn settled(pairs: Str, accepts: fn(Str, Str) -> Bool) -> Text {
-  var names = "", queue = Queue(problems_of(pairs), _ => true)
+  found = problems_of(pairs)
+  var names = "", queue = Queue(found, found.map(_ => true))
   while queue.next() is some(category) {
     if accepts(names, category) {
       names += category

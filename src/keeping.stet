@@ -11,8 +11,7 @@ fn choose_colors(
   limits: Limits,
   previous: Plan,
 ) -> Map<Text, Color> {
-  claim every category, _ in result { not limits.locked.has(category) }
-  claim every chart in charts { stands_out(result, chart, limits.vision) }
+  claim can_all_stay(result, charts, limits)
   claim are_kept_or_offered(result, problems, limits, previous)
   claim every problem in problems {
     tells_apart(previous, problem)
@@ -22,52 +21,101 @@ fn choose_colors(
       or is_out_of_colors(result, problem, charts, limits)
   }
 
+  claim keeps_what_it_can(result, previous.colors, charts, limits)
+  claim if can_all_stay(previous.colors, charts, limits) {
+    only_adds_to(previous, result, problems, limits.vision)
+  }
+
   homes = index_charts(charts)
-  wanted = previous.colors.filter((category, _) => not limits.locked.has(category))
-  var plan = Plan { ..previous, colors: wanted }, kept = Set.of(wanted.keys())
+  var plan = copy previous, kept = Set.of(previous.colors.keys())
   loop {
     invariant identical(plan.patterns, previous.patterns)
       and identical(plan.labels, previous.labels)
-    invariant every category, _ in plan.colors { not limits.locked.has(category) }
     invariant are_kept_or_offered(plan.colors, problems, limits, previous)
-
-    plan.add_colors(problems, charts, homes, limits)
-    var has_changed = false
-    while plan.drop_misfits(edit kept, charts, homes, limits.vision)
-        or plan.restore(wanted, edit kept, charts, homes, limits.vision) {
-      has_changed = true
+    invariant are_in_place(kept, plan.colors, previous.colors)
+    invariant if can_all_stay(previous.colors, charts, limits) {
+      identical(plan, previous) and every category, _ in previous.colors { kept.has(category) }
     }
 
-    if not has_changed { return plan.colors }
+    plan.add_colors(problems, charts, homes, limits)
+    if not plan.revise_colors(previous.colors, edit kept, charts, homes, limits) {
+      return plan.colors
+    }
+
     while plan.take_back_new_colors(kept, charts, homes, limits.vision) {}
-    plan.colors = kept_first(plan.colors, wanted)
+    plan.colors = kept_first(plan.colors, previous.colors)
   }
 }
 
-// Removes the colors that don't stand out, and returns whether there were any. It starts with the
+// Drops and restores colors until each can stay and no other can come back, and returns whether
+// any changed. `kept` has the categories whose previous colors are in place.
+fn Plan.revise_colors(
+  edit self,
+  previous: Map<Text, Color>,
+  edit kept: Set<Text>,
+  charts: [Chart],
+  homes: Homes,
+  limits: Limits,
+) -> Bool {
+  proved require is_index_of(homes, charts) and are_in_place(kept, @colors, previous)
+  claim are_in_place(kept, @colors, previous) and takes_colors_from(previous, old self, self)
+  claim if not result {
+    identical(self, old self)
+      and can_all_stay(@colors, charts, limits)
+      and keeps_what_it_can(@colors, previous, charts, limits)
+  }
+
+  claim if can_all_stay(old @colors, charts, limits)
+      and every category, _ in previous { (old kept).has(category) } {
+    not result
+  }
+
+  var has_changed = false
+  while @drop_misfits(edit kept, charts, homes, limits)
+      or @restore(previous, edit kept, charts, homes, limits) {
+    invariant are_in_place(kept, @colors, previous) and takes_colors_from(previous, old self, self)
+    invariant has_changed or (identical(self, old self) and identical(kept, old kept))
+    invariant if can_all_stay(old @colors, charts, limits)
+        and every category, _ in previous { (old kept).has(category) } {
+      not has_changed
+    }
+
+    has_changed = true
+  }
+
+  has_changed
+}
+
+// Removes the colors that can't stay, and returns whether there were any. It starts with the
 // latest, so that of two that clash, she keeps the one that she has had for longer.
 fn Plan.drop_misfits(
   edit self,
   edit kept: Set<Text>,
   charts: [Chart],
   homes: Homes,
-  vision: Vision,
+  limits: Limits,
 ) -> Bool {
   proved require is_index_of(homes, charts)
   claim only_loses_colors(old self, self)
-  claim if not result {
-    identical(self, old self) and every chart in charts { stands_out(@colors, chart, vision) }
+  claim every category in kept {
+    (old kept).has(category) and @colors.get(category) == (old @colors).get(category)
   }
+
+  claim result != can_all_stay(old @colors, charts, limits)
+  claim if not result { identical(self, old self) and identical(kept, old kept) }
 
   var has_dropped = false
   categories = @colors.keys()
   for at, category in reverse categories {
-    invariant has_dropped
-      or (identical(self, old self) and every done in categories[at..] {
-        every chart in charts { would_stand_out(@colors, done, @colors[done], chart, vision) }
-      })
+    invariant if has_dropped {
+      not can_all_stay(old @colors, charts, limits)
+    } else {
+      identical(self, old self) and every done in categories[at..] {
+        is_allowed(@colors, done, @colors[done], charts, limits)
+      }
+    }
 
-    if @fits_everywhere(category, @colors[category], charts, homes, vision) { continue }
+    if @allows(category, @colors[category], charts, homes, limits) { continue }
     @colors.swap_remove(category)
     kept.swap_remove(category)
     has_dropped = true
@@ -79,32 +127,44 @@ fn Plan.drop_misfits(
 // Brings back the dropped colors that there's now room for, and returns whether there were any.
 fn Plan.restore(
   edit self,
-  wanted: Map<Text, Color>,
+  previous: Map<Text, Color>,
   edit kept: Set<Text>,
   charts: [Chart],
   homes: Homes,
-  vision: Vision,
+  limits: Limits,
 ) -> Bool {
-  proved require is_index_of(homes, charts)
-  claim identical(@patterns, old @patterns) and identical(@labels, old @labels)
-  claim every category, color in @colors {
-    (old @colors).get(category) == color or wanted.get(category) == color
+  proved require is_index_of(homes, charts) and are_in_place(kept, @colors, previous)
+  claim are_in_place(kept, @colors, previous) and takes_colors_from(previous, old self, self)
+  claim result == any category, color in previous {
+    not (old kept).has(category) and is_allowed(old @colors, category, color, charts, limits)
   }
 
-  claim if not result { identical(self, old self) }
+  claim if not result { identical(self, old self) and identical(kept, old kept) }
 
   var has_restored = false
-  for category, color in wanted {
-    if kept.has(category) or not @fits_everywhere(category, color, charts, homes, vision) {
-      continue
-    }
-
+  for category, color in previous {
+    if kept.has(category) or not @allows(category, color, charts, homes, limits) { continue }
     @colors[category] = color
     kept.add(category)
     has_restored = true
   }
 
   has_restored
+}
+
+fn Plan.allows(
+  self,
+  category: Str,
+  color: Color,
+  charts: [Chart],
+  homes: Homes,
+  limits: Limits,
+) -> Bool {
+  proved require is_index_of(homes, charts)
+  claim result == is_allowed(@colors, category, color, charts, limits)
+
+  not limits.locked.has(category)
+    and (homes.get(category) else []).all(at => @fits(category, color, charts[at], limits.vision))
 }
 
 // Removes the new colors that no other color depends on, and returns whether there were any.
@@ -116,6 +176,7 @@ fn Plan.take_back_new_colors(
   vision: Vision,
 ) -> Bool {
   claim only_loses_colors(old self, self)
+  claim every category in kept { @colors.get(category) == (old @colors).get(category) }
 
   var has_removed = false
   for category in reverse @colors.keys() {
@@ -139,31 +200,78 @@ fn Plan.makes_room(self, category: Str, chart: Chart, vision: Vision) -> Bool {
   )
 }
 
-fn Plan.fits_everywhere(
-  self,
-  category: Str,
-  color: Color,
-  charts: [Chart],
-  homes: Homes,
-  vision: Vision,
-) -> Bool {
-  proved require is_index_of(homes, charts)
-  claim result == every chart in charts { would_stand_out(@colors, category, color, chart, vision) }
-
-  (homes.get(category) else []).all(at => @fits(category, color, charts[at], vision))
-}
-
 // The same colors, with those that were kept first and in their old order.
-fn kept_first(colors: Map<Text, Color>, wanted: Map<Text, Color>) -> Map<Text, Color> {
+fn kept_first(colors: Map<Text, Color>, previous: Map<Text, Color>) -> Map<Text, Color> {
   claim every category: Text { result.get(category) == colors.get(category) }
 
-  var ordered = wanted.filter((category, color) => colors.get(category) == color)
+  var ordered = previous.filter((category, color) => colors.get(category) == color)
   for category, color in colors { ordered[category] = color }
   ordered
+}
+
+spec fn is_allowed(
+  colors: Map<Text, Color>,
+  category: Text,
+  color: Color,
+  charts: [Chart],
+  limits: Limits,
+) -> Bool {
+  not limits.locked.has(category) and every chart in charts {
+    would_stand_out(colors, category, color, chart, limits.vision)
+  }
+}
+
+spec fn can_all_stay(colors: Map<Text, Color>, charts: [Chart], limits: Limits) -> Bool {
+  (every category, _ in colors { not limits.locked.has(category) })
+    and every chart in charts { stands_out(colors, chart, limits.vision) }
+}
+
+spec fn keeps_what_it_can(
+  colors: Map<Text, Color>,
+  previous: Map<Text, Color>,
+  charts: [Chart],
+  limits: Limits,
+) -> Bool {
+  every category, color in previous {
+    colors.get(category) == color or not is_allowed(colors, category, color, charts, limits)
+  }
+}
+
+// Whether these are the previous plan's colors, and others only for the problems that it leaves.
+spec fn only_adds_to(
+  previous: Plan,
+  colors: Map<Text, Color>,
+  problems: [Problem],
+  vision: Vision,
+) -> Bool {
+  (every category, color in previous.colors { colors.get(category) == color })
+    and every category, _ in colors {
+      previous.colors.has(category) or any problem in problems {
+        problem.involves(category) and not is_fixed(previous, problem, vision)
+      }
+    }
+}
+
+spec fn are_in_place(
+  kept: Set<Text>,
+  colors: Map<Text, Color>,
+  previous: Map<Text, Color>,
+) -> Bool {
+  every category in kept {
+    previous.has(category) and colors.get(category) == previous.get(category)
+  }
 }
 
 spec fn only_loses_colors(before: Plan, after: Plan) -> Bool {
   identical(after.patterns, before.patterns)
     and identical(after.labels, before.labels)
     and every category, color in after.colors { before.colors.get(category) == color }
+}
+
+spec fn takes_colors_from(previous: Map<Text, Color>, before: Plan, after: Plan) -> Bool {
+  identical(after.patterns, before.patterns)
+    and identical(after.labels, before.labels)
+    and every category, color in after.colors {
+      before.colors.get(category) == color or previous.get(category) == color
+    }
 }

@@ -120,6 +120,12 @@ fn read_vision(options: Options, out: Path?) -> vision.Vision {
 }
 
 fn read_overrides(out: Path) -> plans.Plan {
+  // **Only a file that isn't there counts as an empty plan.**
+  claim if succeeds {
+    (any overrides.parse(_) returned parsed { identical(parsed, result) })
+      or any io.read(_, _) failed e { e.reason is :missing }
+  }
+
   contents = io.read(out) catch e {
     if e.reason is :missing { return plans.Plan {} }
     fail Failure { exit: :bad_input, message: "can't read the overrides: {e}" }
@@ -132,7 +138,19 @@ fn read_overrides(out: Path) -> plans.Plan {
 
 // A category that isn't in any checked chart may still be in an unchecked one.
 fn still_wanted(previous: plans.Plan, survey: surveys.Survey) -> plans.Plan {
+  claim is_start_for(survey, previous, result)
+
   if survey.unchecked.is_empty() { previous.limited_to(survey.checked) } else { previous }
+}
+
+spec fn is_start_for(survey: surveys.Survey, previous: plans.Plan, start: plans.Plan) -> Bool {
+  every category: Text {
+    if plans.is_drawn(category, survey.checked) or not survey.unchecked.is_empty() {
+      start.agrees_on(category, previous)
+    } else {
+      not start.has(category)
+    }
+  }
 }
 
 // One deadline covers every call, retry and pause. Fails only if the dashboards can't be listed.
@@ -204,6 +222,26 @@ fn run(options: Options, out: Path) -> Exit {
     }
   }
 
+  // **The plan starts from her old file, and the report is set against that,** just if she asked.
+  claim options.keep or read_overrides never called
+  claim before plans.propose(_, _, _, start) {
+    if options.keep {
+      any read_overrides(_) returned previous {
+        any surveys.conduct(_, _, _) returned survey { is_start_for(survey, previous, start) }
+      }
+    } else {
+      every category: Text { not start.has(category) }
+    }
+  }
+
+  claim before report.render(_, _, previous, _) {
+    if options.keep {
+      any read_overrides(_) returned saved { identical(saved, previous) }
+    } else {
+      previous == plans.Plan {}
+    }
+  }
+
   // **No problem is dropped between the survey and the file.**
   claim before overrides.render(survey, _) {
     any surveys.conduct(_, _, _) returned conducted { identical(conducted, survey) }
@@ -228,12 +266,16 @@ fn run(options: Options, out: Path) -> Exit {
     any overrides.render(_, _) returned text { text.bytes == contents }
   }
 
-  // **The report is about the plan that was saved.**
+  // **The report is about the plan that was saved,** or else the one that's still in the file.
   claim before report.render(survey, plan, _, _) {
     survey.checked.is_empty()
       or (io.save returned _ and any overrides.render(saved_survey, saved_plan) returned _ {
         identical(saved_survey, survey) and identical(saved_plan, plan)
       })
+  }
+
+  claim before report.render(_, plan, previous, _) {
+    io.save returned _ or identical(plan, previous)
   }
 
   // **An outage leaves her old overrides alone.**

@@ -27,6 +27,17 @@ pub fn Plan.color_of(self, series: Series) -> Color {
 
 // The replacements that the other plan lacks, or has changed.
 pub fn Plan.without(self, other: Plan) -> Plan {
+  // **Each replacement is either in the other plan or in the result,** and never in both.
+  claim every category, color in @colors {
+    (other.colors.get(category) == color) != (result.colors.get(category) == color)
+  }
+
+  claim every category, pattern in @patterns {
+    (other.patterns.get(category) == pattern) != (result.patterns.get(category) == pattern)
+  }
+
+  claim every category in @labels { other.labels.has(category) != result.labels.has(category) }
+
   Plan {
     colors: @colors.filter((category, color) => other.colors.get(category) != color),
     patterns: @patterns.filter((category, pattern) => other.patterns.get(category) != pattern),
@@ -36,12 +47,36 @@ pub fn Plan.without(self, other: Plan) -> Plan {
 
 // The replacements for the categories that these charts have.
 pub fn Plan.limited_to(self, charts: [Chart]) -> Plan {
+  claim every category: Text {
+    if is_drawn(category, charts) {
+      result.agrees_on(category, self)
+    } else {
+      not result.has(category)
+    }
+  }
+
   homes = index_charts(charts)
   Plan {
     colors: @colors.filter((category, _) => homes.has(category)),
     patterns: @patterns.filter((category, _) => homes.has(category)),
     labels: @labels.filter(category => homes.has(category)),
   }
+}
+
+pub spec fn is_drawn(category: Text, charts: [Chart]) -> Bool {
+  any chart in charts {
+    any series in chart.series { series.category == category }
+  }
+}
+
+pub spec fn Plan.has(self, category: Text) -> Bool {
+  @colors.has(category) or @patterns.has(category) or @labels.has(category)
+}
+
+pub spec fn Plan.agrees_on(self, category: Text, other: Plan) -> Bool {
+  @colors.get(category) == other.colors.get(category)
+    and @patterns.get(category) == other.patterns.get(category)
+    and @labels.has(category) == other.labels.has(category)
 }
 
 fn Plan.is_labeled(self, series: Series) -> Bool {
@@ -126,6 +161,15 @@ pub fn propose(charts: [Chart], problems: [Problem], limits: Limits, previous: P
         and looks_alike(result, problem, limits.vision)
         and not tells_apart(previous, problem)
     }
+  }
+
+  // **A color is carried over as far as possible.** It's dropped only if it's locked, or wouldn't
+  // stand out beside the colors that she ends up with.
+  claim keeps_what_it_can(result.colors, previous.colors, charts, limits)
+
+  // **Colors that still fit together all stay,** and a problem that they fix gets no new one.
+  claim if can_all_stay(previous.colors, charts, limits) {
+    only_adds_to(previous, result.colors, problems, limits.vision)
   }
 
   colors = choose_colors(charts, problems, limits, previous)
@@ -376,6 +420,7 @@ spec fn is_index_of(homes: Homes, charts: [Chart]) -> Bool {
 
 fn index_charts(charts: [Chart]) -> Homes {
   claim every category: Text { are_homes(result.get(category) else [], category, charts) }
+  claim every category: Text { result.has(category) == is_drawn(category, charts) }
 
   var homes = Map<Text, List<Size>>()
   for at, chart in charts {

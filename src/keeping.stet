@@ -26,6 +26,11 @@ fn choose_colors(
     only_adds_to(previous, result, problems, limits.vision)
   }
 
+  claim if can_all_stay(previous.colors, charts, limits)
+      and needs_no_color(previous, charts, problems, limits) {
+    identical(result, previous.colors)
+  }
+
   homes = index_charts(charts)
   var plan = copy previous, kept = Set.of(previous.colors.keys())
   loop {

@@ -153,6 +153,52 @@ spec fn is_start_for(survey: surveys.Survey, previous: plans.Plan, start: plans.
   }
 }
 
+// **A second run on the same survey and options changes no replacement.** Its vision is prepared
+// for other colors.
+pub proof fn second_run_changes_nothing(
+  survey: surveys.Survey,
+  limits: plans.Limits,
+  later_vision: vision.Vision,
+  previous: plans.Plan,
+  start: plans.Plan,
+  restart: plans.Plan,
+) {
+  spec later_limits = plans.Limits { ..limits, vision: later_vision }
+
+  require every problem in survey.problems {
+    any chart in survey.checked { problem.is_in(chart) }
+  }
+
+  require later_vision.agrees_with(limits.vision) and is_start_for(survey, previous, start)
+  require plans.propose(survey.checked, survey.problems, limits, start) returns _
+  require is_start_for(
+    survey,
+    plans.propose(survey.checked, survey.problems, limits, start),
+    restart,
+  )
+  require plans.propose(survey.checked, survey.problems, later_limits, restart) returns _
+
+  claim every category: Text {
+    plans.propose(survey.checked, survey.problems, later_limits, restart)
+      .agrees_on(category, plans.propose(survey.checked, survey.problems, limits, start))
+  }
+
+  saved = plans.propose(survey.checked, survey.problems, limits, start)
+  prove every problem in survey.problems {
+    plans.is_drawn(problem.first.category, survey.checked)
+      and plans.is_drawn(problem.second.category, survey.checked)
+  }
+
+  prove every category: Text {
+    if saved.has(category) {
+      start.has(category) or plans.is_drawn(category, survey.checked)
+    }
+  }
+
+  prove every category: Text { restart.agrees_on(category, saved) }
+  plans.stays_settled(saved, restart, survey.checked, survey.problems, limits, later_vision)
+}
+
 // One deadline covers every call, retry and pause. Fails only if the dashboards can't be listed.
 fn ask_servers(
   charts_api: web.Client,

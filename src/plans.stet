@@ -135,12 +135,7 @@ pub fn propose(charts: [Chart], problems: [Problem], limits: Limits, previous: P
   claim are_kept_or_offered(result.colors, problems, limits, previous)
 
   // **Patterns come next.** Two series in contact are left alike only if both have run out of them.
-  claim every problem in problems {
-    if problem.cause is not :legend and looks_alike(result, problem, limits.vision) {
-      is_out_of_patterns(result, problem.first.category, problems, limits.vision, previous)
-        and is_out_of_patterns(result, problem.second.category, problems, limits.vision, previous)
-    }
-  }
+  claim needs_no_pattern(result, problems, limits.vision, previous)
 
   // **A new pattern or label is only for a problem that's still there,** and that the previous ones
   // don't fix. Nothing else changes them.
@@ -172,6 +167,15 @@ pub fn propose(charts: [Chart], problems: [Problem], limits: Limits, previous: P
     only_adds_to(previous, result.colors, problems, limits.vision)
   }
 
+  // **Nothing is added for a category that isn't drawn.**
+  claim every category: Text {
+    if result.has(category) { previous.has(category) or is_drawn(category, charts) }
+  }
+
+  // **A plan that comes back is left as it is.**
+  claim is_settled(result, charts, problems, limits)
+  claim if is_settled(previous, charts, problems, limits) { identical(result, previous) }
+
   colors = choose_colors(charts, problems, limits, previous)
   prove every chart in charts { adds_no_confusion(colors, chart, limits.vision) } by {
     standing_out_is_harmless(colors, chart, limits.vision)
@@ -188,7 +192,40 @@ pub fn propose(charts: [Chart], problems: [Problem], limits: Limits, previous: P
   var plan = Plan { ..previous, colors }
   plan.add_patterns(problems, limits.vision)
   plan.add_labels(problems, limits.vision)
+  prove every problem in problems {
+    is_drawn(problem.first.category, charts) and is_drawn(problem.second.category, charts)
+  }
+
+  prove every category: Text {
+    if plan.has(category) and not previous.has(category) {
+      any problem in problems { problem.involves(category) }
+    }
+  }
+
   plan
+}
+
+// Whether there's nothing to drop from a plan, and no more help to give.
+pub spec fn is_settled(plan: Plan, charts: [Chart], problems: [Problem], limits: Limits) -> Bool {
+  can_all_stay(plan.colors, charts, limits)
+    and needs_no_color(plan, charts, problems, limits)
+    and needs_no_pattern(plan, problems, limits.vision, plan)
+    and every problem in problems { is_helped(plan, problem, limits.vision) }
+}
+
+spec fn needs_no_color(plan: Plan, charts: [Chart], problems: [Problem], limits: Limits) -> Bool {
+  every problem in problems {
+    is_fixed(plan, problem, limits.vision) or is_out_of_colors(plan.colors, problem, charts, limits)
+  }
+}
+
+spec fn needs_no_pattern(plan: Plan, problems: [Problem], vision: Vision, previous: Plan) -> Bool {
+  every problem in problems {
+    if problem.cause is not :legend and looks_alike(plan, problem, vision) {
+      is_out_of_patterns(plan, problem.first.category, problems, vision, previous)
+        and is_out_of_patterns(plan, problem.second.category, problems, vision, previous)
+    }
+  }
 }
 
 spec fn drawn_color(colors: Map<Text, Color>, series: Series) -> Color {
@@ -364,6 +401,8 @@ fn Plan.add_colors(edit self, problems: [Problem], charts: [Chart], homes: Homes
       or is_out_of_colors(@colors, problem, charts, limits)
   }
 
+  claim if needs_no_color(old self, charts, problems, limits) { identical(self, old self) }
+
   is_open = problems.map(problem => not @solves(problem, limits.vision))
   prove every at, problem in problems { is_open[at] == not is_fixed(self, problem, limits.vision) }
   var queue = triage.Queue(problems, is_open)
@@ -382,6 +421,7 @@ fn Plan.add_colors(edit self, problems: [Problem], charts: [Chart], homes: Homes
         })
     }
 
+    invariant if needs_no_color(old self, charts, problems, limits) { identical(self, old self) }
     invariant every name in queue.settled { @colors.has(name) }
     invariant every name: Text {
       if queue.is_stuck(name) {
@@ -520,12 +560,8 @@ fn Plan.add_patterns(edit self, problems: [Problem], vision: Vision) {
     }
   }
 
-  claim every problem in problems {
-    if problem.cause is not :legend and looks_alike(self, problem, vision) {
-      is_out_of_patterns(self, problem.first.category, problems, vision, old self)
-        and is_out_of_patterns(self, problem.second.category, problems, vision, old self)
-    }
-  }
+  claim needs_no_pattern(self, problems, vision, old self)
+  claim if needs_no_pattern(old self, problems, vision, old self) { identical(self, old self) }
 
   is_open = problems.map(problem => problem.cause is not :legend and not @solves(problem, vision))
   needs_its_patterns =
@@ -541,6 +577,10 @@ fn Plan.add_patterns(edit self, problems: [Problem], vision: Vision) {
   var queue = triage.Queue(problems, is_open)
   while queue.next() is some(category) {
     invariant identical(@colors, old @colors) and identical(@labels, old @labels)
+    invariant if needs_no_pattern(old self, problems, vision, old self) {
+      identical(self, old self)
+    }
+
     invariant every name: Text {
       if queue.settled.has(name) {
         @patterns.has(name) and any problem in problems {
@@ -642,9 +682,16 @@ fn Plan.add_labels(edit self, problems: [Problem], vision: Vision) {
     }
   }
 
+  claim if (every problem in problems { is_helped(old self, problem, vision) }) {
+    identical(self, old self)
+  }
+
   unsolved = @count_unsolved(problems, vision)
   for at, problem in problems {
     invariant every done in problems[..at] { is_helped(self, done, vision) }
+    invariant if (every other in problems { is_helped(old self, other, vision) }) {
+      identical(self, old self)
+    }
 
     if @solves(problem, vision) { continue }
     if problem.cause is not :legend {
@@ -689,4 +736,18 @@ proof fn one_new_color_is_enough(
   claim if colors.has(problem.first.category) or colors.has(problem.second.category) {
     not colors_are_alike(colors, problem, vision)
   }
+}
+
+// Neither the order of a plan's entries nor a vision's cache matters.
+pub proof fn stays_settled(
+  plan: Plan,
+  reordered: Plan,
+  charts: [Chart],
+  problems: [Problem],
+  limits: Limits,
+  vision: Vision,
+) {
+  require every category: Text { reordered.agrees_on(category, plan) }
+  require vision.agrees_with(limits.vision) and is_settled(plan, charts, problems, limits)
+  claim is_settled(reordered, charts, problems, Limits { ..limits, vision })
 }

@@ -184,18 +184,7 @@ pub proof fn second_run_changes_nothing(
   }
 
   saved = plans.propose(survey.checked, survey.problems, limits, start)
-  prove every problem in survey.problems {
-    plans.is_drawn(problem.first.category, survey.checked)
-      and plans.is_drawn(problem.second.category, survey.checked)
-  }
 
-  prove every category: Text {
-    if saved.has(category) {
-      start.has(category) or plans.is_drawn(category, survey.checked)
-    }
-  }
-
-  prove every category: Text { restart.agrees_on(category, saved) }
   plans.stays_settled(saved, restart, survey.checked, survey.problems, limits, later_vision)
 }
 

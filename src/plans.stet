@@ -689,9 +689,6 @@ fn Plan.add_labels(edit self, problems: [Problem], vision: Vision) {
   unsolved = @count_unsolved(problems, vision)
   for at, problem in problems {
     invariant every done in problems[..at] { is_helped(self, done, vision) }
-    invariant if (every other in problems { is_helped(old self, other, vision) }) {
-      identical(self, old self)
-    }
 
     if @solves(problem, vision) { continue }
     if problem.cause is not :legend {

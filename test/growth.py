@@ -67,9 +67,19 @@ def cpu_seconds(pages, options=()):
     return after.ru_utime + after.ru_stime - before.ru_utime - before.ru_stime
 
 
+def cpu_seconds_next_day(pages):
+    """The data comes in another order, so many of the first day's colors no longer fit."""
+    cpu_seconds(pages)
+    rng = random.Random(1)
+    for page in pages.values():
+        rng.shuffle(page.get("series", []))
+    return cpu_seconds(pages, ["--keep"])
+
+
 ratios = {way: cpu_seconds(make(8)) / cpu_seconds(make(1)) for way, make in ways_to_grow.items()}
 kinds = ["--vision=protan", "--vision=deutan", "--vision=tritan:80"]
 ratios["colors that kinds see"] = cpu_seconds(colorful(256), kinds) / cpu_seconds(colorful(32), kinds)
+ratios["old replacements"] = cpu_seconds_next_day(world(128)) / cpu_seconds_next_day(world(16))
 
 # Work that grows with the square of the input would take 64 times as long.
 too_slow = {way: round(ratio) for way, ratio in ratios.items() if ratio > 24}

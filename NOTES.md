@@ -75,9 +75,13 @@
   needn't fit at twice the tolerance.
 - Of two old colors that clash only with each other, the one that's earlier in the file stays. A series
   with no problem is never recolored to make room for an old color.
+- A category may stay recolored to leave room for another's kept color, even if kept colors fix its
+  problems.
 - A new pattern never undoes what an old pattern fixes, even in a legend.
 - A replacement is "kept" if the old file has the same one. One that changes is listed twice: the new
-  one under `Replacements`, and the old one under `Dropped`. Kept colors come before new ones.
+  one under `Replacements`, and the old one under `Dropped`. Kept colors keep their order, and come
+  before new ones.
 - If no chart could be checked, the file stays as it is, so all of its replacements are listed as kept.
-- A color in the old file may be in any CSS notation, and is taken as solid. An empty file, or one that
-  repeats a name, is invalid. Its other fields are ignored. It's read before the table.
+- A color in the old file may be in any CSS notation, and is taken as solid. An empty file is invalid,
+  and so is a category that's named twice in `colors`, `patterns` or `labels`. The other fields are
+  ignored. The file is read before the table.

@@ -33,6 +33,7 @@ It needs at least one row, unless you name a kind with `--vision`. Then it may b
 | Option | Meaning |
 |-|-|
 | `--out FILE` | Where to save the overrides. Required, except with `--compare`. |
+| `--keep` | Start from the overrides that are already at `--out`, so that your replacements don't move. |
 | `--vision KIND` | Your kind of colorblindness: `protan`, `deutan` or `tritan`. A strength from 1 to 100 may follow, as in `deutan:80`, and is 100 by default. If you're unsure, repeat it for other kinds. |
 | `--compare COLOR` | Give it at least twice to try out colors, in place of checking dashboards. |
 | `--color COLOR` | A color to offer as a replacement. Repeat it, best first. The default is Okabe and Ito's palette, without black. |
@@ -48,6 +49,33 @@ under a third of the limit, or one that hangs can use it all up.
 It exits with 0 if every chart was checked, 1 if some weren't, 2 for bad input or settings, and 3 if
 it couldn't list the dashboards, check any chart, or write its output. Without the whole list, or if
 there were charts and none was checked, it keeps the old override file.
+
+## Keeping your replacements
+Without `--keep`, each run chooses afresh, and a small change in the data can move many replacements.
+With it, the colors, patterns and labels in the old file are carried over, even for a category that
+has no problem today, or a color that isn't offered today. A problem that they fix gets nothing more,
+and the rest get help as usual. The list of problems still goes by the charts' own colors.
+
+```text
+Replacements
+- EMEA: the color #56b4e9 (kept)
+- APAC: the color #e69f00
+
+Dropped
+- APAC: the color #0072b2
+- Nordics: a label
+```
+
+A replacement is dropped only in these cases:
+- Its category is in none of the checked charts, and nothing is unchecked.
+- It's a color, and its category is now locked or wholly transparent.
+- It's a color that you'd now confuse with another series, or the background, in a checked chart.
+- It's a pattern that two series share, which now cross or touch in colors that can't be replaced. One
+  of them gets another pattern, if any is free.
+
+If there's no file yet, the run starts with no replacements. If the file can't be read, or its
+`colors`, `patterns` or `labels` are missing or invalid, it exits with 2 and leaves the file alone.
+`--compare` ignores `--keep`.
 
 ## Naming your kind
 A table can't cover colors that you haven't met, such as the replacements. With `--vision`, two colors
@@ -118,7 +146,10 @@ form of error is recognized. Other unknown fields, such as `errors`, are ignored
   charts are unchecked, but that category may be recolored in the others.
 - Any value but zero keeps two areas apart, even one that's too thin to see.
 - One checked chart is enough to replace the override file. After a poor run, the other charts'
-  replacements are gone until the next good one.
+  replacements are gone until the next good one, unless you use `--keep`.
+- `--keep` reads the file when the run starts, so a change that's made to it during the run is lost.
+- Old colors are brought back one at a time. Two that fit only together can both be lost when a third
+  is dropped.
 - Only the time limit stops a list that never ends, and its ids are held in memory until then.
 
 ## What's proved
@@ -162,17 +193,34 @@ These hold of any run that ends. That it ends, and doesn't panic, is only tested
 - Given the same data, naming a kind takes no problem off a chart's list.
 
 **Replacements**
-- No replacement makes two series confusable that weren't, and a new color isn't confusable with any
-  other series, or the background, in any checked chart. That holds for each kind that was named.
+- No replacement makes two series confusable that weren't, and no color, new or kept, is confusable
+  with any other series, or the background, in any checked chart. That holds for each kind that was
+  named.
 - For each problem, the two series end up different in color or pattern, or else labeled: one for a
   legend problem, and both if they cross or touch.
-- Their colors are left alike only if each is locked or has no offered color that would stand out,
-  given the other replacements. Two that cross or touch are left with just labels only if, for each,
-  all four patterns are taken by categories that it has such a problem with.
-- A new color is one of those offered, for a category that had a problem. A pattern is only for a
-  problem that colors left, and a label for one that colors and patterns left.
+- Their colors are left alike only if an old pattern or label fixes the problem, or if each is locked
+  or has no offered color that would stand out, given the other replacements. Two that cross or touch
+  are left with just labels only if, for each, all four patterns are taken by categories that it has
+  such a problem with, or a problem that the old patterns fix.
+- A new color is one of those offered, for a category that had a problem. A new pattern is only for a
+  problem that colors left, and a new label for one that colors and patterns left.
 - A problem's line ends in "Fixed." just if the two differ in color or pattern, or if it's a legend
   problem and one of them is labeled.
+
+**Keeping**
+- With `--keep`, the plan starts from the old file's replacements, less those of a category that's in
+  no chart when nothing is unchecked. Without it, the plan starts empty, and nothing counts as kept or
+  dropped. Reading the file is only tested.
+- Of those, a color is dropped only if its category is locked or wholly transparent, or if it wouldn't
+  stand out beside the colors that she ends up with. A pattern changes only for two series in contact
+  that have it in common and whose colors are left alike. A label always stays.
+- Nothing is added for a problem that the old patterns or labels fix. If the old colors all still fit,
+  they all stay, and nothing is added for a problem that they fix. When some don't fit, that's only
+  tested, and a category may still be recolored to leave room for another's color.
+- Given the same charts, problems and options, a run that starts from the last one's plan changes no
+  replacement. That the file gives back the plan that was saved is only tested.
+- The report is made from the old file's plan and the new one, and each old replacement is worked out
+  to be in the new plan or dropped, never both. Printing those lines is only tested.
 
 **The command**
 - Unless a kind is named, no server is asked without a table that has a row.
@@ -197,7 +245,8 @@ greedily, so they're few, but not always the fewest.
 Two scripts compare the built program's report and file with a separate model, test/model.py. One has
 1,200 charts. The other has 600 small worlds, with every kind of chart, gaps and negative values,
 several tolerances and palettes, translucent colors, dark backgrounds, broken charts and themes, and
-answers with errors. Half of them name kinds of colorblindness, and each tries `--compare` too. A
-third checks that the time grows about as fast as the number of charts, categories, points, themes and
-colors, and that kinds add little to it. A fourth checks the time limit by the real clock, against
-servers that hang or never end.
+answers with errors. Half of them name kinds of colorblindness, and each tries `--compare` too. Most
+then have a second day, with the data in another order, on which `--keep` is run twice. A third checks
+that the time grows about as fast as the number of charts, categories, points, themes, colors and old
+replacements, and that kinds add little to it. A fourth checks the time limit by the real clock,
+against servers that hang or never end.

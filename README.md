@@ -155,6 +155,10 @@ form of error is recognized. Other unknown fields, such as `errors`, are ignored
 ## What's proved
 These hold of any run that ends. That it ends, and doesn't panic, is only tested.
 
+The rules about replacements hold of those that a run chooses and saves. Writing them out as the file's
+text, and reading them back, is only tested. If there were charts and none could be checked, the old
+file stays as it is, even if it has a color that's now locked.
+
 **Locks**
 - No category is recolored if a lock on it was found in any of the chart server's answers, however
   broken the rest of that answer is. Every theme that's found named in an answer is asked for too.
@@ -173,16 +177,17 @@ These hold of any run that ends. That it ends, and doesn't panic, is only tested
   it. Finding the error within one answer's JSON is only tested, and so is that an unavailable theme
   leaves its charts unchecked.
 - Each series has its style's color for that category, or else its turn of the palette in the data's
-  order. Of two styles, the nearer wins. The order in which a chart's styles and themes are combined
-  is only tested.
+  order. When one style inherits from another, its own choices win. That a chart inherits from the
+  right themes and dashboard, in the right order, is only tested.
 - A chart is judged on the background in its own style, or else its theme's, painted over the one that
   it inherits, and that over white. That the inherited one is its dashboard's is only tested. So are
   what a theme inherits from other themes, and how a translucent color blends.
 
 **Problems**
-- The list has every pair that she'd confuse and that's in contact or wholly unlabeled, and no other.
-  A wholly transparent series is left out. Each problem has the right chart, colors, cause and number
-  of contacts, and a chart yields no pair twice.
+- The list has every pair that she'd confuse, if the two are found to be in contact (to cross or touch)
+  or neither is labeled, and no other pair. A wholly transparent series is left out. Each problem has
+  the right chart and colors, and the cause and number of contacts that were found. A chart yields no
+  pair twice.
 - Crossings come first, then touching areas, then legends, and more contacts before fewer.
 - Two lines are in contact if they change places between two neighboring points. So are consecutive
   bars or layers on the same side of the axis. The rest of the geometry, which includes pies, layers
@@ -198,29 +203,32 @@ These hold of any run that ends. That it ends, and doesn't panic, is only tested
   named.
 - For each problem, the two series end up different in color or pattern, or else labeled: one for a
   legend problem, and both if they cross or touch.
-- Their colors are left alike only if an old pattern or label fixes the problem, or if each is locked
-  or has no offered color that would stand out, given the other replacements. Two that cross or touch
-  are left with just labels only if, for each, all four patterns are taken by categories that it has
-  such a problem with, or a problem that the old patterns fix.
+- Colors come first. A problem's two series keep confusable colors only if an old pattern or label
+  fixes it, or if each is locked or has no offered color that would stand out beside the other
+  replacements.
+- Patterns come next. Two that cross or touch are left with just labels only if neither has a pattern
+  free. A pattern is taken if a series of a confusable color has it, and that series is in contact with
+  this one, or was told from it by the old patterns.
 - A new color is one of those offered, for a category that had a problem. A new pattern is only for a
   problem that colors left, and a new label for one that colors and patterns left.
 - A problem's line ends in "Fixed." just if the two differ in color or pattern, or if it's a legend
   problem and one of them is labeled.
 
 **Keeping**
-- With `--keep`, the plan starts from the old file's replacements, less those of a category that's in
-  no chart when nothing is unchecked. Without it, the plan starts empty, and nothing counts as kept or
-  dropped. Reading the file is only tested.
+- With `--keep`, a run starts from the old replacements, less those of a category that's in no chart
+  when nothing is unchecked. Without it, a run starts with none.
 - Of those, a color is dropped only if its category is locked or wholly transparent, or if it wouldn't
-  stand out beside the colors that she ends up with. A pattern changes only for two series in contact
-  that have it in common and whose colors are left alike. A label always stays.
-- Nothing is added for a problem that the old patterns or labels fix. If the old colors all still fit,
-  they all stay, and nothing is added for a problem that they fix. When some don't fit, that's only
-  tested, and a category may still be recolored to leave room for another's color.
-- Given the same charts, problems and options, a run that starts from the last one's plan changes no
-  replacement. That the file gives back the plan that was saved is only tested.
-- The report is made from the old file's plan and the new one, and each old replacement is worked out
-  to be in the new plan or dropped, never both. Printing those lines is only tested.
+  stand out beside the colors that she ends up with. **Those include the day's new colors,** so it isn't
+  proved that as many are kept as could be. A color can be dropped and given to another category.
+- If the old colors all still fit together, they all stay.
+- A pattern changes only if two series in contact have the same one, and keep confusable colors. The
+  one that changes may be the one that she has had for longer. A label always stays.
+- Nothing is added for a problem that the old patterns or labels fix. The same is proved for old colors
+  only on a day when they all still fit. On other days it's only tested, and a category may be
+  recolored just to leave room for another's color.
+- A second run with `--keep`, on the same charts, problems and options, changes no replacement.
+- Comparing the old replacements with the new finds each old one either kept or dropped, never both.
+  That the report's "(kept)" marks and `Dropped` section show this is only tested.
 
 **The command**
 - Unless a kind is named, no server is asked without a table that has a row.
@@ -230,11 +238,11 @@ These hold of any run that ends. That it ends, and doesn't panic, is only tested
 - Remembering how a kind sees each color, which saves time, never changes whether two are confused.
 - Every call to a server is made in one stage, which runs once and is given what's left of the time
   limit. That it keeps to that time, and that the limit counts from the start, is only tested.
-- The report and the override file are made from the same plan, and if any chart was checked, the
-  report comes only after the file is saved. If there were charts and none was checked, nothing is
+- The report and the override file are made from the same replacements, and if any chart was checked,
+  the report comes only after the file is saved. If there were charts and none was checked, nothing is
   saved. A run counts as complete only if nothing is unchecked.
 
-A category can't get different replacements in two charts, since the plan is keyed by category alone.
+A category can't get different replacements in two charts, since they're stored by category alone.
 
 ## What's only tested
 Besides what's named above: reading the table and the options, which of several fitting colors is

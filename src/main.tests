@@ -617,6 +617,50 @@ test "a crash, a power cut or a failing disk leaves the old override file or a w
   })
 }
 
+// ## Slow themes
+
+const red_and_green = `{"palette": ["#d62728", "#2ca02c"]}`
+
+fn extending(theme: Int) -> Text { "\{\"extends\": \"{theme}\"}" }
+
+fn set_theme(id: Int, style: Str, delay: Duration) {
+  Peers.set_page("charts themes/{id}", style)
+  Peers.set_delay("charts themes/{id}", delay)
+}
+
+// Leaves a dashboard in each of these styles, with one chart in which A crosses B.
+fn set_dashboards(styles: [Text]) {
+  ids = List.filled_by(styles.size, n => "d{n}")
+  Peers.set_page("charts dashboards", "\{\"dashboards\": {json.encode(ids)}}")
+  for n, style in styles {
+    dashboard = "\{\"style\": {style}, \"charts\": [{chart_json("c")}]}"
+    Peers.set_page("charts dashboards/{ids[n]}", dashboard)
+  }
+
+  Peers.set_page("data c", crossing)
+}
+
+test "slow themes don't add up" {
+  with_servers(() => {
+    set_dashboards(List.filled_by(40, n => extending(n)))
+    for n in 0..40 { set_theme(n, red_and_green, 400ms) }
+    run = run_command("{command} --time-limit 8s")
+    expect run.exit_code == 0
+      and run.stdout.starts_with("Checked 40 charts, and found 40 problems.")
+  })
+}
+
+test "themes that hang leave time for the other dashboards" {
+  with_servers(() => {
+    set_dashboards(List.filled_by(10, n => extending(n)) + List.filled(30, Text(red_and_green)))
+    for n in 0..10 { set_theme(n, red_and_green, 1h) }
+    run = run_command("{command} --timeout 500ms --time-limit 8s")
+    expect run.exit_code == 1
+      and run.stdout.starts_with("Checked 30 charts, and found 30 problems.")
+    expect saved_titles("unchecked") == List.filled_by(10, n => "d{n} > c")
+  })
+}
+
 // ## Kinds of colorblindness
 
 test "a kind can't be named twice, even with another strength" {

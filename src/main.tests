@@ -661,6 +661,85 @@ test "themes that hang leave time for the other dashboards" {
   })
 }
 
+const calls_at_once = 8
+
+// The most calls that one server had in hand at any time.
+fn most_at_once(
+  calls: [scenarios.OutgoingCall],
+  delay_of: fn(scenarios.OutgoingCall) -> Int,
+) -> Int {
+  calls.map(call => calls.count(other => other.at <= call.at < other.at + delay_of(other))).max()
+    else 0
+}
+
+test "answers that don't depend on each other take as long, whichever kind they are" (
+  delays: [Seconds; 20],
+) {
+  with_servers(() => {
+    times = ["dashboards/d", "themes/"].map(slow => {
+      set_dashboards(List.filled_by(delays.size, n => extending(n)))
+      for n, delay in delays {
+        set_theme(n, red_and_green, 0s)
+        Peers.set_delay("charts dashboards/d{n}", 0s)
+        Peers.set_delay("charts {slow}{n}", 1s * delay)
+      }
+
+      (run, took) = timed_run("")
+      expect run.exit_code == 0
+      took
+    })
+
+    expect times[1] <= times[0] + overhead
+  })
+}
+
+// A theme extends the one that's `step` places later, if there is one, or else has the palette.
+type Step = Int where 0 <= it <= 3
+data SlowTheme { delay: Seconds, step: Step, is_named: Bool }
+
+test "a theme is fetched once, and waits only for its heirs or for a free turn" (
+  themes: [SlowTheme; 32],
+) {
+  parents = List.filled_by(themes.size, n => {
+    parent = n + themes[n].step
+    if n < parent < themes.size { some(parent) } else { none }
+  })
+
+  named = List.filled_by(themes.size, n => n).filter(n => n == 0 or themes[n].is_named)
+  var needed = Set<Int>(), longest_chain = 0s
+  for first in named {
+    var next: Int? = first, chain = 0s
+    while next is some(n) {
+      needed.add(n)
+      chain += 1s * themes[n].delay
+      next = parents[n]
+    }
+
+    longest_chain = max(longest_chain, chain)
+  }
+
+  with_servers(() => {
+    set_dashboards((named + [0]).map(n => extending(n)))
+    for n, theme in themes {
+      set_theme(n, parents[n].map(extending) else red_and_green, 1s * theme.delay)
+    }
+
+    since = checkpoint()
+    (run, took) = timed_run("")
+    calls = since.outgoing_calls("GET /themes/")
+    expect run.exit_code == 0 and calls.map(theme_asked).sorted() == needed.keys().sorted()
+    expect most_at_once(calls, call => 1000 * themes[theme_asked(call)].delay) <= calls_at_once
+
+    // Every turn is taken until the last chain begins.
+    in_all = 1s * needed.keys().sum(n => themes[n].delay)
+    expect took <= (in_all - longest_chain) / calls_at_once + longest_chain + 5 * overhead
+  })
+}
+
+fn theme_asked(call: scenarios.OutgoingCall) -> Int {
+  call.text.trim_prefix("GET /themes/").cut(' ').0.to_int() else panic("a theme's id is a number")
+}
+
 // ## Kinds of colorblindness
 
 test "a kind can't be named twice, even with another strength" {

@@ -44,7 +44,8 @@ It needs at least one row, unless you name a kind with `--vision`. Then it may b
 At the time limit, no more calls are started or waited for, and whatever hasn't arrived is
 unavailable. The data that did arrive is still checked, saved and reported, however long that takes.
 No data is asked for until every dashboard and theme has come or been given up, so keep `--timeout`
-under a third of the limit, or one that hangs can use it all up.
+under a third of the limit, or one that hangs can use it all up. A server gets up to eight calls at
+once, whether for dashboards, themes or data, and each theme is fetched once.
 
 It exits with 0 if every chart was checked, 1 if some weren't, 2 for bad input or settings, and 3 if
 it couldn't list the dashboards, check any chart, or write its output. Without the whole list, or if

@@ -389,6 +389,35 @@ test "a spacer's category can have a pattern, and one that's only faint can have
   })
 }
 
+// A red line crosses a green one, and then A is the base of a waterfall, in this color.
+fn set_waterfall(base: Str, background: Str, old_colors: Str = "") {
+  set_yesterday(colors: old_colors)
+  style = "\{\"palette\": [\"{base}\", \"#000000\"], \"background\": {background}}"
+  set_charts([chart_json("c"), chart_json("w", style, "stacked_bar")])
+  Peers.set_page("data w", crossing)
+}
+
+test "a base in its background's color is a spacer, and one that's only near it isn't" {
+  with_servers(() => {
+    (base, background, changed) = each(
+      ("#ffffff", "null", "B"),
+      ("#fffbe6", `"#fffbe6"`, "B"),
+      ("#fefefe", "null", "A"),
+      ("#ffffff", `"#fffbe6"`, "A"),
+    )
+    set_waterfall(base, background)
+    expect run_command(command).stdout.ends_with("Replacements\n- {changed}: the color #0072b2\n")
+  })
+}
+
+test "an old color is dropped if it would paint a base in its background's color" {
+  with_servers(() => {
+    set_waterfall("#ffffff", "null", `"A":"#0072b2"`)
+    expect run_command(keeping).stdout
+      .ends_with("Replacements\n- B: the color #0072b2\n\nDropped\n- A: the color #0072b2\n")
+  })
+}
+
 test "nothing is called fixed if the overrides can't be saved" {
   with_servers(() => {
     run = run_command("table.csv --out missing/mine.json")
@@ -918,6 +947,20 @@ test "a comparison takes the colors as solid, and gives every reason in order" {
     write_file("t.csv", "color,confused_with\nblack,black\n")
     expect run_command("t.csv --vision tritan:5 --compare black --compare transparent").stdout
       == "#000000 and #000000: confused (near, table, tritan:5)\n"
+  })
+}
+
+test "a comparison has no background, so white is a color like any other" {
+  without_servers(() => {
+    write_file("t.csv", confusions)
+    lines = """
+      #ffffff and #fefefe: confused (near)
+      #ffffff and #000000: distinct
+      #fefefe and #000000: distinct
+
+      """
+    expect run_command("t.csv --compare white --compare #fefefe --compare black")
+      == CommandResult { stdout: lines }
   })
 }
 

@@ -57,6 +57,10 @@ fn mix(top: Int, behind: Int, alpha: Int) -> u8 {
 
 // The color of a series that's drawn with this paint.
 pub fn Paint.drawn_on(self, background: Color) -> Color {
+  // **It can be seen unless it has no opacity, or is exactly the background's color.**
+  claim result.is_visible() == (@srgb.alpha() > 0 and not result.is_same_solid(background))
+  claim have_same_channels(result.srgb, @srgb)
+
   blended = @blend_with(background)
   solid = if @srgb.alpha() == 0 { blended } else { opaque(@srgb) }
   Color { ..blended, srgb: @srgb, solid: solid.solid }
@@ -79,6 +83,15 @@ pub fn of(text: Str) -> Color {
 }
 
 pub fn Color.is_visible(self) -> Bool { @srgb.alpha() > 0 }
+
+// Whether they're exactly the same color, opacity aside.
+pub spec fn Color.is_same_solid(self, other: Color) -> Bool {
+  have_same_channels(@srgb, other.srgb)
+}
+
+spec fn have_same_channels(first: colors.Color, second: colors.Color) -> Bool {
+  first.red() == second.red() and first.green() == second.green() and first.blue() == second.blue()
+}
 
 // Changes both the solid color and the blend. A wholly transparent color has only its blend.
 pub fn Color.transformed(self, change: fn(colors.Color) -> colors.Color) -> Color {

@@ -222,6 +222,15 @@ fn run(options: Options, out: Path) -> Exit {
     }
   }
 
+  // **Nor is one that's drawn in its chart's background color.**
+  claim before overrides.render(survey, plan) {
+    every chart in survey.checked {
+      every series in chart.series {
+        not series.color.is_same_solid(chart.background) or not plan.colors.has(series.category)
+      }
+    }
+  }
+
   // **What's saved is safe for her,** by her own table and kinds, and helps with every problem.
   claim before overrides.render(survey, plan) {
     any read_vision(_, _) returned analyst {

@@ -85,6 +85,8 @@ pub fn conduct(catalog: Catalog, data_api: web.Client, vision: Vision) -> Survey
     any chart in result.checked { problem.is_in(chart) }
   }
 
+  claim every chart in result.checked { chart.hides_its_spacers() }
+
   findings = examine_all(catalog.definitions, data_api, vision)
   var survey = Survey { checked: [], problems: [], unchecked: catalog.unchecked }
   spec examined = findings
@@ -127,7 +129,7 @@ fn examine_all(definitions: [Definition], data_api: web.Client, vision: Vision) 
 
 spec fn Finding.is_consistent(self) -> Bool {
   if self is :checked(chart, found) {
-    every problem in found { problem.is_in(chart) }
+    chart.hides_its_spacers() and every problem in found { problem.is_in(chart) }
   } else {
     true
   }
@@ -220,7 +222,9 @@ spec fn is_drawn_from(chart: Chart, definition: Definition, current: Table) -> B
 }
 
 fn draw(definition: Definition, current: Table) -> Chart {
-  claim if succeeds { is_drawn_from(result, definition, current) }
+  claim if succeeds {
+    is_drawn_from(result, definition, current) and result.hides_its_spacers()
+  }
 
   categories = current.series.map(row => row.category)
   paints = definition.style.colors_for(categories)

@@ -60,6 +60,10 @@ def painted(color, behind):
     return "#" + bytes(round(top * opacity + low * (1 - opacity)) for top, low in channels).hex()
 
 
+def is_spacer(color, background):
+    return color[7:] == "00" or color[:7] == background
+
+
 def looks(color, background):
     """The opaque colors that she may take this one for."""
     return set() if color[7:] == "00" else {color[:7], painted(color, background)}
@@ -142,6 +146,8 @@ def contacts(kind, rows):
 def problems(chart, confuses):
     counts = collections.Counter(contacts(chart.kind, chart.rows))
     for i, j in ((i, j) for j in range(len(chart.names)) for i in range(j)):
+        if any(is_spacer(chart.colors[at], chart.background) for at in (i, j)):
+            continue
         if not confuses(chart.colors[i], chart.colors[j], chart.background):
             continue
         if counts[i, j]:
@@ -221,7 +227,8 @@ def survey(pages):
             title = f"{name} > {definition['id']}"
             if chart := draw(pages, title, definition, dashboard):
                 checked.append(chart)
-                locked.update(n for n, color in zip(chart.names, chart.colors) if color[7:] == "00")
+                colors = zip(chart.names, chart.colors)
+                locked.update(name for name, color in colors if is_spacer(color, chart.background))
             else:
                 unchecked.append(title)
     return checked, unchecked, locked

@@ -184,6 +184,7 @@ for seed in range(world_count):
     seen["dark"] += any(p.chart.background == "#101010" for p in problems)
     seen["translucent"] += any(p.chart.colors[p.first][7:] for p in problems)
     seen["transparent"] += any(c[7:] == "00" for p in problems for c in p.chart.colors)
+    seen["blends in"] += any(p.chart.background in p.chart.colors for p in problems)
     seen["error"] += any("reported" in chart["reason"] for chart in plan["unchecked"])
     seen["tinted"] += any(p.chart.background not in [*hues, "#101010"] for p in problems)
     seen["no rows"] += not table
@@ -200,7 +201,7 @@ for seed in range(world_count):
 
 # A generator that stopped making one of these would leave it untested.
 wanted = ["colors", "patterns", "labels", "unchecked", "complete", "defaults", "dark"]
-wanted += ["translucent", "transparent", "tinted", "error", "no rows"]
+wanted += ["translucent", "transparent", "blends in", "tinted", "error", "no rows"]
 wanted += itertools.product(["near", "table", *model.matrices], (False, True))
 wanted += [(kind, is_legend) for kind in model.kinds for is_legend in (False, True)]
 wanted += itertools.product(["kept", "dropped"], judge.no_plan)

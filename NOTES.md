@@ -16,7 +16,7 @@
 6. A chart that couldn't be checked is marked unchecked, and never passed off as fine. That includes
    one whose dashboard, theme or data came with an error, or didn't come in time.
 7. Whatever the servers do, I wait for them no longer than my time limit.
-8. A series that's wholly transparent is never given a color.
+8. A series that's wholly transparent, or drawn in its chart's background color, is never given a color.
 9. No replacement looks, to a kind that I named, like another series or the background in any checked
    chart that has it.
 10. Naming a kind never takes a problem off my list.
@@ -50,7 +50,8 @@
 - Two series of the same color are a problem too, as when a chart's palette repeats.
 - A translucent series counts both as its blend with the background and as its solid color, and a
   kind sees each of those. A wholly transparent one takes up room, but is never a problem.
-- A chart's background lies over its dashboard's, and that over white.
+- A chart's background lies over its dashboard's, and that over white. A series counts as wholly
+  transparent if its solid color is exactly the result, and not if only its blend is.
 - A color in her table, or one that's offered, is taken as solid, so a replacement is opaque.
 - Categories match by their exact text.
 - A lock that's seen anywhere holds for that category everywhere, and a style can't lift one that it

@@ -110,7 +110,8 @@ pattern is `stripes`, `dots`, `crosshatch` or `grid`, and on a line it stands fo
 
 A category that's wholly transparent in any checked chart, such as a waterfall's base, counts as
 locked. It can still get a pattern or a label for the sake of other charts, but neither is drawn on a
-wholly transparent series.
+wholly transparent series. A series whose color, opacity aside, is exactly its chart's background
+counts as wholly transparent, here and in every other rule. One that's only near it doesn't.
 
 Apply the new colors after the palette has been dealt. Merged into a style's `colors`, they would
 shift the other series' colors. Colors follow the data's order, so run the command again when the
@@ -164,7 +165,8 @@ file stays as it is, even if it has a color that's now locked.
 - No category is recolored if a lock on it was found in any of the chart server's answers, however
   broken the rest of that answer is. Every theme that's found named in an answer is asked for too.
   Finding the locks and the themes' names within one answer's JSON is only tested.
-- Nor is one that's wholly transparent in a checked chart. Reading a color's opacity is only tested.
+- Nor is one that's wholly transparent in a checked chart, or drawn in that chart's background color.
+  No other series counts as wholly transparent. Reading a color and its opacity is only tested.
 
 **Charts**
 - Every dashboard on the pages that were read is asked for, and reading stops only at a last page.

@@ -55,15 +55,19 @@ fn mix(top: Int, behind: Int, alpha: Int) -> u8 {
   u8((top * alpha + behind * (255 - alpha) + 127) / 255)
 }
 
-// The color of a series that's drawn with this paint.
+// The color of a series that's drawn with this paint. One in the background's own color can't be
+// seen, so it comes out wholly transparent, and every rule treats it as such.
 pub fn Paint.drawn_on(self, background: Color) -> Color {
   // **It can be seen unless it has no opacity, or is exactly the background's color.**
   claim result.is_visible() == (@srgb.alpha() > 0 and not result.is_same_solid(background))
   claim have_same_channels(result.srgb, @srgb)
 
   blended = @blend_with(background)
-  solid = if @srgb.alpha() == 0 { blended } else { opaque(@srgb) }
-  Color { ..blended, srgb: @srgb, solid: solid.solid }
+  if @srgb.alpha() == 0 or @srgb.with_alpha(255) == background.srgb.with_alpha(255) {
+    return Color { ..blended, srgb: @srgb.with_alpha(0) }
+  }
+
+  Color { ..blended, srgb: @srgb, solid: opaque(@srgb).solid }
 }
 
 pub Color is FromText {

@@ -359,9 +359,15 @@ fn run(options: Options, out: Path) -> Exit {
   }
 
   palette = if options.palette.is_empty() { default_palette } else { options.palette }
+  spec locks = catalog.locked
   locked = catalog.locked.union(survey.spacers())
   prepared = analyst.prepared_for(survey.colors() + palette + previous.colors.values())
   limits = plans.Limits { vision: prepared, palette, locked }
+  prove every category: Text {
+    limits.locked.has(category) == (locks.has(category) or survey.has_spacer(category))
+  }
+
+  prove limits.vision.is_same_as(analyst)
   plan = plans.propose(survey.checked, survey.problems, limits, still_wanted(previous, survey))
 
   // An outage mustn't replace her overrides with an empty set.

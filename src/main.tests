@@ -410,6 +410,14 @@ test "a base in its background's color is a spacer, and one that's only near it 
   })
 }
 
+test "a series in its background's color is never a problem, whatever its opacity" {
+  with_servers(() => {
+    (spacer, behind) = each(("white", "white"), ("#ffffff80", "white"), ("#fefefe", "#fefefe"))
+    expect report_on("\{\"palette\": [\"{spacer}\", \"#fdfdfd\"]}", behind)
+      == "Checked 1 chart, and found 0 problems.\n"
+  })
+}
+
 test "an old color is dropped if it would paint a base in its background's color" {
   with_servers(() => {
     set_waterfall("#ffffff", "null", `"A":"#0072b2"`)

@@ -1161,6 +1161,49 @@ test "an old color is dropped if it would give her a new pair to confuse" {
   })
 }
 
+const apart = series([("A", "1, 1"), ("B", "3, 3")])
+
+fn crosses(first: Str, second: Str) -> Text { series([(first, "1, 3"), (second, "3, 1")]) }
+
+// The report of a run with --keep, from its list of replacements on.
+fn replacements_reported() -> Text {
+  run = run_command(keeping)
+  expect run.exit_code == 0
+  run.stdout.cut_text("\nReplacements\n").1 else ""
+}
+
+test "an old color stays if the one series in its way can have another" {
+  with_servers(() => {
+    set_yesterday(colors: `"B":"#0072b2"`)
+    set_charts([chart_json("c"), chart_json("e", `{"palette": ["#1f77b4", "#d62728"]}`)])
+    Peers.set_page("data c", each(crosses("A", "B"), crosses("B", "A")))
+    Peers.set_page("data e", apart)
+    expect replacements_reported() == "- B: the color #0072b2 (kept)\n- A: the color #e69f00\n"
+    expect_saved(colors: `"B":"#0072b2","A":"#e69f00"`)
+  })
+}
+
+test "of two old colors that clash, the later gives way though its own color is in the way too" {
+  with_servers(() => {
+    set_yesterday(colors: `"A":"#0072b2","B":"#0072b2"`)
+    third = chart_json("f", `{"palette": ["#9467bd", "#1f77b4"]}`)
+    set_charts([chart_json("c"), chart_json("e"), third])
+    Peers.set_page("data c", crosses("A", "C"))
+    Peers.set_page("data e", crosses("B", "D"))
+    Peers.set_page("data f", apart)
+    ending = """
+      - A: the color #0072b2 (kept)
+      - B: the color #e69f00
+
+      Dropped
+      - B: the color #0072b2
+
+      """
+    expect replacements_reported() == ending
+    expect_saved(colors: `"A":"#0072b2","B":"#e69f00"`)
+  })
+}
+
 test "a replacement that changes is listed as new, and as dropped" {
   with_servers(() => {
     set_yesterday(`{"locked": ["A", "B"]}`, patterns: `"A":"dots","B":"dots"`)

@@ -242,6 +242,66 @@ spec fn keeps_what_it_can(
   }
 }
 
+// Whether no dropped color would fit if one category that may move were given an offered color.
+spec fn no_move_keeps_more(
+  colors: Map<Text, Color>,
+  charts: [Chart],
+  problems: [Problem],
+  limits: Limits,
+  previous: Plan,
+) -> Bool {
+  every category, color in previous.colors {
+    colors.get(category) == color or every mover: Text {
+      if needs_help(mover, problems, previous)
+          and not outranks(mover, category, colors, previous.colors) {
+        cannot_make_way(mover, category, color, colors, charts, limits)
+      }
+    }
+  }
+}
+
+// Whether the category has a problem that the previous patterns and labels don't fix.
+spec fn needs_help(category: Text, problems: [Problem], previous: Plan) -> Bool {
+  any problem in problems {
+    problem.involves(category) and not tells_apart(previous, problem)
+  }
+}
+
+// Whether the holder is keeping a replacement that's earlier in the old file than the category's.
+spec fn outranks<T: Equal + Copy>(
+  holder: Text,
+  category: Text,
+  current: Map<Text, T>,
+  previous: Map<Text, T>,
+) -> Bool {
+  current.get(holder) == previous.get(holder)
+    and previous.position(holder) is some(first)
+    and previous.position(category) is some(second)
+    and first < second
+}
+
+// Whether the colors can't all stay if the category has this one, whichever offered color the mover
+// has, and if nothing else changes.
+spec fn cannot_make_way(
+  mover: Text,
+  category: Text,
+  color: Color,
+  colors: Map<Text, Color>,
+  charts: [Chart],
+  limits: Limits,
+) -> Bool {
+  every trial: Map<Text, Color> {
+    if trial.get(category) == color
+        and trial.get(mover) is some(new)
+        and limits.palette.has(new)
+        and every other: Text {
+          other == category or other == mover or trial.get(other) == colors.get(other)
+        } {
+      not can_all_stay(trial, charts, limits)
+    }
+  }
+}
+
 // Whether these are the previous plan's colors, and others only for the problems that it leaves.
 spec fn only_adds_to(
   previous: Plan,

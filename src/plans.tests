@@ -1,3 +1,4 @@
+import arrays
 import ./color
 import ./samples { analyst, analyst_with, chart_of, rows_of }
 
@@ -287,4 +288,36 @@ test "whatever the previous plan, a color is dropped just if it has to be, and t
   expect previous.patterns.all((category, _) => plan.patterns.has(category))
   expect plan.labels.has_all(previous.labels)
   expect summary(propose(charts, found, limits, plan)) == summary(plan)
+}
+
+// Charts of two series each, which leave more room for colors than a crowded world does.
+data Pair { first: Line, second: Line }
+
+fn sparse_world_of(pairs: [Pair]) -> (List<Chart>, List<Problem>) {
+  world_of(pairs.map(pair => arrays.map([0, 1, 1, 1, 1, 1], at => [pair.first, pair.second][at])))
+}
+
+// The day's new colors mustn't crowd out an old one, so this goes by the charts' own colors.
+test "her one old color stays if one move would make room, whatever else needs a color" (
+  pairs: [Pair; 6],
+  hues: [Hue; 3],
+) {
+  (charts, found) = sparse_world_of(pairs)
+  limits = limits_for(hues, [])
+  for name in Name.all {
+    for hue in Hue.all {
+      previous = plan_with([(name, :color(hue))])
+      old_color = previous.colors[name.name]
+      has_room = found.flat_map(p => [p.first.category, p.second.category]).any(mover => {
+        mover != name.name and limits.palette.any(new => {
+          trial = Plan { colors: Map.of_pairs([(Text(name.name), old_color), (mover, new)]) }
+          trial.colors.all((category, color) => not clashes(trial, charts, category, color))
+        })
+      })
+
+      if has_room {
+        expect propose(charts, found, limits, previous).colors.get(name.name) == old_color
+      }
+    }
+  }
 }

@@ -100,6 +100,35 @@ def check_colors(plan, wanted, charts, locked, offered, confuses):
         assert not any(fits(name, new) for new in offered), f"{name} could have had a color"
 
 
+def check_dropped_colors(plan, wanted, charts, problems, locked, offered, confuses):
+    """No color is dropped that would fit once the one series in its way had moved."""
+    homes = collections.defaultdict(list)
+    for chart in charts:
+        for name in chart.names:
+            homes[name].append(chart)
+
+    def in_way(name, color, changes):
+        """The categories that keep it from this color, with None for a lock or a background."""
+        found = {None} if name in locked else set()
+        for chart in homes[name]:
+            beside = zip([None, *chart.names], [chart.background, *new_colors(plan, chart)])
+            for other, its_color in beside:
+                if other != name and confuses(color, changes.get(other, its_color), chart.background):
+                    found.add(other)
+        return found
+
+    marks = {**wanted, "colors": {}}
+    troubled = {name for p in problems if not solves(marks, p, confuses) for name in names_in(p)}
+    dropped, keeping_earlier = without(wanted, plan)["colors"], set()
+    for name, color in wanted["colors"].items():
+        if name not in dropped:
+            keeping_earlier.add(name)
+            continue
+        mover, *others = in_way(name, color, {})
+        if not others and mover in troubled and mover not in keeping_earlier:
+            assert all(in_way(mover, new, {name: color}) for new in offered), f"{mover} could move"
+
+
 def only(plan, is_included):
     """The replacements for which is_included(field, name) holds."""
     return {
@@ -223,6 +252,7 @@ def check(pages, table, tolerance=None, offered=None, deficiencies=(), keep=Fals
 
     problems = [problem for chart in charts for problem in model.problems(chart, confuses)]
     check_changes(plan, wanted, charts, problems, confuses)
+    check_dropped_colors(plan, wanted, charts, problems, locked, offered or okabe_ito, confuses)
 
     # The sort is stable, so ties stay in the order of the charts.
     problems.sort(key=lambda p: (["cross", "touch", "legend"].index(p.cause), -p.contacts))

@@ -24,6 +24,8 @@
 12. With `--keep`, a second run on the same dashboards, data and options changes no replacement.
 13. With `--keep`, each replacement in the old file is either in the new one or listed as dropped.
 14. Without `--keep`, the old file makes no difference to a run's answer.
+15. `--keep` drops no color that would fit, alone or once the one series in its way has moved, as
+    README.md describes.
 
 ## Other rules
 - The two servers speak the JSON APIs in README.md, and no other.
@@ -74,8 +76,12 @@
 - Rules 3, 4, 8 and 9 outrank `--keep`. An old color is dropped if its category is now locked or wholly
   transparent, or if it doesn't stand out beside the day's other replacements as a new one has to. It
   needn't fit at twice the tolerance.
-- Of two old colors that clash only with each other, the one that's earlier in the file stays. A series
-  with no problem is never recolored to make room for an old color.
+- Of two old colors that clash only with each other, the one that's earlier in the file stays, unless
+  the other's own color is in its way too and can't be replaced. A series with no problem is never
+  recolored to make room for an old color.
+- A category counts as one series in an old color's way, however many charts they share. The old color
+  comes before the day's new ones, which are chosen again around it. So a series that moves may end up
+  with its own color, if that's in nobody's way and it has no problem left.
 - A category may stay recolored to leave room for another's kept color, even if kept colors fix its
   problems.
 - A new pattern never undoes what an old pattern fixes, even in a legend.

@@ -71,8 +71,12 @@ A replacement is dropped only in these cases:
 - Its category is in none of the checked charts, and nothing is unchecked.
 - It's a color, and its category is now locked or wholly transparent.
 - It's a color that you'd now confuse with another series, or the background, in a checked chart.
+  If just one series is in its way and can move, that one gets a new color, and the old color stays.
 - It's a pattern that two series share, which now cross or touch in colors that can't be replaced. One
   of them gets another pattern, if any is free.
+
+A series can move if it has a problem that your old patterns and labels don't fix, it isn't locked or
+keeping a color that's earlier in the old file, and an offered color fits it once the old color is back.
 
 If there's no file yet, the run starts with no replacements. If the file can't be read, or its
 `colors`, `patterns` or `labels` are missing or invalid, it exits with 2 and leaves the file alone.
@@ -150,6 +154,7 @@ form of error is recognized. Other unknown fields, such as `errors`, are ignored
 - One checked chart is enough to replace the override file. After a poor run, the other charts'
   replacements are gone until the next good one, unless you use `--keep`.
 - `--keep` reads the file when the run starts, so a change that's made to it during the run is lost.
+- Where several series are in an old color's way, it may be dropped, even if they could all move.
 - Old colors are brought back one at a time. Two that fit only together can both be lost when a third
   is dropped.
 - Only the time limit stops a list that never ends, and its ids are held in memory until then.

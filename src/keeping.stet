@@ -3,8 +3,8 @@
 part of plans
 
 // Every previous color starts in place, so a problem that it fixes gets no new one. If any has to
-// go, the new colors are chosen again. Colors go only in the first round, and each later round but
-// the last brings one back, so this ends.
+// go, the new colors are chosen again. After the first round, a kept color goes only to make way
+// for an earlier one, and each round but the last brings one back, so this ends.
 fn choose_colors(
   charts: [Chart],
   problems: [Problem],
@@ -22,6 +22,7 @@ fn choose_colors(
   }
 
   claim keeps_what_it_can(result, previous.colors, charts, limits)
+  claim no_move_keeps_more(result, charts, problems, limits, previous)
   claim if can_all_stay(previous.colors, charts, limits) {
     only_adds_to(previous, result, problems, limits.vision)
   }
@@ -34,9 +35,7 @@ fn choose_colors(
   homes = index_charts(charts)
   var plan = copy previous, kept = Set.of(previous.colors.keys())
   loop {
-    invariant identical(plan.patterns, previous.patterns)
-      and identical(plan.labels, previous.labels)
-    invariant are_kept_or_offered(plan.colors, problems, limits, previous)
+    invariant is_made_from(plan, problems, limits, previous)
     invariant are_in_place(kept, plan.colors, previous.colors)
     invariant if can_all_stay(previous.colors, charts, limits) {
       identical(plan, previous) and every category, _ in previous.colors { kept.has(category) }
@@ -44,10 +43,15 @@ fn choose_colors(
 
     plan.add_colors(problems, charts, homes, limits)
     if not plan.revise_colors(previous.colors, edit kept, charts, homes, limits) {
-      return plan.colors
+      plan = plan.with_colors_reclaimed(kept, charts, problems, homes, limits, previous)
+        else return plan.colors
+      kept = Set.of(still_in(plan.colors, previous.colors).keys())
     }
 
-    while plan.take_back_new_colors(kept, charts, homes, limits.vision) {}
+    prove is_made_from(plan, problems, limits, previous)
+    prove are_in_place(kept, plan.colors, previous.colors)
+    plan.take_back_new_colors(kept, charts, homes, limits.vision)
+    prove is_made_from(plan, problems, limits, previous)
     plan.colors = kept_first(plan.colors, previous.colors)
   }
 }
@@ -172,26 +176,27 @@ fn Plan.allows(
     and (homes.get(category) else []).all(at => @fits(category, color, charts[at], limits.vision))
 }
 
-// Removes the new colors that no other color depends on, and returns whether there were any.
+// Removes the new colors that no other color depends on.
 fn Plan.take_back_new_colors(
   edit self,
   kept: Set<Text>,
   charts: [Chart],
   homes: Homes,
   vision: Vision,
-) -> Bool {
+) {
   claim only_loses_colors(old self, self)
   claim every category in kept { @colors.get(category) == (old @colors).get(category) }
 
-  var has_removed = false
-  for category in reverse @colors.keys() {
-    if kept.has(category) { continue }
-    if homes[category].any(at => @makes_room(category, charts[at], vision)) { continue }
-    @colors.swap_remove(category)
-    has_removed = true
-  }
+  loop {
+    count = @colors.size
+    for category in reverse @colors.keys() {
+      if kept.has(category) { continue }
+      if homes[category].any(at => @makes_room(category, charts[at], vision)) { continue }
+      @colors.swap_remove(category)
+    }
 
-  has_removed
+    if @colors.size == count { return }
+  }
 }
 
 // Whether the category's own color would be confused with another category's replacement.
@@ -209,9 +214,27 @@ fn Plan.makes_room(self, category: Str, chart: Chart, vision: Vision) -> Bool {
 fn kept_first(colors: Map<Text, Color>, previous: Map<Text, Color>) -> Map<Text, Color> {
   claim every category: Text { result.get(category) == colors.get(category) }
 
-  var ordered = previous.filter((category, color) => colors.get(category) == color)
+  var ordered = still_in(colors, previous)
   for category, color in colors { ordered[category] = color }
   ordered
+}
+
+// The previous colors that are kept, in their old order.
+fn still_in(colors: Map<Text, Color>, previous: Map<Text, Color>) -> Map<Text, Color> {
+  previous.filter((category, color) => colors.get(category) == color)
+}
+
+fn keeps_earlier<T: Equal + Copy>(
+  holder: Str,
+  category: Str,
+  current: Map<Text, T>,
+  previous: Map<Text, T>,
+) -> Bool {
+  claim result == outranks(holder, category, current, previous)
+
+  first = previous.position(holder) else return false
+  second = previous.position(category) else return false
+  first < second and current.get(holder) == previous.get(holder)
 }
 
 spec fn is_allowed(
@@ -294,11 +317,20 @@ spec fn cannot_make_way(
     if trial.get(category) == color
         and trial.get(mover) is some(new)
         and limits.palette.has(new)
-        and every other: Text {
-          other == category or other == mover or trial.get(other) == colors.get(other)
-        } {
+        and agree_except_on(mover, category, trial, colors) {
       not can_all_stay(trial, charts, limits)
     }
+  }
+}
+
+spec fn agree_except_on(
+  one: Text,
+  another: Text,
+  first: Map<Text, Color>,
+  second: Map<Text, Color>,
+) -> Bool {
+  every category: Text {
+    category == one or category == another or first.get(category) == second.get(category)
   }
 }
 

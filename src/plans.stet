@@ -1,6 +1,6 @@
 // Proposes replacements. A plan is keyed by category alone, so it can't treat one differently in
 // two charts.
-part keeping
+part keeping, reclaiming
 
 import ./charts { Chart, Series }
 import ./color { Color, Tolerance }
@@ -93,13 +93,16 @@ fn Plan.patterns_differ(self, problem: Problem) -> Bool {
   @patterns.get(problem.first.category) != @patterns.get(problem.second.category)
 }
 
-// A label says which series is which, but doesn't help her follow one through a crossing or find
-// the border between two areas.
 pub fn Plan.solves(self, problem: Problem, vision: Vision) -> Bool {
   claim result == is_fixed(self, problem, vision)
 
-  not @leaves_colors_alike(problem, vision)
-    or @patterns_differ(problem)
+  not @leaves_colors_alike(problem, vision) or @solves_without_colors(problem)
+}
+
+// A label says which series is which, but doesn't help her follow one through a crossing or find
+// the border between two areas.
+fn Plan.solves_without_colors(self, problem: Problem) -> Bool {
+  @patterns_differ(problem)
     or (problem.cause is :legend and (@is_labeled(problem.first) or @is_labeled(problem.second)))
 }
 

@@ -177,6 +177,39 @@ test "an old color outlasts the one that made room for it, if that's replaced" {
   expect planned(charts, "blue", locked: "Y", previous: "X=pink B=gold") == "B=#ffd700 X=#0000ff"
 }
 
+// A's own color is in the way of B's old one, and A has a problem with C.
+const a_in_the_way = "A:blue B:pink | A:red C:green"
+
+test "the one series in an old color's way moves, though its problem had other help" {
+  expect planned("A:blue B:pink | C:green A:red", "blue gold", previous: "B=blue")
+    == "B=#0000ff A=#ffd700"
+}
+
+test "a series doesn't move if it has no problem left, is locked or has no color to go to" {
+  expect planned("A:blue B:pink", "gold", previous: "B=blue") == ""
+  expect planned(a_in_the_way, "gold", previous: "B=blue C=dots") == "C=dots"
+  expect planned(a_in_the_way, "gold", locked: "A", previous: "B=blue") == "C=#ffd700"
+  expect planned(a_in_the_way, "blue", previous: "B=blue") == "A=#0000ff"
+}
+
+test "a series moves from an old color only for one that's earlier in the file" {
+  charts = "A:blue B:blue | A:red C:green"
+  expect planned(charts, "gold", previous: "A=pink B=pink") == "A=#ffc0cb"
+  expect planned("{charts} | A:pink B:black", "gold", previous: "B=pink A=pink")
+    == "B=#ffc0cb A=#ffd700"
+}
+
+test "an old color isn't lost by being given to a second series" {
+  expect planned("{a_in_the_way} | B:pink D:red E:green", "blue gold", previous: "B=blue")
+    == "B=#0000ff A=#ffd700 D=#ffd700"
+}
+
+test "of two series in an old color's way, one moves if today's help has moved the other" {
+  charts = "{a_in_the_way} | D:blue B:pink | D:red E:green | C:green F:red"
+  expect planned(charts, "gold black", previous: "B=blue")
+    == "B=#0000ff A=#000000 D=#ffd700 C=#ffd700"
+}
+
 test "a color that's dropped is free for another category" {
   charts = "A:red B:green C:gold | C:gold D:blue"
   expect planned(charts, "blue pink", previous: "C=blue") == "A=#0000ff"

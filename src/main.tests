@@ -1204,6 +1204,27 @@ test "of two old colors that clash, the later gives way though its own color is 
   })
 }
 
+test "two old colors that fit only together outlast a third that has to go" {
+  with_servers(() => {
+    style = `{"palette": ["#d62728", "#1f77b4", "#000000"], "locked": ["C"]}`
+    set_yesterday(style, `"C":"#d62728","A":"#1f77b4","B":"#d62728"`)
+    Peers.set_page("data c", series([("A", "1, 1"), ("B", "3, 3"), ("C", "5, 5")]))
+    report = """
+      Checked 1 chart, and found 0 problems.
+
+      Replacements
+      - A: the color #1f77b4 (kept)
+      - B: the color #d62728 (kept)
+
+      Dropped
+      - C: the color #d62728
+
+      """
+    expect run_command(keeping) == CommandResult { stdout: report }
+    expect_saved(colors: `"A":"#1f77b4","B":"#d62728"`)
+  })
+}
+
 test "a replacement that changes is listed as new, and as dropped" {
   with_servers(() => {
     set_yesterday(`{"locked": ["A", "B"]}`, patterns: `"A":"dots","B":"dots"`)

@@ -265,6 +265,45 @@ spec fn keeps_what_it_can(
   }
 }
 
+// Whether the colors can't all stay if any of the dropped ones are put back, however many.
+spec fn no_group_fits_back(
+  colors: Map<Text, Color>,
+  previous: Map<Text, Color>,
+  charts: [Chart],
+  limits: Limits,
+) -> Bool {
+  every category, color in previous {
+    colors.get(category) == color
+      or cannot_come_back(category, color, colors, previous, charts, limits)
+  }
+}
+
+spec fn cannot_come_back(
+  category: Text,
+  color: Color,
+  colors: Map<Text, Color>,
+  previous: Map<Text, Color>,
+  charts: [Chart],
+  limits: Limits,
+) -> Bool {
+  every trial: Map<Text, Color> {
+    if trial.get(category) == color and only_puts_back(previous, colors, trial) {
+      not can_all_stay(trial, charts, limits)
+    }
+  }
+}
+
+spec fn only_puts_back(
+  previous: Map<Text, Color>,
+  before: Map<Text, Color>,
+  after: Map<Text, Color>,
+) -> Bool {
+  every category: Text {
+    after.get(category) == before.get(category)
+      or (previous.has(category) and after.get(category) == previous.get(category))
+  }
+}
+
 // Whether no dropped color would fit if one category that may move were given an offered color.
 spec fn no_move_keeps_more(
   colors: Map<Text, Color>,

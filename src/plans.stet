@@ -165,7 +165,10 @@ pub fn propose(charts: [Chart], problems: [Problem], limits: Limits, previous: P
   // stand out beside the colors that she ends up with.
   claim keeps_what_it_can(result.colors, previous.colors, charts, limits)
 
-  // **Nor is it dropped for the sake of one series that could move** out of its way.
+  // **No colors are dropped that would all fit if they were put back together.**
+  claim no_group_fits_back(result.colors, previous.colors, charts, limits)
+
+  // **Nor is one dropped for the sake of one series that could move** out of its way.
   claim no_move_keeps_more(result.colors, charts, problems, limits, previous)
 
   // **Colors that still fit together all stay,** and a problem that they fix gets no new one.

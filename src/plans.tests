@@ -354,3 +354,32 @@ test "her one old color stays if one move would make room, whatever else needs a
     }
   }
 }
+
+// Old colors depend on each other if they're the charts' own colors, in another order.
+test "no set of dropped colors would fit if it were put back" (
+  shuffled: [Name; 5],
+  spoiler: (Name, Hue),
+  locked: Name,
+  hues: [Hue; 1],
+) {
+  charts = [chart_of("a:red b:blue c:gold d:pink"), chart_of("a:red e:brown f:black g:black")]
+  own = Map.of(charts[0].series + charts[1].series, series => (series.category, series.color))
+  var previous = plan_with([(spoiler.0, :color(spoiler.1))])
+  for at, name in shuffled {
+    previous.colors[name.name] = own[shuffled[(at + 1) % shuffled.size].name]
+  }
+
+  limits = limits_for(hues, [locked])
+  plan = propose(charts, tangled(charts), limits, previous)
+  dropped = previous.without(plan).colors.entry_list()
+  for chosen in 1..1 << dropped.size {
+    var trial = copy plan
+    for at, entry in dropped {
+      if (chosen >> at) % 2 == 1 { trial.colors[entry.key] = entry.value }
+    }
+
+    expect trial.colors.any((category, color) => {
+      limits.locked.has(category) or clashes(trial, charts, category, color)
+    })
+  }
+}

@@ -101,7 +101,7 @@ def check_colors(plan, wanted, charts, locked, offered, confuses):
 
 
 def check_dropped_colors(plan, wanted, charts, problems, locked, offered, confuses):
-    """No color is dropped that would fit once the one series in its way had moved."""
+    """No color is dropped that would fit with others, or once one series had moved."""
     homes = collections.defaultdict(list)
     for chart in charts:
         for name in chart.names:
@@ -124,6 +124,13 @@ def check_dropped_colors(plan, wanted, charts, problems, locked, offered, confus
         if name not in dropped:
             keeping_earlier.add(name)
             continue
+        group = {name: color}  # It grows by those that have to come back too, if this one does.
+        while needed := {other for each in group for other in in_way(each, group[each], group)}:
+            if not needed <= dropped.keys() - group.keys():
+                break
+            group |= {other: dropped[other] for other in needed}
+        assert needed, f"{list(group)} could have kept their colors"
+
         mover, *others = in_way(name, color, {})
         if not others and mover in troubled and mover not in keeping_earlier:
             assert all(in_way(mover, new, {name: color}) for new in offered), f"{mover} could move"

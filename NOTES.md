@@ -24,8 +24,8 @@
 12. With `--keep`, a second run on the same dashboards, data and options changes no replacement.
 13. With `--keep`, each replacement in the old file is either in the new one or listed as dropped.
 14. Without `--keep`, the old file makes no difference to a run's answer.
-15. `--keep` drops no color that would fit, alone or once the one series in its way has moved, as
-    README.md describes.
+15. `--keep` drops no color that would fit, alone or with other dropped ones, or once the one series in
+    its way has moved as README.md describes.
 
 ## Other rules
 - The two servers speak the JSON APIs in README.md, and no other.

@@ -71,7 +71,8 @@ A replacement is dropped only in these cases:
 - Its category is in none of the checked charts, and nothing is unchecked.
 - It's a color, and its category is now locked or wholly transparent.
 - It's a color that you'd now confuse with another series, or the background, in a checked chart.
-  If just one series is in its way and can move, that one gets a new color, and the old color stays.
+  Old colors that fit together all stay. And if just one series is in an old color's way and can move,
+  that one gets a new color, and the old color stays.
 - It's a pattern that two series share, which now cross or touch in colors that can't be replaced. One
   of them gets another pattern, if any is free.
 
@@ -155,8 +156,6 @@ form of error is recognized. Other unknown fields, such as `errors`, are ignored
   replacements are gone until the next good one, unless you use `--keep`.
 - `--keep` reads the file when the run starts, so a change that's made to it during the run is lost.
 - Where several series are in an old color's way, it may be dropped, even if they could all move.
-- Old colors are brought back one at a time. Two that fit only together can both be lost when a third
-  is dropped.
 - Only the time limit stops a list that never ends, and its ids are held in memory until then.
 
 ## What's proved

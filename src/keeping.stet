@@ -22,6 +22,7 @@ fn choose_colors(
   }
 
   claim keeps_what_it_can(result, previous.colors, charts, limits)
+  claim no_group_fits_back(result, previous.colors, charts, limits)
   claim no_move_keeps_more(result, charts, problems, limits, previous)
   claim if can_all_stay(previous.colors, charts, limits) {
     only_adds_to(previous, result, problems, limits.vision)

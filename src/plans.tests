@@ -160,6 +160,12 @@ test "old colors that fit only together are kept together, and dropped together"
   expect planned("A:pink B:blue C:gold", "", locked: "A", previous: previous) == ""
 }
 
+test "old colors that fit only together come back, though a new color had taken one's place" {
+  charts = "A:gold B:blue Z:black | A:gold C:red D:green"
+  expect planned(charts, "blue pink", locked: "Z", previous: "Z=gold A=blue B=gold")
+    == "A=#0000ff B=#ffd700 C=#ffc0cb"
+}
+
 test "of two old colors that clash, the earlier stays unless it has to go anyway" {
   previous = "B=blue C=pink A=blue D=black"
   expect planned("A:red B:gold", "", previous: previous) == "B=#0000ff C=#ffc0cb D=#000000"

@@ -1,4 +1,4 @@
-// Wins back the dropped colors that don't fit as things stand, but would after one more change.
+// Wins back the dropped colors that don't fit alone, but would together or if one series moved.
 // choose_colors checks whatever comes of this, so the claims here only say that it misses nothing.
 part of plans
 
@@ -16,7 +16,8 @@ fn Plan.with_colors_reclaimed(
   claim if result is some(better) {
     is_made_from(better, problems, limits, previous) and not has_all(@colors, previous.colors)
   } else {
-    no_move_keeps_more(@colors, charts, problems, limits, previous)
+    no_group_fits_back(@colors, previous.colors, charts, limits)
+      and no_move_keeps_more(@colors, charts, problems, limits, previous)
   }
 
   if previous.colors.all((category, color) => @colors.get(category) == color) { return none }
@@ -42,6 +43,7 @@ fn Plan.reclaim_colors(
 ) -> Bool {
   proved require is_index_of(homes, charts) and is_made_from(self, problems, limits, previous)
   claim is_made_from(self, problems, limits, previous)
+  claim result or no_group_fits_back(old @colors, previous.colors, charts, limits)
   claim result or no_move_keeps_more(old @colors, charts, problems, limits, previous)
 
   movable = previous.categories_in_need(problems)
@@ -49,6 +51,12 @@ fn Plan.reclaim_colors(
   for category, color in previous.colors {
     invariant is_made_from(self, problems, limits, previous)
     invariant has_reclaimed or @colors == old @colors
+    invariant has_reclaimed or every done, its_color in previous.colors {
+      _rest.has(done)
+        or (old @colors).get(done) == its_color
+        or cannot_come_back(done, its_color, old @colors, previous.colors, charts, limits)
+    }
+
     invariant has_reclaimed or every done, its_color in previous.colors {
       _rest.has(done) or (old @colors).get(done) == its_color or every mover: Text {
         if needs_help(mover, problems, previous)
@@ -60,10 +68,10 @@ fn Plan.reclaim_colors(
 
     if @colors.get(category) == color { continue }
     in_way = @in_way_of(category, color, charts, homes, limits) else continue
-    if in_way.first() is not some(mover) {
-      @colors[category] = color
+    if @restore_together(category, color, in_way, previous.colors, charts, homes, limits) {
       has_reclaimed = true
-    } else if in_way.all(other => other == mover)
+    } else if in_way.first() is some(mover)
+        and in_way.all(other => other == mover)
         and movable.has(mover)
         and not keeps_earlier(mover, category, @colors, previous.colors)
         and @make_way(mover, category, color, charts, homes, limits) {
@@ -72,6 +80,54 @@ fn Plan.reclaim_colors(
   }
 
   has_reclaimed
+}
+
+// Puts back a color, and the previous colors of those in its way, and of those in theirs. Each of
+// them has to come back if the first does, so if they don't all fit, it changes nothing.
+fn Plan.restore_together(
+  edit self,
+  first: Str,
+  color: Color,
+  in_way: [Text],
+  previous: Map<Text, Color>,
+  charts: [Chart],
+  homes: Homes,
+  limits: Limits,
+) -> Bool {
+  proved require is_index_of(homes, charts) and previous.get(first) == color
+  proved require every other in in_way {
+    has_to_change(other, first, color, @colors, charts, limits)
+  }
+
+  claim takes_colors_from(previous, old self, self)
+  claim result or (identical(self, old self) and not in_way.is_empty())
+  claim result or cannot_come_back(first, color, old @colors, previous, charts, limits)
+
+  var group = Plan {}, waiting = copy in_way
+  group.colors[first] = color
+  while waiting.pop() is some(category) {
+    invariant waiting.is_empty() or not in_way.is_empty()
+    invariant every member, its_color in group.colors { previous.get(member) == its_color }
+    invariant every trial: Map<Text, Color> {
+      if trial.get(first) == color
+          and only_puts_back(previous, @colors, trial)
+          and can_all_stay(trial, charts, limits) {
+        has_all(trial, group.colors)
+          and every other in waiting { trial.get(other) != @colors.get(other) }
+      }
+    }
+
+    if group.colors.has(category) { continue }
+    old_color = previous.get(category) else return false
+    if @colors.get(category) == old_color { return false }
+    clashing = group.in_way_of(category, old_color, charts, homes, limits) else return false
+    if clashing.any(other => group.colors.has(other)) { return false }
+    waiting += @in_way_of(category, old_color, charts, homes, limits) else return false
+    group.colors[category] = old_color
+  }
+
+  for category, old_color in group.colors { @colors[category] = old_color }
+  true
 }
 
 // The categories with a problem that this plan's patterns and labels don't fix.

@@ -1225,6 +1225,31 @@ test "two old colors that fit only together outlast a third that has to go" {
   })
 }
 
+test "of two series that share an old pattern, the one that's later in the file changes" {
+  with_servers(() => {
+    (earlier, later) = each(("A", "B"), ("B", "A"))
+    set_yesterday(patterns: "\"{earlier}\":\"stripes\",\"{later}\":\"stripes\"")
+    Peers.set_page("charts dashboards", `{"dashboards": ["d", "e"]}`)
+    for (id, data) in [("d", crosses("A", "B")), ("e", crosses("B", "C"))] {
+      style = with_member(red_and_green, `"locked": ["A", "B", "C"]`)
+      chart = with_member(chart_json(id, style), `"labels_all": true`)
+      Peers.set_page("charts dashboards/{id}", "\{\"charts\": [{chart}]}")
+      Peers.set_page("data {id}", data)
+    }
+
+    ending = """
+      - {earlier}: the pattern stripes (kept)
+      - {later}: the pattern dots
+
+      Dropped
+      - {later}: the pattern stripes
+
+      """
+    expect replacements_reported() == ending
+    expect_saved(patterns: "\"{earlier}\":\"stripes\",\"{later}\":\"dots\"")
+  })
+}
+
 test "a replacement that changes is listed as new, and as dropped" {
   with_servers(() => {
     set_yesterday(`{"locked": ["A", "B"]}`, patterns: `"A":"dots","B":"dots"`)

@@ -152,6 +152,9 @@ pub fn propose(charts: [Chart], problems: [Problem], limits: Limits, previous: P
       })
   }
 
+  // **An old pattern is lost only to a series that had it earlier, or that has no other free.**
+  claim yields_only_if_it_must(result, problems, limits.vision, previous)
+
   claim every category in previous.labels { result.labels.has(category) }
   claim every category in result.labels {
     previous.labels.has(category) or any problem in problems {
@@ -366,8 +369,54 @@ spec fn bears_on_patterns(plan: Plan, problem: Problem, vision: Vision) -> Bool 
     and (problem.cause is not :legend or has_unlike_patterns(plan, problem))
 }
 
-// Whether each pattern is taken by a category of a like color, which this one crosses or touches,
-// or which the previous patterns tell it from.
+spec fn yields_only_if_it_must(
+  plan: Plan,
+  problems: [Problem],
+  vision: Vision,
+  previous: Plan,
+) -> Bool {
+  every category, pattern in previous.patterns {
+    plan.patterns.get(category) == pattern or any holder: Text {
+      must_differ(category, holder, plan.colors, problems, vision, previous)
+        and plan.patterns.get(holder) == pattern
+        and (outranks(holder, category, plan.patterns, previous.patterns)
+          or every other in Pattern.all {
+            other == pattern or is_taken(plan, holder, other, problems, vision, previous)
+          })
+    }
+  }
+}
+
+// Whether two categories of like colors cross or touch, or the previous patterns tell them apart.
+spec fn must_differ(
+  one: Text,
+  other: Text,
+  colors: Map<Text, Color>,
+  problems: [Problem],
+  vision: Vision,
+  previous: Plan,
+) -> Bool {
+  any problem in problems {
+    problem.is_between(one, other)
+      and colors_are_alike(colors, problem, vision)
+      and (problem.cause is not :legend or has_unlike_patterns(previous, problem))
+  }
+}
+
+spec fn is_taken(
+  plan: Plan,
+  category: Text,
+  pattern: Pattern,
+  problems: [Problem],
+  vision: Vision,
+  previous: Plan,
+) -> Bool {
+  any rival: Text {
+    must_differ(category, rival, plan.colors, problems, vision, previous)
+      and plan.patterns.get(rival) == pattern
+  }
+}
+
 spec fn is_out_of_patterns(
   plan: Plan,
   category: Text,
@@ -376,12 +425,7 @@ spec fn is_out_of_patterns(
   previous: Plan,
 ) -> Bool {
   every pattern in Pattern.all {
-    any problem in problems {
-      colors_are_alike(plan.colors, problem, vision)
-        and (problem.cause is not :legend or has_unlike_patterns(previous, problem))
-        and problem.involves(category)
-        and plan.patterns.get(problem.rival_of(category)) == pattern
-    }
+    is_taken(plan, category, pattern, problems, vision, previous)
   }
 }
 

@@ -389,3 +389,34 @@ test "no set of dropped colors would fit if it were put back" (
     })
   }
 }
+
+test "a pattern changes only for an earlier one or one that can't, and kept ones come first" (
+  contacts: [(Name, Name); 16],
+  old_patterns: [(Name, Pattern); 12],
+) {
+  pairs = contacts.filter(pair => pair.0 != pair.1).map(pair => (pair.0.name, pair.1.name))
+  charts = pairs.map(pair => chart_of("{pair.0}:red {pair.1}:green"))
+  previous = plan_with(old_patterns.map(((name, pattern)) => (name, Change.pattern(pattern))))
+  plan = propose(charts, tangled(charts), limits_of("", ""), previous)
+
+  var kept = List<Text>()
+  for category, pattern in previous.patterns {
+    if plan.patterns[category] == pattern {
+      kept.push(category)
+      continue
+    }
+
+    expect beside(category, pairs).any(holder => {
+      in_use = (beside(holder, pairs) + [holder]).filter_map(name => plan.patterns.get(name))
+      plan.patterns.get(holder) == pattern and (kept.has(holder) or Set.of(in_use).size == 4)
+    })
+  }
+
+  expect plan.patterns.keys()[..kept.size] == kept
+}
+
+fn beside(category: Str, pairs: [(Str, Str)]) -> List<Text> {
+  pairs.filter_map(((first, second)) => {
+    if first == category { Text(second) } else if second == category { Text(first) } else { none }
+  })
+}

@@ -136,6 +136,30 @@ def check_dropped_colors(plan, wanted, charts, problems, locked, offered, confus
             assert all(in_way(mover, new, {name: color}) for new in offered), f"{mover} could move"
 
 
+def check_changed_patterns(plan, wanted, problems, confuses):
+    """A pattern is lost only to a series that had it earlier, or that has no other free."""
+    rivals = collections.defaultdict(set)
+    for problem in problems:
+        first, second = names_in(problem)
+        old_ones_differ = wanted["patterns"].get(first) != wanted["patterns"].get(second)
+        is_alike = not solves({**no_plan, "colors": plan["colors"]}, problem, confuses)
+        if is_alike and (problem.cause != "legend" or old_ones_differ):
+            rivals[first].add(second)
+            rivals[second].add(first)
+
+    def is_stuck(name):
+        return len({plan["patterns"].get(each) for each in [name, *rivals[name]]} - {None}) == 4
+
+    kept = {}
+    for name, pattern in wanted["patterns"].items():
+        if plan["patterns"][name] == pattern:
+            kept[name] = pattern
+            continue
+        holders = [rival for rival in rivals[name] if plan["patterns"].get(rival) == pattern]
+        assert any(each in kept or is_stuck(each) for each in holders), f"{name} lost its pattern"
+    assert list(plan["patterns"])[: len(kept)] == list(kept), "kept patterns should come first"
+
+
 def only(plan, is_included):
     """The replacements for which is_included(field, name) holds."""
     return {
@@ -259,6 +283,7 @@ def check(pages, table, tolerance=None, offered=None, deficiencies=(), keep=Fals
 
     problems = [problem for chart in charts for problem in model.problems(chart, confuses)]
     check_changes(plan, wanted, charts, problems, confuses)
+    check_changed_patterns(plan, wanted, problems, confuses)
     check_dropped_colors(plan, wanted, charts, problems, locked, offered or okabe_ito, confuses)
 
     # The sort is stable, so ties stay in the order of the charts.

@@ -85,9 +85,11 @@
 - A category may stay recolored to leave room for another's kept color, even if kept colors fix its
   problems.
 - A new pattern never undoes what an old pattern fixes, even in a legend.
+- Where several series share an old pattern, it goes by the file's order: each keeps it unless it's in
+  contact with an earlier one that does, or with one that has no other free. Those that have to change
+  choose before any series that had no pattern.
 - A replacement is "kept" if the old file has the same one. One that changes is listed twice: the new
-  one under `Replacements`, and the old one under `Dropped`. Kept colors keep their order, and come
-  before new ones.
+  one under `Replacements`, and the old one under `Dropped`.
 - If no chart could be checked, the file stays as it is, so all of its replacements are listed as kept.
 - A color in the old file may be in any CSS notation, and is taken as solid. An empty file is invalid,
   and so is a category that's named twice in `colors`, `patterns` or `labels`. The other fields are

@@ -73,11 +73,13 @@ A replacement is dropped only in these cases:
 - It's a color that you'd now confuse with another series, or the background, in a checked chart.
   Old colors that fit together all stay. And if just one series is in an old color's way and can move,
   that one gets a new color, and the old color stays.
-- It's a pattern that two series share, which now cross or touch in colors that can't be replaced. One
-  of them gets another pattern, if any is free.
+- It's a pattern that two series share, which now cross or touch in colors that can't be replaced. The
+  one that's later in the file gets another pattern, or if it has none free, the earlier one does.
 
 A series can move if it has a problem that your old patterns and labels don't fix, it isn't locked or
 keeping a color that's earlier in the old file, and an offered color fits it once the old color is back.
+
+In the file and the report, kept colors and patterns keep their order, and come before the others.
 
 If there's no file yet, the run starts with no replacements. If the file can't be read, or its
 `colors`, `patterns` or `labels` are missing or invalid, it exits with 2 and leaves the file alone.

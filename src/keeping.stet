@@ -211,18 +211,18 @@ fn Plan.makes_room(self, category: Str, chart: Chart, vision: Vision) -> Bool {
   )
 }
 
-// The same colors, with those that were kept first and in their old order.
-fn kept_first(colors: Map<Text, Color>, previous: Map<Text, Color>) -> Map<Text, Color> {
-  claim every category: Text { result.get(category) == colors.get(category) }
+// The same replacements, with those that were kept first and in their old order.
+fn kept_first<T: Key + Copy>(current: Map<Text, T>, previous: Map<Text, T>) -> Map<Text, T> {
+  claim every category: Text { result.get(category) == current.get(category) }
 
-  var ordered = still_in(colors, previous)
-  for category, color in colors { ordered[category] = color }
+  var ordered = still_in(current, previous)
+  for category, replacement in current { ordered[category] = replacement }
   ordered
 }
 
-// The previous colors that are kept, in their old order.
-fn still_in(colors: Map<Text, Color>, previous: Map<Text, Color>) -> Map<Text, Color> {
-  previous.filter((category, color) => colors.get(category) == color)
+// The previous replacements that are kept, in their old order.
+fn still_in<T: Key + Copy>(current: Map<Text, T>, previous: Map<Text, T>) -> Map<Text, T> {
+  previous.filter((category, replacement) => current.get(category) == replacement)
 }
 
 fn keeps_earlier<T: Equal + Copy>(

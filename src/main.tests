@@ -1255,15 +1255,15 @@ test "a replacement that changes is listed as new, and as dropped" {
     set_yesterday(`{"locked": ["A", "B"]}`, patterns: `"A":"dots","B":"dots"`)
     ending = """
       Replacements
-      - A: the pattern stripes
-      - B: the pattern dots (kept)
+      - A: the pattern dots (kept)
+      - B: the pattern stripes
 
       Dropped
-      - A: the pattern dots
+      - B: the pattern dots
 
       """
     expect run_command(keeping).stdout.ends_with(ending)
-    expect_saved(patterns: `"A":"stripes","B":"dots"`)
+    expect_saved(patterns: `"A":"dots","B":"stripes"`)
   })
 }
 

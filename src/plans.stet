@@ -1,6 +1,6 @@
 // Proposes replacements. A plan is keyed by category alone, so it can't treat one differently in
 // two charts.
-part keeping, reclaiming
+part keeping, patterning, reclaiming
 
 import ./charts { Chart, Series }
 import ./color { Color, Tolerance }
@@ -364,11 +364,6 @@ pub spec fn is_helped(plan: Plan, problem: Problem, vision: Vision) -> Bool {
     or (is_named(plan, problem.first) and is_named(plan, problem.second))
 }
 
-spec fn bears_on_patterns(plan: Plan, problem: Problem, vision: Vision) -> Bool {
-  colors_are_alike(plan.colors, problem, vision)
-    and (problem.cause is not :legend or has_unlike_patterns(plan, problem))
-}
-
 spec fn yields_only_if_it_must(
   plan: Plan,
   problems: [Problem],
@@ -592,135 +587,6 @@ fn Plan.fits(self, category: Str, color: Color, chart: Chart, vision: Vision) ->
   not vision.confuses(color, chart.background) and chart.series.all(other => {
     other.category == category or not vision.confuses(color, @color_of(other))
   })
-}
-
-// A pattern leaves the color as it is, so a locked category can have one.
-fn Plan.add_patterns(edit self, problems: [Problem], vision: Vision) {
-  proved require every problem in problems { problem.first.category != problem.second.category }
-  claim identical(@colors, old @colors) and identical(@labels, old @labels)
-  claim every category: Text {
-    @patterns.get(category) == (old @patterns).get(category)
-      or (@patterns.has(category) and any problem in problems {
-        problem.involves(category)
-          and problem.cause is not :legend
-          and not is_fixed(old self, problem, vision)
-      })
-  }
-
-  claim every problem in problems {
-    if colors_are_alike(@colors, problem, vision) and has_unlike_patterns(old self, problem) {
-      has_unlike_patterns(self, problem)
-    }
-  }
-
-  claim needs_no_pattern(self, problems, vision, old self)
-  claim if needs_no_pattern(old self, problems, vision, old self) { identical(self, old self) }
-
-  is_open = problems.map(problem => problem.cause is not :legend and not @solves(problem, vision))
-  needs_its_patterns =
-    problems.map(problem => @patterns_differ(problem) and @leaves_colors_alike(problem, vision))
-  prove every at, problem in problems {
-    is_open[at] == (problem.cause is not :legend and not is_fixed(self, problem, vision))
-      and needs_its_patterns[at]
-        == (has_unlike_patterns(self, problem) and colors_are_alike(@colors, problem, vision))
-  }
-
-  // A new pattern mustn't undo what the previous ones fix.
-  fixed = triage.Queue(problems, needs_its_patterns)
-  var queue = triage.Queue(problems, is_open)
-  while queue.next() is some(category) {
-    invariant identical(@colors, old @colors) and identical(@labels, old @labels)
-    invariant if needs_no_pattern(old self, problems, vision, old self) {
-      identical(self, old self)
-    }
-
-    invariant every name: Text {
-      if queue.settled.has(name) {
-        @patterns.has(name) and any problem in problems {
-          problem.involves(name)
-            and problem.cause is not :legend
-            and not is_fixed(old self, problem, vision)
-        }
-      } else {
-        @patterns.get(name) == (old @patterns).get(name)
-      }
-    }
-
-    invariant every problem in problems {
-      if colors_are_alike(@colors, problem, vision)
-          and (has_unlike_patterns(old self, problem)
-            or (problem.cause is not :legend
-              and (queue.settled.has(problem.first.category)
-                or queue.settled.has(problem.second.category)))) {
-        has_unlike_patterns(self, problem)
-      }
-    }
-
-    invariant every name: Text {
-      if queue.is_stuck(name) { is_out_of_patterns(self, name, problems, vision, old self) }
-    }
-
-    prove any problem in problems {
-      problem.involves(category)
-        and problem.cause is not :legend
-        and not is_fixed(old self, problem, vision)
-    } by {
-      prove any rival: Text { queue.are_rivals(category, rival) }
-    }
-
-    rivals = queue.rivals[category] + (fixed.rivals.get(category) else [])
-    prove every problem in problems {
-      if problem.involves(category) and bears_on_patterns(old self, problem, vision) {
-        rivals.has(problem.rival_of(category))
-      }
-    } by {
-      prove queue.are_rivals(category, problem.rival_of(category))
-        or fixed.are_rivals(category, problem.rival_of(category))
-    }
-
-    prove every rival in rivals {
-      any problem in problems {
-        problem.is_between(category, rival) and bears_on_patterns(old self, problem, vision)
-      }
-    } by {
-      prove queue.are_rivals(category, rival) or fixed.are_rivals(category, rival)
-    }
-
-    if free_pattern(@patterns, rivals) is some(free) {
-      prove every problem in problems {
-        if problem.involves(category) and bears_on_patterns(old self, problem, vision) {
-          @patterns.get(problem.rival_of(category)) != free
-        }
-      } by {
-        prove rivals.has(problem.rival_of(category))
-      }
-
-      @patterns[category] = free
-      prove every problem in problems {
-        if problem.involves(category) and bears_on_patterns(old self, problem, vision) {
-          has_unlike_patterns(self, problem)
-        }
-      }
-
-      queue.settle(category)
-    } else {
-      queue.refuse(category)
-    }
-  }
-}
-
-fn free_pattern(patterns: Map<Text, Pattern>, rivals: [Text]) -> Pattern? {
-  claim if result is some(free) {
-    every rival in rivals { patterns.get(rival) != free }
-  }
-
-  claim if result is none {
-    every pattern in Pattern.all {
-      any rival in rivals { patterns.get(rival) == pattern }
-    }
-  }
-
-  Pattern.all.first_where(pattern => rivals.all(rival => patterns.get(rival) != pattern))
 }
 
 // One label solves a problem with the legend, so it goes to the category that has more unsolved

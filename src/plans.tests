@@ -122,7 +122,38 @@ test "an old label is enough for a legend, but not for a crossing" {
 
 test "of two series with the same old pattern, one gets a color, or else another pattern" {
   expect planned("A:red B:green", "blue", previous: "A=dots B=dots") == "A=#0000ff A=dots B=dots"
-  expect planned("A:red B:green", "", previous: "A=dots B=dots") == "A=stripes B=dots"
+  expect planned("A:red B:green", "", previous: "A=dots B=dots") == "A=dots B=stripes"
+}
+
+test "the earliest keeps its pattern however many share it, and no more change than have to" {
+  previous = "A=dots B=dots C=dots"
+  expect planned("A:red B:green | A:red C:green", "", previous: previous)
+    == "A=dots B=stripes C=stripes"
+  expect planned("A:red B:green | B:red C:green", "", previous: previous)
+    == "A=dots C=dots B=stripes"
+  expect planned("A:red B:red C:red", "", previous: previous) == "A=dots B=stripes C=crosshatch"
+}
+
+// B shares its old pattern with A, and crosses X, Y and Z too.
+const b_hemmed_in = "A:red B:green | B:green X:red | B:green Y:red | B:green Z:red"
+
+test "the earlier changes if the later has no pattern free, and then its other rivals needn't" {
+  others = "B=stripes C=stripes X=dots Y=crosshatch Z=grid"
+  expect planned("{b_hemmed_in} | A:red C:green", "", previous: "A=stripes {others}")
+    == "{others} A=dots"
+}
+
+test "the later can have a pattern that another change frees" {
+  kept = "A=stripes W=dots Y=crosshatch Z=grid"
+  previous = "A=stripes B=stripes W=dots X=dots Y=crosshatch Z=grid"
+  expect planned("{b_hemmed_in} | W:red X:green | X:red V:green", "", previous: "{previous} V=grid")
+    == "{kept} V=grid B=dots X=crosshatch"
+}
+
+test "a new pattern doesn't take the last that the later could have" {
+  charts = "{b_hemmed_in} | X:red V:green | X:red W:green"
+  expect planned(charts, "", previous: "A=stripes B=stripes Y=crosshatch Z=grid")
+    == "A=stripes Y=crosshatch Z=grid B=dots X=stripes"
 }
 
 test "an old pattern stays if no other is free" {

@@ -1,0 +1,309 @@
+// Chooses patterns for the series in contact whose colors are still alike.
+part of plans
+
+// The categories whose patterns have to differ from each one's.
+type Rivals = Map<Text, Set<Text>>
+
+// The patterns as they're being chosen.
+type Choice { previous: Map<Text, Pattern>, current: Map<Text, Pattern>, rivals: Rivals }
+  claim every one: Text {
+    every other: Text {
+      if are_rivals(@rivals, one, other) { one != other and are_rivals(@rivals, other, one) }
+    }
+  }
+
+  // A change never undoes what the previous patterns fix.
+  claim every one: Text {
+    every other: Text {
+      if are_rivals(@rivals, one, other) and @previous.get(one) != @previous.get(other) {
+        @current.get(one) != @current.get(other)
+      }
+    }
+  }
+
+  // Only a category that they left like a rival is changed.
+  claim every category: Text {
+    @current.get(category) == @previous.get(category)
+      or (@current.has(category) and has_twin(@rivals, @previous, category))
+  }
+
+// A pattern leaves the color as it is, so a locked category can have one.
+fn Plan.add_patterns(edit self, problems: [Problem], vision: Vision) {
+  proved require every problem in problems { problem.first.category != problem.second.category }
+  claim identical(@colors, old @colors) and identical(@labels, old @labels)
+  claim every category: Text {
+    @patterns.get(category) == (old @patterns).get(category)
+      or (@patterns.has(category) and any problem in problems {
+        problem.involves(category)
+          and problem.cause is not :legend
+          and not is_fixed(old self, problem, vision)
+      })
+  }
+
+  claim every problem in problems {
+    if colors_are_alike(@colors, problem, vision) and has_unlike_patterns(old self, problem) {
+      has_unlike_patterns(self, problem)
+    }
+  }
+
+  claim needs_no_pattern(self, problems, vision, old self)
+  claim yields_only_if_it_must(self, problems, vision, old self)
+  claim if needs_no_pattern(old self, problems, vision, old self) { identical(self, old self) }
+
+  bears = problems.map(problem => {
+    @leaves_colors_alike(problem, vision)
+      and (problem.cause is not :legend or @patterns_differ(problem))
+  })
+
+  var choice = Choice {
+    previous: @patterns,
+    current: @patterns,
+    rivals: rivals_in(problems, bears),
+  }
+
+  spec rivals = choice.rivals
+  prove every one: Text {
+    every other: Text {
+      are_rivals(rivals, one, other) == must_differ(one, other, @colors, problems, vision, self)
+    }
+  }
+
+  prove if needs_no_pattern(self, problems, vision, self) { choice.is_at_rest() }
+
+  // Old patterns are defended first, so that no new one takes the last that's free for that. Each
+  // change either parts two rivals, or wins a pattern back from later ones, so this ends.
+  while choice.defend_previous() or choice.deal(problems, bears) {
+    invariant identical(choice.previous, @patterns) and identical(choice.rivals, rivals)
+    invariant if needs_no_pattern(self, problems, vision, self) { choice.is_at_rest() }
+  }
+
+  if choice.current != @patterns { @patterns = kept_first(choice.current, @patterns) }
+  prove every category: Text { @patterns.get(category) == choice.current.get(category) }
+  prove every category: Text {
+    every pattern: Pattern {
+      if choice.is_in_use(pattern, category) {
+        @patterns.get(category) == pattern
+          or is_taken(self, category, pattern, problems, vision, old self)
+      }
+    }
+  }
+
+  prove every problem in problems {
+    if problem.cause is not :legend and looks_alike(self, problem, vision) {
+      choice.has_no_other(problem.first.category) and choice.has_no_other(problem.second.category)
+    }
+  } by {
+    prove must_differ(
+      problem.first.category,
+      problem.second.category,
+      @colors,
+      problems,
+      vision,
+      old self,
+    )
+    prove are_rivals(rivals, problem.first.category, problem.second.category)
+    prove are_rivals(rivals, problem.second.category, problem.first.category)
+  }
+
+  prove every category, pattern in old @patterns {
+    @patterns.get(category) == pattern or choice.is_held_against(category, pattern)
+  }
+}
+
+fn rivals_in(problems: [Problem], bears: [Bool]) -> Rivals {
+  proved require bears.size == problems.size
+  claim are_rivals_in(result, problems, bears)
+
+  var rivals: Rivals = Map()
+  for at, problem in problems {
+    invariant every one: Text {
+      every other: Text {
+        are_rivals(rivals, one, other)
+          == any done in 0..at { bears[done] and problems[done].is_between(one, other) }
+      }
+    }
+
+    if not bears[at] { continue }
+    rivals.get_or_insert(problem.first.category, Set()).add(problem.second.category)
+    rivals.get_or_insert(problem.second.category, Set()).add(problem.first.category)
+  }
+
+  rivals
+}
+
+// Returns whether any pattern changed.
+fn Choice.defend_previous(edit self) -> Bool {
+  claim identical(@previous, old @previous) and identical(@rivals, old @rivals)
+  claim if (old self).is_at_rest() { not result }
+  claim result or identical(@current, old @current)
+  claim result or every category, pattern in @previous {
+    @current.get(category) == pattern or @is_held_against(category, pattern)
+  }
+
+  previous = copy @previous
+  var has_changed = false
+  for category, pattern in previous {
+    invariant identical(@previous, old @previous) and identical(@rivals, old @rivals)
+    invariant if (old self).is_at_rest() { not has_changed }
+    invariant has_changed or identical(@current, old @current)
+    invariant has_changed or every done, its_pattern in previous {
+      _rest.has(done)
+        or (old @current).get(done) == its_pattern
+        or (old self).is_held_against(done, its_pattern)
+    }
+
+    if @defend(category, pattern) { has_changed = true }
+  }
+
+  has_changed
+}
+
+// Leaves a category's previous pattern to it alone, unless a rival that has it had it earlier, or
+// has no other free. Returns whether any pattern changed.
+fn Choice.defend(edit self, category: Str, pattern: Pattern) -> Bool {
+  proved require @previous.get(category) == pattern
+  claim identical(@previous, old @previous) and identical(@rivals, old @rivals)
+  claim if (old self).is_at_rest() { not result }
+  claim result or identical(@current, old @current)
+  claim result or @current.get(category) == pattern or @is_held_against(category, pattern)
+
+  holders = @holders_beside(category, pattern)
+  prove if holders.first() is some(holder) {
+    holders.has(holder) and are_rivals(@rivals, holder, category)
+  }
+
+  if holders.is_empty() and @current.get(category) == pattern { return false }
+  for at, holder in holders {
+    invariant if @is_at_rest() { at == 0 }
+
+    if keeps_earlier(holder, category, @current, @previous) or @free_pattern(holder) is none {
+      return false
+    }
+  }
+
+  prove every holder in holders { has_twin(@rivals, @previous, holder) }
+
+  // Two holders may be rivals too, and one may then take the other's last free pattern.
+  for holder in holders { _ = @change(holder) }
+  if @holders_beside(category, pattern).is_empty() { @current[category] = pattern }
+  true
+}
+
+// Changes a few patterns, so as to part many rivals. Returns whether it could change any.
+fn Choice.deal(edit self, problems: [Problem], bears: [Bool]) -> Bool {
+  proved require bears.size == problems.size and are_rivals_in(@rivals, problems, bears)
+  claim identical(@previous, old @previous) and identical(@rivals, old @rivals)
+  claim if (old self).is_at_rest() { not result }
+  claim result or (identical(@current, old @current) and @is_out_of_changes())
+
+  is_open = List.filled_by(problems.size, at => {
+    bears[at]
+      and @current.get(problems[at].first.category) == @current.get(problems[at].second.category)
+  })
+
+  var queue = triage.Queue(problems, is_open), has_changed = false
+  prove every one: Text {
+    every other: Text {
+      queue.are_rivals(one, other)
+        == (are_rivals(@rivals, one, other) and @current.get(one) == @current.get(other))
+    }
+  }
+
+  while queue.next() is some(category) {
+    invariant identical(@previous, old @previous) and identical(@rivals, old @rivals)
+    invariant if (old self).is_at_rest() { not has_changed }
+    invariant has_changed
+      or (identical(@current, old @current) and every name: Text {
+        not queue.settled.has(name) and if queue.is_stuck(name) { @has_no_other(name) }
+      })
+
+    prove any rival: Text { queue.are_rivals(category, rival) }
+    if @change(category) {
+      queue.settle(category)
+      has_changed = true
+    } else {
+      queue.refuse(category)
+    }
+  }
+
+  has_changed
+}
+
+// Gives the category another pattern, and returns false if none is free.
+fn Choice.change(edit self, category: Str) -> Bool {
+  proved require has_twin(@rivals, @previous, category)
+  claim identical(@previous, old @previous) and identical(@rivals, old @rivals)
+  claim result != (old self).has_no_other(category)
+  claim result or identical(@current, old @current)
+
+  @current[category] = @free_pattern(category) else return false
+  true
+}
+
+// The first pattern that neither the category nor any of its rivals has.
+fn Choice.free_pattern(self, category: Str) -> Pattern? {
+  claim if result is some(free) { not @is_in_use(free, category) } else { @has_no_other(category) }
+
+  rivals = @rivals.get(category)
+  Pattern.all.first_where(pattern => {
+    @current.get(category) != pattern
+      and rivals?.any(rival => @current.get(rival) == pattern) != true
+  })
+}
+
+// The category's rivals that have this pattern.
+fn Choice.holders_beside(self, category: Str, pattern: Pattern) -> List<Text> {
+  claim every other: Text {
+    result.has(other) == (are_rivals(@rivals, category, other) and @current.get(other) == pattern)
+  }
+
+  rivals = @rivals.get(category) else return []
+  rivals.filter(rival => @current.get(rival) == pattern).keys()
+}
+
+spec fn are_rivals(rivals: Rivals, one: Text, other: Text) -> Bool {
+  rivals.get(one) is some(others) and others.has(other)
+}
+
+spec fn are_rivals_in(rivals: Rivals, problems: [Problem], bears: [Bool]) -> Bool {
+  bears.size == problems.size and every one: Text {
+    every other: Text {
+      are_rivals(rivals, one, other)
+        == any at, problem in problems { bears[at] and problem.is_between(one, other) }
+    }
+  }
+}
+
+// Whether the category has a rival with the same pattern, or with none if it has none.
+spec fn has_twin(rivals: Rivals, patterns: Map<Text, Pattern>, category: Text) -> Bool {
+  any rival: Text {
+    are_rivals(rivals, category, rival) and patterns.get(rival) == patterns.get(category)
+  }
+}
+
+spec fn Choice.is_in_use(self, pattern: Pattern, category: Text) -> Bool {
+  @current.get(category) == pattern or any rival: Text {
+    are_rivals(@rivals, category, rival) and @current.get(rival) == pattern
+  }
+}
+
+spec fn Choice.has_no_other(self, category: Text) -> Bool {
+  every pattern in Pattern.all { @is_in_use(pattern, category) }
+}
+
+spec fn Choice.is_held_against(self, category: Text, pattern: Pattern) -> Bool {
+  any holder: Text {
+    are_rivals(@rivals, category, holder)
+      and @current.get(holder) == pattern
+      and (outranks(holder, category, @current, @previous) or @has_no_other(holder))
+  }
+}
+
+spec fn Choice.is_out_of_changes(self) -> Bool {
+  every category: Text {
+    if has_twin(@rivals, @current, category) { @has_no_other(category) }
+  }
+}
+
+// Whether nothing has been changed, and nothing can be.
+spec fn Choice.is_at_rest(self) -> Bool { identical(@current, @previous) and @is_out_of_changes() }

@@ -87,7 +87,7 @@
 - A new pattern never undoes what an old pattern fixes, even in a legend.
 - Where several series share an old pattern, it goes by the file's order: each keeps it unless it's in
   contact with an earlier one that does, or with one that has no other free. Those that have to change
-  choose before any series that had no pattern.
+  choose before the series that had no pattern, if that saves an old one.
 - A replacement is "kept" if the old file has the same one. One that changes is listed twice: the new
   one under `Replacements`, and the old one under `Dropped`.
 - If no chart could be checked, the file stays as it is, so all of its replacements are listed as kept.

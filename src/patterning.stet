@@ -55,28 +55,16 @@ fn Plan.add_patterns(edit self, problems: [Problem], vision: Vision) {
       and (problem.cause is not :legend or @patterns_differ(problem))
   })
 
-  var choice = Choice {
-    previous: @patterns,
-    current: @patterns,
-    rivals: rivals_in(problems, bears),
-  }
-
-  spec rivals = choice.rivals
+  start = Choice { previous: @patterns, current: @patterns, rivals: rivals_in(problems, bears) }
+  spec rivals = start.rivals
   prove every one: Text {
     every other: Text {
       are_rivals(rivals, one, other) == must_differ(one, other, @colors, problems, vision, self)
     }
   }
 
-  prove if needs_no_pattern(self, problems, vision, self) { choice.is_at_rest() }
-
-  // Old patterns are defended first, so that no new one takes the last that's free for that. Each
-  // change either parts two rivals, or wins a pattern back from later ones, so this ends.
-  while choice.defend_previous() or choice.deal(problems, bears) {
-    invariant identical(choice.previous, @patterns) and identical(choice.rivals, rivals)
-    invariant if needs_no_pattern(self, problems, vision, self) { choice.is_at_rest() }
-  }
-
+  prove if needs_no_pattern(self, problems, vision, self) { start.is_at_rest() }
+  choice = start.finished(problems, bears)
   if choice.current != @patterns { @patterns = kept_first(choice.current, @patterns) }
   prove every category: Text { @patterns.get(category) == choice.current.get(category) }
   prove every category: Text {
@@ -131,20 +119,50 @@ fn rivals_in(problems: [Problem], bears: [Bool]) -> Rivals {
   rivals
 }
 
+// Deals patterns as on a first day. That pays no heed to which of two rivals had a pattern first,
+// so if it changes an old one, this tries again, and defends the old ones before it deals any.
+fn Choice.finished(self, problems: [Problem], bears: [Bool]) -> Choice {
+  proved require are_rivals_in(@rivals, problems, bears)
+  claim identical(result.previous, @previous) and identical(result.rivals, @rivals)
+  claim result.is_out_of_changes() and result.is_defended()
+  claim if @is_at_rest() { result.is_at_rest() }
+
+  var usual = copy self
+  while usual.deal(problems, bears) {
+    invariant identical(usual.previous, @previous) and identical(usual.rivals, @rivals)
+    invariant if @is_at_rest() { usual.is_at_rest() }
+  }
+
+  if @previous.all((category, pattern) => usual.current.get(category) == pattern) { return usual }
+
+  // Each change either parts two rivals, or wins a pattern back from later ones, so this ends.
+  var defended = copy self
+  while defended.defend_previous() or defended.deal(problems, bears) {
+    invariant identical(defended.previous, @previous) and identical(defended.rivals, @rivals)
+  }
+
+  if defended.keeps_more_than(usual) or usual.defend_previous() { defended } else { usual }
+}
+
+// The earliest previous pattern that only one of them keeps decides it.
+fn Choice.keeps_more_than(self, other: Choice) -> Bool {
+  for category, pattern in @previous {
+    is_kept = @current.get(category) == pattern
+    if is_kept != (other.current.get(category) == pattern) { return is_kept }
+  }
+
+  false
+}
+
 // Returns whether any pattern changed.
 fn Choice.defend_previous(edit self) -> Bool {
   claim identical(@previous, old @previous) and identical(@rivals, old @rivals)
-  claim if (old self).is_at_rest() { not result }
-  claim result or identical(@current, old @current)
-  claim result or every category, pattern in @previous {
-    @current.get(category) == pattern or @is_held_against(category, pattern)
-  }
+  claim result or (identical(@current, old @current) and @is_defended())
 
   previous = copy @previous
   var has_changed = false
   for category, pattern in previous {
     invariant identical(@previous, old @previous) and identical(@rivals, old @rivals)
-    invariant if (old self).is_at_rest() { not has_changed }
     invariant has_changed or identical(@current, old @current)
     invariant has_changed or every done, its_pattern in previous {
       _rest.has(done)
@@ -163,7 +181,6 @@ fn Choice.defend_previous(edit self) -> Bool {
 fn Choice.defend(edit self, category: Str, pattern: Pattern) -> Bool {
   proved require @previous.get(category) == pattern
   claim identical(@previous, old @previous) and identical(@rivals, old @rivals)
-  claim if (old self).is_at_rest() { not result }
   claim result or identical(@current, old @current)
   claim result or @current.get(category) == pattern or @is_held_against(category, pattern)
 
@@ -173,9 +190,7 @@ fn Choice.defend(edit self, category: Str, pattern: Pattern) -> Bool {
   }
 
   if holders.is_empty() and @current.get(category) == pattern { return false }
-  for at, holder in holders {
-    invariant if @is_at_rest() { at == 0 }
-
+  for holder in holders {
     if keeps_earlier(holder, category, @current, @previous) or @free_pattern(holder) is none {
       return false
     }
@@ -296,6 +311,12 @@ spec fn Choice.is_held_against(self, category: Text, pattern: Pattern) -> Bool {
     are_rivals(@rivals, category, holder)
       and @current.get(holder) == pattern
       and (outranks(holder, category, @current, @previous) or @has_no_other(holder))
+  }
+}
+
+spec fn Choice.is_defended(self) -> Bool {
+  every category, pattern in @previous {
+    @current.get(category) == pattern or @is_held_against(category, pattern)
   }
 }
 

@@ -150,6 +150,11 @@ test "the later can have a pattern that another change frees" {
     == "{kept} V=grid B=dots X=crosshatch"
 }
 
+test "where the later would change anyway, the new patterns are dealt as usual" {
+  expect planned("B:red C:green | B:red A:green | A:red D:green", "", previous: "D=dots A=dots")
+    == "D=dots A=crosshatch B=stripes"
+}
+
 test "a new pattern doesn't take the last that the later could have" {
   charts = "{b_hemmed_in} | X:red V:green | X:red W:green"
   expect planned(charts, "", previous: "A=stripes B=stripes Y=crosshatch Z=grid")

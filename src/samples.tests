@@ -28,6 +28,10 @@ pub fn chart_of(text: Str, kind: Kind = :line) -> Chart {
     Series { category: parts[0], color: color.of(parts[1]), is_labeled: parts.size == 3 }
   })
 
+  if Set.of(series.map(each => each.category)).size < series.size {
+    panic("a chart in a test has no category twice, since a run refuses such data")
+  }
+
   place = Place { dashboard: "sample", chart: text, title: "Sample" }
   Chart { place, kind, background: color.of("white"), series }
 }

@@ -1,11 +1,7 @@
 # Notes
 
 ## Open questions
-- Should `--keep` hold on to a color that she confuses with a series, if she'd confuse the category's
-  own color with that series too? I took that for a new pair of colors (rule 3), so it's dropped,
-  unless the other series gets a new color.
-- If two series in contact have the same old pattern and no color fits, should both keep it? I took
-  "help as they do now" to mean that one gets another pattern, since labels wouldn't fix the problem.
+None.
 
 ## Rules that must always hold
 1. If I'd confuse two series that cross, touch or rely on the legend alone, it's on my list.
@@ -75,7 +71,8 @@
 - One checked chart is enough to replace the override file, and so is a whole list with no charts.
 - Rules 3, 4, 8 and 9 outrank `--keep`. An old color is dropped if its category is now locked or wholly
   transparent, or if it doesn't stand out beside the day's other replacements as a new one has to. It
-  needn't fit at twice the tolerance.
+  needn't fit at twice the tolerance. It can't stay beside a series that she'd confuse it with, even if
+  she'd confuse the category's own color with that series too.
 - Of two old colors that clash only with each other, the one that's earlier in the file stays, unless
   the other's own color is in its way too and can't be replaced. A series with no problem is never
   recolored to make room for an old color.
@@ -85,6 +82,7 @@
 - A category may stay recolored to leave room for another's kept color, even if kept colors fix its
   problems.
 - A new pattern never undoes what an old pattern fixes, even in a legend.
+- Two series in contact don't both keep one pattern, if no color fits and another pattern is free.
 - Where several series share an old pattern, it goes by the file's order: each keeps it unless it's in
   contact with an earlier one that does, or with one that has no other free. Those that have to change
   choose before the series that had no pattern, if that saves an old one.

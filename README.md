@@ -158,6 +158,7 @@ form of error is recognized. Other unknown fields, such as `errors`, are ignored
   replacements are gone until the next good one, unless you use `--keep`.
 - `--keep` reads the file when the run starts, so a change that's made to it during the run is lost.
 - Where several series are in an old color's way, it may be dropped, even if they could all move.
+- Thousands of old colors that each fit only with the next are slow to try. A chain of 5,000 takes 10 s.
 - Only the time limit stops a list that never ends, and its ids are held in memory until then.
 
 ## What's proved
@@ -227,11 +228,18 @@ file stays as it is, even if it has a color that's now locked.
 - With `--keep`, a run starts from the old replacements, less those of a category that's in no chart
   when nothing is unchecked. Without it, a run starts with none.
 - Of those, a color is dropped only if its category is locked or wholly transparent, or if it wouldn't
-  stand out beside the colors that she ends up with. **Those include the day's new colors,** so it isn't
-  proved that as many are kept as could be. A color can be dropped and given to another category.
+  stand out beside the colors that she ends up with.
+- No dropped colors would all fit if they were put back together. Nor would one fit if a single series
+  that can move were given an offered color.
+- **Those rules go by the final colors, which include the day's new ones,** so it isn't proved that as
+  many are kept as could be. That a color isn't lost just by being given to other series is only tested.
 - If the old colors all still fit together, they all stay.
-- A pattern changes only if two series in contact have the same one, and keep confusable colors. The
-  one that changes may be the one that she has had for longer. A label always stays.
+- A pattern changes only if two series in contact have the same one, and keep confusable colors. A
+  label always stays.
+- A series loses its pattern only if one that it must differ from ends up with it, and that one is
+  keeping it from earlier in the file, or has no other pattern free.
+- That the planner is given the old replacements in the file's order, and that kept ones come first in
+  the new file, is only tested.
 - Nothing is added for a problem that the old patterns or labels fix. The same is proved for old colors
   only on a day when they all still fit. On other days it's only tested, and a category may be
   recolored just to leave room for another's color.
@@ -246,7 +254,9 @@ file stays as it is, even if it has a color that's now locked.
   that it gives, are only tested.
 - Remembering how a kind sees each color, which saves time, never changes whether two are confused.
 - Every call to a server is made in one stage, which runs once and is given what's left of the time
-  limit. That it keeps to that time, and that the limit counts from the start, is only tested.
+  limit. That it keeps to that time, and that the limit counts from the start, is only tested. So are
+  how many calls are made at once, and that slow themes don't add up. That no theme is fetched twice is
+  checked on every run.
 - The report and the override file are made from the same replacements, and if any chart was checked,
   the report comes only after the file is saved. If there were charts and none was checked, nothing is
   saved. A run counts as complete only if nothing is unchecked.

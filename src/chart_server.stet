@@ -314,9 +314,6 @@ fn fetch_chain(api: web.Client, first: Str) -> Themes {
 
   var chain: Themes = Map(), next: Text? = first
   while next is some(id) and not chain.has(id) and ThemeTurns.is_first_to_ask(id) {
-    invariant every name, _ in chain { fetch_theme(_, name) called }
-    invariant every fetch_theme(_, name) returned known { identical(chain.get(name), some(known)) }
-
     chain[id] = fetch_theme(api, id)
     next = chain[id].mentions.themes.first()
   }

@@ -162,7 +162,6 @@ fn Choice.defend_previous(edit self) -> Bool {
   previous = copy @previous
   var has_changed = false
   for category, pattern in previous {
-    invariant identical(@previous, old @previous) and identical(@rivals, old @rivals)
     invariant has_changed or identical(@current, old @current)
     invariant has_changed or every done, its_pattern in previous {
       _rest.has(done)
@@ -225,14 +224,11 @@ fn Choice.deal(edit self, problems: [Problem], bears: [Bool]) -> Bool {
   }
 
   while queue.next() is some(category) {
-    invariant identical(@previous, old @previous) and identical(@rivals, old @rivals)
-    invariant if (old self).is_at_rest() { not has_changed }
     invariant has_changed
       or (identical(@current, old @current) and every name: Text {
         not queue.settled.has(name) and if queue.is_stuck(name) { @has_no_other(name) }
       })
 
-    prove any rival: Text { queue.are_rivals(category, rival) }
     if @change(category) {
       queue.settle(category)
       has_changed = true

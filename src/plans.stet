@@ -666,4 +666,14 @@ pub proof fn stays_settled(
   require every category: Text { reordered.agrees_on(category, plan) }
   require vision.agrees_with(limits.vision) and is_settled(plan, charts, problems, limits)
   claim is_settled(reordered, charts, problems, Limits { ..limits, vision })
+
+  // The proof is found without these, but only by a long search.
+  prove every one: Text {
+    every other: Text {
+      must_differ(one, other, reordered.colors, problems, vision, reordered)
+        == must_differ(one, other, plan.colors, problems, limits.vision, plan)
+    }
+  }
+
+  prove needs_no_pattern(reordered, problems, vision, reordered)
 }

@@ -676,4 +676,14 @@ pub proof fn stays_settled(
   }
 
   prove needs_no_pattern(reordered, problems, vision, reordered)
+  prove every category: Text {
+    every color: Color {
+      every chart in charts {
+        would_stand_out(reordered.colors, category, color, chart, vision)
+          == would_stand_out(plan.colors, category, color, chart, limits.vision)
+      }
+    }
+  }
+
+  prove needs_no_color(reordered, charts, problems, Limits { ..limits, vision })
 }

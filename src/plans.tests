@@ -1,4 +1,3 @@
-import arrays
 import ./color
 import ./samples { analyst, analyst_with, chart_of, rows_of }
 
@@ -369,7 +368,11 @@ test "whatever the previous plan, a color is dropped just if it has to be, and t
 data Pair { first: Line, second: Line }
 
 fn sparse_world_of(pairs: [Pair]) -> (List<Chart>, List<Problem>) {
-  world_of(pairs.map(pair => arrays.map([0, 1, 1, 1, 1, 1], at => [pair.first, pair.second][at])))
+  world_of(pairs.map(pair => {
+    var lines = [pair.second; 6]
+    lines[0] = pair.first
+    lines
+  }))
 }
 
 // The day's new colors mustn't crowd out an old one, so this goes by the charts' own colors.

@@ -157,8 +157,12 @@ form of error is recognized. Other unknown fields, such as `errors`, are ignored
 - One checked chart is enough to replace the override file. After a poor run, the other charts'
   replacements are gone until the next good one, unless you use `--keep`.
 - `--keep` reads the file when the run starts, so a change that's made to it during the run is lost.
+- With `--keep`, an empty list, dashboard or `series` drops the replacements of the categories that only
+  it had.
+- An outage can cost a kept color, if the series that made room for it has no problem that day.
 - Where several series are in an old color's way, it may be dropped, even if they could all move.
 - Thousands of old colors that each fit only with the next are slow to try. A chain of 5,000 takes 10 s.
+- A server that answers one call at a time can leave most charts unchecked.
 - Only the time limit stops a list that never ends, and its ids are held in memory until then.
 
 ## What's proved

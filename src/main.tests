@@ -235,6 +235,14 @@ test "a table with no rows is refused, and her overrides are kept" {
   })
 }
 
+test "the table isn't overwritten, however --out spells it" {
+  without_servers(() => {
+    write_file("t.csv", confusions)
+    run = run_command("t.csv --out ./t.csv")
+    expect run.exit_code == 2 and run.stdout == "" and run.stderr.contains("overwrite")
+  })
+}
+
 test "each server's address is required" {
   (given, missing) = each(("CHARTS_URL", "DATA_URL"), ("DATA_URL", "CHARTS_URL"))
   settings: [Str] = ["{given}={peer_address("charts")}"]
@@ -777,6 +785,24 @@ fn theme_asked(call: scenarios.OutgoingCall) -> Int {
   call.text.trim_prefix("GET /themes/").cut(' ').0.to_int() else panic("a theme's id is a number")
 }
 
+test "a broken theme that names two others has each asked for once, and their locks hold" {
+  with_servers(() => {
+    write_file("table.csv", "{confusions}#ff7f0e,#bcbd22\n")
+    set_charts([chart_json("c"), chart_json("e", `{"extends": "t"}`)])
+    Peers.set_page("data c", crossing)
+    Peers.set_page("data e", crossing)
+    Peers.set_page("charts themes/t", `{"extends": ["u", "v"]}`)
+    Peers.set_page("charts themes/u", `{}`)
+    Peers.set_page("charts themes/v", `{"locked": ["A"]}`)
+    since = checkpoint()
+    run = run_command(command)
+    expect run.exit_code == 1 and run.stdout.starts_with("Checked 1 chart, and found 1 problem.")
+    expect run.stdout.ends_with("Replacements\n- B: the color #0072b2\n")
+    expect saved_titles("unchecked") == ["d > e"]
+    expect ["t", "u", "v"].all(id => since.outgoing_calls("GET /themes/{id}").size == 1)
+  })
+}
+
 // ## Kinds of colorblindness
 
 test "a kind can't be named twice, even with another strength" {
@@ -958,6 +984,34 @@ test "a comparison takes the colors as solid, and gives every reason in order" {
   })
 }
 
+test "the table's rows don't chain" {
+  without_servers(() => {
+    write_file("t.csv", "color,confused_with\n#d62728,#8c564b\n#8c564b,#2ca02c\n")
+    lines = """
+      #2ca02c and #8c564b: confused (table)
+      #2ca02c and #d62728: distinct
+      #8c564b and #d62728: confused (table)
+
+      """
+    expect run_command("t.csv --tolerance 0 --compare #2ca02c --compare #8c564b --compare #d62728")
+      == CommandResult { stdout: lines }
+  })
+}
+
+test "a row covers a near shade, and a color that's given twice is paired with itself" {
+  without_servers(() => {
+    write_file("t.csv", confusions)
+    lines = """
+      #d02a2a and #2ca02c: confused (table)
+      #d02a2a and #2ca02c: confused (table)
+      #2ca02c and #2ca02c: confused (near)
+
+      """
+    expect run_command("t.csv --compare #d02a2a --compare #2ca02c --compare #2CA02C")
+      == CommandResult { stdout: lines }
+  })
+}
+
 test "a comparison has no background, so white is a color like any other" {
   without_servers(() => {
     write_file("t.csv", confusions)
@@ -981,6 +1035,7 @@ test "a comparison needs two colors, and a row or a kind" {
       ("missing.csv --vision deutan --compare red --compare green", "can't read the table"),
       ("--vision deutan --compare red", "two colors"),
       ("--vision deutan --compare red --out o.json", "two colors"),
+      ("t.csv --compare red --out o.json", "two colors"),
       ("--vision deutan --compare red --compare gren", "CSS color"),
     )
     run = run_command(options)
@@ -1339,5 +1394,36 @@ test "two runs at once both keep her replacements" {
   with_servers(() => {
     set_yesterday(colors: `"B":"#5500aa"`)
     check_concurrent(keeping, "{keeping} --color gold")
+  })
+}
+
+test "an old color stays, though that leaves another series with only a pattern" {
+  with_servers(() => {
+    set_yesterday(colors: `"B":"#0072b2"`)
+    third = chart_json("f", `{"palette": ["#1f77b4", "#d62728", "#000000"]}`)
+    set_charts([chart_json("c"), chart_json("e", `{"locked": ["E"]}`), third])
+    Peers.set_page("data c", crosses("A", "C"))
+    Peers.set_page("data e", crosses("D", "E"))
+    Peers.set_page("data f", series([("A", "1, 1"), ("B", "3, 3"), ("D", "5, 5")]))
+    ending = """
+      Replacements
+      - B: the color #0072b2 (kept)
+      - A: the color #e69f00
+      - D: the pattern stripes
+
+      """
+    run = run_command("{keeping} --color #0072b2 --color #e69f00")
+    expect run.exit_code == 0 and run.stdout.ends_with(ending)
+  })
+}
+
+test "--keep needs --out, and the old file is read before the table" {
+  without_servers(() => {
+    write_file("t.csv", confusions)
+    write_file("typo.csv", "color,confused_with\nred,gren\n")
+    write_file("o.json", `{"colors": {}, "patterns": {"A": "dots", "A": "grid"}, "labels": []}`)
+    (options, complaint) = each(("t.csv", "--out"), ("typo.csv --out o.json", "overrides"))
+    run = run_command("{options} --keep")
+    expect run.exit_code == 2 and run.stdout == "" and run.stderr.contains(complaint)
   })
 }

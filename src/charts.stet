@@ -29,6 +29,10 @@ pub data Series { category: Text, color: Color, is_labeled: Bool }
 // The series are in drawing order, and no two have the same category.
 pub data Chart { place: Place, kind: Kind, background: Color, series: List<Series> }
 
+pub spec fn Chart.draws(self, category: Text) -> Bool {
+  any series in @series { series.category == category }
+}
+
 // Whether each series in the background's color counts as wholly transparent.
 pub spec fn Chart.hides_its_spacers(self) -> Bool {
   every series in @series {

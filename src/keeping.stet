@@ -33,7 +33,7 @@ fn choose_colors(
     identical(result, previous.colors)
   }
 
-  homes = index_charts(charts)
+  canvas = Canvas(charts, limits)
   var plan = copy previous, kept = Set.of(previous.colors.keys())
   loop {
     invariant is_made_from(plan, problems, limits, previous)
@@ -42,16 +42,15 @@ fn choose_colors(
       identical(plan, previous) and every category, _ in previous.colors { kept.has(category) }
     }
 
-    plan.add_colors(problems, charts, homes, limits)
-    if not plan.revise_colors(previous.colors, edit kept, charts, homes, limits) {
-      plan = plan.with_colors_reclaimed(kept, charts, problems, homes, limits, previous)
-        else return plan.colors
+    plan.add_colors(problems, canvas)
+    if not plan.revise_colors(previous.colors, edit kept, canvas) {
+      plan = plan.with_colors_reclaimed(kept, canvas, problems, previous) else return plan.colors
       kept = Set.of(still_in(plan.colors, previous.colors).keys())
     }
 
     prove is_made_from(plan, problems, limits, previous)
     prove are_in_place(kept, plan.colors, previous.colors)
-    plan.take_back_new_colors(kept, charts, homes, limits.vision)
+    plan.take_back_new_colors(kept, canvas)
     prove is_made_from(plan, problems, limits, previous)
     plan.colors = kept_first(plan.colors, previous.colors)
   }
@@ -63,29 +62,26 @@ fn Plan.revise_colors(
   edit self,
   previous: Map<Text, Color>,
   edit kept: Set<Text>,
-  charts: [Chart],
-  homes: Homes,
-  limits: Limits,
+  canvas: Canvas,
 ) -> Bool {
-  proved require is_index_of(homes, charts) and are_in_place(kept, @colors, previous)
+  proved require are_in_place(kept, @colors, previous)
   claim are_in_place(kept, @colors, previous) and takes_colors_from(previous, old self, self)
   claim if not result {
     identical(self, old self)
-      and can_all_stay(@colors, charts, limits)
-      and keeps_what_it_can(@colors, previous, charts, limits)
+      and can_all_stay(@colors, canvas.charts, canvas.limits)
+      and keeps_what_it_can(@colors, previous, canvas.charts, canvas.limits)
   }
 
-  claim if can_all_stay(old @colors, charts, limits)
+  claim if can_all_stay(old @colors, canvas.charts, canvas.limits)
       and every category, _ in previous { (old kept).has(category) } {
     not result
   }
 
   var has_changed = false
-  while @drop_misfits(edit kept, charts, homes, limits)
-      or @restore(previous, edit kept, charts, homes, limits) {
+  while @drop_misfits(edit kept, canvas) or @restore(previous, edit kept, canvas) {
     invariant are_in_place(kept, @colors, previous) and takes_colors_from(previous, old self, self)
     invariant has_changed or (identical(self, old self) and identical(kept, old kept))
-    invariant if can_all_stay(old @colors, charts, limits)
+    invariant if can_all_stay(old @colors, canvas.charts, canvas.limits)
         and every category, _ in previous { (old kept).has(category) } {
       not has_changed
     }
@@ -98,34 +94,27 @@ fn Plan.revise_colors(
 
 // Removes the colors that can't stay, and returns whether there were any. It starts with the
 // latest, so that of two that clash, she keeps the one that she has had for longer.
-fn Plan.drop_misfits(
-  edit self,
-  edit kept: Set<Text>,
-  charts: [Chart],
-  homes: Homes,
-  limits: Limits,
-) -> Bool {
-  proved require is_index_of(homes, charts)
+fn Plan.drop_misfits(edit self, edit kept: Set<Text>, canvas: Canvas) -> Bool {
   claim only_loses_colors(old self, self)
   claim every category in kept {
     (old kept).has(category) and @colors.get(category) == (old @colors).get(category)
   }
 
-  claim result != can_all_stay(old @colors, charts, limits)
+  claim result != can_all_stay(old @colors, canvas.charts, canvas.limits)
   claim if not result { identical(self, old self) and identical(kept, old kept) }
 
   var has_dropped = false
   categories = @colors.keys()
   for at, category in reverse categories {
     invariant if has_dropped {
-      not can_all_stay(old @colors, charts, limits)
+      not can_all_stay(old @colors, canvas.charts, canvas.limits)
     } else {
       identical(self, old self) and every done in categories[at..] {
-        is_allowed(@colors, done, @colors[done], charts, limits)
+        is_allowed(@colors, done, @colors[done], canvas.charts, canvas.limits)
       }
     }
 
-    if @allows(category, @colors[category], charts, homes, limits) { continue }
+    if canvas.allows(@colors, category, @colors[category]) { continue }
     @colors.swap_remove(category)
     kept.swap_remove(category)
     has_dropped = true
@@ -139,21 +128,20 @@ fn Plan.restore(
   edit self,
   previous: Map<Text, Color>,
   edit kept: Set<Text>,
-  charts: [Chart],
-  homes: Homes,
-  limits: Limits,
+  canvas: Canvas,
 ) -> Bool {
-  proved require is_index_of(homes, charts) and are_in_place(kept, @colors, previous)
+  proved require are_in_place(kept, @colors, previous)
   claim are_in_place(kept, @colors, previous) and takes_colors_from(previous, old self, self)
   claim result == any category, color in previous {
-    not (old kept).has(category) and is_allowed(old @colors, category, color, charts, limits)
+    not (old kept).has(category)
+      and is_allowed(old @colors, category, color, canvas.charts, canvas.limits)
   }
 
   claim if not result { identical(self, old self) and identical(kept, old kept) }
 
   var has_restored = false
   for category, color in previous {
-    if kept.has(category) or not @allows(category, color, charts, homes, limits) { continue }
+    if kept.has(category) or not canvas.allows(@colors, category, color) { continue }
     @colors[category] = color
     kept.add(category)
     has_restored = true
@@ -162,29 +150,8 @@ fn Plan.restore(
   has_restored
 }
 
-fn Plan.allows(
-  self,
-  category: Str,
-  color: Color,
-  charts: [Chart],
-  homes: Homes,
-  limits: Limits,
-) -> Bool {
-  proved require is_index_of(homes, charts)
-  claim result == is_allowed(@colors, category, color, charts, limits)
-
-  not limits.locked.has(category)
-    and (homes.get(category) else []).all(at => @fits(category, color, charts[at], limits.vision))
-}
-
 // Removes the new colors that no other color depends on.
-fn Plan.take_back_new_colors(
-  edit self,
-  kept: Set<Text>,
-  charts: [Chart],
-  homes: Homes,
-  vision: Vision,
-) {
+fn Plan.take_back_new_colors(edit self, kept: Set<Text>, canvas: Canvas) {
   claim only_loses_colors(old self, self)
   claim every category in kept { @colors.get(category) == (old @colors).get(category) }
 
@@ -192,23 +159,12 @@ fn Plan.take_back_new_colors(
     count = @colors.size
     for category in reverse @colors.keys() {
       if kept.has(category) { continue }
-      if homes[category].any(at => @makes_room(category, charts[at], vision)) { continue }
+      if canvas.makes_room(@colors, category) { continue }
       @colors.swap_remove(category)
     }
 
     if @colors.size == count { return }
   }
-}
-
-// Whether the category's own color would be confused with another category's replacement.
-fn Plan.makes_room(self, category: Str, chart: Chart, vision: Vision) -> Bool {
-  chart.series.any(
-    own => own.category == category and chart.series.any(other => {
-      other.category != category
-        and @colors.get(other.category) is some(color)
-        and vision.confuses(color, own.color)
-    })
-  )
 }
 
 // The same replacements, with those that were kept first and in their old order.
@@ -236,23 +192,6 @@ fn keeps_earlier<T: Equal + Copy>(
   first = previous.position(holder) else return false
   second = previous.position(category) else return false
   first < second and current.get(holder) == previous.get(holder)
-}
-
-spec fn is_allowed(
-  colors: Map<Text, Color>,
-  category: Text,
-  color: Color,
-  charts: [Chart],
-  limits: Limits,
-) -> Bool {
-  not limits.locked.has(category) and every chart in charts {
-    would_stand_out(colors, category, color, chart, limits.vision)
-  }
-}
-
-spec fn can_all_stay(colors: Map<Text, Color>, charts: [Chart], limits: Limits) -> Bool {
-  (every category, _ in colors { not limits.locked.has(category) })
-    and every chart in charts { stands_out(colors, chart, limits.vision) }
 }
 
 spec fn keeps_what_it_can(

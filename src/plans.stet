@@ -5,6 +5,9 @@ part keeping, patterning, reclaiming
 import ./charts { Chart, Series }
 import ./color { Color, Tolerance }
 import ./deficiencies { Deficiency }
+import ./fitting {
+  Canvas, can_all_stay, could_recolor, has_to_change, is_allowed, stands_out, would_stand_out,
+}
 import ./problems { Problem }
 import ./triage
 import ./vision { Vision }
@@ -12,8 +15,11 @@ import ./vision { Vision }
 // Each pattern is a fill for an area, and a dash style for a line.
 pub type Pattern = stripes | dots | crosshatch | grid
 
+// The color that replaces each category's own.
+pub type Colors = Map<Text, Color>
+
 pub data Plan {
-  colors: Map<Text, Color> = Map(),
+  colors: Colors = Map(),
   patterns: Map<Text, Pattern> = Map(),
   labels: Set<Text> = Set(),
 }
@@ -21,8 +27,8 @@ pub data Plan {
 // What a plan has to work with. `palette` has the colors that it may use, best first.
 pub data Limits { vision: Vision, palette: List<Color>, locked: Set<Text> }
 
-pub fn Plan.color_of(self, series: Series) -> Color {
-  @colors.get(series.category) else series.color
+pub fn color_of(colors: Colors, series: Series) -> Color {
+  colors.get(series.category) else series.color
 }
 
 // The replacements that the other plan lacks, or has changed.
@@ -55,18 +61,20 @@ pub fn Plan.limited_to(self, charts: [Chart]) -> Plan {
     }
   }
 
-  homes = index_charts(charts)
+  var drawn = Set<Str>()
+  for chart in charts {
+    for series in chart.series { drawn.add(series.category) }
+  }
+
   Plan {
-    colors: @colors.filter((category, _) => homes.has(category)),
-    patterns: @patterns.filter((category, _) => homes.has(category)),
-    labels: @labels.filter(category => homes.has(category)),
+    colors: @colors.filter((category, _) => drawn.has(category)),
+    patterns: @patterns.filter((category, _) => drawn.has(category)),
+    labels: @labels.filter(category => drawn.has(category)),
   }
 }
 
 pub spec fn is_drawn(category: Text, charts: [Chart]) -> Bool {
-  any chart in charts {
-    any series in chart.series { series.category == category }
-  }
+  any chart in charts { chart.draws(category) }
 }
 
 pub spec fn Plan.has(self, category: Text) -> Bool {
@@ -86,7 +94,7 @@ fn Plan.is_labeled(self, series: Series) -> Bool {
 fn Plan.leaves_colors_alike(self, problem: Problem, vision: Vision) -> Bool {
   claim result == colors_are_alike(@colors, problem, vision)
 
-  vision.confuses(@color_of(problem.first), @color_of(problem.second))
+  vision.confuses(color_of(@colors, problem.first), color_of(@colors, problem.second))
 }
 
 fn Plan.patterns_differ(self, problem: Problem) -> Bool {
@@ -240,7 +248,7 @@ spec fn needs_no_pattern(plan: Plan, problems: [Problem], vision: Vision, previo
   }
 }
 
-spec fn drawn_color(colors: Map<Text, Color>, series: Series) -> Color {
+pub spec fn drawn_color(colors: Map<Text, Color>, series: Series) -> Color {
   colors.get(series.category) else series.color
 }
 
@@ -269,40 +277,6 @@ spec fn are_kept_or_offered(
       or (limits.palette.has(color) and any problem in problems {
         problem.involves(category) and not tells_apart(previous, problem)
       })
-  }
-}
-
-spec fn could_recolor(
-  colors: Map<Text, Color>,
-  category: Text,
-  charts: [Chart],
-  limits: Limits,
-) -> Bool {
-  not limits.locked.has(category) and any new in limits.palette {
-    every chart in charts { would_stand_out(colors, category, new, chart, limits.vision) }
-  }
-}
-
-spec fn would_stand_out(
-  colors: Map<Text, Color>,
-  category: Text,
-  new: Color,
-  chart: Chart,
-  vision: Vision,
-) -> Bool {
-  (every series in chart.series { series.category != category })
-    or (not vision.sees_alike(new, chart.background) and every other in chart.series {
-      other.category == category or not vision.sees_alike(new, drawn_color(colors, other))
-    })
-}
-
-spec fn stands_out(colors: Map<Text, Color>, chart: Chart, vision: Vision) -> Bool {
-  every series in chart.series {
-    if colors.get(series.category) is some(new) {
-      not vision.sees_alike(new, chart.background) and every other in chart.series {
-        other.category == series.category or not vision.sees_alike(new, drawn_color(colors, other))
-      }
-    }
   }
 }
 
@@ -425,66 +399,78 @@ spec fn is_out_of_patterns(
 }
 
 // A category that has a color already keeps it.
-fn Plan.add_colors(edit self, problems: [Problem], charts: [Chart], homes: Homes, limits: Limits) {
-  proved require is_index_of(homes, charts)
+fn Plan.add_colors(edit self, problems: [Problem], canvas: Canvas) {
   claim identical(@patterns, old @patterns) and identical(@labels, old @labels)
   claim every category, color in old @colors { @colors.get(category) == color }
-  claim every chart in charts {
-    if stands_out(old @colors, chart, limits.vision) { stands_out(@colors, chart, limits.vision) }
+  claim every chart in canvas.charts {
+    if stands_out(old @colors, chart, canvas.limits.vision) {
+      stands_out(@colors, chart, canvas.limits.vision)
+    }
   }
 
   claim every category, color in @colors {
     (old @colors).has(category)
-      or (not limits.locked.has(category)
-        and limits.palette.has(color)
+      or (not canvas.limits.locked.has(category)
+        and canvas.limits.palette.has(color)
         and any problem in problems {
-          problem.involves(category) and not is_fixed(old self, problem, limits.vision)
+          problem.involves(category) and not is_fixed(old self, problem, canvas.limits.vision)
         })
   }
 
   claim every problem in problems {
-    is_fixed(old self, problem, limits.vision)
+    is_fixed(old self, problem, canvas.limits.vision)
       or @colors.has(problem.first.category)
       or @colors.has(problem.second.category)
-      or is_out_of_colors(@colors, problem, charts, limits)
+      or is_out_of_colors(@colors, problem, canvas.charts, canvas.limits)
   }
 
-  claim if needs_no_color(old self, charts, problems, limits) { identical(self, old self) }
+  claim if needs_no_color(old self, canvas.charts, problems, canvas.limits) {
+    identical(self, old self)
+  }
 
-  is_open = problems.map(problem => not @solves(problem, limits.vision))
-  prove every at, problem in problems { is_open[at] == not is_fixed(self, problem, limits.vision) }
+  is_open = problems.map(problem => not @solves(problem, canvas.limits.vision))
+  prove every at, problem in problems {
+    is_open[at] == not is_fixed(self, problem, canvas.limits.vision)
+  }
+
   var queue = triage.Queue(problems, is_open)
   while queue.next() is some(category) {
     // Whichever category triage offers, and in whatever order, these still hold.
     invariant identical(@patterns, old @patterns) and identical(@labels, old @labels)
     invariant every name, color in old @colors { @colors.get(name) == color }
-    invariant every chart in charts {
-      if stands_out(old @colors, chart, limits.vision) { stands_out(@colors, chart, limits.vision) }
+    invariant every chart in canvas.charts {
+      if stands_out(old @colors, chart, canvas.limits.vision) {
+        stands_out(@colors, chart, canvas.limits.vision)
+      }
     }
 
     invariant every name, color in @colors {
       (old @colors).has(name)
-        or (not limits.locked.has(name) and limits.palette.has(color) and any problem in problems {
-          problem.involves(name) and not is_fixed(old self, problem, limits.vision)
-        })
+        or (not canvas.limits.locked.has(name)
+          and canvas.limits.palette.has(color)
+          and any problem in problems {
+            problem.involves(name) and not is_fixed(old self, problem, canvas.limits.vision)
+          })
     }
 
-    invariant if needs_no_color(old self, charts, problems, limits) { identical(self, old self) }
+    invariant if needs_no_color(old self, canvas.charts, problems, canvas.limits) {
+      identical(self, old self)
+    }
+
     invariant every name in queue.settled { @colors.has(name) }
     invariant every name: Text {
       if queue.is_stuck(name) {
-        @colors.has(name) or not could_recolor(@colors, name, charts, limits)
+        @colors.has(name) or not could_recolor(@colors, name, canvas.charts, canvas.limits)
       }
     }
 
     prove any problem in problems {
-      problem.involves(category) and not is_fixed(old self, problem, limits.vision)
+      problem.involves(category) and not is_fixed(old self, problem, canvas.limits.vision)
     } by {
       prove any rival: Text { queue.are_rivals(category, rival) }
     }
 
-    if not @colors.has(category)
-        and @recolor(category, charts, homes.get(category) else [], limits) {
+    if not @colors.has(category) and @recolor(category, canvas) {
       queue.settle(category)
     } else {
       queue.refuse(category)
@@ -492,43 +478,21 @@ fn Plan.add_colors(edit self, problems: [Problem], charts: [Chart], homes: Homes
   }
 }
 
-// The positions of the charts that have each category.
-type Homes = Map<Text, List<Size>>
-
-// Whether these positions include every chart that has the category.
-spec fn are_homes(homes: [Size], category: Text, charts: [Chart]) -> Bool {
-  (every at in homes { at < charts.size }) and every at, chart in charts {
-    homes.has(at) or every series in chart.series { series.category != category }
-  }
-}
-
-spec fn is_index_of(homes: Homes, charts: [Chart]) -> Bool {
-  every category: Text { are_homes(homes.get(category) else [], category, charts) }
-}
-
-fn index_charts(charts: [Chart]) -> Homes {
-  claim every category: Text { are_homes(result.get(category) else [], category, charts) }
-  claim every category: Text { result.has(category) == is_drawn(category, charts) }
-
-  var homes = Map<Text, List<Size>>()
-  for at, chart in charts {
-    for series in chart.series { homes.get_or_insert(series.category, []).push(at) }
-  }
-
-  homes
-}
-
 // Returns false if the category is locked, or the palette has no color for it.
-fn Plan.recolor(edit self, category: Str, charts: [Chart], homes: [Size], limits: Limits) -> Bool {
-  proved require are_homes(homes, category, charts)
-  claim every name, _ in @colors { (old @colors).has(name) or not limits.locked.has(name) }
-  claim every chart in charts {
-    if stands_out(old @colors, chart, limits.vision) { stands_out(@colors, chart, limits.vision) }
+fn Plan.recolor(edit self, category: Str, canvas: Canvas) -> Bool {
+  claim every name, _ in @colors {
+    (old @colors).has(name) or not canvas.limits.locked.has(name)
   }
 
-  claim result == could_recolor(old @colors, category, charts, limits)
+  claim every chart in canvas.charts {
+    if stands_out(old @colors, chart, canvas.limits.vision) {
+      stands_out(@colors, chart, canvas.limits.vision)
+    }
+  }
+
+  claim result == could_recolor(old @colors, category, canvas.charts, canvas.limits)
   claim if result {
-    @colors.get(category) is some(new) and limits.palette.has(new)
+    @colors.get(category) is some(new) and canvas.limits.palette.has(new)
   } else {
     identical(@colors, old @colors)
   }
@@ -537,56 +501,15 @@ fn Plan.recolor(edit self, category: Str, charts: [Chart], homes: [Size], limits
     other == category or @colors.get(other) == (old @colors).get(other)
   }
 
-  if limits.locked.has(category) { return false }
-  color = @best_color(category, charts, homes, limits) else return false
+  color = canvas.best_color(@colors, category) else return false
   prove every other: Color {
-    limits.vision.sees_alike(other, color) == limits.vision.sees_alike(color, other)
+    canvas.limits.vision.sees_alike(other, color) == canvas.limits.vision.sees_alike(color, other)
   } by {
-    vision.order_is_ignored(limits.vision, other, color)
+    vision.order_is_ignored(canvas.limits.vision, other, color)
   }
 
   @colors[category] = color
   true
-}
-
-// Returns the first color that fits in all of a category's charts. One that only just fits comes
-// last, so that an orange isn't replaced by a slightly different orange.
-fn Plan.best_color(self, category: Str, charts: [Chart], homes: [Size], limits: Limits) -> Color? {
-  proved require are_homes(homes, category, charts)
-  claim if result is some(color) {
-    every chart in charts {
-      would_stand_out(@colors, category, color, chart, limits.vision)
-    }
-  }
-
-  claim if result is some(color) { limits.palette.has(color) }
-  claim if result is none {
-    every color in limits.palette {
-      any chart in charts {
-        not would_stand_out(@colors, category, color, chart, limits.vision)
-      }
-    }
-  }
-
-  wary = limits.vision.with_margin()
-  var fallback: Color? = none
-  for color in limits.palette {
-    if not homes.all(at => @fits(category, color, charts[at], limits.vision)) { continue }
-    if homes.all(at => @fits(category, color, charts[at], wary)) { return color }
-    if fallback is none { fallback = color }
-  }
-
-  fallback
-}
-
-// Every other series counts, even one that this doesn't touch today, since tomorrow's data may.
-fn Plan.fits(self, category: Str, color: Color, chart: Chart, vision: Vision) -> Bool {
-  claim result == would_stand_out(@colors, category, color, chart, vision)
-
-  if not chart.series.any(series => series.category == category) { return true }
-  not vision.confuses(color, chart.background) and chart.series.all(other => {
-    other.category == category or not vision.confuses(color, @color_of(other))
-  })
 }
 
 // One label solves a problem with the legend, so it goes to the category that has more unsolved

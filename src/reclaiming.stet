@@ -6,18 +6,17 @@ part of plans
 fn Plan.with_colors_reclaimed(
   self,
   kept: Set<Text>,
-  charts: [Chart],
+  canvas: Canvas,
   problems: [Problem],
-  homes: Homes,
-  limits: Limits,
   previous: Plan,
 ) -> Plan? {
-  proved require is_index_of(homes, charts) and is_made_from(self, problems, limits, previous)
+  proved require is_made_from(self, problems, canvas.limits, previous)
   claim if result is some(better) {
-    is_made_from(better, problems, limits, previous) and not has_all(@colors, previous.colors)
+    is_made_from(better, problems, canvas.limits, previous)
+      and not has_all(@colors, previous.colors)
   } else {
-    no_group_fits_back(@colors, previous.colors, charts, limits)
-      and no_move_keeps_more(@colors, charts, problems, limits, previous)
+    no_group_fits_back(@colors, previous.colors, canvas.charts, canvas.limits)
+      and no_move_keeps_more(@colors, canvas.charts, problems, canvas.limits, previous)
   }
 
   if previous.colors.all((category, color) => @colors.get(category) == color) { return none }
@@ -25,56 +24,56 @@ fn Plan.with_colors_reclaimed(
   // A dropped color may have been given to its neighbors since, so this first tries without the new
   // colors. But one of those may also be what took a second series out of its way.
   var bare = copy self
-  bare.take_back_new_colors(kept, charts, homes, limits.vision)
-  if bare.reclaim_colors(charts, problems, homes, limits, previous) { return bare }
+  bare.take_back_new_colors(kept, canvas)
+  if bare.reclaim_colors(canvas, problems, previous) { return bare }
 
   var whole = copy self
-  if whole.reclaim_colors(charts, problems, homes, limits, previous) { whole } else { none }
+  if whole.reclaim_colors(canvas, problems, previous) { whole } else { none }
 }
 
 // Returns whether any color came back.
-fn Plan.reclaim_colors(
-  edit self,
-  charts: [Chart],
-  problems: [Problem],
-  homes: Homes,
-  limits: Limits,
-  previous: Plan,
-) -> Bool {
-  proved require is_index_of(homes, charts) and is_made_from(self, problems, limits, previous)
-  claim is_made_from(self, problems, limits, previous)
-  claim result or no_group_fits_back(old @colors, previous.colors, charts, limits)
-  claim result or no_move_keeps_more(old @colors, charts, problems, limits, previous)
+fn Plan.reclaim_colors(edit self, canvas: Canvas, problems: [Problem], previous: Plan) -> Bool {
+  proved require is_made_from(self, problems, canvas.limits, previous)
+  claim is_made_from(self, problems, canvas.limits, previous)
+  claim result or no_group_fits_back(old @colors, previous.colors, canvas.charts, canvas.limits)
+  claim result or no_move_keeps_more(old @colors, canvas.charts, problems, canvas.limits, previous)
 
   movable = previous.categories_in_need(problems)
   var has_reclaimed = false
   for category, color in previous.colors {
-    invariant is_made_from(self, problems, limits, previous)
+    invariant is_made_from(self, problems, canvas.limits, previous)
     invariant has_reclaimed or @colors == old @colors
     invariant has_reclaimed or every done, its_color in previous.colors {
       _rest.has(done)
         or (old @colors).get(done) == its_color
-        or cannot_come_back(done, its_color, old @colors, previous.colors, charts, limits)
+        or cannot_come_back(
+          done,
+          its_color,
+          old @colors,
+          previous.colors,
+          canvas.charts,
+          canvas.limits,
+        )
     }
 
     invariant has_reclaimed or every done, its_color in previous.colors {
       _rest.has(done) or (old @colors).get(done) == its_color or every mover: Text {
         if needs_help(mover, problems, previous)
             and not outranks(mover, done, old @colors, previous.colors) {
-          cannot_make_way(mover, done, its_color, old @colors, charts, limits)
+          cannot_make_way(mover, done, its_color, old @colors, canvas.charts, canvas.limits)
         }
       }
     }
 
     if @colors.get(category) == color { continue }
-    in_way = @in_way_of(category, color, charts, homes, limits) else continue
-    if @restore_together(category, color, in_way, previous.colors, charts, homes, limits) {
+    in_way = canvas.in_way_of(@colors, category, color) else continue
+    if @restore_together(category, color, in_way, previous.colors, canvas) {
       has_reclaimed = true
     } else if in_way.first() is some(mover)
         and in_way.all(other => other == mover)
         and movable.has(mover)
         and not keeps_earlier(mover, category, @colors, previous.colors)
-        and @make_way(mover, category, color, charts, homes, limits) {
+        and @make_way(mover, category, color, canvas) {
       has_reclaimed = true
     }
   }
@@ -90,18 +89,17 @@ fn Plan.restore_together(
   color: Color,
   in_way: [Text],
   previous: Map<Text, Color>,
-  charts: [Chart],
-  homes: Homes,
-  limits: Limits,
+  canvas: Canvas,
 ) -> Bool {
-  proved require is_index_of(homes, charts) and previous.get(first) == color
+  proved require previous.get(first) == color
   proved require every other in in_way {
-    has_to_change(other, first, color, @colors, charts, limits)
+    has_to_change(other, first, color, @colors, canvas.charts, canvas.limits)
   }
 
   claim takes_colors_from(previous, old self, self)
   claim result or (identical(self, old self) and not in_way.is_empty())
-  claim result or cannot_come_back(first, color, old @colors, previous, charts, limits)
+  claim result
+    or cannot_come_back(first, color, old @colors, previous, canvas.charts, canvas.limits)
 
   var group = Plan {}, waiting = copy in_way
   group.colors[first] = color
@@ -111,7 +109,7 @@ fn Plan.restore_together(
     invariant every trial: Map<Text, Color> {
       if trial.get(first) == color
           and only_puts_back(previous, @colors, trial)
-          and can_all_stay(trial, charts, limits) {
+          and can_all_stay(trial, canvas.charts, canvas.limits) {
         has_all(trial, group.colors)
           and every other in waiting { trial.get(other) != @colors.get(other) }
       }
@@ -120,9 +118,9 @@ fn Plan.restore_together(
     if group.colors.has(category) { continue }
     old_color = previous.get(category) else return false
     if @colors.get(category) == old_color { return false }
-    clashing = group.in_way_of(category, old_color, charts, homes, limits) else return false
+    clashing = canvas.in_way_of(group.colors, category, old_color) else return false
     if clashing.any(other => group.colors.has(other)) { return false }
-    waiting += @in_way_of(category, old_color, charts, homes, limits) else return false
+    waiting += canvas.in_way_of(@colors, category, old_color) else return false
     group.colors[category] = old_color
   }
 
@@ -145,83 +143,23 @@ fn Plan.categories_in_need(self, problems: [Problem]) -> Set<Text> {
 }
 
 // Gives the category this color, and the mover a new one. If none fits, it changes nothing.
-fn Plan.make_way(
-  edit self,
-  mover: Str,
-  category: Str,
-  color: Color,
-  charts: [Chart],
-  homes: Homes,
-  limits: Limits,
-) -> Bool {
-  proved require is_index_of(homes, charts) and mover != category
+fn Plan.make_way(edit self, mover: Str, category: Str, color: Color, canvas: Canvas) -> Bool {
+  proved require mover != category
   claim identical(@patterns, old @patterns) and identical(@labels, old @labels)
   claim if result {
     @colors.get(category) == color
       and @colors.get(mover) is some(new)
-      and limits.palette.has(new)
+      and canvas.limits.palette.has(new)
       and agree_except_on(mover, category, @colors, old @colors)
   } else {
-    @colors == old @colors and cannot_make_way(mover, category, color, old @colors, charts, limits)
+    @colors == old @colors
+      and cannot_make_way(mover, category, color, old @colors, canvas.charts, canvas.limits)
   }
 
   replaced = @colors.put(category, color)
-  if @recolor(mover, charts, homes.get(mover) else [], limits) { return true }
+  if @recolor(mover, canvas) { return true }
   if replaced is some(before) { @colors[category] = before } else { @colors.swap_remove(category) }
   false
-}
-
-// The categories that she'd confuse with this one if it had this color, once for each chart. It's
-// none if a lock or a background rules the color out anyway.
-fn Plan.in_way_of(
-  self,
-  category: Str,
-  color: Color,
-  charts: [Chart],
-  homes: Homes,
-  limits: Limits,
-) -> List<Text>? {
-  proved require is_index_of(homes, charts)
-  claim if result is some(found) {
-    every other in found {
-      other != category and has_to_change(other, category, color, @colors, charts, limits)
-    }
-  } else {
-    every trial: Map<Text, Color> {
-      if trial.get(category) == color { not can_all_stay(trial, charts, limits) }
-    }
-  }
-
-  if limits.locked.has(category) { return none }
-  var found = List<Text>()
-  for at in homes.get(category) else [] {
-    chart = charts[at]
-    if not chart.series.any(series => series.category == category) { continue }
-    if limits.vision.confuses(color, chart.background) { return none }
-    for other in chart.series {
-      if other.category != category and limits.vision.confuses(color, @color_of(other)) {
-        found.push(other.category)
-      }
-    }
-  }
-
-  found
-}
-
-// Whether the category can't have this color unless the other's is changed.
-spec fn has_to_change(
-  other: Text,
-  category: Text,
-  color: Color,
-  colors: Map<Text, Color>,
-  charts: [Chart],
-  limits: Limits,
-) -> Bool {
-  every trial: Map<Text, Color> {
-    if trial.get(category) == color and trial.get(other) == colors.get(other) {
-      not can_all_stay(trial, charts, limits)
-    }
-  }
 }
 
 // Whether the plan has the previous patterns and labels, and only colors that it may have.

@@ -34,131 +34,58 @@ fn choose_colors(
   }
 
   canvas = Canvas(charts, limits)
-  var plan = copy previous, kept = Set.of(previous.colors.keys())
+  var plan = copy previous
   loop {
     invariant is_made_from(plan, problems, limits, previous)
-    invariant are_in_place(kept, plan.colors, previous.colors)
-    invariant if can_all_stay(previous.colors, charts, limits) {
-      identical(plan, previous) and every category, _ in previous.colors { kept.has(category) }
-    }
+    invariant if can_all_stay(previous.colors, charts, limits) { identical(plan, previous) }
 
+    missing = previous.colors.filter((category, color) => plan.colors.get(category) != color)
     plan.add_colors(problems, canvas)
-    if not plan.revise_colors(previous.colors, edit kept, canvas) {
-      plan = plan.with_colors_reclaimed(kept, canvas, problems, previous) else return plan.colors
-      kept = Set.of(still_in(plan.colors, previous.colors).keys())
+    has_dropped = plan.drop_misfits(canvas)
+    plan.restore_alone(previous.colors, canvas)
+
+    // An old color may also have come back by being chosen as a new one.
+    has_regained = missing.any((category, color) => plan.colors.get(category) == color)
+    if not has_dropped and not has_regained {
+      plan = plan.with_colors_reclaimed(canvas, problems, previous) else return plan.colors
     }
 
-    prove is_made_from(plan, problems, limits, previous)
-    prove are_in_place(kept, plan.colors, previous.colors)
-    plan.take_back_new_colors(kept, canvas)
-    prove is_made_from(plan, problems, limits, previous)
+    plan.take_back_new_colors(previous.colors, canvas)
     plan.colors = kept_first(plan.colors, previous.colors)
   }
 }
 
-// Drops and restores colors until each can stay and no other can come back, and returns whether
-// any changed. `kept` has the categories whose previous colors are in place.
-fn Plan.revise_colors(
-  edit self,
-  previous: Map<Text, Color>,
-  edit kept: Set<Text>,
-  canvas: Canvas,
-) -> Bool {
-  proved require are_in_place(kept, @colors, previous)
-  claim are_in_place(kept, @colors, previous) and takes_colors_from(previous, old self, self)
-  claim if not result {
-    identical(self, old self)
-      and can_all_stay(@colors, canvas.charts, canvas.limits)
-      and keeps_what_it_can(@colors, previous, canvas.charts, canvas.limits)
-  }
-
-  claim if can_all_stay(old @colors, canvas.charts, canvas.limits)
-      and every category, _ in previous { (old kept).has(category) } {
-    not result
-  }
-
-  var has_changed = false
-  while @drop_misfits(edit kept, canvas) or @restore(previous, edit kept, canvas) {
-    invariant are_in_place(kept, @colors, previous) and takes_colors_from(previous, old self, self)
-    invariant has_changed or (identical(self, old self) and identical(kept, old kept))
-    invariant if can_all_stay(old @colors, canvas.charts, canvas.limits)
-        and every category, _ in previous { (old kept).has(category) } {
-      not has_changed
-    }
-
-    has_changed = true
-  }
-
-  has_changed
-}
-
 // Removes the colors that can't stay, and returns whether there were any. It starts with the
 // latest, so that of two that clash, she keeps the one that she has had for longer.
-fn Plan.drop_misfits(edit self, edit kept: Set<Text>, canvas: Canvas) -> Bool {
+fn Plan.drop_misfits(edit self, canvas: Canvas) -> Bool {
   claim only_loses_colors(old self, self)
-  claim every category in kept {
-    (old kept).has(category) and @colors.get(category) == (old @colors).get(category)
-  }
-
   claim result != can_all_stay(old @colors, canvas.charts, canvas.limits)
-  claim if not result { identical(self, old self) and identical(kept, old kept) }
+  claim result or identical(self, old self)
 
+  // A category that loses its color shows its own again, which may be in another's way.
   var has_dropped = false
-  categories = @colors.keys()
-  for at, category in reverse categories {
-    invariant if has_dropped {
-      not can_all_stay(old @colors, canvas.charts, canvas.limits)
-    } else {
-      identical(self, old self) and every done in categories[at..] {
-        is_allowed(@colors, done, @colors[done], canvas.charts, canvas.limits)
-      }
+  loop {
+    count = @colors.size
+    for category in reverse @colors.keys() {
+      if not canvas.allows(@colors, category, @colors[category]) { @colors.swap_remove(category) }
     }
 
-    if canvas.allows(@colors, category, @colors[category]) { continue }
-    @colors.swap_remove(category)
-    kept.swap_remove(category)
+    if @colors.size == count { return has_dropped }
     has_dropped = true
   }
-
-  has_dropped
-}
-
-// Brings back the dropped colors that there's now room for, and returns whether there were any.
-fn Plan.restore(
-  edit self,
-  previous: Map<Text, Color>,
-  edit kept: Set<Text>,
-  canvas: Canvas,
-) -> Bool {
-  proved require are_in_place(kept, @colors, previous)
-  claim are_in_place(kept, @colors, previous) and takes_colors_from(previous, old self, self)
-  claim result == any category, color in previous {
-    not (old kept).has(category)
-      and is_allowed(old @colors, category, color, canvas.charts, canvas.limits)
-  }
-
-  claim if not result { identical(self, old self) and identical(kept, old kept) }
-
-  var has_restored = false
-  for category, color in previous {
-    if kept.has(category) or not canvas.allows(@colors, category, color) { continue }
-    @colors[category] = color
-    kept.add(category)
-    has_restored = true
-  }
-
-  has_restored
 }
 
 // Removes the new colors that no other color depends on.
-fn Plan.take_back_new_colors(edit self, kept: Set<Text>, canvas: Canvas) {
+fn Plan.take_back_new_colors(edit self, previous: Colors, canvas: Canvas) {
   claim only_loses_colors(old self, self)
-  claim every category in kept { @colors.get(category) == (old @colors).get(category) }
+  claim every category, color in previous {
+    if (old @colors).get(category) == color { @colors.get(category) == color }
+  }
 
   loop {
     count = @colors.size
     for category in reverse @colors.keys() {
-      if kept.has(category) { continue }
+      if @colors.get(category) == previous.get(category) { continue }
       if canvas.makes_room(@colors, category) { continue }
       @colors.swap_remove(category)
     }
@@ -194,81 +121,6 @@ fn keeps_earlier<T: Equal + Copy>(
   first < second and current.get(holder) == previous.get(holder)
 }
 
-spec fn keeps_what_it_can(
-  colors: Map<Text, Color>,
-  previous: Map<Text, Color>,
-  charts: [Chart],
-  limits: Limits,
-) -> Bool {
-  every category, color in previous {
-    colors.get(category) == color or not is_allowed(colors, category, color, charts, limits)
-  }
-}
-
-// Whether the colors can't all stay if any of the dropped ones are put back, however many.
-spec fn no_group_fits_back(
-  colors: Map<Text, Color>,
-  previous: Map<Text, Color>,
-  charts: [Chart],
-  limits: Limits,
-) -> Bool {
-  every category, color in previous {
-    colors.get(category) == color
-      or cannot_come_back(category, color, colors, previous, charts, limits)
-  }
-}
-
-spec fn cannot_come_back(
-  category: Text,
-  color: Color,
-  colors: Map<Text, Color>,
-  previous: Map<Text, Color>,
-  charts: [Chart],
-  limits: Limits,
-) -> Bool {
-  every trial: Map<Text, Color> {
-    if trial.get(category) == color and only_puts_back(previous, colors, trial) {
-      not can_all_stay(trial, charts, limits)
-    }
-  }
-}
-
-spec fn only_puts_back(
-  previous: Map<Text, Color>,
-  before: Map<Text, Color>,
-  after: Map<Text, Color>,
-) -> Bool {
-  every category: Text {
-    after.get(category) == before.get(category)
-      or (previous.has(category) and after.get(category) == previous.get(category))
-  }
-}
-
-// Whether no dropped color would fit if one category that may move were given an offered color.
-spec fn no_move_keeps_more(
-  colors: Map<Text, Color>,
-  charts: [Chart],
-  problems: [Problem],
-  limits: Limits,
-  previous: Plan,
-) -> Bool {
-  every category, color in previous.colors {
-    colors.get(category) == color or every mover: Text {
-      if needs_help(mover, problems, previous)
-          and not outranks(mover, category, colors, previous.colors) {
-        cannot_make_way(mover, category, color, colors, charts, limits)
-      }
-    }
-  }
-}
-
-// Whether the category has a problem that the previous patterns and labels don't fix.
-spec fn needs_help(category: Text, problems: [Problem], previous: Plan) -> Bool {
-  any problem in problems {
-    problem.involves(category) and not tells_apart(previous, problem)
-  }
-}
-
 // Whether the holder is keeping a replacement that's earlier in the old file than the category's.
 spec fn outranks<T: Equal + Copy>(
   holder: Text,
@@ -280,37 +132,6 @@ spec fn outranks<T: Equal + Copy>(
     and previous.position(holder) is some(first)
     and previous.position(category) is some(second)
     and first < second
-}
-
-// Whether the colors can't all stay if the category has this one, whichever offered color the mover
-// has, and if nothing else changes.
-spec fn cannot_make_way(
-  mover: Text,
-  category: Text,
-  color: Color,
-  colors: Map<Text, Color>,
-  charts: [Chart],
-  limits: Limits,
-) -> Bool {
-  every trial: Map<Text, Color> {
-    if trial.get(category) == color
-        and trial.get(mover) is some(new)
-        and limits.palette.has(new)
-        and agree_except_on(mover, category, trial, colors) {
-      not can_all_stay(trial, charts, limits)
-    }
-  }
-}
-
-spec fn agree_except_on(
-  one: Text,
-  another: Text,
-  first: Map<Text, Color>,
-  second: Map<Text, Color>,
-) -> Bool {
-  every category: Text {
-    category == one or category == another or first.get(category) == second.get(category)
-  }
 }
 
 // Whether these are the previous plan's colors, and others only for the problems that it leaves.
@@ -326,16 +147,6 @@ spec fn only_adds_to(
         problem.involves(category) and not is_fixed(previous, problem, vision)
       }
     }
-}
-
-spec fn are_in_place(
-  kept: Set<Text>,
-  colors: Map<Text, Color>,
-  previous: Map<Text, Color>,
-) -> Bool {
-  every category in kept {
-    previous.has(category) and colors.get(category) == previous.get(category)
-  }
 }
 
 spec fn only_loses_colors(before: Plan, after: Plan) -> Bool {

@@ -251,6 +251,11 @@ test "of two series in an old color's way, one moves if today's help has moved t
     == "B=#0000ff A=#000000 D=#ffd700 C=#ffd700"
 }
 
+test "an old color that's dropped and then chosen anew counts as kept, and comes first" {
+  charts = "B:red D:green | A:gold C:gold B:red"
+  expect planned(charts, "red gold pink", previous: "A=red C=green") == "A=#ff0000 B=#ffc0cb"
+}
+
 test "a color that's dropped is free for another category" {
   charts = "A:red B:green C:gold | C:gold D:blue"
   expect planned(charts, "blue pink", previous: "C=blue") == "A=#0000ff"

@@ -1,15 +1,26 @@
-// Wins back the dropped colors that don't fit alone, but would together or if one series moved.
+// Wins back the dropped colors that fit alone, or together, or if one series moves.
 // choose_colors checks whatever comes of this, so the claims here only say that it misses nothing.
 part of plans
 
+// Puts back each dropped color that there's now room for. That may make room for another.
+fn Plan.restore_alone(edit self, previous: Colors, canvas: Canvas) {
+  claim takes_colors_from(previous, old self, self)
+  claim keeps_what_it_can(@colors, previous, canvas.charts, canvas.limits)
+
+  loop {
+    var has_restored = false
+    for category, color in previous {
+      if @colors.get(category) == color or not canvas.allows(@colors, category, color) { continue }
+      @colors[category] = color
+      has_restored = true
+    }
+
+    if not has_restored { return }
+  }
+}
+
 // Returns a plan that keeps more of the previous colors, or an earlier one in place of a later.
-fn Plan.with_colors_reclaimed(
-  self,
-  kept: Set<Text>,
-  canvas: Canvas,
-  problems: [Problem],
-  previous: Plan,
-) -> Plan? {
+fn Plan.with_colors_reclaimed(self, canvas: Canvas, problems: [Problem], previous: Plan) -> Plan? {
   proved require is_made_from(self, problems, canvas.limits, previous)
   claim if result is some(better) {
     is_made_from(better, problems, canvas.limits, previous)
@@ -24,7 +35,7 @@ fn Plan.with_colors_reclaimed(
   // A dropped color may have been given to its neighbors since, so this first tries without the new
   // colors. But one of those may also be what took a second series out of its way.
   var bare = copy self
-  bare.take_back_new_colors(kept, canvas)
+  bare.take_back_new_colors(previous.colors, canvas)
   if bare.reclaim_colors(canvas, problems, previous) { return bare }
 
   var whole = copy self
@@ -171,4 +182,110 @@ spec fn is_made_from(plan: Plan, problems: [Problem], limits: Limits, previous: 
 
 spec fn has_all(colors: Map<Text, Color>, previous: Map<Text, Color>) -> Bool {
   every category, color in previous { colors.get(category) == color }
+}
+
+spec fn keeps_what_it_can(
+  colors: Map<Text, Color>,
+  previous: Map<Text, Color>,
+  charts: [Chart],
+  limits: Limits,
+) -> Bool {
+  every category, color in previous {
+    colors.get(category) == color or not is_allowed(colors, category, color, charts, limits)
+  }
+}
+
+// Whether the colors can't all stay if any of the dropped ones are put back, however many.
+spec fn no_group_fits_back(
+  colors: Map<Text, Color>,
+  previous: Map<Text, Color>,
+  charts: [Chart],
+  limits: Limits,
+) -> Bool {
+  every category, color in previous {
+    colors.get(category) == color
+      or cannot_come_back(category, color, colors, previous, charts, limits)
+  }
+}
+
+spec fn cannot_come_back(
+  category: Text,
+  color: Color,
+  colors: Map<Text, Color>,
+  previous: Map<Text, Color>,
+  charts: [Chart],
+  limits: Limits,
+) -> Bool {
+  every trial: Map<Text, Color> {
+    if trial.get(category) == color and only_puts_back(previous, colors, trial) {
+      not can_all_stay(trial, charts, limits)
+    }
+  }
+}
+
+spec fn only_puts_back(
+  previous: Map<Text, Color>,
+  before: Map<Text, Color>,
+  after: Map<Text, Color>,
+) -> Bool {
+  every category: Text {
+    after.get(category) == before.get(category)
+      or (previous.has(category) and after.get(category) == previous.get(category))
+  }
+}
+
+// Whether no dropped color would fit if one category that may move were given an offered color.
+spec fn no_move_keeps_more(
+  colors: Map<Text, Color>,
+  charts: [Chart],
+  problems: [Problem],
+  limits: Limits,
+  previous: Plan,
+) -> Bool {
+  every category, color in previous.colors {
+    colors.get(category) == color or every mover: Text {
+      if needs_help(mover, problems, previous)
+          and not outranks(mover, category, colors, previous.colors) {
+        cannot_make_way(mover, category, color, colors, charts, limits)
+      }
+    }
+  }
+}
+
+// Whether the category has a problem that the previous patterns and labels don't fix.
+spec fn needs_help(category: Text, problems: [Problem], previous: Plan) -> Bool {
+  any problem in problems {
+    problem.involves(category) and not tells_apart(previous, problem)
+  }
+}
+
+// Whether the colors can't all stay if the category has this one, whichever offered color the mover
+// has, and if nothing else changes.
+spec fn cannot_make_way(
+  mover: Text,
+  category: Text,
+  color: Color,
+  colors: Map<Text, Color>,
+  charts: [Chart],
+  limits: Limits,
+) -> Bool {
+  every trial: Map<Text, Color> {
+    if trial.get(category) == color
+        and trial.get(mover) is some(new)
+        and limits.palette.has(new)
+        and agree_except_on(mover, category, trial, colors) {
+      not can_all_stay(trial, charts, limits)
+    }
+  }
+}
+
+spec fn agree_except_on(
+  one: Text,
+  another: Text,
+  first: Map<Text, Color>,
+  second: Map<Text, Color>,
+) -> Bool {
+  every category: Text {
+    category == one or category == another or first.get(category) == second.get(category)
+  }
 }

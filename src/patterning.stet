@@ -51,7 +51,7 @@ fn Plan.add_patterns(edit self, problems: [Problem], vision: Vision) {
   claim if needs_no_pattern(old self, problems, vision, old self) { identical(self, old self) }
 
   bears = problems.map(problem => {
-    @leaves_colors_alike(problem, vision)
+    leaves_alike(@colors, problem, vision)
       and (problem.cause is not :legend or @patterns_differ(problem))
   })
 

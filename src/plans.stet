@@ -1,13 +1,16 @@
 // Proposes replacements. A plan is keyed by category alone, so it can't treat one differently in
 // two charts.
-part keeping, patterning, reclaiming
+part patterning
 
 import ./charts { Chart, Series }
 import ./color { Color, Tolerance }
-import ./deficiencies { Deficiency }
-import ./fitting {
-  Canvas, can_all_stay, could_recolor, has_to_change, is_allowed, stands_out, would_stand_out,
+import ./coloring {
+  are_kept_or_offered, choose_colors, is_out_of_colors, keeps_what_it_can, needs_no_color,
+  no_group_fits_back, no_move_keeps_more, only_adds_to,
 }
+import ./deficiencies { Deficiency }
+import ./fitting { can_all_stay, stands_out, would_stand_out }
+import ./keeping { keeps_earlier, kept_first, outranks }
 import ./problems { Problem }
 import ./triage
 import ./vision { Vision }
@@ -91,10 +94,10 @@ fn Plan.is_labeled(self, series: Series) -> Bool {
   series.is_labeled or @labels.has(series.category)
 }
 
-fn Plan.leaves_colors_alike(self, problem: Problem, vision: Vision) -> Bool {
-  claim result == colors_are_alike(@colors, problem, vision)
+pub fn leaves_alike(colors: Colors, problem: Problem, vision: Vision) -> Bool {
+  claim result == colors_are_alike(colors, problem, vision)
 
-  vision.confuses(color_of(@colors, problem.first), color_of(@colors, problem.second))
+  vision.confuses(color_of(colors, problem.first), color_of(colors, problem.second))
 }
 
 fn Plan.patterns_differ(self, problem: Problem) -> Bool {
@@ -104,12 +107,12 @@ fn Plan.patterns_differ(self, problem: Problem) -> Bool {
 pub fn Plan.solves(self, problem: Problem, vision: Vision) -> Bool {
   claim result == is_fixed(self, problem, vision)
 
-  not @leaves_colors_alike(problem, vision) or @solves_without_colors(problem)
+  not leaves_alike(@colors, problem, vision) or @solves_without_colors(problem)
 }
 
 // A label says which series is which, but doesn't help her follow one through a crossing or find
 // the border between two areas.
-fn Plan.solves_without_colors(self, problem: Problem) -> Bool {
+pub fn Plan.solves_without_colors(self, problem: Problem) -> Bool {
   @patterns_differ(problem)
     or (problem.cause is :legend and (@is_labeled(problem.first) or @is_labeled(problem.second)))
 }
@@ -233,12 +236,6 @@ pub spec fn is_settled(plan: Plan, charts: [Chart], problems: [Problem], limits:
     and every problem in problems { is_helped(plan, problem, limits.vision) }
 }
 
-spec fn needs_no_color(plan: Plan, charts: [Chart], problems: [Problem], limits: Limits) -> Bool {
-  every problem in problems {
-    is_fixed(plan, problem, limits.vision) or is_out_of_colors(plan.colors, problem, charts, limits)
-  }
-}
-
 spec fn needs_no_pattern(plan: Plan, problems: [Problem], vision: Vision, previous: Plan) -> Bool {
   every problem in problems {
     if problem.cause is not :legend and looks_alike(plan, problem, vision) {
@@ -252,32 +249,8 @@ pub spec fn drawn_color(colors: Map<Text, Color>, series: Series) -> Color {
   colors.get(series.category) else series.color
 }
 
-spec fn colors_are_alike(colors: Map<Text, Color>, problem: Problem, vision: Vision) -> Bool {
+pub spec fn colors_are_alike(colors: Map<Text, Color>, problem: Problem, vision: Vision) -> Bool {
   vision.sees_alike(drawn_color(colors, problem.first), drawn_color(colors, problem.second))
-}
-
-spec fn is_out_of_colors(
-  colors: Map<Text, Color>,
-  problem: Problem,
-  charts: [Chart],
-  limits: Limits,
-) -> Bool {
-  not could_recolor(colors, problem.first.category, charts, limits)
-    and not could_recolor(colors, problem.second.category, charts, limits)
-}
-
-spec fn are_kept_or_offered(
-  colors: Map<Text, Color>,
-  problems: [Problem],
-  limits: Limits,
-  previous: Plan,
-) -> Bool {
-  every category, color in colors {
-    previous.colors.get(category) == color
-      or (limits.palette.has(color) and any problem in problems {
-        problem.involves(category) and not tells_apart(previous, problem)
-      })
-  }
 }
 
 // Whether this kind tells each new color from the background, and from the other series as they end
@@ -323,7 +296,7 @@ spec fn has_unlike_patterns(plan: Plan, problem: Problem) -> Bool {
 }
 
 // Whether the plan's patterns or labels fix a problem, whatever the colors.
-spec fn tells_apart(plan: Plan, problem: Problem) -> Bool {
+pub spec fn tells_apart(plan: Plan, problem: Problem) -> Bool {
   has_unlike_patterns(plan, problem)
     or (problem.cause is :legend
       and (is_named(plan, problem.first) or is_named(plan, problem.second)))
@@ -396,120 +369,6 @@ spec fn is_out_of_patterns(
   every pattern in Pattern.all {
     is_taken(plan, category, pattern, problems, vision, previous)
   }
-}
-
-// A category that has a color already keeps it.
-fn Plan.add_colors(edit self, problems: [Problem], canvas: Canvas) {
-  claim identical(@patterns, old @patterns) and identical(@labels, old @labels)
-  claim every category, color in old @colors { @colors.get(category) == color }
-  claim every chart in canvas.charts {
-    if stands_out(old @colors, chart, canvas.limits.vision) {
-      stands_out(@colors, chart, canvas.limits.vision)
-    }
-  }
-
-  claim every category, color in @colors {
-    (old @colors).has(category)
-      or (not canvas.limits.locked.has(category)
-        and canvas.limits.palette.has(color)
-        and any problem in problems {
-          problem.involves(category) and not is_fixed(old self, problem, canvas.limits.vision)
-        })
-  }
-
-  claim every problem in problems {
-    is_fixed(old self, problem, canvas.limits.vision)
-      or @colors.has(problem.first.category)
-      or @colors.has(problem.second.category)
-      or is_out_of_colors(@colors, problem, canvas.charts, canvas.limits)
-  }
-
-  claim if needs_no_color(old self, canvas.charts, problems, canvas.limits) {
-    identical(self, old self)
-  }
-
-  is_open = problems.map(problem => not @solves(problem, canvas.limits.vision))
-  prove every at, problem in problems {
-    is_open[at] == not is_fixed(self, problem, canvas.limits.vision)
-  }
-
-  var queue = triage.Queue(problems, is_open)
-  while queue.next() is some(category) {
-    // Whichever category triage offers, and in whatever order, these still hold.
-    invariant identical(@patterns, old @patterns) and identical(@labels, old @labels)
-    invariant every name, color in old @colors { @colors.get(name) == color }
-    invariant every chart in canvas.charts {
-      if stands_out(old @colors, chart, canvas.limits.vision) {
-        stands_out(@colors, chart, canvas.limits.vision)
-      }
-    }
-
-    invariant every name, color in @colors {
-      (old @colors).has(name)
-        or (not canvas.limits.locked.has(name)
-          and canvas.limits.palette.has(color)
-          and any problem in problems {
-            problem.involves(name) and not is_fixed(old self, problem, canvas.limits.vision)
-          })
-    }
-
-    invariant if needs_no_color(old self, canvas.charts, problems, canvas.limits) {
-      identical(self, old self)
-    }
-
-    invariant every name in queue.settled { @colors.has(name) }
-    invariant every name: Text {
-      if queue.is_stuck(name) {
-        @colors.has(name) or not could_recolor(@colors, name, canvas.charts, canvas.limits)
-      }
-    }
-
-    prove any problem in problems {
-      problem.involves(category) and not is_fixed(old self, problem, canvas.limits.vision)
-    } by {
-      prove any rival: Text { queue.are_rivals(category, rival) }
-    }
-
-    if not @colors.has(category) and @recolor(category, canvas) {
-      queue.settle(category)
-    } else {
-      queue.refuse(category)
-    }
-  }
-}
-
-// Returns false if the category is locked, or the palette has no color for it.
-fn Plan.recolor(edit self, category: Str, canvas: Canvas) -> Bool {
-  claim every name, _ in @colors {
-    (old @colors).has(name) or not canvas.limits.locked.has(name)
-  }
-
-  claim every chart in canvas.charts {
-    if stands_out(old @colors, chart, canvas.limits.vision) {
-      stands_out(@colors, chart, canvas.limits.vision)
-    }
-  }
-
-  claim result == could_recolor(old @colors, category, canvas.charts, canvas.limits)
-  claim if result {
-    @colors.get(category) is some(new) and canvas.limits.palette.has(new)
-  } else {
-    identical(@colors, old @colors)
-  }
-
-  claim every other: Text {
-    other == category or @colors.get(other) == (old @colors).get(other)
-  }
-
-  color = canvas.best_color(@colors, category) else return false
-  prove every other: Color {
-    canvas.limits.vision.sees_alike(other, color) == canvas.limits.vision.sees_alike(color, other)
-  } by {
-    vision.order_is_ignored(canvas.limits.vision, other, color)
-  }
-
-  @colors[category] = color
-  true
 }
 
 // One label solves a problem with the legend, so it goes to the category that has more unsolved

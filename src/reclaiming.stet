@@ -1,17 +1,21 @@
-// Wins back the dropped colors that fit alone, or together, or if one series moves.
-// choose_colors checks whatever comes of this, so the claims here only say that it misses nothing.
-part of plans
+// The three ways in which a dropped color comes back: alone, together with other dropped ones, or
+// once one series has moved. choose_colors checks whatever comes of them, so the claims here mostly
+// say that they miss nothing.
+part of coloring
 
 // Puts back each dropped color that there's now room for. That may make room for another.
-fn Plan.restore_alone(edit self, previous: Colors, canvas: Canvas) {
-  claim takes_colors_from(previous, old self, self)
-  claim keeps_what_it_can(@colors, previous, canvas.charts, canvas.limits)
+fn Painter.restore_alone(self, edit colors: Colors) {
+  claim only_puts_back(@previous.colors, old colors, colors)
+  claim keeps_what_it_can(colors, @previous.colors, @canvas.charts, @canvas.limits)
+  claim identical(colors, old colors) or any category, color in @previous.colors {
+    (old colors).get(category) != color and colors.get(category) == color
+  }
 
   loop {
     var has_restored = false
-    for category, color in previous {
-      if @colors.get(category) == color or not canvas.allows(@colors, category, color) { continue }
-      @colors[category] = color
+    for category, color in @previous.colors {
+      if colors.get(category) == color or not @canvas.allows(colors, category, color) { continue }
+      colors[category] = color
       has_restored = true
     }
 
@@ -19,133 +23,155 @@ fn Plan.restore_alone(edit self, previous: Colors, canvas: Canvas) {
   }
 }
 
-// Returns a plan that keeps more of the previous colors, or an earlier one in place of a later.
-fn Plan.with_colors_reclaimed(self, canvas: Canvas, problems: [Problem], previous: Plan) -> Plan? {
-  proved require is_made_from(self, problems, canvas.limits, previous)
+// For when no dropped color fits alone. Returns colors that keep more of the old ones, or an
+// earlier one in place of a later, if there are such.
+fn Painter.with_room_made(self, colors: Colors) -> Colors? {
+  proved require @may_use(colors)
   claim if result is some(better) {
-    is_made_from(better, problems, canvas.limits, previous)
-      and not has_all(@colors, previous.colors)
+    @may_use(better) and not has_all(colors, @previous.colors)
   } else {
-    no_group_fits_back(@colors, previous.colors, canvas.charts, canvas.limits)
-      and no_move_keeps_more(@colors, canvas.charts, problems, canvas.limits, previous)
+    @has_no_room_to_make(colors)
   }
 
-  if previous.colors.all((category, color) => @colors.get(category) == color) { return none }
+  if @previous.colors.all((category, color) => colors.get(category) == color) { return none }
 
   // A dropped color may have been given to its neighbors since, so this first tries without the new
   // colors. But one of those may also be what took a second series out of its way.
-  var bare = copy self
-  bare.take_back_new_colors(previous.colors, canvas)
-  if bare.reclaim_colors(canvas, problems, previous) { return bare }
+  var bare = copy colors
+  @take_back_new_colors(edit bare)
+  if @make_room(edit bare) { return bare }
 
-  var whole = copy self
-  if whole.reclaim_colors(canvas, problems, previous) { whole } else { none }
+  var whole = copy colors
+  if @make_room(edit whole) { whole } else { none }
 }
 
-// Returns whether any color came back.
-fn Plan.reclaim_colors(edit self, canvas: Canvas, problems: [Problem], previous: Plan) -> Bool {
-  proved require is_made_from(self, problems, canvas.limits, previous)
-  claim is_made_from(self, problems, canvas.limits, previous)
-  claim result or no_group_fits_back(old @colors, previous.colors, canvas.charts, canvas.limits)
-  claim result or no_move_keeps_more(old @colors, canvas.charts, problems, canvas.limits, previous)
+// Tries the other two ways for each dropped color, and returns whether any came back.
+fn Painter.make_room(self, edit colors: Colors) -> Bool {
+  spec charts = @canvas.charts
+  spec limits = @canvas.limits
 
-  movable = previous.categories_in_need(problems)
-  var has_reclaimed = false
-  for category, color in previous.colors {
-    invariant is_made_from(self, problems, canvas.limits, previous)
-    invariant has_reclaimed or @colors == old @colors
-    invariant has_reclaimed or every done, its_color in previous.colors {
+  proved require @may_use(colors)
+  claim @may_use(colors)
+  claim result or @has_no_room_to_make(old colors)
+
+  movable = @categories_in_need()
+  previous = @previous.colors
+  var has_restored = false
+  for category, color in previous {
+    invariant @may_use(colors)
+    invariant has_restored or colors == old colors
+    invariant has_restored or every done, its_color in previous {
       _rest.has(done)
-        or (old @colors).get(done) == its_color
-        or cannot_come_back(
-          done,
-          its_color,
-          old @colors,
-          previous.colors,
-          canvas.charts,
-          canvas.limits,
-        )
+        or (old colors).get(done) == its_color
+        or cannot_come_back(done, its_color, old colors, previous, charts, limits)
     }
 
-    invariant has_reclaimed or every done, its_color in previous.colors {
-      _rest.has(done) or (old @colors).get(done) == its_color or every mover: Text {
-        if needs_help(mover, problems, previous)
-            and not outranks(mover, done, old @colors, previous.colors) {
-          cannot_make_way(mover, done, its_color, old @colors, canvas.charts, canvas.limits)
+    invariant has_restored or every done, its_color in previous {
+      _rest.has(done) or (old colors).get(done) == its_color or every mover: Text {
+        if needs_help(mover, @problems, @previous)
+            and not outranks(mover, done, old colors, previous) {
+          cannot_make_way(mover, done, its_color, old colors, charts, limits)
         }
       }
     }
 
-    if @colors.get(category) == color { continue }
-    in_way = canvas.in_way_of(@colors, category, color) else continue
-    if @restore_together(category, color, in_way, previous.colors, canvas) {
-      has_reclaimed = true
+    if colors.get(category) == color { continue }
+    in_way = @canvas.in_way_of(colors, category, color) else continue
+    if @restore_together(edit colors, category, color, in_way) {
+      has_restored = true
     } else if in_way.first() is some(mover)
         and in_way.all(other => other == mover)
         and movable.has(mover)
-        and not keeps_earlier(mover, category, @colors, previous.colors)
-        and @make_way(mover, category, color, canvas) {
-      has_reclaimed = true
+        and not keeps_earlier(mover, category, colors, previous)
+        and @restore_by_moving(edit colors, category, color, mover) {
+      has_restored = true
     }
   }
 
-  has_reclaimed
+  has_restored
 }
 
-// Puts back a color, and the previous colors of those in its way, and of those in theirs. Each of
-// them has to come back if the first does, so if they don't all fit, it changes nothing.
-fn Plan.restore_together(
-  edit self,
+// Puts back a color, and the old colors of those in its way, and of those in theirs. Each of them
+// has to come back if the first does, so if they don't all fit, it changes nothing.
+fn Painter.restore_together(
+  self,
+  edit colors: Colors,
   first: Str,
   color: Color,
   in_way: [Text],
-  previous: Map<Text, Color>,
-  canvas: Canvas,
 ) -> Bool {
-  proved require previous.get(first) == color
+  spec charts = @canvas.charts
+  spec limits = @canvas.limits
+
+  proved require @previous.colors.get(first) == color
   proved require every other in in_way {
-    has_to_change(other, first, color, @colors, canvas.charts, canvas.limits)
+    has_to_change(other, first, color, colors, charts, limits)
   }
 
-  claim takes_colors_from(previous, old self, self)
-  claim result or (identical(self, old self) and not in_way.is_empty())
-  claim result
-    or cannot_come_back(first, color, old @colors, previous, canvas.charts, canvas.limits)
+  claim only_puts_back(@previous.colors, old colors, colors)
+  claim result or (identical(colors, old colors) and not in_way.is_empty())
+  claim result or cannot_come_back(first, color, old colors, @previous.colors, charts, limits)
 
-  var group = Plan {}, waiting = copy in_way
-  group.colors[first] = color
+  var group: Colors = Map(), waiting = copy in_way
+  group[first] = color
   while waiting.pop() is some(category) {
     invariant waiting.is_empty() or not in_way.is_empty()
-    invariant every member, its_color in group.colors { previous.get(member) == its_color }
-    invariant every trial: Map<Text, Color> {
+    invariant has_all(@previous.colors, group)
+    invariant every trial: Colors {
       if trial.get(first) == color
-          and only_puts_back(previous, @colors, trial)
-          and can_all_stay(trial, canvas.charts, canvas.limits) {
-        has_all(trial, group.colors)
-          and every other in waiting { trial.get(other) != @colors.get(other) }
+          and only_puts_back(@previous.colors, colors, trial)
+          and can_all_stay(trial, charts, limits) {
+        has_all(trial, group) and every other in waiting { trial.get(other) != colors.get(other) }
       }
     }
 
-    if group.colors.has(category) { continue }
-    old_color = previous.get(category) else return false
-    if @colors.get(category) == old_color { return false }
-    clashing = canvas.in_way_of(group.colors, category, old_color) else return false
-    if clashing.any(other => group.colors.has(other)) { return false }
-    waiting += canvas.in_way_of(@colors, category, old_color) else return false
-    group.colors[category] = old_color
+    if group.has(category) { continue }
+    old_color = @previous.colors.get(category) else return false
+    if colors.get(category) == old_color { return false }
+    clashing = @canvas.in_way_of(group, category, old_color) else return false
+    if clashing.any(other => group.has(other)) { return false }
+    waiting += @canvas.in_way_of(colors, category, old_color) else return false
+    group[category] = old_color
   }
 
-  for category, old_color in group.colors { @colors[category] = old_color }
+  for category, old_color in group { colors[category] = old_color }
   true
 }
 
-// The categories with a problem that this plan's patterns and labels don't fix.
-fn Plan.categories_in_need(self, problems: [Problem]) -> Set<Text> {
-  claim every category: Text { result.has(category) == needs_help(category, problems, self) }
+// Gives the category this color, and the mover a new one. If none fits, it changes nothing.
+fn Painter.restore_by_moving(
+  self,
+  edit colors: Colors,
+  category: Str,
+  color: Color,
+  mover: Str,
+) -> Bool {
+  proved require mover != category
+  claim if result {
+    colors.get(category) == color
+      and colors.get(mover) is some(new)
+      and @canvas.limits.palette.has(new)
+      and agree_except_on(mover, category, colors, old colors)
+  } else {
+    colors == old colors
+      and cannot_make_way(mover, category, color, old colors, @canvas.charts, @canvas.limits)
+  }
+
+  replaced = colors.put(category, color)
+  if @recolor(edit colors, mover) { return true }
+  if replaced is some(before) { colors[category] = before } else { colors.swap_remove(category) }
+  false
+}
+
+// The categories with a problem that the old patterns and labels don't fix.
+fn Painter.categories_in_need(self) -> Set<Text> {
+  claim every category: Text {
+    result.has(category) == needs_help(category, @problems, @previous)
+  }
 
   var categories = Set<Text>()
-  for problem in problems {
-    if @solves_without_colors(problem) { continue }
+  for problem in @problems {
+    if @previous.solves_without_colors(problem) { continue }
     categories.add(problem.first.category)
     categories.add(problem.second.category)
   }
@@ -153,40 +179,11 @@ fn Plan.categories_in_need(self, problems: [Problem]) -> Set<Text> {
   categories
 }
 
-// Gives the category this color, and the mover a new one. If none fits, it changes nothing.
-fn Plan.make_way(edit self, mover: Str, category: Str, color: Color, canvas: Canvas) -> Bool {
-  proved require mover != category
-  claim identical(@patterns, old @patterns) and identical(@labels, old @labels)
-  claim if result {
-    @colors.get(category) == color
-      and @colors.get(mover) is some(new)
-      and canvas.limits.palette.has(new)
-      and agree_except_on(mover, category, @colors, old @colors)
-  } else {
-    @colors == old @colors
-      and cannot_make_way(mover, category, color, old @colors, canvas.charts, canvas.limits)
-  }
+// ## The terms that claims use
 
-  replaced = @colors.put(category, color)
-  if @recolor(mover, canvas) { return true }
-  if replaced is some(before) { @colors[category] = before } else { @colors.swap_remove(category) }
-  false
-}
-
-// Whether the plan has the previous patterns and labels, and only colors that it may have.
-spec fn is_made_from(plan: Plan, problems: [Problem], limits: Limits, previous: Plan) -> Bool {
-  identical(plan.patterns, previous.patterns)
-    and identical(plan.labels, previous.labels)
-    and are_kept_or_offered(plan.colors, problems, limits, previous)
-}
-
-spec fn has_all(colors: Map<Text, Color>, previous: Map<Text, Color>) -> Bool {
-  every category, color in previous { colors.get(category) == color }
-}
-
-spec fn keeps_what_it_can(
-  colors: Map<Text, Color>,
-  previous: Map<Text, Color>,
+pub spec fn keeps_what_it_can(
+  colors: Colors,
+  previous: Colors,
   charts: [Chart],
   limits: Limits,
 ) -> Bool {
@@ -196,9 +193,9 @@ spec fn keeps_what_it_can(
 }
 
 // Whether the colors can't all stay if any of the dropped ones are put back, however many.
-spec fn no_group_fits_back(
-  colors: Map<Text, Color>,
-  previous: Map<Text, Color>,
+pub spec fn no_group_fits_back(
+  colors: Colors,
+  previous: Colors,
   charts: [Chart],
   limits: Limits,
 ) -> Bool {
@@ -211,23 +208,19 @@ spec fn no_group_fits_back(
 spec fn cannot_come_back(
   category: Text,
   color: Color,
-  colors: Map<Text, Color>,
-  previous: Map<Text, Color>,
+  colors: Colors,
+  previous: Colors,
   charts: [Chart],
   limits: Limits,
 ) -> Bool {
-  every trial: Map<Text, Color> {
+  every trial: Colors {
     if trial.get(category) == color and only_puts_back(previous, colors, trial) {
       not can_all_stay(trial, charts, limits)
     }
   }
 }
 
-spec fn only_puts_back(
-  previous: Map<Text, Color>,
-  before: Map<Text, Color>,
-  after: Map<Text, Color>,
-) -> Bool {
+spec fn only_puts_back(previous: Colors, before: Colors, after: Colors) -> Bool {
   every category: Text {
     after.get(category) == before.get(category)
       or (previous.has(category) and after.get(category) == previous.get(category))
@@ -235,8 +228,8 @@ spec fn only_puts_back(
 }
 
 // Whether no dropped color would fit if one category that may move were given an offered color.
-spec fn no_move_keeps_more(
-  colors: Map<Text, Color>,
+pub spec fn no_move_keeps_more(
+  colors: Colors,
   charts: [Chart],
   problems: [Problem],
   limits: Limits,
@@ -265,11 +258,11 @@ spec fn cannot_make_way(
   mover: Text,
   category: Text,
   color: Color,
-  colors: Map<Text, Color>,
+  colors: Colors,
   charts: [Chart],
   limits: Limits,
 ) -> Bool {
-  every trial: Map<Text, Color> {
+  every trial: Colors {
     if trial.get(category) == color
         and trial.get(mover) is some(new)
         and limits.palette.has(new)
@@ -279,13 +272,17 @@ spec fn cannot_make_way(
   }
 }
 
-spec fn agree_except_on(
-  one: Text,
-  another: Text,
-  first: Map<Text, Color>,
-  second: Map<Text, Color>,
-) -> Bool {
+spec fn agree_except_on(one: Text, another: Text, first: Colors, second: Colors) -> Bool {
   every category: Text {
     category == one or category == another or first.get(category) == second.get(category)
   }
+}
+
+spec fn Painter.may_use(self, colors: Colors) -> Bool {
+  are_kept_or_offered(colors, @problems, @canvas.limits, @previous)
+}
+
+spec fn Painter.has_no_room_to_make(self, colors: Colors) -> Bool {
+  no_group_fits_back(colors, @previous.colors, @canvas.charts, @canvas.limits)
+    and no_move_keeps_more(colors, @canvas.charts, @problems, @canvas.limits, @previous)
 }

@@ -1,5 +1,11 @@
 // Chooses patterns for the series in contact whose colors are still alike.
-part of plans
+import ./keeping { keeps_earlier, kept_first, outranks }
+import ./plans {
+  Colors, Pattern, Plan, colors_are_alike, has_unlike_patterns, is_fixed, looks_alike,
+}
+import ./problems { Problem }
+import ./triage
+import ./vision { Vision }
 
 // The categories whose patterns have to differ from each one's.
 type Rivals = Map<Text, Set<Text>>
@@ -28,73 +34,78 @@ type Choice { previous: Map<Text, Pattern>, current: Map<Text, Pattern>, rivals:
   }
 
 // A pattern leaves the color as it is, so a locked category can have one.
-fn Plan.add_patterns(edit self, problems: [Problem], vision: Vision) {
+pub fn add_patterns(edit plan: Plan, problems: [Problem], vision: Vision) {
   proved require every problem in problems { problem.first.category != problem.second.category }
-  claim identical(@colors, old @colors) and identical(@labels, old @labels)
+  claim identical(plan.colors, old plan.colors) and identical(plan.labels, old plan.labels)
   claim every category: Text {
-    @patterns.get(category) == (old @patterns).get(category)
-      or (@patterns.has(category) and any problem in problems {
+    plan.patterns.get(category) == (old plan.patterns).get(category)
+      or (plan.patterns.has(category) and any problem in problems {
         problem.involves(category)
           and problem.cause is not :legend
-          and not is_fixed(old self, problem, vision)
+          and not is_fixed(old plan, problem, vision)
       })
   }
 
   claim every problem in problems {
-    if colors_are_alike(@colors, problem, vision) and has_unlike_patterns(old self, problem) {
-      has_unlike_patterns(self, problem)
+    if colors_are_alike(plan.colors, problem, vision) and has_unlike_patterns(old plan, problem) {
+      has_unlike_patterns(plan, problem)
     }
   }
 
-  claim needs_no_pattern(self, problems, vision, old self)
-  claim yields_only_if_it_must(self, problems, vision, old self)
-  claim if needs_no_pattern(old self, problems, vision, old self) { identical(self, old self) }
+  claim needs_no_pattern(plan, problems, vision, old plan)
+  claim yields_only_if_it_must(plan, problems, vision, old plan)
+  claim if needs_no_pattern(old plan, problems, vision, old plan) { identical(plan, old plan) }
 
   bears = problems.map(problem => {
-    leaves_alike(@colors, problem, vision)
-      and (problem.cause is not :legend or @patterns_differ(problem))
+    plans.leaves_alike(plan.colors, problem, vision)
+      and (problem.cause is not :legend or plan.patterns_differ(problem))
   })
 
-  start = Choice { previous: @patterns, current: @patterns, rivals: rivals_in(problems, bears) }
+  start = Choice {
+    previous: plan.patterns,
+    current: plan.patterns,
+    rivals: rivals_in(problems, bears),
+  }
+
   spec rivals = start.rivals
   prove every one: Text {
     every other: Text {
-      are_rivals(rivals, one, other) == must_differ(one, other, @colors, problems, vision, self)
+      are_rivals(rivals, one, other) == must_differ(one, other, plan.colors, problems, vision, plan)
     }
   }
 
-  prove if needs_no_pattern(self, problems, vision, self) { start.is_at_rest() }
+  prove if needs_no_pattern(plan, problems, vision, plan) { start.is_at_rest() }
   choice = start.finished(problems, bears)
-  if choice.current != @patterns { @patterns = kept_first(choice.current, @patterns) }
-  prove every category: Text { @patterns.get(category) == choice.current.get(category) }
+  if choice.current != plan.patterns { plan.patterns = kept_first(choice.current, plan.patterns) }
+  prove every category: Text { plan.patterns.get(category) == choice.current.get(category) }
   prove every category: Text {
     every pattern: Pattern {
       if choice.is_in_use(pattern, category) {
-        @patterns.get(category) == pattern
-          or is_taken(self, category, pattern, problems, vision, old self)
+        plan.patterns.get(category) == pattern
+          or is_taken(plan, category, pattern, problems, vision, old plan)
       }
     }
   }
 
   prove every problem in problems {
-    if problem.cause is not :legend and looks_alike(self, problem, vision) {
+    if problem.cause is not :legend and looks_alike(plan, problem, vision) {
       choice.has_no_other(problem.first.category) and choice.has_no_other(problem.second.category)
     }
   } by {
     prove must_differ(
       problem.first.category,
       problem.second.category,
-      @colors,
+      plan.colors,
       problems,
       vision,
-      old self,
+      old plan,
     )
     prove are_rivals(rivals, problem.first.category, problem.second.category)
     prove are_rivals(rivals, problem.second.category, problem.first.category)
   }
 
-  prove every category, pattern in old @patterns {
-    @patterns.get(category) == pattern or choice.is_held_against(category, pattern)
+  prove every category, pattern in old plan.patterns {
+    plan.patterns.get(category) == pattern or choice.is_held_against(category, pattern)
   }
 }
 
@@ -270,6 +281,82 @@ fn Choice.holders_beside(self, category: Str, pattern: Pattern) -> List<Text> {
 
   rivals = @rivals.get(category) else return []
   rivals.filter(rival => @current.get(rival) == pattern).keys()
+}
+
+// ## The terms that claims use
+
+pub spec fn needs_no_pattern(
+  plan: Plan,
+  problems: [Problem],
+  vision: Vision,
+  previous: Plan,
+) -> Bool {
+  every problem in problems {
+    if problem.cause is not :legend and looks_alike(plan, problem, vision) {
+      is_out_of_patterns(plan, problem.first.category, problems, vision, previous)
+        and is_out_of_patterns(plan, problem.second.category, problems, vision, previous)
+    }
+  }
+}
+
+pub spec fn yields_only_if_it_must(
+  plan: Plan,
+  problems: [Problem],
+  vision: Vision,
+  previous: Plan,
+) -> Bool {
+  every category, pattern in previous.patterns {
+    plan.patterns.get(category) == pattern or any holder: Text {
+      must_differ(category, holder, plan.colors, problems, vision, previous)
+        and plan.patterns.get(holder) == pattern
+        and (outranks(holder, category, plan.patterns, previous.patterns)
+          or every other in Pattern.all {
+            other == pattern or is_taken(plan, holder, other, problems, vision, previous)
+          })
+    }
+  }
+}
+
+// Whether two categories of like colors cross or touch, or the previous patterns tell them apart.
+pub spec fn must_differ(
+  one: Text,
+  other: Text,
+  colors: Colors,
+  problems: [Problem],
+  vision: Vision,
+  previous: Plan,
+) -> Bool {
+  any problem in problems {
+    problem.is_between(one, other)
+      and colors_are_alike(colors, problem, vision)
+      and (problem.cause is not :legend or has_unlike_patterns(previous, problem))
+  }
+}
+
+spec fn is_taken(
+  plan: Plan,
+  category: Text,
+  pattern: Pattern,
+  problems: [Problem],
+  vision: Vision,
+  previous: Plan,
+) -> Bool {
+  any rival: Text {
+    must_differ(category, rival, plan.colors, problems, vision, previous)
+      and plan.patterns.get(rival) == pattern
+  }
+}
+
+spec fn is_out_of_patterns(
+  plan: Plan,
+  category: Text,
+  problems: [Problem],
+  vision: Vision,
+  previous: Plan,
+) -> Bool {
+  every pattern in Pattern.all {
+    is_taken(plan, category, pattern, problems, vision, previous)
+  }
 }
 
 spec fn are_rivals(rivals: Rivals, one: Text, other: Text) -> Bool {

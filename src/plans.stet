@@ -1,7 +1,5 @@
 // Proposes replacements. A plan is keyed by category alone, so it can't treat one differently in
 // two charts.
-part patterning
-
 import ./charts { Chart, Series }
 import ./color { Color, Tolerance }
 import ./coloring {
@@ -10,9 +8,9 @@ import ./coloring {
 }
 import ./deficiencies { Deficiency }
 import ./fitting { can_all_stay, stands_out, would_stand_out }
-import ./keeping { keeps_earlier, kept_first, outranks }
+import ./labeling
+import ./patterning { must_differ, needs_no_pattern, yields_only_if_it_must }
 import ./problems { Problem }
-import ./triage
 import ./vision { Vision }
 
 // Each pattern is a fill for an area, and a dash style for a line.
@@ -100,7 +98,7 @@ pub fn leaves_alike(colors: Colors, problem: Problem, vision: Vision) -> Bool {
   vision.confuses(color_of(colors, problem.first), color_of(colors, problem.second))
 }
 
-fn Plan.patterns_differ(self, problem: Problem) -> Bool {
+pub fn Plan.patterns_differ(self, problem: Problem) -> Bool {
   @patterns.get(problem.first.category) != @patterns.get(problem.second.category)
 }
 
@@ -213,8 +211,8 @@ pub fn propose(charts: [Chart], problems: [Problem], limits: Limits, previous: P
   }
 
   var plan = Plan { ..previous, colors }
-  plan.add_patterns(problems, limits.vision)
-  plan.add_labels(problems, limits.vision)
+  patterning.add_patterns(edit plan, problems, limits.vision)
+  labeling.add_labels(edit plan, problems, limits.vision)
   prove every problem in problems {
     is_drawn(problem.first.category, charts) and is_drawn(problem.second.category, charts)
   }
@@ -234,15 +232,6 @@ pub spec fn is_settled(plan: Plan, charts: [Chart], problems: [Problem], limits:
     and needs_no_color(plan, charts, problems, limits)
     and needs_no_pattern(plan, problems, limits.vision, plan)
     and every problem in problems { is_helped(plan, problem, limits.vision) }
-}
-
-spec fn needs_no_pattern(plan: Plan, problems: [Problem], vision: Vision, previous: Plan) -> Bool {
-  every problem in problems {
-    if problem.cause is not :legend and looks_alike(plan, problem, vision) {
-      is_out_of_patterns(plan, problem.first.category, problems, vision, previous)
-        and is_out_of_patterns(plan, problem.second.category, problems, vision, previous)
-    }
-  }
 }
 
 pub spec fn drawn_color(colors: Map<Text, Color>, series: Series) -> Color {
@@ -282,7 +271,7 @@ pub spec fn adds_no_confusion(colors: Map<Text, Color>, chart: Chart, vision: Vi
   }
 }
 
-spec fn looks_alike(plan: Plan, problem: Problem, vision: Vision) -> Bool {
+pub spec fn looks_alike(plan: Plan, problem: Problem, vision: Vision) -> Bool {
   colors_are_alike(plan.colors, problem, vision)
     and plan.patterns.get(problem.first.category) == plan.patterns.get(problem.second.category)
 }
@@ -291,7 +280,7 @@ spec fn is_named(plan: Plan, series: Series) -> Bool {
   series.is_labeled or plan.labels.has(series.category)
 }
 
-spec fn has_unlike_patterns(plan: Plan, problem: Problem) -> Bool {
+pub spec fn has_unlike_patterns(plan: Plan, problem: Problem) -> Bool {
   plan.patterns.get(problem.first.category) != plan.patterns.get(problem.second.category)
 }
 
@@ -309,113 +298,6 @@ pub spec fn is_fixed(plan: Plan, problem: Problem, vision: Vision) -> Bool {
 pub spec fn is_helped(plan: Plan, problem: Problem, vision: Vision) -> Bool {
   is_fixed(plan, problem, vision)
     or (is_named(plan, problem.first) and is_named(plan, problem.second))
-}
-
-spec fn yields_only_if_it_must(
-  plan: Plan,
-  problems: [Problem],
-  vision: Vision,
-  previous: Plan,
-) -> Bool {
-  every category, pattern in previous.patterns {
-    plan.patterns.get(category) == pattern or any holder: Text {
-      must_differ(category, holder, plan.colors, problems, vision, previous)
-        and plan.patterns.get(holder) == pattern
-        and (outranks(holder, category, plan.patterns, previous.patterns)
-          or every other in Pattern.all {
-            other == pattern or is_taken(plan, holder, other, problems, vision, previous)
-          })
-    }
-  }
-}
-
-// Whether two categories of like colors cross or touch, or the previous patterns tell them apart.
-spec fn must_differ(
-  one: Text,
-  other: Text,
-  colors: Map<Text, Color>,
-  problems: [Problem],
-  vision: Vision,
-  previous: Plan,
-) -> Bool {
-  any problem in problems {
-    problem.is_between(one, other)
-      and colors_are_alike(colors, problem, vision)
-      and (problem.cause is not :legend or has_unlike_patterns(previous, problem))
-  }
-}
-
-spec fn is_taken(
-  plan: Plan,
-  category: Text,
-  pattern: Pattern,
-  problems: [Problem],
-  vision: Vision,
-  previous: Plan,
-) -> Bool {
-  any rival: Text {
-    must_differ(category, rival, plan.colors, problems, vision, previous)
-      and plan.patterns.get(rival) == pattern
-  }
-}
-
-spec fn is_out_of_patterns(
-  plan: Plan,
-  category: Text,
-  problems: [Problem],
-  vision: Vision,
-  previous: Plan,
-) -> Bool {
-  every pattern in Pattern.all {
-    is_taken(plan, category, pattern, problems, vision, previous)
-  }
-}
-
-// One label solves a problem with the legend, so it goes to the category that has more unsolved
-// problems. Two series in contact both get one, which is all that's left to do for them.
-fn Plan.add_labels(edit self, problems: [Problem], vision: Vision) {
-  claim identical(@colors, old @colors) and identical(@patterns, old @patterns)
-  claim every problem in problems { is_helped(self, problem, vision) }
-  claim every category in old @labels { @labels.has(category) }
-  claim every category in @labels {
-    (old @labels).has(category) or any problem in problems {
-      problem.involves(category) and not is_fixed(old self, problem, vision)
-    }
-  }
-
-  claim if (every problem in problems { is_helped(old self, problem, vision) }) {
-    identical(self, old self)
-  }
-
-  unsolved = @count_unsolved(problems, vision)
-  for at, problem in problems {
-    invariant every done in problems[..at] { is_helped(self, done, vision) }
-
-    if @solves(problem, vision) { continue }
-    if problem.cause is not :legend {
-      @label(problem.first)
-      @label(problem.second)
-    } else if unsolved[problem.first.category] >= unsolved[problem.second.category] {
-      @label(problem.first)
-    } else {
-      @label(problem.second)
-    }
-  }
-}
-
-fn Plan.count_unsolved(self, problems: [Problem], vision: Vision) -> Map<Text, Int> {
-  var counts = Map<Text, Int>()
-  for problem in problems {
-    if @solves(problem, vision) { continue }
-    counts.increment(problem.first.category)
-    counts.increment(problem.second.category)
-  }
-
-  counts
-}
-
-fn Plan.label(edit self, series: Series) {
-  if not series.is_labeled { @labels.add(series.category) }
 }
 
 proof fn standing_out_is_harmless(colors: Map<Text, Color>, chart: Chart, vision: Vision) {

@@ -39,3 +39,7 @@ pub spec fn Chart.hides_its_spacers(self) -> Bool {
     if series.color.is_same_solid(@background) { not series.color.is_visible() }
   }
 }
+
+pub spec fn is_drawn(category: Text, charts: [Chart]) -> Bool {
+  any chart in charts { chart.draws(category) }
+}

@@ -1,6 +1,7 @@
 // Says where a color fits. It has to stand out in every chart that has its category.
 import ./charts { Chart }
-import ./color { Color }
+import ./color { Color, Tolerance }
+import ./deficiencies { Deficiency }
 import ./plans { Colors, Limits, color_of, drawn_color }
 import ./vision { Vision }
 
@@ -194,4 +195,38 @@ pub spec fn has_to_change(
       not can_all_stay(trial, charts, limits)
     }
   }
+}
+
+// Whether this kind tells each new color from the background, and from the other series as they end
+// up.
+pub spec fn stands_out_to(
+  deficiency: Deficiency,
+  tolerance: Tolerance,
+  colors: Colors,
+  chart: Chart,
+) -> Bool {
+  every series in chart.series {
+    if colors.get(series.category) is some(new) {
+      not deficiency.sees_alike(new, chart.background, tolerance) and every other in chart.series {
+        other.category == series.category
+          or not deficiency.sees_alike(new, drawn_color(colors, other), tolerance)
+      }
+    }
+  }
+}
+
+pub spec fn adds_no_confusion(colors: Colors, chart: Chart, vision: Vision) -> Bool {
+  every first in chart.series {
+    every second in chart.series {
+      if first.category != second.category
+          and vision.sees_alike(drawn_color(colors, first), drawn_color(colors, second)) {
+        vision.sees_alike(first.color, second.color)
+      }
+    }
+  }
+}
+
+pub proof fn standing_out_is_harmless(colors: Colors, chart: Chart, vision: Vision) {
+  require stands_out(colors, chart, vision)
+  claim adds_no_confusion(colors, chart, vision)
 }

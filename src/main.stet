@@ -12,9 +12,12 @@ import tasks
 import web
 import ./answers
 import ./chart_server
+import ./charts
 import ./color { Color, Tolerance }
 import ./deficiencies { Deficiency }
+import ./fitting
 import ./overrides
+import ./planner
 import ./plans
 import ./problems
 import ./report
@@ -145,7 +148,7 @@ fn still_wanted(previous: plans.Plan, survey: surveys.Survey) -> plans.Plan {
 
 spec fn is_start_for(survey: surveys.Survey, previous: plans.Plan, start: plans.Plan) -> Bool {
   every category: Text {
-    if plans.is_drawn(category, survey.checked) or not survey.unchecked.is_empty() {
+    if charts.is_drawn(category, survey.checked) or not survey.unchecked.is_empty() {
       start.agrees_on(category, previous)
     } else {
       not start.has(category)
@@ -170,22 +173,22 @@ pub proof fn second_run_changes_nothing(
   }
 
   require later_vision.agrees_with(limits.vision) and is_start_for(survey, previous, start)
-  require plans.propose(survey.checked, survey.problems, limits, start) returns _
+  require planner.propose(survey.checked, survey.problems, limits, start) returns _
   require is_start_for(
     survey,
-    plans.propose(survey.checked, survey.problems, limits, start),
+    planner.propose(survey.checked, survey.problems, limits, start),
     restart,
   )
-  require plans.propose(survey.checked, survey.problems, later_limits, restart) returns _
+  require planner.propose(survey.checked, survey.problems, later_limits, restart) returns _
 
   claim every category: Text {
-    plans.propose(survey.checked, survey.problems, later_limits, restart)
-      .agrees_on(category, plans.propose(survey.checked, survey.problems, limits, start))
+    planner.propose(survey.checked, survey.problems, later_limits, restart)
+      .agrees_on(category, planner.propose(survey.checked, survey.problems, limits, start))
   }
 
-  saved = plans.propose(survey.checked, survey.problems, limits, start)
+  saved = planner.propose(survey.checked, survey.problems, limits, start)
 
-  plans.stays_settled(saved, restart, survey.checked, survey.problems, limits, later_vision)
+  planner.stays_settled(saved, restart, survey.checked, survey.problems, limits, later_vision)
 }
 
 // One deadline covers every call, retry and pause. Fails only if the dashboards can't be listed.
@@ -234,7 +237,7 @@ fn run(options: Options, out: Path) -> Exit {
   // **What's saved is safe for her,** by her own table and kinds, and helps with every problem.
   claim before overrides.render(survey, plan) {
     any read_vision(_, _) returned analyst {
-      (every chart in survey.checked { plans.adds_no_confusion(plan.colors, chart, analyst) })
+      (every chart in survey.checked { fitting.adds_no_confusion(plan.colors, chart, analyst) })
         and every problem in survey.problems { plans.is_helped(plan, problem, analyst) }
     }
   }
@@ -243,14 +246,14 @@ fn run(options: Options, out: Path) -> Exit {
   claim before overrides.render(survey, plan) {
     every deficiency in options.deficiencies {
       every chart in survey.checked {
-        plans.stands_out_to(deficiency, options.tolerance, plan.colors, chart)
+        fitting.stands_out_to(deficiency, options.tolerance, plan.colors, chart)
       }
     }
   }
 
   // **What's saved is the planner's answer,** for the whole survey and with nothing more held back.
   claim before overrides.render(survey, plan) {
-    any plans.propose(charts, found, limits, _) returned proposed {
+    any planner.propose(charts, found, limits, _) returned proposed {
       identical(proposed, plan)
         and charts == survey.checked
         and found == survey.problems
@@ -268,7 +271,7 @@ fn run(options: Options, out: Path) -> Exit {
 
   // **The plan starts from her old file, and the report is set against that,** just if she asked.
   claim options.keep or read_overrides never called
-  claim before plans.propose(_, _, _, start) {
+  claim before planner.propose(_, _, _, start) {
     if options.keep {
       any read_overrides(_) returned previous {
         any surveys.conduct(_, _, _) returned survey { is_start_for(survey, previous, start) }
@@ -368,7 +371,7 @@ fn run(options: Options, out: Path) -> Exit {
   }
 
   prove limits.vision.is_same_as(analyst)
-  plan = plans.propose(survey.checked, survey.problems, limits, still_wanted(previous, survey))
+  plan = planner.propose(survey.checked, survey.problems, limits, still_wanted(previous, survey))
 
   // An outage mustn't replace her overrides with an empty set.
   is_outage = survey.checked.is_empty() and not survey.unchecked.is_empty()

@@ -1,4 +1,5 @@
 import ./color
+import ./plans { Pattern }
 import ./samples { analyst, analyst_with, chart_of, rows_of }
 
 fn limits_of(palette: Str, locked: Str) -> Limits {
@@ -268,7 +269,7 @@ type Hue = red | green | brown | blue | gold | white
 type Level = Int where 0 <= it <= 1
 data Line { name: Name, hue: Hue, is_labeled: Bool, level: Level }
 
-fn looks_alike(first: Color, second: Color) -> Bool {
+fn is_confusing(first: Color, second: Color) -> Bool {
   pair = [first.text(), second.text()].sorted().join(" ")
   first == second or pair == "#008000 #ff0000" or pair == "#008000 #a52a2a"
 }
@@ -279,7 +280,7 @@ fn clashes(plan: Plan, charts: [Chart], category: Str, new: Color) -> Bool {
     others = chart.series.filter(series => series.category != category)
     others.size < chart.series.size
       and (new == chart.background
-        or others.any(other => looks_alike(new, plan.colors.get(other.category) else other.color)))
+        or others.any(other => is_confusing(new, plan.colors.get(other.category) else other.color)))
   })
 }
 

@@ -33,7 +33,6 @@ pub fn choose_colors(
       or is_out_of_colors(result, problem, charts, limits)
   }
 
-  claim keeps_what_it_can(result, previous.colors, charts, limits)
   claim no_group_fits_back(result, previous.colors, charts, limits)
   claim no_move_keeps_more(result, charts, problems, limits, previous)
   claim if can_all_stay(previous.colors, charts, limits) {

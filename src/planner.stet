@@ -3,8 +3,8 @@
 import ./charts { Chart, is_drawn }
 import ./color { Color }
 import ./coloring {
-  are_kept_or_offered, is_out_of_colors, keeps_what_it_can, needs_no_color, no_group_fits_back,
-  no_move_keeps_more, only_adds_to,
+  are_kept_or_offered, is_out_of_colors, needs_no_color, no_group_fits_back, no_move_keeps_more,
+  only_adds_to,
 }
 import ./fitting { adds_no_confusion, can_all_stay, stands_out, would_stand_out }
 import ./labeling
@@ -71,11 +71,8 @@ pub fn propose(charts: [Chart], problems: [Problem], limits: Limits, previous: P
     }
   }
 
-  // **A color is carried over as far as possible.** It's dropped only if it's locked, or wouldn't
-  // stand out beside the colors that she ends up with.
-  claim keeps_what_it_can(result.colors, previous.colors, charts, limits)
-
-  // **No colors are dropped that would all fit if they were put back together.**
+  // **No colors are dropped that would fit if they were put back,** alone or together, beside the
+  // colors that she ends up with.
   claim no_group_fits_back(result.colors, previous.colors, charts, limits)
 
   // **Nor is one dropped for the sake of one series that could move** out of its way.

@@ -18,10 +18,6 @@ pub spec fn Problem.involves(self, category: Text) -> Bool {
   @first.category == category or @second.category == category
 }
 
-pub spec fn Problem.rival_of(self, category: Text) -> Text {
-  if @first.category == category { @second.category } else { @first.category }
-}
-
 // Whether it's between two categories that are drawn together in this chart.
 pub spec fn Problem.is_in(self, chart: Chart) -> Bool {
   @first.category != @second.category and chart.series.has(@first) and chart.series.has(@second)

@@ -6,7 +6,11 @@ part of coloring
 // Puts back each dropped color that there's now room for. That may make room for another.
 fn Painter.restore_alone(self, edit colors: Colors) {
   claim only_puts_back(@previous.colors, old colors, colors)
-  claim keeps_what_it_can(colors, @previous.colors, @canvas.charts, @canvas.limits)
+  claim every category, color in @previous.colors {
+    colors.get(category) == color
+      or not is_allowed(colors, category, color, @canvas.charts, @canvas.limits)
+  }
+
   claim identical(colors, old colors) or any category, color in @previous.colors {
     (old colors).get(category) != color and colors.get(category) == color
   }
@@ -180,17 +184,6 @@ fn Painter.categories_in_need(self) -> Set<Text> {
 }
 
 // ## The terms that claims use
-
-pub spec fn keeps_what_it_can(
-  colors: Colors,
-  previous: Colors,
-  charts: [Chart],
-  limits: Limits,
-) -> Bool {
-  every category, color in previous {
-    colors.get(category) == color or not is_allowed(colors, category, color, charts, limits)
-  }
-}
 
 // Whether the colors can't all stay if any of the dropped ones are put back, however many.
 pub spec fn no_group_fits_back(

@@ -8,6 +8,7 @@ import ./fitting { Canvas, can_all_stay, could_recolor, has_to_change, is_allowe
 import ./keeping { keeps_earlier, kept_first, outranks }
 import ./plans { Colors, Limits, Plan, colors_are_alike, is_fixed, tells_apart }
 import ./problems { Problem }
+import ./rivalries { Rivals }
 import ./triage
 import ./vision { Vision }
 
@@ -94,7 +95,7 @@ fn Painter.add_new_colors(self, edit colors: Colors) {
   })
 
   prove every at, problem in @problems { is_open[at] == @is_open(colors, problem) }
-  var queue = triage.Queue(@problems, is_open)
+  var queue = triage.Queue(Rivals(@problems, is_open))
   while queue.next() is some(category) {
     // Whichever category triage offers, and in whatever order, these still hold.
     invariant has_all(colors, old colors) and @has_added_only_help(old colors, colors)
@@ -113,7 +114,7 @@ fn Painter.add_new_colors(self, edit colors: Colors) {
     prove any problem in @problems {
       problem.involves(category) and @is_open(old colors, problem)
     } by {
-      prove any rival: Text { queue.are_rivals(category, rival) }
+      prove any rival: Text { queue.rivals.has_pair(category, rival) }
     }
 
     if not colors.has(category) and @recolor(edit colors, category) {

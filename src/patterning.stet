@@ -4,24 +4,22 @@ import ./plans {
   Colors, Pattern, Plan, colors_are_alike, has_unlike_patterns, is_fixed, looks_alike,
 }
 import ./problems { Problem }
+import ./rivalries { Rivals }
 import ./triage
 import ./vision { Vision }
 
-// The categories whose patterns have to differ from each one's.
-type Rivals = Map<Text, Set<Text>>
-
-// The patterns as they're being chosen.
-type Choice { previous: Map<Text, Pattern>, current: Map<Text, Pattern>, rivals: Rivals }
+// The patterns as they're being chosen. Rivals have to differ in pattern.
+type Choice { previous: Map<Text, Pattern>, current: Map<Text, Pattern>, rivals: read Rivals }
   claim every one: Text {
     every other: Text {
-      if are_rivals(@rivals, one, other) { one != other and are_rivals(@rivals, other, one) }
+      if @rivals.has_pair(one, other) { one != other and @rivals.has_pair(other, one) }
     }
   }
 
   // A change never undoes what the previous patterns fix.
   claim every one: Text {
     every other: Text {
-      if are_rivals(@rivals, one, other) and @previous.get(one) != @previous.get(other) {
+      if @rivals.has_pair(one, other) and @previous.get(one) != @previous.get(other) {
         @current.get(one) != @current.get(other)
       }
     }
@@ -61,16 +59,12 @@ pub fn add_patterns(edit plan: Plan, problems: [Problem], vision: Vision) {
       and (problem.cause is not :legend or plan.patterns_differ(problem))
   })
 
-  start = Choice {
-    previous: plan.patterns,
-    current: plan.patterns,
-    rivals: rivals_in(problems, bears),
-  }
-
-  spec rivals = start.rivals
+  var rivals = Rivals(problems, bears)
+  rivals.remove_repeats()
+  start = Choice { previous: plan.patterns, current: plan.patterns, rivals }
   prove every one: Text {
     every other: Text {
-      are_rivals(rivals, one, other) == must_differ(one, other, plan.colors, problems, vision, plan)
+      rivals.has_pair(one, other) == must_differ(one, other, plan.colors, problems, vision, plan)
     }
   }
 
@@ -100,8 +94,8 @@ pub fn add_patterns(edit plan: Plan, problems: [Problem], vision: Vision) {
       vision,
       old plan,
     )
-    prove are_rivals(rivals, problem.first.category, problem.second.category)
-    prove are_rivals(rivals, problem.second.category, problem.first.category)
+    prove rivals.has_pair(problem.first.category, problem.second.category)
+    prove rivals.has_pair(problem.second.category, problem.first.category)
   }
 
   prove every category, pattern in old plan.patterns {
@@ -109,31 +103,10 @@ pub fn add_patterns(edit plan: Plan, problems: [Problem], vision: Vision) {
   }
 }
 
-fn rivals_in(problems: [Problem], bears: [Bool]) -> Rivals {
-  proved require bears.size == problems.size
-  claim are_rivals_in(result, problems, bears)
-
-  var rivals: Rivals = Map()
-  for at, problem in problems {
-    invariant every one: Text {
-      every other: Text {
-        are_rivals(rivals, one, other)
-          == any done in 0..at { bears[done] and problems[done].is_between(one, other) }
-      }
-    }
-
-    if not bears[at] { continue }
-    rivals.get_or_insert(problem.first.category, Set()).add(problem.second.category)
-    rivals.get_or_insert(problem.second.category, Set()).add(problem.first.category)
-  }
-
-  rivals
-}
-
 // Deals patterns as on a first day. That pays no heed to which of two rivals had a pattern first,
 // so if it changes an old one, this tries again, and defends the old ones before it deals any.
 fn Choice.finished(self, problems: [Problem], bears: [Bool]) -> Choice {
-  proved require are_rivals_in(@rivals, problems, bears)
+  proved require @rivals.are_from(problems, bears)
   claim identical(result.previous, @previous) and identical(result.rivals, @rivals)
   claim result.is_out_of_changes() and result.is_defended()
   claim if @is_at_rest() { result.is_at_rest() }
@@ -196,7 +169,7 @@ fn Choice.defend(edit self, category: Str, pattern: Pattern) -> Bool {
 
   holders = @holders_beside(category, pattern)
   prove if holders.first() is some(holder) {
-    holders.has(holder) and are_rivals(@rivals, holder, category)
+    holders.has(holder) and @rivals.has_pair(holder, category)
   }
 
   if holders.is_empty() and @current.get(category) == pattern { return false }
@@ -216,7 +189,7 @@ fn Choice.defend(edit self, category: Str, pattern: Pattern) -> Bool {
 
 // Changes a few patterns, so as to part many rivals. Returns whether it could change any.
 fn Choice.deal(edit self, problems: [Problem], bears: [Bool]) -> Bool {
-  proved require bears.size == problems.size and are_rivals_in(@rivals, problems, bears)
+  proved require @rivals.are_from(problems, bears)
   claim identical(@previous, old @previous) and identical(@rivals, old @rivals)
   claim if (old self).is_at_rest() { not result }
   claim result or (identical(@current, old @current) and @is_out_of_changes())
@@ -226,11 +199,11 @@ fn Choice.deal(edit self, problems: [Problem], bears: [Bool]) -> Bool {
       and @current.get(problems[at].first.category) == @current.get(problems[at].second.category)
   })
 
-  var queue = triage.Queue(problems, is_open), has_changed = false
+  var queue = triage.Queue(Rivals(problems, is_open)), has_changed = false
   prove every one: Text {
     every other: Text {
-      queue.are_rivals(one, other)
-        == (are_rivals(@rivals, one, other) and @current.get(one) == @current.get(other))
+      queue.rivals.has_pair(one, other)
+        == (@rivals.has_pair(one, other) and @current.get(one) == @current.get(other))
     }
   }
 
@@ -266,21 +239,21 @@ fn Choice.change(edit self, category: Str) -> Bool {
 fn Choice.free_pattern(self, category: Str) -> Pattern? {
   claim if result is some(free) { not @is_in_use(free, category) } else { @has_no_other(category) }
 
-  rivals = @rivals.get(category)
+  rivals = @rivals.against(category)
   Pattern.all.first_where(pattern => {
-    @current.get(category) != pattern
-      and rivals?.any(rival => @current.get(rival) == pattern) != true
+    @current.get(category) != pattern and not rivals.any(rival => @current.get(rival) == pattern)
   })
 }
 
 // The category's rivals that have this pattern.
 fn Choice.holders_beside(self, category: Str, pattern: Pattern) -> List<Text> {
   claim every other: Text {
-    result.has(other) == (are_rivals(@rivals, category, other) and @current.get(other) == pattern)
+    result.has(other) == (@rivals.has_pair(category, other) and @current.get(other) == pattern)
   }
 
-  rivals = @rivals.get(category) else return []
-  rivals.filter(rival => @current.get(rival) == pattern).keys()
+  @rivals.against(category)
+    .filter(rival => @current.get(rival) == pattern)
+    .map(rival => Text(rival))
 }
 
 // ## The terms that claims use
@@ -359,29 +332,16 @@ spec fn is_out_of_patterns(
   }
 }
 
-spec fn are_rivals(rivals: Rivals, one: Text, other: Text) -> Bool {
-  rivals.get(one) is some(others) and others.has(other)
-}
-
-spec fn are_rivals_in(rivals: Rivals, problems: [Problem], bears: [Bool]) -> Bool {
-  bears.size == problems.size and every one: Text {
-    every other: Text {
-      are_rivals(rivals, one, other)
-        == any at, problem in problems { bears[at] and problem.is_between(one, other) }
-    }
-  }
-}
-
 // Whether the category has a rival with the same pattern, or with none if it has none.
 spec fn has_twin(rivals: Rivals, patterns: Map<Text, Pattern>, category: Text) -> Bool {
   any rival: Text {
-    are_rivals(rivals, category, rival) and patterns.get(rival) == patterns.get(category)
+    rivals.has_pair(category, rival) and patterns.get(rival) == patterns.get(category)
   }
 }
 
 spec fn Choice.is_in_use(self, pattern: Pattern, category: Text) -> Bool {
   @current.get(category) == pattern or any rival: Text {
-    are_rivals(@rivals, category, rival) and @current.get(rival) == pattern
+    @rivals.has_pair(category, rival) and @current.get(rival) == pattern
   }
 }
 
@@ -391,7 +351,7 @@ spec fn Choice.has_no_other(self, category: Text) -> Bool {
 
 spec fn Choice.is_held_against(self, category: Text, pattern: Pattern) -> Bool {
   any holder: Text {
-    are_rivals(@rivals, category, holder)
+    @rivals.has_pair(category, holder)
       and @current.get(holder) == pattern
       and (outranks(holder, category, @current, @previous) or @has_no_other(holder))
   }

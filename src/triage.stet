@@ -1,6 +1,6 @@
 // Chooses which categories to change, so that a few changes settle many problems. Finding the very
 // fewest is vertex cover, which is too slow, so this is greedy.
-import ./problems { Problem }
+import ./rivalries { Rivals }
 
 type Count = Int where it > 0
 
@@ -8,37 +8,23 @@ type Count = Int where it > 0
 // of that category's problems, or refuses it. A category that was refused is offered again after
 // other changes, which may have made room.
 pub type Queue {
-  pub readonly rivals: Map<Text, List<Text>>,  // the other category of each problem that one is in
+  pub readonly rivals: Rivals,
   pub readonly settled: Set<Text> = Set(),
   open_problems: Map<Text, Int>,
   refused: Set<Text> = Set(),      // in this round
   has_progressed: Bool = false,    // in this round
   tied: List<(Text, Count)> = [],  // the busiest at the last count, with the next to offer last
 }
-  claim are_mutual(@rivals)
-  claim every category: Text { @open_problems.has(category) == @rivals.has(category) }
+  claim @rivals.are_mutual()
+  claim every category: Text {
+    @open_problems.has(category) == @rivals.by_category.has(category)
+  }
   claim every category, count in @open_problems {
     count == if @settled.has(category) { 0 } else { count_open(@rivals, @settled, category) }
   }
 
-spec fn rivals_of(rivals: Map<Text, List<Text>>, category: Text) -> [Text] {
-  rivals.get(category) else []
-}
-
-spec fn are_mutual(rivals: Map<Text, List<Text>>) -> Bool {
-  every one: Text {
-    every other: Text {
-      rivals_of(rivals, one).count_of(other) == rivals_of(rivals, other).count_of(one)
-    }
-  }
-}
-
-spec fn count_open(rivals: Map<Text, List<Text>>, settled: Set<Text>, category: Text) -> Int {
-  rivals_of(rivals, category).count(rival => not settled.has(rival))
-}
-
-pub spec fn Queue.are_rivals(self, one: Text, other: Text) -> Bool {
-  rivals_of(@rivals, one).has(other)
+spec fn count_open(rivals: Rivals, settled: Set<Text>, category: Text) -> Int {
+  rivals.listed_for(category).count(rival => not settled.has(rival))
 }
 
 // Whether a category was refused, and nothing has been settled since.
@@ -46,39 +32,15 @@ pub spec fn Queue.is_stuck(self, category: Text) -> Bool {
   @refused.has(category) and not @has_progressed
 }
 
-// `is_included` says which of the problems count.
-pub fn Queue.new(problems: [Problem], is_included: [Bool]) -> Queue {
-  require is_included.size == problems.size
-  claim every one: Text {
-    every other: Text {
-      result.are_rivals(one, other)
-        == any at, problem in problems { is_included[at] and problem.is_between(one, other) }
-    }
-  }
-
+pub fn Queue.new(take rivals: Rivals) -> Queue {
+  proved require rivals.are_mutual()
+  claim identical(result.rivals, old rivals)
   claim every category: Text {
     not result.settled.has(category) and not result.is_stuck(category)
   }
 
-  var rivals = Map<Text, List<Text>>(), open_problems = Map<Text, Int>()
-  for at, problem in problems {
-    invariant are_mutual(rivals)
-    invariant every category: Text { open_problems.has(category) == rivals.has(category) }
-    invariant every category, count in open_problems { count == rivals_of(rivals, category).size }
-    invariant every one: Text {
-      every other: Text {
-        rivals_of(rivals, one).has(other)
-          == any done in 0..at { is_included[done] and problems[done].is_between(one, other) }
-      }
-    }
-
-    if not is_included[at] { continue }
-    rivals.get_or_insert(problem.first.category, []).push(problem.second.category)
-    rivals.get_or_insert(problem.second.category, []).push(problem.first.category)
-    open_problems.increment(problem.first.category)
-    open_problems.increment(problem.second.category)
-  }
-
+  var open_problems = Map<Text, Int>()
+  for category, others in rivals.by_category { open_problems[category] = others.size }
   Queue { rivals, open_problems }
 }
 
@@ -91,14 +53,16 @@ pub fn Queue.next(edit self) -> Text? {
   // It offers only a category that has an open problem.
   claim if result is some(category) {
     not @settled.has(category)
-      and rivals_of(@rivals, category).any(rival => not @settled.has(rival))
+      and @rivals.listed_for(category).any(rival => not @settled.has(rival))
   }
 
   // **It doesn't give up early.** A problem is left open only if both its categories are stuck.
   claim if result is none {
     every one: Text {
       every other: Text {
-        if @are_rivals(one, other) { @settled.has(one) or @settled.has(other) or @is_stuck(one) }
+        if @rivals.has_pair(one, other) {
+          @settled.has(one) or @settled.has(other) or @is_stuck(one)
+        }
       }
     }
   }
@@ -120,8 +84,8 @@ pub fn Queue.refuse(edit self, category: Str) {
 }
 
 pub fn Queue.settle(edit self, category: Str) {
-  proved require @rivals.has(category) and not @settled.has(category)
-  require @rivals.has(category)  // Tests' calls aren't proved.
+  proved require @rivals.by_category.has(category) and not @settled.has(category)
+  require @rivals.by_category.has(category)  // Tests' calls aren't proved.
   claim identical(@rivals, old @rivals)
   claim every other: Text {
     not @is_stuck(other) and @settled.has(other) == (other == category or (old @settled).has(other))
@@ -130,14 +94,15 @@ pub fn Queue.settle(edit self, category: Str) {
   @has_progressed = true
   @settled.add(category)
   @open_problems[category] = 0
-  for at, rival in @rivals[category] {
-    invariant every name: Text { @open_problems.has(name) == @rivals.has(name) }
+  for at, rival in @rivals.by_category[category] {
+    invariant every name: Text { @open_problems.has(name) == @rivals.by_category.has(name) }
     invariant every name, count in @open_problems {
       count
         == if @settled.has(name) {
           0
         } else {
-          count_open(@rivals, old @settled, name) - @rivals[category][..at].count_of(name)
+          count_open(@rivals, old @settled, name)
+            - @rivals.by_category[category][..at].count_of(name)
         }
     }
 
@@ -146,9 +111,9 @@ pub fn Queue.settle(edit self, category: Str) {
 
   prove every name, _ in @open_problems {
     count_open(@rivals, @settled, name)
-      == count_open(@rivals, old @settled, name) - rivals_of(@rivals, name).count_of(category)
+      == count_open(@rivals, old @settled, name) - @rivals.listed_for(name).count_of(category)
   } by {
-    settling_closes(rivals_of(@rivals, name), old @settled, @settled, category)
+    settling_closes(@rivals.listed_for(name), old @settled, @settled, category)
   }
 }
 
@@ -188,7 +153,7 @@ fn Queue.all_busiest(self) -> List<(Text, Count)> {
   busiest
 }
 
-proof fn settling_closes(rivals: [Text], before: Set<Text>, after: Set<Text>, category: Text) {
+proof fn settling_closes(rivals: [Str], before: Set<Text>, after: Set<Text>, category: Text) {
   require not before.has(category)
   require every name: Text { after.has(name) == (name == category or before.has(name)) }
   claim rivals.count(rival => not after.has(rival))

@@ -1,3 +1,4 @@
+import ./problems { Problem }
 import ./samples { analyst, chart_of, rows_of }
 
 // Reads problems written as "AB BC".
@@ -10,7 +11,7 @@ fn problems_of(pairs: Str) -> List<Problem> {
 // The categories that get settled, in order. `accepts` sees the ones so far, and the one on offer.
 fn settled(pairs: Str, accepts: fn(Str, Str) -> Bool) -> Text {
   found = problems_of(pairs)
-  var names = "", queue = Queue(found, found.map(_ => true))
+  var names = "", queue = Queue(Rivals(found, found.map(_ => true)))
   while queue.next() is some(category) {
     if accepts(names, category) {
       names += category

@@ -28,7 +28,7 @@ type Choice { previous: Map<Text, Pattern>, current: Map<Text, Pattern>, rivals:
   // Only a category that they left like a rival is changed.
   claim every category: Text {
     @current.get(category) == @previous.get(category)
-      or (@current.has(category) and has_twin(@rivals, @previous, category))
+      or (@current.has(category) and matches_a_rival(@rivals, @previous, category))
   }
 
 // A pattern leaves the color as it is, so a locked category can have one.
@@ -54,12 +54,14 @@ pub fn add_patterns(edit plan: Plan, problems: [Problem], vision: Vision) {
   claim yields_only_if_it_must(plan, problems, vision, old plan)
   claim if needs_no_pattern(old plan, problems, vision, old plan) { identical(plan, old plan) }
 
-  bears = problems.map(problem => {
+  // Two series in like colors need different patterns if they're in contact. So do two in a legend,
+  // if that's how she tells them apart already.
+  is_rivalry = problems.map(problem => {
     plans.leaves_alike(plan.colors, problem, vision)
       and (problem.cause is not :legend or plan.patterns_differ(problem))
   })
 
-  var rivals = Rivals(problems, bears)
+  var rivals = Rivals(problems, is_rivalry)
   rivals.remove_repeats()
   start = Choice { previous: plan.patterns, current: plan.patterns, rivals }
   prove every one: Text {
@@ -68,8 +70,8 @@ pub fn add_patterns(edit plan: Plan, problems: [Problem], vision: Vision) {
     }
   }
 
-  prove if needs_no_pattern(plan, problems, vision, plan) { start.is_at_rest() }
-  choice = start.finished(problems, bears)
+  prove if needs_no_pattern(plan, problems, vision, plan) { start.is_out_of_changes() }
+  choice = start.finished(problems, is_rivalry)
   if choice.current != plan.patterns { plan.patterns = kept_first(choice.current, plan.patterns) }
   prove every category: Text { plan.patterns.get(category) == choice.current.get(category) }
   prove every category: Text {
@@ -103,29 +105,57 @@ pub fn add_patterns(edit plan: Plan, problems: [Problem], vision: Vision) {
   }
 }
 
-// Deals patterns as on a first day. That pays no heed to which of two rivals had a pattern first,
-// so if it changes an old one, this tries again, and defends the old ones before it deals any.
-fn Choice.finished(self, problems: [Problem], bears: [Bool]) -> Choice {
-  proved require @rivals.are_from(problems, bears)
+// There are two ways to finish. Dealing as on a first day changes the busiest categories, so it
+// needs few new patterns, but pays no heed to which of two rivals had a pattern first. Defending
+// the old patterns before each deal does heed that, but can also shuffle the new ones for no gain.
+// So the plain deal is preferred, unless it takes a pattern unfairly or the other keeps more.
+fn Choice.finished(self, problems: [Problem], is_rivalry: [Bool]) -> Choice {
+  proved require @rivals.are_from(problems, is_rivalry)
   claim identical(result.previous, @previous) and identical(result.rivals, @rivals)
   claim result.is_out_of_changes() and result.is_defended()
-  claim if @is_at_rest() { result.is_at_rest() }
+  claim if @is_unchanged() and @is_out_of_changes() { result.is_unchanged() }
 
-  var usual = copy self
-  while usual.deal(problems, bears) {
-    invariant identical(usual.previous, @previous) and identical(usual.rivals, @rivals)
-    invariant if @is_at_rest() { usual.is_at_rest() }
+  plain = @dealt_plainly(problems, is_rivalry)
+  if @previous.all((category, pattern) => plain.current.get(category) == pattern) { return plain }
+
+  defended = @dealt_defensively(problems, is_rivalry)
+  if defended.keeps_more_than(plain) or not plain.is_fair() { defended } else { plain }
+}
+
+fn Choice.dealt_plainly(self, problems: [Problem], is_rivalry: [Bool]) -> Choice {
+  proved require @rivals.are_from(problems, is_rivalry)
+  claim identical(result.previous, @previous) and identical(result.rivals, @rivals)
+  claim result.is_out_of_changes()
+  claim if @is_out_of_changes() { identical(result.current, @current) }
+
+  var choice = copy self
+  while choice.deal(problems, is_rivalry) {
+    invariant identical(choice.previous, @previous) and identical(choice.rivals, @rivals)
+    invariant if @is_out_of_changes() { identical(choice.current, @current) }
   }
 
-  if @previous.all((category, pattern) => usual.current.get(category) == pattern) { return usual }
+  choice
+}
 
-  // Each change either parts two rivals, or wins a pattern back from later ones, so this ends.
-  var defended = copy self
-  while defended.defend_previous() or defended.deal(problems, bears) {
-    invariant identical(defended.previous, @previous) and identical(defended.rivals, @rivals)
+// Each change either parts two rivals, or wins a pattern back from later ones, so this ends.
+fn Choice.dealt_defensively(self, problems: [Problem], is_rivalry: [Bool]) -> Choice {
+  proved require @rivals.are_from(problems, is_rivalry)
+  claim identical(result.previous, @previous) and identical(result.rivals, @rivals)
+  claim result.is_out_of_changes() and result.is_defended()
+
+  var choice = copy self
+  while choice.defend_previous() or choice.deal(problems, is_rivalry) {
+    invariant identical(choice.previous, @previous) and identical(choice.rivals, @rivals)
   }
 
-  if defended.keeps_more_than(usual) or usual.defend_previous() { defended } else { usual }
+  choice
+}
+
+// Whether there's no old pattern to defend.
+fn Choice.is_fair(self) -> Bool {
+  claim if result { @is_defended() }
+
+  @previous.all((category, pattern) => not @can_defend(category, pattern))
 }
 
 // The earliest previous pattern that only one of them keeps decides it.
@@ -159,27 +189,16 @@ fn Choice.defend_previous(edit self) -> Bool {
   has_changed
 }
 
-// Leaves a category's previous pattern to it alone, unless a rival that has it had it earlier, or
-// has no other free. Returns whether any pattern changed.
+// Leaves a category's previous pattern to it alone, if it can. Returns whether any pattern changed.
 fn Choice.defend(edit self, category: Str, pattern: Pattern) -> Bool {
   proved require @previous.get(category) == pattern
   claim identical(@previous, old @previous) and identical(@rivals, old @rivals)
   claim result or identical(@current, old @current)
   claim result or @current.get(category) == pattern or @is_held_against(category, pattern)
 
+  if not @can_defend(category, pattern) { return false }
   holders = @holders_beside(category, pattern)
-  prove if holders.first() is some(holder) {
-    holders.has(holder) and @rivals.has_pair(holder, category)
-  }
-
-  if holders.is_empty() and @current.get(category) == pattern { return false }
-  for holder in holders {
-    if keeps_earlier(holder, category, @current, @previous) or @free_pattern(holder) is none {
-      return false
-    }
-  }
-
-  prove every holder in holders { has_twin(@rivals, @previous, holder) }
+  prove every holder in holders { matches_a_rival(@rivals, @previous, holder) }
 
   // Two holders may be rivals too, and one may then take the other's last free pattern.
   for holder in holders { _ = @change(holder) }
@@ -187,15 +206,34 @@ fn Choice.defend(edit self, category: Str, pattern: Pattern) -> Bool {
   true
 }
 
+// Whether the category has lost or shares its previous pattern, and each rival that has it can give
+// way. One can't if it had the pattern earlier, or has no other free.
+fn Choice.can_defend(self, category: Str, pattern: Pattern) -> Bool {
+  claim result or @current.get(category) == pattern or @is_held_against(category, pattern)
+  claim if result {
+    every holder: Text {
+      if @rivals.has_pair(category, holder) and @current.get(holder) == pattern {
+        not outranks(holder, category, @current, @previous)
+      }
+    }
+  }
+
+  holders = @holders_beside(category, pattern)
+  if holders.is_empty() { return @current.get(category) != pattern }
+  holders.all(holder => {
+    not keeps_earlier(holder, category, @current, @previous) and @free_pattern(holder) is not none
+  })
+}
+
 // Changes a few patterns, so as to part many rivals. Returns whether it could change any.
-fn Choice.deal(edit self, problems: [Problem], bears: [Bool]) -> Bool {
-  proved require @rivals.are_from(problems, bears)
+fn Choice.deal(edit self, problems: [Problem], is_rivalry: [Bool]) -> Bool {
+  proved require @rivals.are_from(problems, is_rivalry)
   claim identical(@previous, old @previous) and identical(@rivals, old @rivals)
-  claim if (old self).is_at_rest() { not result }
+  claim if (old self).is_out_of_changes() { not result }
   claim result or (identical(@current, old @current) and @is_out_of_changes())
 
   is_open = List.filled_by(problems.size, at => {
-    bears[at]
+    is_rivalry[at]
       and @current.get(problems[at].first.category) == @current.get(problems[at].second.category)
   })
 
@@ -226,7 +264,7 @@ fn Choice.deal(edit self, problems: [Problem], bears: [Bool]) -> Bool {
 
 // Gives the category another pattern, and returns false if none is free.
 fn Choice.change(edit self, category: Str) -> Bool {
-  proved require has_twin(@rivals, @previous, category)
+  proved require matches_a_rival(@rivals, @previous, category)
   claim identical(@previous, old @previous) and identical(@rivals, old @rivals)
   claim result != (old self).has_no_other(category)
   claim result or identical(@current, old @current)
@@ -333,7 +371,7 @@ spec fn is_out_of_patterns(
 }
 
 // Whether the category has a rival with the same pattern, or with none if it has none.
-spec fn has_twin(rivals: Rivals, patterns: Map<Text, Pattern>, category: Text) -> Bool {
+spec fn matches_a_rival(rivals: Rivals, patterns: Map<Text, Pattern>, category: Text) -> Bool {
   any rival: Text {
     rivals.has_pair(category, rival) and patterns.get(rival) == patterns.get(category)
   }
@@ -365,9 +403,8 @@ spec fn Choice.is_defended(self) -> Bool {
 
 spec fn Choice.is_out_of_changes(self) -> Bool {
   every category: Text {
-    if has_twin(@rivals, @current, category) { @has_no_other(category) }
+    if matches_a_rival(@rivals, @current, category) { @has_no_other(category) }
   }
 }
 
-// Whether nothing has been changed, and nothing can be.
-spec fn Choice.is_at_rest(self) -> Bool { identical(@current, @previous) and @is_out_of_changes() }
+spec fn Choice.is_unchanged(self) -> Bool { identical(@current, @previous) }

@@ -3,7 +3,20 @@ import json { Json, RawJson }
 import tasks
 import web
 
+// Why something that she needs from a server can't be had, or can't be used.
 pub data Unavailable { reason: Text }
+
+// A value, or else the failure that's kept for whatever needs that value later.
+pub type Outcome<T> = found(T) | failed(Unavailable)
+
+pub fn Outcome.get(self) -> read T {
+  match self {
+    :found(value) => value
+    :failed(failure) => fail failure
+  }
+}
+
+pub const max_calls_at_once = 8  // to one server
 
 // Every call only reads, so it's safe to make again.
 pub fn client(url: Url, timeout: Duration) -> web.Client {

@@ -2,14 +2,12 @@
 import json { Json }
 import tasks
 import web
-import ./answers { Unavailable }
+import ./answers { Outcome, Unavailable, max_calls_at_once }
 import ./charts { Place, Unchecked }
 import ./color { Color, Paint }
 import ./mentions { Mentions }
 import ./shapes { Kind }
 import ./style { Style, ThemeCycle }
-
-const max_calls_at_once = 8
 
 // A chart before it has data. Its style includes all that it inherits, and its background all that
 // shows through.
@@ -50,11 +48,8 @@ data ChartBody is Json {
   labeled: List<Text> = [],
 }
 
-type Fetched<T> = found(T) | unavailable(Text)
-data Unusable { reason: Text }
-
 // An answer that has an error, or can't be decoded, may still mention locks and themes.
-data Answer<T> { contents: Fetched<T>, mentions: Mentions = Mentions {} }
+data Answer<T> { contents: Outcome<T>, mentions: Mentions = Mentions {} }
 
 // Each theme is fetched once, so that all the charts that share it see the same one.
 type Themes = Map<Text, Answer<Style>>
@@ -67,7 +62,7 @@ type AskedThemes { ids: Set<Text> = Set() }
 fn AskedThemes.is_first_to_ask(edit self, id: Str) -> Bool { @ids.add(id) }
 
 // Each theme that a chart or a dashboard names, with all that it inherits, or why it can't be used.
-type WholeThemes = Map<Text, Fetched<Style>>
+type WholeThemes = Map<Text, Outcome<Style>>
 
 // Fails only if the dashboards can't be listed. Any other trouble leaves something unchecked.
 pub fn fetch_catalog(api: web.Client) -> Catalog {
@@ -128,14 +123,14 @@ spec fn has_fetched_themes(found: Mentions) -> Bool {
   every id in found.themes { fetch_theme(_, id) called }
 }
 
-spec fn is_accounted_for(catalog: Catalog, id: Text, fetched: Fetched<Dashboard>) -> Bool {
+spec fn is_accounted_for(catalog: Catalog, id: Text, fetched: Outcome<Dashboard>) -> Bool {
   every chart: Text? {
     catalog.times_listed(id, chart) == times_owed(fetched, chart)
   }
 }
 
 // Each of a dashboard's charts is listed once. If they can't be named, the dashboard is instead.
-spec fn times_owed(fetched: Fetched<Dashboard>, chart: Text?) -> Int {
+spec fn times_owed(fetched: Outcome<Dashboard>, chart: Text?) -> Int {
   is_owed = if fetched is :found(dashboard) and chart_names(dashboard) returns names {
     names.any(name => some(name.id) == chart)
   } else {
@@ -214,16 +209,15 @@ fn fetch<T: Json + Owned>(
   path: Url,
   find_mentions: fn(json.RawJson) -> Mentions,
 ) -> Answer<T> {
-  source = answers.fetch_raw(api, path) catch e {
-    return Answer { contents: :unavailable(e.reason) }
-  }
+  source = answers.fetch_raw(api, path) catch e { return Answer { contents: :failed(e) } }
 
   mentions = find_mentions(source)
-  answers.refuse_error(source) catch e {
-    return Answer { contents: :unavailable(e.reason), mentions }
+  answers.refuse_error(source) catch e { return Answer { contents: :failed(e), mentions } }
+
+  contents: Outcome<T> = (:found(source.decode<T>())) catch e {
+    :failed(Unavailable { reason: "{e}" })
   }
 
-  contents: Fetched<T> = (:found(source.decode<T>())) catch e { :unavailable("{e}") }
   Answer { contents, mentions }
 }
 
@@ -331,7 +325,7 @@ fn gather_locks(dashboards: [Answer<Dashboard>], themes: Themes) -> Set<Text> {
   locked
 }
 
-fn Catalog.add_dashboard(edit self, id: Str, fetched: Fetched<Dashboard>, themes: WholeThemes) {
+fn Catalog.add_dashboard(edit self, id: Str, fetched: Outcome<Dashboard>, themes: WholeThemes) {
   claim identical(@locked, old @locked)
   claim every other: Text {
     every chart: Text? {
@@ -340,15 +334,12 @@ fn Catalog.add_dashboard(edit self, id: Str, fetched: Fetched<Dashboard>, themes
     }
   }
 
-  dashboard = match fetched {
-    :found(found) => found
-    :unavailable(why) => return @skip_dashboard(id, "the dashboard is unavailable: {why}")
+  dashboard = fetched.get() catch e {
+    return @skip_dashboard(id, "the dashboard is unavailable: {e.reason}")
   }
 
   names = chart_names(dashboard) catch e { return @skip_dashboard(id, e.reason) }
-  inherited: Fetched<Style> = (:found(resolved(dashboard.style, themes))) catch e {
-    :unavailable(e.reason)
-  }
+  inherited: Outcome<Style> = (:found(resolved(dashboard.style, themes))) catch e { :failed(e) }
 
   for at, name in names {
     invariant every other: Text {
@@ -381,11 +372,11 @@ fn chart_names(dashboard: Dashboard) -> List<ChartName> {
   }
 
   names = dashboard.charts.map(chart => {
-    chart.decode<ChartName>() catch e { fail Unusable { reason: "a chart can't be named: {e}" } }
+    chart.decode<ChartName>() catch e { fail Unavailable { reason: "a chart can't be named: {e}" } }
   })
 
   if Set.of(names.map(name => name.id)).size < names.size {
-    fail Unusable { reason: "two charts have the same id" }
+    fail Unavailable { reason: "two charts have the same id" }
   }
 
   names
@@ -394,7 +385,7 @@ fn chart_names(dashboard: Dashboard) -> List<ChartName> {
 fn define(
   place: Place,
   source: json.RawJson,
-  inherited: Fetched<Style>,
+  inherited: Outcome<Style>,
   themes: WholeThemes,
 ) -> Definition {
   claim if succeeds { result.place == place }
@@ -425,16 +416,16 @@ fn define(
     labels_all,
     labeled,
   } = source.decode<ChartBody>() catch e {
-    fail Unusable { reason: "its definition can't be read: {e}" }
+    fail Unavailable { reason: "its definition can't be read: {e}" }
   }
 
   var style = resolved(own, themes)
-  parent = usable(inherited)
+  parent = inherited.get()
   background = style.background_over(parent.background_over(color.of("white")))
   style.inherit(parent)
 
   kind = Kind.from_name(kind_name)
-    else fail Unusable { reason: "{kind_name} is an unknown kind of chart" }
+    else fail Unavailable { reason: "{kind_name} is an unknown kind of chart" }
   Definition { place, kind, query, style, background, labels_all: labels_all else false, labeled }
 }
 
@@ -454,17 +445,11 @@ spec fn painted(paint: Paint?, behind: Color) -> Color {
 fn resolved(own: Style?, themes: WholeThemes) -> Style {
   var style = own else Style {}
   if style.extends is some(id) {
-    style.inherit(usable(themes.get(id) else panic("every theme that a style names was completed")))
+    theme = themes.get(id) else panic("every theme that a style names was completed")
+    style.inherit(theme.get())
   }
 
   style
-}
-
-fn usable(style: Fetched<Style>) -> Style {
-  match style {
-    :found(found) => found
-    :unavailable(reason) => fail Unusable { reason }
-  }
 }
 
 // A chain may be as long as the time limit allowed, so it's followed once and not for each chart.
@@ -472,7 +457,7 @@ fn complete_themes(named: [Text], themes: Themes) -> WholeThemes {
   var whole: WholeThemes = Map()
   for id in named {
     if whole.has(id) { continue }
-    whole[id] = (:found(whole_theme(id, themes))) catch e { :unavailable(e.reason) }
+    whole[id] = (:found(whole_theme(id, themes))) catch e { :failed(e) }
   }
 
   whole
@@ -481,7 +466,7 @@ fn complete_themes(named: [Text], themes: Themes) -> WholeThemes {
 fn whole_theme(first: Str, themes: Themes) -> Style {
   var style = Style { extends: first }
   style.inherit_themes(id => theme_named(id, themes)) catch ThemeCycle(cycle) {
-    fail Unusable { reason: "theme {cycle.theme} inherits from itself" }
+    fail Unavailable { reason: "theme {cycle.theme} inherits from itself" }
   }
 
   style
@@ -489,8 +474,7 @@ fn whole_theme(first: Str, themes: Themes) -> Style {
 
 fn theme_named(id: Str, themes: Themes) -> Style {
   answer = themes.get(id) else panic("every theme that a style names was fetched")
-  match answer.contents {
-    :found(theme) => theme
-    :unavailable(why) => fail Unusable { reason: "theme {id} is unavailable: {why}" }
+  answer.contents.get() catch e {
+    fail Unavailable { reason: "theme {id} is unavailable: {e.reason}" }
   }
 }

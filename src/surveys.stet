@@ -1,15 +1,13 @@
 // Draws every chart with its current data, and gathers what's wrong with it.
 import tasks
 import web
-import ./answers
+import ./answers { max_calls_at_once }
 import ./chart_server { Catalog, Definition }
 import ./charts { Chart, Series, Unchecked }
 import ./color { Color }
 import ./data_server { Table }
 import ./problems { Problem }
 import ./vision { Vision }
-
-const max_calls_at_once = 8
 
 // `problems` is ranked, worst first.
 pub data Survey { checked: List<Chart>, problems: List<Problem>, unchecked: List<Unchecked> }

@@ -11,7 +11,7 @@ import system
 import tasks
 import web
 import ./answers
-import ./chart_server
+import ./catalogs
 import ./charts
 import ./color { Color, Tolerance }
 import ./deficiencies { Deficiency }
@@ -197,9 +197,9 @@ fn ask_servers(
   data_api: web.Client,
   analyst: vision.Vision,
   time_left: Duration,
-) -> (chart_server.Catalog, surveys.Survey) {
+) -> (catalogs.Catalog, surveys.Survey) {
   tasks.limit_waits(time_left, () => {
-    catalog = chart_server.fetch_catalog(charts_api)
+    catalog = catalogs.fetch_catalog(charts_api)
     survey = surveys.conduct(catalog, data_api, analyst)
     (catalog, survey)
   })
@@ -210,7 +210,7 @@ fn time_since(start: MonotonicTime) -> Duration { Clock.monotonic() - start }
 fn run(options: Options, out: Path) -> Exit {
   // **What's saved keeps the chart server's locks, and lists each of its charts.**
   claim before overrides.render(survey, plan) {
-    any chart_server.fetch_catalog(_) returned catalog {
+    any catalogs.fetch_catalog(_) returned catalog {
       (every category, _ in plan.colors { not catalog.locked.has(category) })
         and survey.accounts_for(catalog)
     }
@@ -260,7 +260,7 @@ fn run(options: Options, out: Path) -> Exit {
         and limits.palette
           == (if options.palette.is_empty() { default_palette } else { options.palette })
         and (any read_vision(_, _) returned analyst { limits.vision.is_same_as(analyst) })
-        and any chart_server.fetch_catalog(_) returned catalog {
+        and any catalogs.fetch_catalog(_) returned catalog {
           every category: Text {
             limits.locked.has(category)
               == (catalog.locked.has(category) or survey.has_spacer(category))

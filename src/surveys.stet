@@ -2,10 +2,11 @@
 import tasks
 import web
 import ./answers { max_calls_at_once }
-import ./chart_server { Catalog, Definition }
+import ./catalogs { Catalog }
 import ./charts { Chart, Series, Unchecked }
 import ./color { Color }
 import ./data_server { Table }
+import ./definitions { Definition }
 import ./problems { Problem }
 import ./vision { Vision }
 

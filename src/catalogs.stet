@@ -72,11 +72,11 @@ pub fn fetch_catalog(api: web.Client) -> Catalog {
 
 fn gather_locks(dashboards: [Answer<Dashboard>], themes: Themes) -> Set<Text> {
   claim every answer in dashboards { has_locks(result, answer.mentions) }
-  claim every _, answer in themes { has_locks(result, answer.mentions) }
+  claim every theme in themes { has_locks(result, theme.answer.mentions) }
 
   var locked = Set<Text>()
   for answer in dashboards { locked.extend(answer.mentions.locked) }
-  for _, answer in themes { locked.extend(answer.mentions.locked) }
+  for theme in themes { locked.extend(theme.answer.mentions.locked) }
   locked
 }
 

@@ -6,18 +6,24 @@ import ./theme_fetching { Themes }
 // Each theme that a chart or a dashboard names, with all that it inherits, or why it can't be used.
 pub type WholeThemes = Map<Text, Outcome<Style>>
 
+// Each theme as it came.
+type ThemesById = Map<Text, read Outcome<Style>>
+
 // A chain may be as long as the time limit allowed, so it's followed once and not for each chart.
 pub fn complete_themes(named: [Text], themes: Themes) -> WholeThemes {
+  var by_id: ThemesById = Map()
+  for theme in themes { by_id[theme.id] = theme.answer.contents }
+
   var whole: WholeThemes = Map()
   for id in named {
     if whole.has(id) { continue }
-    whole[id] = (:found(whole_theme(id, themes))) catch e { :failed(e) }
+    whole[id] = (:found(whole_theme(id, by_id))) catch e { :failed(e) }
   }
 
   whole
 }
 
-fn whole_theme(first: Str, themes: Themes) -> Style {
+fn whole_theme(first: Str, themes: ThemesById) -> Style {
   var style = Style { extends: first }
   style.inherit_themes(id => theme_named(id, themes)) catch ThemeCycle(cycle) {
     fail Unavailable { reason: "theme {cycle.theme} inherits from itself" }
@@ -26,9 +32,9 @@ fn whole_theme(first: Str, themes: Themes) -> Style {
   style
 }
 
-fn theme_named(id: Str, themes: Themes) -> Style {
-  answer = themes.get(id) else panic("every theme that a style names was fetched")
-  answer.contents.get() catch e {
+fn theme_named(id: Str, themes: ThemesById) -> Style {
+  theme = themes.get(id) else panic("every theme that a style names was fetched")
+  theme.get() catch e {
     fail Unavailable { reason: "theme {id} is unavailable: {e.reason}" }
   }
 }

@@ -23,7 +23,8 @@ pub spec fn Unchecked.is_at(self, dashboard: Text, chart: Text?) -> Bool {
   @dashboard == dashboard and @chart == chart
 }
 
-// A series that isn't labeled is named only in the legend.
+// A series that isn't labeled is named only in the legend. One is invisible if its color isn't
+// visible, which is so if it's wholly transparent or drawn in its chart's background color.
 pub data Series { category: Text, color: Color, is_labeled: Bool }
 
 // The series are in drawing order, and no two have the same category.
@@ -33,8 +34,8 @@ pub spec fn Chart.draws(self, category: Text) -> Bool {
   any series in @series { series.category == category }
 }
 
-// Whether each series in the background's color counts as wholly transparent.
-pub spec fn Chart.hides_its_spacers(self) -> Bool {
+// Whether each series that's drawn in the background's color is marked as invisible.
+pub spec fn Chart.hides_background_colored_series(self) -> Bool {
   every series in @series {
     if series.color.is_same_solid(@background) { not series.color.is_visible() }
   }

@@ -55,10 +55,11 @@ fn mix(top: Int, behind: Int, alpha: Int) -> u8 {
   u8((top * alpha + behind * (255 - alpha) + 127) / 255)
 }
 
-// The color of a series that's drawn with this paint. One in the background's own color can't be
-// seen, so it comes out wholly transparent, and every rule treats it as such.
+// The color of a series that's drawn with this paint. One in the background's own color is as
+// invisible as a wholly transparent one, so it's given no opacity, and every rule treats them
+// alike.
 pub fn Paint.drawn_on(self, background: Color) -> Color {
-  // **It can be seen unless it has no opacity, or is exactly the background's color.**
+  // **It's visible unless it has no opacity, or is exactly the background's color.**
   claim result.is_visible() == (@srgb.alpha() > 0 and not result.is_same_solid(background))
   claim have_same_channels(result.srgb, @srgb)
 
@@ -97,7 +98,7 @@ spec fn have_same_channels(first: colors.Color, second: colors.Color) -> Bool {
   first.red() == second.red() and first.green() == second.green() and first.blue() == second.blue()
 }
 
-// Changes both the solid color and the blend. A wholly transparent color has only its blend.
+// Changes both the solid color and the blend. An invisible color has only its blend.
 pub fn Color.transformed(self, change: fn(colors.Color) -> colors.Color) -> Color {
   blended = opaque(change(@blend_srgb))
   if @srgb == @blend_srgb { return blended }

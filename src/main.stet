@@ -216,7 +216,7 @@ fn run(options: Options, out: Path) -> Exit {
     }
   }
 
-  // **A series that's wholly transparent is never given a color.**
+  // **An invisible series is never given a color.**
   claim before overrides.render(survey, plan) {
     every chart in survey.checked {
       every series in chart.series {
@@ -225,7 +225,7 @@ fn run(options: Options, out: Path) -> Exit {
     }
   }
 
-  // **Nor is one that's drawn in its chart's background color.**
+  // **That includes one that's drawn in its chart's background color.**
   claim before overrides.render(survey, plan) {
     every chart in survey.checked {
       every series in chart.series {
@@ -263,7 +263,7 @@ fn run(options: Options, out: Path) -> Exit {
         and any catalogs.fetch_catalog(_) returned catalog {
           every category: Text {
             limits.locked.has(category)
-              == (catalog.locked.has(category) or survey.has_spacer(category))
+              == (catalog.locked.has(category) or survey.is_invisible_somewhere(category))
           }
         }
     }
@@ -363,11 +363,11 @@ fn run(options: Options, out: Path) -> Exit {
 
   palette = if options.palette.is_empty() { default_palette } else { options.palette }
   spec locks = catalog.locked
-  locked = catalog.locked.union(survey.spacers())
+  locked = catalog.locked.union(survey.invisible_categories())
   prepared = analyst.prepared_for(survey.colors() + palette + previous.colors.values())
   limits = plans.Limits { vision: prepared, palette, locked }
   prove every category: Text {
-    limits.locked.has(category) == (locks.has(category) or survey.has_spacer(category))
+    limits.locked.has(category) == (locks.has(category) or survey.is_invisible_somewhere(category))
   }
 
   prove limits.vision.is_same_as(analyst)

@@ -355,7 +355,7 @@ test "a transparent background shows what's behind it" {
   })
 }
 
-test "a transparent series, such as a waterfall's spacer, isn't made visible" {
+test "a transparent series, such as a waterfall's base, isn't made visible" {
   with_servers(() => {
     expect report_on(`{"palette": ["transparent", "black"]}`)
       == "Checked 1 chart, and found 0 problems.\n"
@@ -370,7 +370,7 @@ fn report_beside_waterfall(colors: Str) -> CommandResult {
   run_command(command)
 }
 
-test "a spacer isn't painted for the sake of another chart" {
+test "an invisible series isn't painted for the sake of another chart" {
   with_servers(() => {
     report = """
       Checked 2 charts, and found 1 problem.
@@ -387,7 +387,7 @@ test "a spacer isn't painted for the sake of another chart" {
   })
 }
 
-test "a spacer's category can have a pattern, and one that's only faint can have a color" {
+test "an invisible series can have a pattern, and one that's only faint can have a color" {
   with_servers(() => {
     (colors, expected) = each(
       (`{"A": "transparent", "B": "#12345600"}`, "- A: the pattern stripes\n"),
@@ -405,7 +405,7 @@ fn set_waterfall(base: Str, background: Str, old_colors: Str = "") {
   Peers.set_page("data w", crossing)
 }
 
-test "a base in its background's color is a spacer, and one that's only near it isn't" {
+test "a base in its background's color is invisible, and one that's only near it isn't" {
   with_servers(() => {
     (base, background, changed) = each(
       ("#ffffff", "null", "B"),
@@ -420,8 +420,8 @@ test "a base in its background's color is a spacer, and one that's only near it 
 
 test "a series in its background's color is never a problem, whatever its opacity" {
   with_servers(() => {
-    (spacer, behind) = each(("white", "white"), ("#ffffff80", "white"), ("#fefefe", "#fefefe"))
-    expect report_on("\{\"palette\": [\"{spacer}\", \"#fdfdfd\"]}", behind)
+    (own, behind) = each(("white", "white"), ("#ffffff80", "white"), ("#fefefe", "#fefefe"))
+    expect report_on("\{\"palette\": [\"{own}\", \"#fdfdfd\"]}", behind)
       == "Checked 1 chart, and found 0 problems.\n"
   })
 }
@@ -1190,7 +1190,7 @@ test "the other problems get help around what's kept" {
   })
 }
 
-test "an old color is dropped if it's now locked, or would paint a spacer" {
+test "an old color is dropped if it's now locked, or would paint an invisible series" {
   with_servers(() => {
     set_yesterday(colors: `"A":"#5500aa"`)
     style = each(`{"locked": ["A"]}`, `{"colors": {"A": "transparent"}}`)

@@ -123,7 +123,7 @@ pub fn find(chart: Chart, rows: [Values], vision: Vision) -> List<Problem> {
         problems.all_distinct(problem => (problem.first.category, problem.second.category))
       }
 
-      // A transparent series is a spacer, which a new color would turn into data.
+      // An invisible series only takes up room, and a new color would turn it into data.
       if not (first.color.is_visible() and second.color.is_visible()) { continue }
       if not prepared.confuses(first.color, second.color) { continue }
       contacts = shapes.contacts(chart.kind, rows, i, j)

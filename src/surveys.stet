@@ -27,7 +27,7 @@ pub spec fn Survey.accounts_for(self, catalog: Catalog) -> Bool {
   }
 }
 
-pub spec fn Survey.has_spacer(self, category: Text) -> Bool {
+pub spec fn Survey.is_invisible_somewhere(self, category: Text) -> Bool {
   any chart in @checked {
     any series in chart.series {
       series.category == category and not series.color.is_visible()
@@ -35,19 +35,18 @@ pub spec fn Survey.has_spacer(self, category: Text) -> Bool {
   }
 }
 
-// The categories that are wholly transparent in some checked chart, where a color would show as
-// data.
-pub fn Survey.spacers(self) -> Set<Text> {
-  claim every category: Text { result.has(category) == @has_spacer(category) }
+// The categories that are invisible in some checked chart, where a color would show as data.
+pub fn Survey.invisible_categories(self) -> Set<Text> {
+  claim every category: Text { result.has(category) == @is_invisible_somewhere(category) }
 
-  var spacers = Set<Text>()
+  var invisible = Set<Text>()
   for chart in @checked {
     for series in chart.series {
-      if not series.color.is_visible() { spacers.add(series.category) }
+      if not series.color.is_visible() { invisible.add(series.category) }
     }
   }
 
-  spacers
+  invisible
 }
 
 // Each color that a checked chart has as a series or as its background.
@@ -84,7 +83,7 @@ pub fn conduct(catalog: Catalog, data_api: web.Client, vision: Vision) -> Survey
     any chart in result.checked { problem.is_in(chart) }
   }
 
-  claim every chart in result.checked { chart.hides_its_spacers() }
+  claim every chart in result.checked { chart.hides_background_colored_series() }
 
   findings = examine_all(catalog.definitions, data_api, vision)
   var survey = Survey { checked: [], problems: [], unchecked: catalog.unchecked }
@@ -128,7 +127,7 @@ fn examine_all(definitions: [Definition], data_api: web.Client, vision: Vision) 
 
 spec fn Finding.is_consistent(self) -> Bool {
   if self is :checked(chart, found) {
-    chart.hides_its_spacers() and every problem in found { problem.is_in(chart) }
+    chart.hides_background_colored_series() and every problem in found { problem.is_in(chart) }
   } else {
     true
   }
@@ -222,7 +221,7 @@ spec fn is_drawn_from(chart: Chart, definition: Definition, current: Table) -> B
 
 fn draw(definition: Definition, current: Table) -> Chart {
   claim if succeeds {
-    is_drawn_from(result, definition, current) and result.hides_its_spacers()
+    is_drawn_from(result, definition, current) and result.hides_background_colored_series()
   }
 
   categories = current.series.map(row => row.category)

@@ -60,7 +60,7 @@ def painted(color, behind):
     return "#" + bytes(round(top * opacity + low * (1 - opacity)) for top, low in channels).hex()
 
 
-def is_spacer(color, background):
+def is_invisible(color, background):
     return color[7:] == "00" or color[:7] == background
 
 
@@ -146,7 +146,7 @@ def contacts(kind, rows):
 def problems(chart, confuses):
     counts = collections.Counter(contacts(chart.kind, chart.rows))
     for i, j in ((i, j) for j in range(len(chart.names)) for i in range(j)):
-        if any(is_spacer(chart.colors[at], chart.background) for at in (i, j)):
+        if any(is_invisible(chart.colors[at], chart.background) for at in (i, j)):
             continue
         if not confuses(chart.colors[i], chart.colors[j], chart.background):
             continue
@@ -228,7 +228,7 @@ def survey(pages):
             if chart := draw(pages, title, definition, dashboard):
                 checked.append(chart)
                 colors = zip(chart.names, chart.colors)
-                locked.update(name for name, color in colors if is_spacer(color, chart.background))
+                locked.update(name for name, color in colors if is_invisible(color, chart.background))
             else:
                 unchecked.append(title)
     return checked, unchecked, locked

@@ -5,7 +5,7 @@ part reclaiming
 import ./charts { Chart }
 import ./color { Color }
 import ./fitting { Canvas, can_all_stay, could_recolor, has_to_change, is_allowed, stands_out }
-import ./keeping { keeps_earlier, kept_first, outranks }
+import ./seniority { keeps_earlier, kept_first, outranks }
 import ./plans { Colors, Limits, Plan, colors_are_alike, is_fixed, tells_apart }
 import ./problems { Problem }
 import ./rivalries { Rivals }

@@ -12,10 +12,10 @@ import tasks
 import web
 import ./answers
 import ./catalogs
-import ./charts
 import ./color { Color, Tolerance }
 import ./deficiencies { Deficiency }
 import ./fitting
+import ./keeping
 import ./overrides
 import ./planner
 import ./plans
@@ -139,58 +139,6 @@ fn read_overrides(out: Path) -> plans.Plan {
   }
 }
 
-// A category that isn't in any checked chart may still be in an unchecked one.
-fn still_wanted(previous: plans.Plan, survey: surveys.Survey) -> plans.Plan {
-  claim is_start_for(survey, previous, result)
-
-  if survey.unchecked.is_empty() { previous.limited_to(survey.checked) } else { previous }
-}
-
-spec fn is_start_for(survey: surveys.Survey, previous: plans.Plan, start: plans.Plan) -> Bool {
-  every category: Text {
-    if charts.is_drawn(category, survey.checked) or not survey.unchecked.is_empty() {
-      start.agrees_on(category, previous)
-    } else {
-      not start.has(category)
-    }
-  }
-}
-
-// **A second run on the same survey and options changes no replacement.** Its vision is prepared
-// for other colors.
-pub proof fn second_run_changes_nothing(
-  survey: surveys.Survey,
-  limits: plans.Limits,
-  later_vision: vision.Vision,
-  previous: plans.Plan,
-  start: plans.Plan,
-  restart: plans.Plan,
-) {
-  spec later_limits = plans.Limits { ..limits, vision: later_vision }
-
-  require every problem in survey.problems {
-    any chart in survey.checked { problem.is_in(chart) }
-  }
-
-  require later_vision.agrees_with(limits.vision) and is_start_for(survey, previous, start)
-  require planner.propose(survey.checked, survey.problems, limits, start) returns _
-  require is_start_for(
-    survey,
-    planner.propose(survey.checked, survey.problems, limits, start),
-    restart,
-  )
-  require planner.propose(survey.checked, survey.problems, later_limits, restart) returns _
-
-  claim every category: Text {
-    planner.propose(survey.checked, survey.problems, later_limits, restart)
-      .agrees_on(category, planner.propose(survey.checked, survey.problems, limits, start))
-  }
-
-  saved = planner.propose(survey.checked, survey.problems, limits, start)
-
-  planner.stays_settled(saved, restart, survey.checked, survey.problems, limits, later_vision)
-}
-
 // One deadline covers every call, retry and pause. Fails only if the dashboards can't be listed.
 fn ask_servers(
   charts_api: web.Client,
@@ -274,7 +222,9 @@ fn run(options: Options, out: Path) -> Exit {
   claim before planner.propose(_, _, _, start) {
     if options.keep {
       any read_overrides(_) returned previous {
-        any surveys.conduct(_, _, _) returned survey { is_start_for(survey, previous, start) }
+        any surveys.conduct(_, _, _) returned survey {
+          keeping.is_start_for(survey, previous, start)
+        }
       }
     } else {
       every category: Text { not start.has(category) }
@@ -371,7 +321,8 @@ fn run(options: Options, out: Path) -> Exit {
   }
 
   prove limits.vision.is_same_as(analyst)
-  plan = planner.propose(survey.checked, survey.problems, limits, still_wanted(previous, survey))
+  plan =
+    planner.propose(survey.checked, survey.problems, limits, keeping.still_wanted(previous, survey))
 
   // An outage mustn't replace her overrides with an empty set.
   is_outage = survey.checked.is_empty() and not survey.unchecked.is_empty()

@@ -429,7 +429,7 @@ test "a series in its background's color is never a problem, whatever its opacit
 test "an old color is dropped if it would paint a base in its background's color" {
   with_servers(() => {
     set_waterfall("#ffffff", "null", `"A":"#0072b2"`)
-    expect run_command(keeping).stdout
+    expect run_command(keep_command).stdout
       .ends_with("Replacements\n- B: the color #0072b2\n\nDropped\n- A: the color #0072b2\n")
   })
 }
@@ -1063,7 +1063,7 @@ test "without --compare, --out is still needed" {
 
 // ## Keeping replacements
 
-const keeping = "table.csv --out mine.json --keep"
+const keep_command = "table.csv --out mine.json --keep"
 
 // The ticket's chart c, in this style, and an old file with these replacements.
 fn set_yesterday(style: Str = `{}`, colors: Str = "", patterns: Str = "", labels: Str = "") {
@@ -1086,7 +1086,7 @@ fn expect_saved(colors: Str = "", patterns: Str = "", labels: Str = "") {
 test "the old file's replacements are saved again, but only with --keep" {
   with_servers(() => {
     set_yesterday(colors: `"B":"Indigo"`, patterns: `"A":"dots"`, labels: `"B"`)
-    expect run_command(keeping).exit_code == 0
+    expect run_command(keep_command).exit_code == 0
     expect_saved(colors: `"B":"#4b0082"`, patterns: `"A":"dots"`, labels: `"B"`)
     expect run_command(command).exit_code == 0
     expect_saved(colors: `"A":"#0072b2"`)
@@ -1129,7 +1129,7 @@ test "the old file's other fields are ignored" {
   with_servers(() => {
     set_yesterday()
     write_file("mine.json", with_member(replacements_json(`"B":"#5500aa"`), `"applies_to": 7`))
-    expect run_command(keeping).exit_code == 0
+    expect run_command(keep_command).exit_code == 0
     expect_saved(colors: `"B":"#5500aa"`)
   })
 }
@@ -1146,7 +1146,7 @@ test "a comparison ignores --keep" {
 test "whatever fails, a replacement that still fits isn't lost" {
   with_servers(() => {
     set_yesterday(colors: `"B":"#5500aa"`)
-    _ = simulate(() => run_command(keeping))
+    _ = simulate(() => run_command(keep_command))
     expect_saved(colors: `"B":"#5500aa"`)
   })
 }
@@ -1158,11 +1158,11 @@ test "with no old file the report is as usual, and a second run keeps everything
     write_file("table.csv", "{confusions}#ff7f0e,#bcbd22\n")
     set_charts([chart_json("c")])
     Peers.set_page("data c", crossing)
-    expect run_command(keeping) == report_of(fixed_crossing, "A: the color #0072b2")
+    expect run_command(keep_command) == report_of(fixed_crossing, "A: the color #0072b2")
     expect_saved(colors: `"A":"#0072b2"`)
 
     first_file = read_file("mine.json")
-    expect run_command(keeping) == report_of(fixed_crossing, "A: the color #0072b2 (kept)")
+    expect run_command(keep_command) == report_of(fixed_crossing, "A: the color #0072b2 (kept)")
     expect read_file("mine.json") == first_file
   })
 }
@@ -1172,7 +1172,7 @@ test "a problem that an old color or pattern fixes gets nothing more" {
     (colors, patterns, line) =
       each((`"B":"#5500aa"`, "", "B: the color #5500aa"), ("", `"B":"dots"`, "B: the pattern dots"))
     set_yesterday(colors: colors, patterns: patterns)
-    expect run_command(keeping) == report_of(fixed_crossing, "{line} (kept)")
+    expect run_command(keep_command) == report_of(fixed_crossing, "{line} (kept)")
     expect_saved(colors, patterns)
   })
 }
@@ -1181,7 +1181,7 @@ test "the other problems get help around what's kept" {
   with_servers(() => {
     set_yesterday(`{"palette": ["#d62728", "#2ca02c", "#ff7f0e", "#bcbd22"]}`, `"B":"#0072b2"`)
     Peers.set_page("data c", series([("A", "1, 3"), ("B", "3, 1"), ("C", "5, 7"), ("D", "7, 5")]))
-    run = run_command(keeping)
+    run = run_command(keep_command)
     expect run.exit_code == 0 and run.stdout.count("Fixed.") == 2
     expect run.stdout.ends_with(
       "Replacements\n- B: the color #0072b2 (kept)\n- C: the color #56b4e9\n"
@@ -1196,7 +1196,7 @@ test "an old color is dropped if it's now locked, or would paint an invisible se
     style = each(`{"locked": ["A"]}`, `{"colors": {"A": "transparent"}}`)
     set_charts([chart_json("c"), chart_json("w", style)])
     Peers.set_page("data w", crossing)
-    expect run_command(keeping).stdout
+    expect run_command(keep_command).stdout
       .ends_with("Replacements\n- B: the color #0072b2\n\nDropped\n- A: the color #5500aa\n")
     expect_saved(colors: `"B":"#0072b2"`)
   })
@@ -1211,7 +1211,7 @@ test "an old color is dropped if it would give her a new pair to confuse" {
     )
     set_yesterday(style, `"B":"` + color + `"`)
     report = "Checked 1 chart, and found 0 problems.\n\nDropped\n- B: the color {color}\n"
-    expect run_command("{keeping}{options}") == CommandResult { stdout: report }
+    expect run_command("{keep_command}{options}") == CommandResult { stdout: report }
     expect_saved()
   })
 }
@@ -1222,7 +1222,7 @@ fn crosses(first: Str, second: Str) -> Text { series([(first, "1, 3"), (second, 
 
 // The report of a run with --keep, from its list of replacements on.
 fn replacements_reported() -> Text {
-  run = run_command(keeping)
+  run = run_command(keep_command)
   expect run.exit_code == 0
   run.stdout.cut_text("\nReplacements\n").1 else ""
 }
@@ -1275,7 +1275,7 @@ test "two old colors that fit only together outlast a third that has to go" {
       - C: the color #d62728
 
       """
-    expect run_command(keeping) == CommandResult { stdout: report }
+    expect run_command(keep_command) == CommandResult { stdout: report }
     expect_saved(colors: `"A":"#1f77b4","B":"#d62728"`)
   })
 }
@@ -1317,7 +1317,7 @@ test "a replacement that changes is listed as new, and as dropped" {
       - B: the pattern dots
 
       """
-    expect run_command(keeping).stdout.ends_with(ending)
+    expect run_command(keep_command).stdout.ends_with(ending)
     expect_saved(patterns: `"A":"dots","B":"stripes"`)
   })
 }
@@ -1326,7 +1326,7 @@ test "when no chart can be checked, the file stays and nothing is called dropped
   with_servers(() => {
     set_yesterday(`{"locked": ["A"]}`, `"A":"#5500aa"`)
     Peers.remove_page("data c")
-    run = run_command(keeping)
+    run = run_command(keep_command)
     expect run.exit_code == 3 and run.stdout.ends_with("- A: the color #5500aa (kept)\n")
     expect read_file("mine.json") == replacements_json(`"A":"#5500aa"`)
   })
@@ -1355,7 +1355,7 @@ test "a category that's in no chart loses its replacements" {
       - Z: a label
 
       """
-    expect run_command(keeping) == CommandResult { stdout: report }
+    expect run_command(keep_command) == CommandResult { stdout: report }
     expect_saved(colors: `"A":"#e69f00"`)
   })
 }
@@ -1375,7 +1375,7 @@ test "it keeps them while a chart or a dashboard is unchecked" {
       - Z: a label (kept)
 
       """
-    run = run_command(keeping)
+    run = run_command(keep_command)
     expect run.exit_code == 1 and run.stdout.ends_with(ending)
     expect_saved(colors: `"A":"#e69f00"`, patterns: `"Z":"grid"`, labels: `"Z"`)
   })
@@ -1385,7 +1385,7 @@ test "a lock on an unchecked chart drops an old color, even one that no checked 
   with_servers(() => {
     set_yesterday(colors: `"Y":"#5500aa","Z":"#5500aa"`)
     set_charts([chart_json("c"), chart_json("down", `{"locked": ["Z"]}`)])
-    expect run_command(keeping).stdout.ends_with("Dropped\n- Z: the color #5500aa\n")
+    expect run_command(keep_command).stdout.ends_with("Dropped\n- Z: the color #5500aa\n")
     expect_saved(colors: `"Y":"#5500aa","A":"#0072b2"`)
   })
 }
@@ -1393,7 +1393,7 @@ test "a lock on an unchecked chart drops an old color, even one that no checked 
 test "two runs at once both keep her replacements" {
   with_servers(() => {
     set_yesterday(colors: `"B":"#5500aa"`)
-    check_concurrent(keeping, "{keeping} --color gold")
+    check_concurrent(keep_command, "{keep_command} --color gold")
   })
 }
 
@@ -1412,7 +1412,7 @@ test "an old color stays, though that leaves another series with only a pattern"
       - D: the pattern stripes
 
       """
-    run = run_command("{keeping} --color #0072b2 --color #e69f00")
+    run = run_command("{keep_command} --color #0072b2 --color #e69f00")
     expect run.exit_code == 0 and run.stdout.ends_with(ending)
   })
 }

@@ -1,5 +1,5 @@
 // Chooses patterns for the series in contact whose colors are still alike.
-import ./keeping { keeps_earlier, kept_first, outranks }
+import ./seniority { keeps_earlier, kept_first, outranks }
 import ./plans {
   Colors, Pattern, Plan, colors_are_alike, has_unlike_patterns, is_fixed, looks_alike,
 }

@@ -3,6 +3,8 @@
 //
 // Finds the colors in shared dashboards that a colorblind analyst would confuse, and proposes
 // replacements. CHARTS_URL and DATA_URL say where the two servers are.
+part inputs
+
 import cli
 import error
 import io
@@ -11,18 +13,18 @@ import system
 import tasks
 import web
 import ./answers
-import ./catalogs
+import ./catalogs { Catalog }
 import ./color { Color, Tolerance }
 import ./deficiencies { Deficiency }
 import ./fitting
 import ./keeping
 import ./overrides
 import ./planner
-import ./plans
+import ./plans { Limits, Plan }
 import ./problems
 import ./report
-import ./surveys
-import ./vision
+import ./surveys { Survey }
+import ./vision { Vision }
 
 // Okabe and Ito's colors, without black, which would vanish on a dark dashboard.
 const default_palette: List<Color> =
@@ -63,97 +65,6 @@ table Exit       | code: u8 {
 }
 
 data Failure { exit: Exit, message: LogLine }
-
-// Each token is optional, and goes only to its own server.
-fn connect(timeout: Duration) -> (web.Client, web.Client) {
-  charts_url = settings.url("CHARTS_URL") else fail error.bad_request("CHARTS_URL isn't set")
-  data_url = settings.url("DATA_URL") else fail error.bad_request("DATA_URL isn't set")
-  var charts_api = answers.client(charts_url, timeout), data_api = answers.client(data_url, timeout)
-  if settings.has("CHARTS_TOKEN") {
-    charts_api.auth = web.bearer_from_env("CHARTS_TOKEN", charts_url)
-  }
-
-  if settings.has("DATA_TOKEN") { data_api.auth = web.bearer_from_env("DATA_TOKEN", data_url) }
-  (charts_api, data_api)
-}
-
-fn read_table(table_file: Path, out: Path?) -> List<vision.Confusion> {
-  text = io.read_text(table_file) catch e {
-    fail Failure { exit: :bad_input, message: "can't read the table: {e}" }
-  }
-
-  would_overwrite = (out is some(out_file) and io.is_same_file(table_file, out_file)) catch e {
-    fail Failure { exit: :bad_input, message: "can't use --out: {e}" }
-  }
-
-  if would_overwrite {
-    fail Failure { exit: :bad_input, message: "--out would overwrite the table" }
-  }
-
-  vision.parse_table(text) catch e {
-    fail Failure { exit: :bad_input, message: "can't read the table: {e}" }
-  }
-}
-
-// `out` is the file that will be saved, if there is one.
-fn read_vision(options: Options, out: Path?) -> vision.Vision {
-  // **A run and a comparison both go by her own table, kinds and tolerance.**
-  claim if succeeds {
-    identical(result.deficiencies, options.deficiencies) and result.tolerance == options.tolerance
-  }
-
-  claim if succeeds {
-    if options.confusions is none {
-      result.confusions.is_empty()
-    } else {
-      any vision.parse_table(_) returned rows { result.confusions == rows }
-    }
-  }
-
-  confusions = match options.confusions {
-    some(file) => read_table(file.path(), out)
-    none => []
-  }
-
-  if confusions.is_empty() and options.deficiencies.is_empty() {
-    fail Failure { exit: :bad_input, message: "the table has no rows" }
-  }
-
-  vision.Vision { confusions, tolerance: options.tolerance, deficiencies: options.deficiencies }
-}
-
-fn read_overrides(out: Path) -> plans.Plan {
-  // **Only a file that isn't there counts as an empty plan.**
-  claim if succeeds {
-    (any overrides.parse(_) returned parsed { identical(parsed, result) })
-      or any io.read(_, _) failed e { e.reason is :missing }
-  }
-
-  contents = io.read(out) catch e {
-    if e.reason is :missing { return plans.Plan {} }
-    fail Failure { exit: :bad_input, message: "can't read the overrides: {e}" }
-  }
-
-  overrides.parse(contents) catch e {
-    fail Failure { exit: :bad_input, message: "can't read the overrides: {e}" }
-  }
-}
-
-// One deadline covers every call, retry and pause. Fails only if the dashboards can't be listed.
-fn ask_servers(
-  charts_api: web.Client,
-  data_api: web.Client,
-  analyst: vision.Vision,
-  time_left: Duration,
-) -> (catalogs.Catalog, surveys.Survey) {
-  tasks.limit_waits(time_left, () => {
-    catalog = catalogs.fetch_catalog(charts_api)
-    survey = surveys.conduct(catalog, data_api, analyst)
-    (catalog, survey)
-  })
-}
-
-fn time_since(start: MonotonicTime) -> Duration { Clock.monotonic() - start }
 
 fn run(options: Options, out: Path) -> Exit {
   // **What's saved keeps the chart server's locks, and lists each of its charts.**
@@ -235,7 +146,7 @@ fn run(options: Options, out: Path) -> Exit {
     if options.keep {
       any read_overrides(_) returned saved { identical(saved, previous) }
     } else {
-      previous == plans.Plan {}
+      previous == Plan {}
     }
   }
 
@@ -297,56 +208,91 @@ fn run(options: Options, out: Path) -> Exit {
   }
 
   started = Clock.monotonic()
-  previous = if options.keep { read_overrides(out) } else { plans.Plan {} }
+  previous = if options.keep { read_overrides(out) } else { Plan {} }
   analyst = read_vision(options, out)
   (charts_api, data_api) = connect(options.timeout) catch e {
     fail Failure { exit: :bad_input, message: "{e}" }
   }
 
   time_left = options.time_limit - time_since(started)
-  (catalog, survey) = ask_servers(charts_api, data_api, analyst, time_left) catch e {
+  (catalog, survey) = ask_servers(charts_api, data_api, analyst, time_left)
+
+  // An outage mustn't replace her overrides with an empty set, so the report is about the old ones.
+  if survey.is_outage() {
+    print_report(survey, previous, previous, analyst)
+    fail outage_failure(is_late: time_since(started) >= options.time_limit)
+  }
+
+  limits = limits_for(options, analyst, catalog, survey, previous)
+  start = keeping.still_wanted(previous, survey)
+  plan = planner.propose(survey.checked, survey.problems, limits, start)
+  save_overrides(out, survey, plan)
+  print_report(survey, plan, previous, limits.vision)
+  if survey.unchecked.is_empty() { :complete } else { :partly_checked }
+}
+
+fn time_since(start: MonotonicTime) -> Duration { Clock.monotonic() - start }
+
+// One deadline covers every call, retry and pause. Fails only if the dashboards can't be listed.
+fn ask_servers(
+  charts_api: web.Client,
+  data_api: web.Client,
+  analyst: Vision,
+  time_left: Duration,
+) -> (Catalog, Survey) {
+  tasks.limit_waits(time_left, () => {
+    catalog = catalogs.fetch_catalog(charts_api)
+    survey = surveys.conduct(catalog, data_api, analyst)
+    (catalog, survey)
+  }) catch e {
     fail Failure {
       exit: :failed,
       message: "can't list the dashboards: {system.unquoted_line(e.reason)}",
     }
   }
+}
+
+fn outage_failure(is_late: Bool) -> Failure {
+  in_time: LogLine = if is_late { " within the time limit" } else { "" }
+  Failure {
+    exit: :failed,
+    message: "no chart could be checked{in_time}, so no overrides were saved",
+  }
+}
+
+// An invisible category counts as locked. The vision is prepared for every color that it will see.
+fn limits_for(
+  options: Options,
+  analyst: Vision,
+  catalog: Catalog,
+  survey: Survey,
+  previous: Plan,
+) -> Limits {
+  claim result.vision.is_same_as(analyst) and result.vision.agrees_with(analyst)
+  claim result.palette == if options.palette.is_empty() { default_palette } else { options.palette }
+  claim every category: Text {
+    result.locked.has(category)
+      == (catalog.locked.has(category) or survey.is_invisible_somewhere(category))
+  }
 
   palette = if options.palette.is_empty() { default_palette } else { options.palette }
-  spec locks = catalog.locked
-  locked = catalog.locked.union(survey.invisible_categories())
-  prepared = analyst.prepared_for(survey.colors() + palette + previous.colors.values())
-  limits = plans.Limits { vision: prepared, palette, locked }
-  prove every category: Text {
-    limits.locked.has(category) == (locks.has(category) or survey.is_invisible_somewhere(category))
+  Limits {
+    vision: analyst.prepared_for(survey.colors() + palette + previous.colors.values()),
+    palette,
+    locked: catalog.locked.union(survey.invisible_categories()),
   }
+}
 
-  prove limits.vision.is_same_as(analyst)
-  plan =
-    planner.propose(survey.checked, survey.problems, limits, keeping.still_wanted(previous, survey))
-
-  // An outage mustn't replace her overrides with an empty set.
-  is_outage = survey.checked.is_empty() and not survey.unchecked.is_empty()
-  if not is_outage {
-    io.save(out, overrides.render(survey, plan)) catch e {
-      fail Failure { exit: :failed, message: "can't save the overrides: {e}" }
-    }
+fn save_overrides(out: Path, survey: Survey, plan: Plan) {
+  io.save(out, overrides.render(survey, plan)) catch e {
+    fail Failure { exit: :failed, message: "can't save the overrides: {e}" }
   }
+}
 
-  in_file = if is_outage { previous } else { plan }
-  io.write_stdout(report.render(survey, in_file, previous, prepared)) catch e {
+fn print_report(survey: Survey, plan: Plan, previous: Plan, analyst: Vision) {
+  io.write_stdout(report.render(survey, plan, previous, analyst)) catch e {
     fail Failure { exit: :failed, message: "can't print the report: {e}" }
   }
-
-  if is_outage {
-    is_late = time_since(started) >= options.time_limit
-    in_time: LogLine = if is_late { " within the time limit" } else { "" }
-    fail Failure {
-      exit: :failed,
-      message: "no chart could be checked{in_time}, so no overrides were saved",
-    }
-  }
-
-  if survey.unchecked.is_empty() { :complete } else { :partly_checked }
 }
 
 fn compare(options: Options) -> Exit {

@@ -13,6 +13,9 @@ import ./vision { Vision }
 // `problems` is ranked, worst first.
 pub data Survey { checked: List<Chart>, problems: List<Problem>, unchecked: List<Unchecked> }
 
+// Whether there were charts, and none could be checked.
+pub fn Survey.is_outage(self) -> Bool { @checked.is_empty() and not @unchecked.is_empty() }
+
 // How often the survey has a chart, or a whole dashboard if `chart` is none.
 spec fn Survey.times_listed(self, dashboard: Text, chart: Text?) -> Int {
   @checked.count(each => each.place.is_at(dashboard, chart))

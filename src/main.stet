@@ -3,7 +3,7 @@
 //
 // Finds the colors in shared dashboards that a colorblind analyst would confuse, and proposes
 // replacements. CHARTS_URL and DATA_URL say where the two servers are.
-part inputs
+part inputs, promises
 
 import cli
 import error
@@ -66,145 +66,41 @@ table Exit       | code: u8 {
 
 data Failure { exit: Exit, message: LogLine }
 
+// The terms in these claims are defined in promises.stet.
 fn run(options: Options, out: Path) -> Exit {
-  // **What's saved keeps the chart server's locks, and lists each of its charts.**
-  claim before overrides.render(survey, plan) {
-    any catalogs.fetch_catalog(_) returned catalog {
-      (every category, _ in plan.colors { not catalog.locked.has(category) })
-        and survey.accounts_for(catalog)
-    }
-  }
+  // **The servers are asked once, and get just what's left of her time limit.**
+  claim never uses network except [ask_servers]
+  claim before ask_servers(_, _, _, time_left) { is_only_turn(time_left, options) }
 
-  // **An invisible series is never given a color.**
-  claim before overrides.render(survey, plan) {
-    every chart in survey.checked {
-      every series in chart.series {
-        series.color.is_visible() or not plan.colors.has(series.category)
-      }
-    }
-  }
+  // **Charts are judged by her own table and kinds,** and never without a row or a kind.
+  claim before ask_servers(_, _, analyst, _) { has_row_or_kind(analyst) }
+  claim before problems.find(_, _, used) { is_her_vision(used) }
 
-  // **That includes one that's drawn in its chart's background color.**
-  claim before overrides.render(survey, plan) {
-    every chart in survey.checked {
-      every series in chart.series {
-        not series.color.is_same_solid(chart.background) or not plan.colors.has(series.category)
-      }
-    }
-  }
-
-  // **What's saved is safe for her,** by her own table and kinds, and helps with every problem.
-  claim before overrides.render(survey, plan) {
-    any read_vision(_, _) returned analyst {
-      (every chart in survey.checked { fitting.adds_no_confusion(plan.colors, chart, analyst) })
-        and every problem in survey.problems { plans.is_helped(plan, problem, analyst) }
-    }
-  }
-
-  // **No replacement looks like another series or the background** to a kind that she named.
-  claim before overrides.render(survey, plan) {
-    every deficiency in options.deficiencies {
-      every chart in survey.checked {
-        fitting.stands_out_to(deficiency, options.tolerance, plan.colors, chart)
-      }
-    }
-  }
-
-  // **What's saved is the planner's answer,** for the whole survey and with nothing more held back.
-  claim before overrides.render(survey, plan) {
-    any planner.propose(charts, found, limits, _) returned proposed {
-      identical(proposed, plan)
-        and charts == survey.checked
-        and found == survey.problems
-        and limits.palette
-          == (if options.palette.is_empty() { default_palette } else { options.palette })
-        and (any read_vision(_, _) returned analyst { limits.vision.is_same_as(analyst) })
-        and any catalogs.fetch_catalog(_) returned catalog {
-          every category: Text {
-            limits.locked.has(category)
-              == (catalog.locked.has(category) or survey.is_invisible_somewhere(category))
-          }
-        }
-    }
-  }
-
-  // **The plan starts from her old file, and the report is set against that,** just if she asked.
+  // **The plan starts from her old file** just if she asked.
   claim options.keep or read_overrides never called
-  claim before planner.propose(_, _, _, start) {
-    if options.keep {
-      any read_overrides(_) returned previous {
-        any surveys.conduct(_, _, _) returned survey {
-          keeping.is_start_for(survey, previous, start)
-        }
-      }
-    } else {
-      every category: Text { not start.has(category) }
-    }
+  claim before planner.propose(_, _, _, start) { is_right_start(start, options) }
+
+  // **What's saved is the planner's answer to the whole survey,** and it does her no harm.
+  claim before overrides.render(survey, _) { is_whole(survey) and is_worth_saving(survey) }
+  claim before overrides.render(survey, plan) { is_planners_answer(plan, survey, options) }
+  claim before overrides.render(survey, plan) { honors_catalog(plan, survey) }
+  claim before overrides.render(survey, plan) { paints_nothing_invisible(plan, survey) }
+  claim before overrides.render(survey, plan) { helps_without_confusing(plan, survey) }
+  claim before overrides.render(survey, plan) { stands_out_to_her_kinds(plan, survey, options) }
+  claim before io.save(_, contents, _) { was_rendered(contents) }
+
+  // **The report is about what's in the file,** set against what was there.
+  claim before report.render(survey, plan, previous, _) { is_in_file(plan, survey, previous) }
+  claim before report.render(_, _, previous, used) {
+    is_old_plan(previous, options) and is_like_her_vision(used)
   }
 
-  claim before report.render(_, _, previous, _) {
-    if options.keep {
-      any read_overrides(_) returned saved { identical(saved, previous) }
-    } else {
-      previous == Plan {}
-    }
-  }
-
-  // **No problem is dropped between the survey and the file.**
-  claim before overrides.render(survey, _) {
-    any surveys.conduct(_, _, _) returned conducted { identical(conducted, survey) }
-  }
-
-  // **No chart is judged, and nothing is saved, without a row or a kind to go by.**
-  claim before ask_servers(_, _, analyst, _) {
-    not analyst.confusions.is_empty() or not analyst.deficiencies.is_empty()
-  }
-
-  // **Problems are found, and called fixed, by her own table and kinds.**
-  claim before problems.find(_, _, used) {
-    any read_vision(_, _) returned analyst { used == analyst }
-  }
-
-  claim before report.render(_, _, _, used) {
-    any read_vision(_, _) returned analyst { used.is_same_as(analyst) }
-  }
-
-  // **What's saved is what was rendered.**
-  claim before io.save(_, contents, _) {
-    any overrides.render(_, _) returned text { text.bytes == contents }
-  }
-
-  // **The report is about the plan that was saved,** or else the one that's still in the file.
-  claim before report.render(survey, plan, _, _) {
-    survey.checked.is_empty()
-      or (io.save returned _ and any overrides.render(saved_survey, saved_plan) returned _ {
-        identical(saved_survey, survey) and identical(saved_plan, plan)
-      })
-  }
-
-  claim before report.render(_, plan, previous, _) {
-    io.save returned _ or identical(plan, previous)
-  }
-
-  // **An outage leaves her old overrides alone.**
-  claim before overrides.render(survey, _) {
-    survey.checked.size > 0 or survey.unchecked.is_empty()
-  }
-
-  // **Success means that nothing was left unchecked.**
+  // **A run that doesn't fail has saved the file,** and is complete just if nothing is unchecked.
   claim if succeeds { surveys.conduct returned _ and io.save returned _ }
   claim if succeeds {
     every surveys.conduct(_, _, _) returned survey {
       (result is :complete) == survey.unchecked.is_empty()
     }
-  }
-
-  // **The servers are asked once, and get just what's left of her time limit.**
-  claim never uses network except [ask_servers]
-  claim before ask_servers(_, _, _, time_left) {
-    ask_servers never called
-      and last time_since returned spent
-      and time_left == options.time_limit - spent
   }
 
   started = Clock.monotonic()

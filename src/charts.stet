@@ -44,3 +44,22 @@ pub spec fn Chart.hides_background_colored_series(self) -> Bool {
 pub spec fn is_drawn(category: Text, charts: [Chart]) -> Bool {
   any chart in charts { chart.draws(category) }
 }
+
+pub fn categories_in(charts: [Chart]) -> Set<Text> {
+  claim every category: Text { result.has(category) == is_drawn(category, charts) }
+
+  var categories = Set<Text>()
+  for at, chart in charts {
+    for count, series in chart.series {
+      invariant every category: Text {
+        categories.has(category)
+          == (is_drawn(category, charts[..at])
+            or chart.series[..count].any(done => done.category == category))
+      }
+
+      categories.add(series.category)
+    }
+  }
+
+  categories
+}

@@ -54,17 +54,34 @@ pub fn choose_colors(
     }
 
     missing = previous.colors.filter((category, color) => colors.get(category) != color)
+    spec before = colors
     painter.add_new_colors(edit colors)
+    spec helped = colors
+    prove are_kept_or_offered(colors, problems, limits, previous)
     has_dropped = painter.drop_misfits(edit colors)
+    prove are_kept_or_offered(colors, problems, limits, previous)
     painter.restore_alone(edit colors)
+    prove are_kept_or_offered(colors, problems, limits, previous)
 
     // An old color may also have come back by being chosen as a new one.
     has_regained = missing.any((category, color) => colors.get(category) == color)
     if not has_dropped and not has_regained {
+      prove identical(colors, helped)
+      prove every problem in problems {
+        if colors_are_alike(colors, problem, limits.vision)
+            and not colors.has(problem.first.category)
+            and not colors.has(problem.second.category) {
+          colors_are_alike(before, problem, limits.vision)
+        }
+      }
+
       colors = painter.with_room_made(colors) else return colors
     }
 
+    prove are_kept_or_offered(colors, problems, limits, previous)
+    prove not can_all_stay(previous.colors, charts, limits)
     painter.take_back_new_colors(edit colors)
+    prove are_kept_or_offered(colors, problems, limits, previous)
     colors = kept_first(colors, previous.colors)
   }
 }
@@ -167,12 +184,24 @@ fn Painter.drop_misfits(self, edit colors: Colors) -> Bool {
   // A category that loses its color shows its own again, which may be in another's way.
   var has_dropped = false
   loop {
-    count = colors.size
-    for category in reverse colors.keys() {
+    invariant has_dropped or identical(colors, old colors)
+    invariant if has_dropped { not can_all_stay(old colors, @canvas.charts, @canvas.limits) }
+
+    categories = colors.keys()
+    for at, category in reverse categories {
+      invariant colors.size <= categories.size
+      invariant if has_dropped or colors.size < categories.size {
+        not can_all_stay(old colors, @canvas.charts, @canvas.limits)
+      } else {
+        identical(colors, old colors) and every done in categories[at..] {
+          is_allowed(colors, done, colors[done], @canvas.charts, @canvas.limits)
+        }
+      }
+
       if not @canvas.allows(colors, category, colors[category]) { colors.swap_remove(category) }
     }
 
-    if colors.size == count { return has_dropped }
+    if colors.size == categories.size { return has_dropped }
     has_dropped = true
   }
 }

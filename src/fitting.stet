@@ -19,9 +19,29 @@ spec fn are_homes(homes: [Size], category: Text, charts: [Chart]) -> Bool {
 }
 
 pub fn Canvas.new(charts: [Chart], limits: Limits) -> Canvas {
+  claim result.charts == charts and identical(result.limits, limits)
+
   var homes = Map<Text, List<Size>>()
   for at, chart in charts {
-    for series in chart.series { homes.get_or_insert(series.category, []).push(at) }
+    invariant every category: Text {
+      are_homes(homes.get(category) else [], category, charts[..at])
+    }
+
+    for count, series in chart.series {
+      invariant every category: Text {
+        every home in homes.get(category) else [] { home <= at and charts[home].draws(category) }
+      }
+
+      invariant every category: Text {
+        every done in 0..at {
+          (homes.get(category) else []).has(done) or not charts[done].draws(category)
+        }
+      }
+
+      invariant every done in chart.series[..count] { (homes.get(done.category) else []).has(at) }
+
+      homes.get_or_insert(series.category, []).push(at)
+    }
   }
 
   Canvas { charts, limits, homes }
@@ -91,13 +111,7 @@ fn Canvas.find_clashes(
     == every chart in @charts { would_stand_out(colors, category, color, chart, vision) }
 
   claim if result is some(found) {
-    every name in found {
-      name != category and any chart in @charts {
-        chart.draws(category) and any other in chart.series {
-          other.category == name and vision.sees_alike(color, drawn_color(colors, other))
-        }
-      }
-    }
+    every name in found { @is_clash(name, colors, category, color, vision) }
   } else {
     any chart in @charts {
       chart.draws(category) and vision.sees_alike(color, chart.background)
@@ -105,10 +119,25 @@ fn Canvas.find_clashes(
   }
 
   var found = List<Text>()
-  for at in @homes.get(category) else [] {
+  homes = @homes.get(category) else []
+  for count, at in homes {
+    invariant every name in found { @is_clash(name, colors, category, color, vision) }
+    invariant not found.is_empty() or every done in homes[..count] {
+      would_stand_out(colors, category, color, @charts[done], vision)
+    }
+
     chart = @charts[at]
     if vision.confuses(color, chart.background) { return none }
-    for other in chart.series {
+    for position, other in chart.series {
+      invariant every name in found { @is_clash(name, colors, category, color, vision) }
+      invariant not found.is_empty() or every done in homes[..count] {
+        would_stand_out(colors, category, color, @charts[done], vision)
+      }
+
+      invariant not found.is_empty() or every done in chart.series[..position] {
+        done.category == category or not vision.sees_alike(color, drawn_color(colors, done))
+      }
+
       if other.category != category and vision.confuses(color, color_of(colors, other)) {
         found.push(other.category)
         if stops_at_first { return found }
@@ -134,6 +163,22 @@ pub fn Canvas.makes_room(self, colors: Colors, category: Str) -> Bool {
 }
 
 // ## The terms that claims use
+
+// Whether the named category is drawn beside this one, and looks like this color.
+spec fn Canvas.is_clash(
+  self,
+  name: Text,
+  colors: Colors,
+  category: Text,
+  color: Color,
+  vision: Vision,
+) -> Bool {
+  name != category and any chart in @charts {
+    chart.draws(category) and any other in chart.series {
+      other.category == name and vision.sees_alike(color, drawn_color(colors, other))
+    }
+  }
+}
 
 pub spec fn would_stand_out(
   colors: Colors,

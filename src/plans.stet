@@ -1,6 +1,6 @@
 // A set of replacements, and what they fix. A plan is keyed by category alone, so it can't treat
 // one differently in two charts.
-import ./charts { Chart, Series, is_drawn }
+import ./charts { Chart, Series, categories_in, is_drawn }
 import ./color { Color }
 import ./problems { Problem }
 import ./vision { Vision }
@@ -54,11 +54,7 @@ pub fn Plan.limited_to(self, charts: [Chart]) -> Plan {
     }
   }
 
-  var drawn = Set<Str>()
-  for chart in charts {
-    for series in chart.series { drawn.add(series.category) }
-  }
-
+  drawn = categories_in(charts)
   Plan {
     colors: @colors.filter((category, _) => drawn.has(category)),
     patterns: @patterns.filter((category, _) => drawn.has(category)),

@@ -17,7 +17,14 @@ fn Painter.restore_alone(self, edit colors: Colors) {
 
   loop {
     var has_restored = false
-    for category, color in @previous.colors {
+    previous = @previous.colors
+    for category, color in previous {
+      invariant has_restored or every done, its_color in previous {
+        _rest.has(done)
+          or colors.get(done) == its_color
+          or not is_allowed(colors, done, its_color, @canvas.charts, @canvas.limits)
+      }
+
       if colors.get(category) == color or not @canvas.allows(colors, category, color) { continue }
       colors[category] = color
       has_restored = true

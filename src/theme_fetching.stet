@@ -49,14 +49,24 @@ pub fn fetch_themes(api: web.Client, named: [Text]) -> Themes {
 
       invariant match_the_calls(themes)
 
-      fetched = fetch_chains(api, waiting)
+      fetched = joined(fetch_chains(api, waiting))
       for theme in fetched {
         arrived.add(theme.id)
         waiting.extend(theme.answer.mentions.themes)
       }
 
       waiting.retain(id => not arrived.has(id))
+      prove every theme in themes { fetch_theme(_, theme.id) called }
+      prove every theme in fetched { fetch_theme(_, theme.id) called }
+      prove every fetch_theme(_, id) returned answer {
+        has_same(themes, id, answer) or has_same(fetched, id, answer)
+      }
+
+      spec earlier = themes
       themes += fetched
+      prove every theme in earlier { has_same(themes, theme.id, theme.answer) }
+      prove every theme in fetched { has_same(themes, theme.id, theme.answer) }
+      prove every theme in themes { fetch_theme(_, theme.id) called }
     }
   }
 
@@ -64,12 +74,29 @@ pub fn fetch_themes(api: web.Client, named: [Text]) -> Themes {
 }
 
 // Each chain goes at its own pace, so a slow theme holds up only the ones that it leads to.
-fn fetch_chains(api: web.Client, firsts: [Text]) -> List<Theme> {
-  claim match_the_calls(result)
+fn fetch_chains(api: web.Client, firsts: [Text]) -> List<List<Theme>> {
+  claim every chain in result {
+    every theme in chain { fetch_theme(_, theme.id) called }
+  }
 
-  chains = tasks.map(firsts, max_tasks: max_calls_at_once, first => fetch_chain(api, first))
+  claim every fetch_theme(_, id) returned answer {
+    any chain in result { has_same(chain, id, answer) }
+  }
+
+  tasks.map(firsts, max_tasks: max_calls_at_once, first => fetch_chain(api, first))
+}
+
+fn joined(chains: [List<Theme>]) -> List<Theme> {
+  claim every chain in chains {
+    every theme in chain { has_same(result, theme.id, theme.answer) }
+  }
+
+  claim every theme in result {
+    any chain in chains { has_same(chain, theme.id, theme.answer) }
+  }
+
   var themes = List<Theme>()
-  for chain in take chains { themes += chain }
+  for chain in chains { themes += chain }
   themes
 }
 
@@ -92,10 +119,12 @@ spec fn has_theme(themes: [Theme], id: Text) -> Bool {
   any theme in themes { theme.id == id }
 }
 
+spec fn has_same(themes: [Theme], id: Text, answer: Answer<Style>) -> Bool {
+  any theme in themes { theme.id == id and identical(theme.answer, answer) }
+}
+
 // Whether each of these was asked for, and each answer that came is among them.
 spec fn match_the_calls(themes: [Theme]) -> Bool {
   (every theme in themes { fetch_theme(_, theme.id) called })
-    and every fetch_theme(_, id) returned answer {
-      any theme in themes { theme.id == id and identical(theme.answer, answer) }
-    }
+    and every fetch_theme(_, id) returned answer { has_same(themes, id, answer) }
 }

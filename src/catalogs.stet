@@ -52,8 +52,13 @@ pub fn fetch_catalog(api: web.Client) -> Catalog {
   dashboards = chart_server.fetch_dashboards(api, ids)
   named = dashboards.flat_map(answer => answer.mentions.themes)
   themes = theme_fetching.fetch_themes(api, named)
-  whole_themes = inheritance.complete_themes(named, themes)
 
+  // The proof is found without these, but only by a long search.
+  prove every id in named { fetch_theme(_, id) called }
+  prove every answer in dashboards { has_fetched_themes(answer.mentions) }
+  prove every theme in themes { has_fetched_themes(theme.answer.mentions) }
+
+  whole_themes = inheritance.complete_themes(named, themes)
   var catalog = Catalog { locked: gather_locks(dashboards, themes) }
   for at, id in ids {
     invariant every done in 0..at {

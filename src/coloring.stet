@@ -54,32 +54,20 @@ pub fn choose_colors(
     }
 
     missing = previous.colors.filter((category, color) => colors.get(category) != color)
-    spec before = colors
     painter.add_new_colors(edit colors)
     spec helped = colors
     prove are_kept_or_offered(colors, problems, limits, previous)
     has_dropped = painter.drop_misfits(edit colors)
     prove are_kept_or_offered(colors, problems, limits, previous)
     painter.restore_alone(edit colors)
-    prove are_kept_or_offered(colors, problems, limits, previous)
 
     // An old color may also have come back by being chosen as a new one.
     has_regained = missing.any((category, color) => colors.get(category) == color)
     if not has_dropped and not has_regained {
       prove identical(colors, helped)
-      prove every problem in problems {
-        if colors_are_alike(colors, problem, limits.vision)
-            and not colors.has(problem.first.category)
-            and not colors.has(problem.second.category) {
-          colors_are_alike(before, problem, limits.vision)
-        }
-      }
-
       colors = painter.with_room_made(colors) else return colors
     }
 
-    prove are_kept_or_offered(colors, problems, limits, previous)
-    prove not can_all_stay(previous.colors, charts, limits)
     painter.take_back_new_colors(edit colors)
     prove are_kept_or_offered(colors, problems, limits, previous)
     colors = kept_first(colors, previous.colors)
@@ -164,10 +152,10 @@ fn Painter.recolor(self, edit colors: Colors, category: Str) -> Bool {
   }
 
   color = @canvas.best_color(colors, category) else return false
+
+  // Confusion works both ways, so the other colors still stand out from this one.
   prove every other: Color {
     limits.vision.sees_alike(other, color) == limits.vision.sees_alike(color, other)
-  } by {
-    vision.order_is_ignored(limits.vision, other, color)
   }
 
   colors[category] = color
@@ -185,7 +173,6 @@ fn Painter.drop_misfits(self, edit colors: Colors) -> Bool {
   var has_dropped = false
   loop {
     invariant has_dropped or identical(colors, old colors)
-    invariant if has_dropped { not can_all_stay(old colors, @canvas.charts, @canvas.limits) }
 
     categories = colors.keys()
     for at, category in reverse categories {

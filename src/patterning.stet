@@ -129,10 +129,7 @@ fn Choice.dealt_plainly(self, problems: [Problem], is_rivalry: [Bool]) -> Choice
   claim if @is_out_of_changes() { identical(result.current, @current) }
 
   var choice = copy self
-  while choice.deal(problems, is_rivalry) {
-    invariant identical(choice.previous, @previous) and identical(choice.rivals, @rivals)
-    invariant if @is_out_of_changes() { identical(choice.current, @current) }
-  }
+  while choice.deal(problems, is_rivalry) {}
 
   choice
 }
@@ -144,9 +141,7 @@ fn Choice.dealt_defensively(self, problems: [Problem], is_rivalry: [Bool]) -> Ch
   claim result.is_out_of_changes() and result.is_defended()
 
   var choice = copy self
-  while choice.defend_previous() or choice.deal(problems, is_rivalry) {
-    invariant identical(choice.previous, @previous) and identical(choice.rivals, @rivals)
-  }
+  while choice.defend_previous() or choice.deal(problems, is_rivalry) {}
 
   choice
 }

@@ -4,7 +4,7 @@ fn named(text: Str) -> Deficiency { kinds_named(text)[0] }
 
 fn seen(deficiency: Str, real: Str) -> Text { named(deficiency).view_of(color.of(real)).text() }
 
-// The first two are the ticket's, and the rest were worked out separately from its words.
+// The owner gave the first two, and the rest were worked out separately from Machado's matrices.
 test seen {
   "deutan", "#d62728"    => "#8b7c1f"
   "deutan:60", "#d62728" => "#ae6523"

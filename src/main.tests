@@ -82,41 +82,51 @@ with Peers = good_day()
 // An object with one more member.
 fn with_member(object: Str, member: Str) -> Text { "\{{member}, {object.trim()[1..]}" }
 
-// An unlabeled chart, whose query is its id.
-fn chart_json(id: Str, style: Str = `{}`, kind: Str = "line") -> Text {
+const red_and_green = `{"palette": ["#d62728", "#2ca02c"]}`
+
+fn crosses(first: Str, second: Str) -> Text { series([(first, "1, 3"), (second, "3, 1")]) }
+
+// An unlabeled chart, whose query is its id. If it has no `data`, the server answers with 404.
+data Sketch {
+  id: Text = "c",
+  style: Text = `{}`,
+  kind: Text = "line",
+  data: Text? = crosses("A", "B"),
+}
+
+// Puts the chart's data on the data server, and returns its definition.
+fn publish(chart: Sketch) -> Text {
+  Sketch { id, style, kind, data } = chart
+  if data is some(body) {
+    Peers.set_page("data {id}", body)
+  } else {
+    Peers.remove_page("data {id}")
+  }
+
   "\{\"id\": \"{id}\", \"query\": \"{id}\", \"kind\": \"{kind}\", \"style\": {style}}"
 }
 
-// Leaves one dashboard, with these charts and a palette of red and green.
-fn set_charts(charts: [Text]) {
+// Leaves one dashboard, d, in this style and with these charts.
+fn set_charts(charts: [Sketch], style: Str = red_and_green) {
   Peers.set_page("charts dashboards", `{"dashboards": ["d"]}`)
-  Peers.set_page(
-    "charts dashboards/d",
-    `{"style": {"palette": ["#d62728", "#2ca02c"]}, "charts": [` + charts.join(", ") + "]}",
-  )
+  definitions = charts.map(chart => publish(chart)).join(", ")
+  Peers.set_page("charts dashboards/d", "\{\"style\": {style}, \"charts\": [{definitions}]}")
 }
-
-const crossing = series([("A", "1, 3"), ("B", "3, 1")])
 
 // ## Running the tool
 
-const confusions = "color,confused_with\n#d62728,#2ca02c\n"
+const one_row = "color,confused_with\n#d62728,#2ca02c\n"
+const two_rows = "{one_row}#ff7f0e,#bcbd22\n"
 const command = "table.csv --out mine.json"
 
-fn with_servers(scene: fn()) {
+fn with_servers(table: Str = one_row, scene: fn()) {
   settings: [Str] = [
     "CHARTS_URL={peer_address("charts")}",
     "CHARTS_TOKEN=charts-placeholder",
     "DATA_URL={peer_address("data")}",
     "DATA_TOKEN=data-placeholder",
   ]
-  scenarios.run(
-    main,
-    autostart: false,
-    settings: settings,
-    files: [("table.csv", confusions)],
-    scene,
-  )
+  scenarios.run(main, autostart: false, settings: settings, files: [("table.csv", table)], scene)
 }
 
 const full_report = """
@@ -132,6 +142,12 @@ const full_report = """
   - Served: the color #0072b2
 
   """
+
+// The report on just this chart, on a dashboard with this background.
+fn report_on(chart: Sketch, options: Str = "", behind: Str = "white") -> Text {
+  set_charts([chart], with_member(red_and_green, "\"background\": \"{behind}\""))
+  run_command("{command} {options}".trim()).stdout
+}
 
 fn saved() -> json.Doc {
   json.parse(read_file("mine.json") else panic("the overrides were saved"))
@@ -237,7 +253,7 @@ test "a table with no rows is refused, and her overrides are kept" {
 
 test "the table isn't overwritten, however --out spells it" {
   without_servers(() => {
-    write_file("t.csv", confusions)
+    write_file("t.csv", one_row)
     run = run_command("t.csv --out ./t.csv")
     expect run.exit_code == 2 and run.stdout == "" and run.stderr.contains("overwrite")
   })
@@ -246,16 +262,10 @@ test "the table isn't overwritten, however --out spells it" {
 test "each server's address is required" {
   (given, missing) = each(("CHARTS_URL", "DATA_URL"), ("DATA_URL", "CHARTS_URL"))
   settings: [Str] = ["{given}={peer_address("charts")}"]
-  scenarios.run(
-    main,
-    autostart: false,
-    settings: settings,
-    files: [("table.csv", confusions)],
-    () => {
-      run = run_command(command)
-      expect run.exit_code == 2 and run.stderr.contains("{missing} isn't set")
-    },
-  )
+  scenarios.run(main, autostart: false, settings: settings, files: [("table.csv", one_row)], () => {
+    run = run_command(command)
+    expect run.exit_code == 2 and run.stderr.contains("{missing} isn't set")
+  })
 }
 
 test "the override file has each replacement once, and says where they apply" {
@@ -304,42 +314,37 @@ test "a lock on a chart that can't be read still holds in the others" {
   })
 }
 
-// The report on one chart, on a dashboard with this background, whose series A, B and C all meet.
-fn report_on(style: Str, behind: Str = "white", options: Str = "") -> Text {
-  chart = `{"id": "1", "kind": "line", "query": "q", "style": ` + style + "}"
-  dashboard = `{"style": {"background": "` + behind + `"}, "charts": [` + chart + "]}"
-  Peers.set_page("charts dashboards", `{"dashboards": ["d"]}`)
-  Peers.set_page("charts dashboards/d", dashboard)
-  Peers.set_page("data q", series([("A", "1"), ("B", "1"), ("C", "1")]))
-  run_command("{command} {options}".trim()).stdout
+// A chart in this style, whose series A, B and C all meet.
+fn tangle(style: Str) -> Sketch {
+  Sketch { style, data: series([("A", "1"), ("B", "1"), ("C", "1")]) }
 }
 
 test "a translucent series is judged by how it looks on its background" {
   with_servers(() => {
     style = `{"palette": ["#0000ff80", "#7f7fff", "gold"]}`
-    expect report_on(style).contains("A (#0000ff80) and B (#7f7fff) cross")
-    expect report_on(style, behind: "black") == "Checked 1 chart, and found 0 problems.\n"
+    expect report_on(tangle(style)).contains("A (#0000ff80) and B (#7f7fff) cross")
+    expect report_on(tangle(style), behind: "black") == "Checked 1 chart, and found 0 problems.\n"
   })
 }
 
 test "translucent series are still confused if their solid colors are" {
   with_servers(() => {
-    expect report_on(`{"palette": ["#d6272880", "#2ca02c80", "gold"]}`).contains("found 1 problem.")
+    style = `{"palette": ["#d6272880", "#2ca02c80", "gold"]}`
+    expect report_on(tangle(style)).contains("found 1 problem.")
   })
 }
 
 test "a replacement doesn't look like a translucent series" {
   with_servers(() => {
     style = `{"palette": ["#d62728", "#2ca02c", "rgba(0, 140, 220, 0.65)"]}`
-    expect report_on(style, options: "--color #56b4e9 --color gold")
+    expect report_on(tangle(style), "--color #56b4e9 --color gold")
       .ends_with("- A: the color #ffd700\n")
   })
 }
 
 test "a replacement stands out from the background in its chart's style" {
   with_servers(() => {
-    set_charts([chart_json("c", `{"background": "#0072b2"}`)])
-    Peers.set_page("data c", crossing)
+    set_charts([Sketch { style: `{"background": "#0072b2"}` }])
     run = run_command(command)
     expect run.exit_code == 0 and run.stdout.ends_with("Replacements\n- A: the color #e69f00\n")
   })
@@ -350,24 +355,16 @@ test "a transparent background shows what's behind it" {
     style = `{"palette": ["#d62728", "#2ca02c", "gold"], "background": "transparent"}`
     (behind, expected) =
       each(("transparent", "#000000"), ("white", "#000000"), ("black", "#ffffff"))
-    expect report_on(style, behind, "--color white --color black")
+    expect report_on(tangle(style), "--color white --color black", behind)
       .ends_with("- A: the color {expected}\n")
   })
 }
 
 test "a transparent series, such as a waterfall's base, isn't made visible" {
   with_servers(() => {
-    expect report_on(`{"palette": ["transparent", "black"]}`)
+    expect report_on(tangle(`{"palette": ["transparent", "black"]}`))
       == "Checked 1 chart, and found 0 problems.\n"
   })
-}
-
-// A red line crosses a green one, and in another chart these categories have these colors.
-fn report_beside_waterfall(colors: Str) -> CommandResult {
-  set_charts([chart_json("c"), chart_json("w", `{"colors": ` + colors + "}", "stacked_bar")])
-  Peers.set_page("data c", crossing)
-  Peers.set_page("data w", crossing)
-  run_command(command)
 }
 
 test "an invisible series isn't painted for the sake of another chart" {
@@ -382,8 +379,8 @@ test "an invisible series isn't painted for the sake of another chart" {
       - B: the color #0072b2
 
       """
-    expect report_beside_waterfall(`{"A": "transparent", "B": "#000000"}`)
-      == CommandResult { stdout: report }
+    set_waterfall(`{"colors": {"A": "transparent", "B": "#000000"}}`)
+    expect run_command(command) == CommandResult { stdout: report }
   })
 }
 
@@ -393,27 +390,25 @@ test "an invisible series can have a pattern, and one that's only faint can have
       (`{"A": "transparent", "B": "#12345600"}`, "- A: the pattern stripes\n"),
       (`{"A": "#00000001", "B": "#000000"}`, "- A: the color #0072b2\n"),
     )
-    expect report_beside_waterfall(colors).stdout.ends_with("Replacements\n{expected}")
+    set_waterfall(`{"colors": ` + colors + "}")
+    expect run_command(command).stdout.ends_with("Replacements\n{expected}")
   })
 }
 
-// A red line crosses a green one, and then A is the base of a waterfall, in this color.
-fn set_waterfall(base: Str, background: Str, old_colors: Str = "") {
-  set_yesterday(colors: old_colors)
-  style = "\{\"palette\": [\"{base}\", \"#000000\"], \"background\": {background}}"
-  set_charts([chart_json("c"), chart_json("w", style, "stacked_bar")])
-  Peers.set_page("data w", crossing)
+// A red line crosses a green one, and then A is the base of a waterfall in this style.
+fn set_waterfall(style: Str) {
+  set_charts([Sketch {}, Sketch { id: "w", style, kind: "stacked_bar" }])
 }
 
 test "a base in its background's color is invisible, and one that's only near it isn't" {
-  with_servers(() => {
+  with_servers(table: two_rows, () => {
     (base, background, changed) = each(
       ("#ffffff", "null", "B"),
       ("#fffbe6", `"#fffbe6"`, "B"),
       ("#fefefe", "null", "A"),
       ("#ffffff", `"#fffbe6"`, "A"),
     )
-    set_waterfall(base, background)
+    set_waterfall("\{\"palette\": [\"{base}\", \"#000000\"], \"background\": {background}}")
     expect run_command(command).stdout.ends_with("Replacements\n- {changed}: the color #0072b2\n")
   })
 }
@@ -421,14 +416,15 @@ test "a base in its background's color is invisible, and one that's only near it
 test "a series in its background's color is never a problem, whatever its opacity" {
   with_servers(() => {
     (own, behind) = each(("white", "white"), ("#ffffff80", "white"), ("#fefefe", "#fefefe"))
-    expect report_on("\{\"palette\": [\"{own}\", \"#fdfdfd\"]}", behind)
+    expect report_on(tangle("\{\"palette\": [\"{own}\", \"#fdfdfd\"]}"), behind: behind)
       == "Checked 1 chart, and found 0 problems.\n"
   })
 }
 
 test "an old color is dropped if it would paint a base in its background's color" {
-  with_servers(() => {
-    set_waterfall("#ffffff", "null", `"A":"#0072b2"`)
+  with_servers(table: two_rows, () => {
+    set_old_file(colors: `"A":"#0072b2"`)
+    set_waterfall(`{"palette": ["#ffffff", "#000000"], "background": null}`)
     expect run_command(keep_command).stdout
       .ends_with("Replacements\n- B: the color #0072b2\n\nDropped\n- A: the color #0072b2\n")
   })
@@ -443,10 +439,11 @@ test "nothing is called fixed if the overrides can't be saved" {
 
 test "an error that comes with status 200 leaves a chart unchecked, and its locks still hold" {
   with_servers(() => {
-    set_charts([chart_json("c"), chart_json("e"), chart_json("f", `{"extends": "t"}`)])
-    Peers.set_page("data c", `{"series": [], "error": "query timed out"}`)
-    Peers.set_page("data e", with_member(crossing, `"error": ""`))
-    Peers.set_page("data f", crossing)
+    set_charts([
+      Sketch { data: `{"series": [], "error": "query timed out"}` },
+      Sketch { id: "e", data: with_member(crosses("A", "B"), `"error": ""`) },
+      Sketch { id: "f", style: `{"extends": "t"}` },
+    ])
     Peers.set_page("charts themes/t", `{"error": "not allowed", "locked": ["A"]}`)
     report = """
       Checked 1 chart, and found 1 problem.
@@ -528,11 +525,8 @@ const overhead = 100ms
 test "at the time limit, the data that came is checked and the rest is unchecked" {
   (options, limit, count) = each(("--time-limit 2s", 2s, 40), ("--timeout 2m", 5m, 10))
   with_servers(() => {
-    set_charts(List.filled_by(count, n => chart_json("{n}")))
-    for n in 0..count {
-      Peers.set_page("data {n}", crossing)
-      if n > 0 { Peers.set_delay("data {n}", 1h) }
-    }
+    set_charts(List.filled_by(count, n => Sketch { id: "{n}" }))
+    for n in 1..count { Peers.set_delay("data {n}", 1h) }
 
     (run, took) = timed_run(options)
     expect run.exit_code == 1 and limit <= took <= limit + overhead
@@ -603,7 +597,7 @@ test "no way of stalling outlasts the time limit" {
 
 test "the time limit is named if it was reached, though the chart was broken anyway" {
   with_servers(() => {
-    set_charts([chart_json("c", `{"extends": "team", "palette": 7}`)])
+    set_charts([Sketch { style: `{"extends": "team", "palette": 7}`, data: none }])
     (delay, in_time) = each((0s, ""), (1h, " within the time limit"))
     Peers.set_delay("charts themes/team", delay)
     expect run_command("{command} --time-limit 2s").stderr
@@ -664,8 +658,6 @@ test "a crash, a power cut or a failing disk leaves the old override file or a w
 
 // ## Slow themes
 
-const red_and_green = `{"palette": ["#d62728", "#2ca02c"]}`
-
 fn extending(theme: Int) -> Text { "\{\"extends\": \"{theme}\"}" }
 
 fn set_theme(id: Int, style: Str, delay: Duration) {
@@ -678,11 +670,9 @@ fn set_dashboards(styles: [Text]) {
   ids = List.filled_by(styles.size, n => "d{n}")
   Peers.set_page("charts dashboards", "\{\"dashboards\": {json.encode(ids)}}")
   for n, style in styles {
-    dashboard = "\{\"style\": {style}, \"charts\": [{chart_json("c")}]}"
+    dashboard = "\{\"style\": {style}, \"charts\": [{publish(Sketch {})}]}"
     Peers.set_page("charts dashboards/{ids[n]}", dashboard)
   }
-
-  Peers.set_page("data c", crossing)
 }
 
 test "slow themes don't add up" {
@@ -786,11 +776,8 @@ fn theme_asked(call: scenarios.OutgoingCall) -> Int {
 }
 
 test "a broken theme that names two others has each asked for once, and their locks hold" {
-  with_servers(() => {
-    write_file("table.csv", "{confusions}#ff7f0e,#bcbd22\n")
-    set_charts([chart_json("c"), chart_json("e", `{"extends": "t"}`)])
-    Peers.set_page("data c", crossing)
-    Peers.set_page("data e", crossing)
+  with_servers(table: two_rows, () => {
+    set_charts([Sketch {}, Sketch { id: "e", style: `{"extends": "t"}` }])
     Peers.set_page("charts themes/t", `{"extends": ["u", "v"]}`)
     Peers.set_page("charts themes/u", `{}`)
     Peers.set_page("charts themes/v", `{"locked": ["A"]}`)
@@ -826,8 +813,7 @@ fn report_of(problem: Str, replacement: Str) -> CommandResult {
 test "a replacement has to stand out to her kind too, and by twice the tolerance if it can" {
   with_servers(() => {
     style = `{"palette": ["#d62728", "#2ca02c", "#9467bd"], "locked": ["B", "C"]}`
-    set_charts([chart_json("c", style)])
-    Peers.set_page("data c", series([("A", "1, 3"), ("B", "3, 1"), ("C", "9, 9")]))
+    set_charts([Sketch { style, data: series([("A", "1, 3"), ("B", "3, 1"), ("C", "9, 9")]) }])
     (options, expected) = each(
       ("", "the color #0072b2"),
       (" --vision protan", "the color #56b4e9"),
@@ -841,19 +827,10 @@ test "a replacement has to stand out to her kind too, and by twice the tolerance
 
 test "a replacement doesn't look like the background to her kind" {
   with_servers(() => {
-    set_charts([chart_json("c", `{"background": "#9467bd"}`)])
-    Peers.set_page("data c", crossing)
+    set_charts([Sketch { style: `{"background": "#9467bd"}` }])
     (options, expected) = each(("", "#0072b2"), (" --vision protan", "#56b4e9"))
     expect run_command("{command}{options}").stdout.ends_with("- A: the color {expected}\n")
   })
-}
-
-// The report's line on two unlabeled series with this palette.
-fn problem_line(palette: Str, kinds: Str, kind: Str = "line", data: Str = crossing) -> Text {
-  set_charts([chart_json("c", `{"palette": [` + palette + "]}", kind)])
-  Peers.set_page("data c", data)
-  options = kinds.words().map(name => "--vision {name}").join(" ")
-  run_command("{command} {options}").stdout.lines()[3]
 }
 
 test "a problem that only kinds find names each that does, as she wrote them and in her order" {
@@ -863,7 +840,8 @@ test "a problem that only kinds find names each that does, as she wrote them and
       ("deutan protan:90 tritan", "deutan, protan:90"),
       ("deutan:10 protan", "protan"),
     )
-    expect problem_line(`"#0072b2", "#7b68c0"`, kinds)
+    options = kinds.words().map(name => "--vision {name}").join(" ")
+    expect report_on(Sketch { style: `{"palette": ["#0072b2", "#7b68c0"]}` }, options).lines()[3]
       == "1. d > c: A (#0072b2) and B (#7b68c0) cross or meet in 1 place (predicted for {named}). Fixed."
   })
 }
@@ -871,22 +849,25 @@ test "a problem that only kinds find names each that does, as she wrote them and
 test "areas that touch and legends can be predicted too" {
   with_servers(() => {
     (kind, trouble) = each(("pie", "touch in 1 place"), ("line", "are named only in the legend"))
-    expect problem_line(`"#ff7f0e", "#2ca02c"`, "protan", kind, series([("A", "1"), ("B", "2")]))
+    style = `{"palette": ["#ff7f0e", "#2ca02c"]}`
+    chart = Sketch { style, kind, data: series([("A", "1"), ("B", "2")]) }
+    expect report_on(chart, "--vision protan").lines()[3]
       == "1. d > c: A (#ff7f0e) and B (#2ca02c) {trouble} (predicted for protan). Fixed."
   })
 }
 
 test "a problem isn't called predicted if the colors are near, or in her table" {
   with_servers(() => {
-    expect problem_line(each(`"#d62728", "#2ca02c"`, `"gold", "gold"`), "deutan")
+    style = each(red_and_green, `{"palette": ["gold", "gold"]}`)
+    expect report_on(Sketch { style }, "--vision deutan")
+      .lines()[3]
       .ends_with(" cross or meet in 1 place. Fixed.")
   })
 }
 
 test "with a kind, the table can be left out or have no rows" {
   with_servers(() => {
-    set_charts([chart_json("c")])
-    Peers.set_page("data c", crossing)
+    set_charts([Sketch {}])
     write_file("table.csv", "color,confused_with\n")
     start = each("--out mine.json", command)
     problem = "A (#d62728) and B (#2ca02c) cross or meet in 1 place (predicted for deutan). Fixed."
@@ -902,8 +883,7 @@ test "with a kind, the table can be left out or have no rows" {
 
 test "a kind can confuse a translucent series by its blend alone" {
   with_servers(() => {
-    set_charts([chart_json("c", `{"palette": ["#d6272880", "#8fbc8f"], "locked": ["A", "B"]}`)])
-    Peers.set_page("data c", crossing)
+    set_charts([Sketch { style: `{"palette": ["#d6272880", "#8fbc8f"], "locked": ["A", "B"]}` }])
     problem =
       "A (#d6272880) and B (#8fbc8f) cross or meet in 1 place (predicted for deutan). Fixed."
     expect run_command("--out mine.json --vision deutan")
@@ -927,7 +907,7 @@ test "a table that can't be read, or would be overwritten, is refused even with 
       each("bad.csv --out mine.json", "missing.csv --out mine.json", "table.csv --out table.csv")
     run = run_command("{start} --vision deutan")
     expect run.exit_code == 2 and run.stdout == "" and run.stderr.contains("the table")
-    expect read_file("mine.json") is none and read_file("table.csv") == confusions
+    expect read_file("mine.json") is none and read_file("table.csv") == one_row
   })
 }
 
@@ -1000,7 +980,7 @@ test "the table's rows don't chain" {
 
 test "a row covers a near shade, and a color that's given twice is paired with itself" {
   without_servers(() => {
-    write_file("t.csv", confusions)
+    write_file("t.csv", one_row)
     lines = """
       #d02a2a and #2ca02c: confused (table)
       #d02a2a and #2ca02c: confused (table)
@@ -1014,7 +994,7 @@ test "a row covers a near shade, and a color that's given twice is paired with i
 
 test "a comparison has no background, so white is a color like any other" {
   without_servers(() => {
-    write_file("t.csv", confusions)
+    write_file("t.csv", one_row)
     lines = """
       #ffffff and #fefefe: confused (near)
       #ffffff and #000000: distinct
@@ -1050,7 +1030,7 @@ test "a comparison asks no server and writes no file, even with --out" {
     expect run_command("table.csv --compare #d62728 --compare #2ca02c{out}")
       == CommandResult { stdout: "#d62728 and #2ca02c: confused (table)\n" }
     expect since.outgoing_calls("GET").is_empty()
-    expect read_file("mine.json") is none and read_file("table.csv") == confusions
+    expect read_file("mine.json") is none and read_file("table.csv") == one_row
   })
 }
 
@@ -1065,12 +1045,9 @@ test "without --compare, --out is still needed" {
 
 const keep_command = "table.csv --out mine.json --keep"
 
-// The ticket's chart c, in this style, and an old file with these replacements.
-fn set_yesterday(style: Str = `{}`, colors: Str = "", patterns: Str = "", labels: Str = "") {
-  write_file("table.csv", "{confusions}#ff7f0e,#bcbd22\n")
+// Writes the file that an earlier run left.
+fn set_old_file(colors: Str = "", patterns: Str = "", labels: Str = "") {
   write_file("mine.json", replacements_json(colors, patterns, labels))
-  set_charts([chart_json("c", style)])
-  Peers.set_page("data c", crossing)
 }
 
 fn replacements_json(colors: Str = "", patterns: Str = "", labels: Str = "") -> Text {
@@ -1084,8 +1061,9 @@ fn expect_saved(colors: Str = "", patterns: Str = "", labels: Str = "") {
 }
 
 test "the old file's replacements are saved again, but only with --keep" {
-  with_servers(() => {
-    set_yesterday(colors: `"B":"Indigo"`, patterns: `"A":"dots"`, labels: `"B"`)
+  with_servers(table: two_rows, () => {
+    set_old_file(colors: `"B":"Indigo"`, patterns: `"A":"dots"`, labels: `"B"`)
+    set_charts([Sketch {}])
     expect run_command(keep_command).exit_code == 0
     expect_saved(colors: `"B":"#4b0082"`, patterns: `"A":"dots"`, labels: `"B"`)
     expect run_command(command).exit_code == 0
@@ -1108,7 +1086,7 @@ test "an old file that's invalid is refused before the settings, and stays as it
       replacements_json(colors: `"A": "red", "A": "blue"`),
       replacements_json(labels: "7"),
     )
-    write_file("t.csv", confusions)
+    write_file("t.csv", one_row)
     write_file("o.json", contents)
     run = run_command(each("t.csv --out o.json --keep", "--vision deutan --keep --out o.json"))
     expect run.exit_code == 2 and run.stdout == "" and run.stderr.contains("overrides")
@@ -1121,13 +1099,13 @@ test "an old file that can't be read isn't taken for a missing one" {
     since = checkpoint()
     run = run_command("table.csv --keep --out {each(".", "table.csv", "table.csv/mine.json")}")
     expect run.exit_code == 2 and run.stdout == "" and run.stderr.contains("overrides")
-    expect since.outgoing_calls("GET").is_empty() and read_file("table.csv") == confusions
+    expect since.outgoing_calls("GET").is_empty() and read_file("table.csv") == one_row
   })
 }
 
 test "the old file's other fields are ignored" {
-  with_servers(() => {
-    set_yesterday()
+  with_servers(table: two_rows, () => {
+    set_charts([Sketch {}])
     write_file("mine.json", with_member(replacements_json(`"B":"#5500aa"`), `"applies_to": 7`))
     expect run_command(keep_command).exit_code == 0
     expect_saved(colors: `"B":"#5500aa"`)
@@ -1136,7 +1114,7 @@ test "the old file's other fields are ignored" {
 
 test "a comparison ignores --keep" {
   without_servers(() => {
-    write_file("t.csv", confusions)
+    write_file("t.csv", one_row)
     write_file("o.json", "not JSON")
     expect run_command("t.csv --out o.json --keep --compare #d62728 --compare #2ca02c")
       == CommandResult { stdout: "#d62728 and #2ca02c: confused (table)\n" }
@@ -1144,8 +1122,9 @@ test "a comparison ignores --keep" {
 }
 
 test "whatever fails, a replacement that still fits isn't lost" {
-  with_servers(() => {
-    set_yesterday(colors: `"B":"#5500aa"`)
+  with_servers(table: two_rows, () => {
+    set_old_file(colors: `"B":"#5500aa"`)
+    set_charts([Sketch {}])
     _ = simulate(() => run_command(keep_command))
     expect_saved(colors: `"B":"#5500aa"`)
   })
@@ -1154,10 +1133,8 @@ test "whatever fails, a replacement that still fits isn't lost" {
 const fixed_crossing = "A (#d62728) and B (#2ca02c) cross or meet in 1 place. Fixed."
 
 test "with no old file the report is as usual, and a second run keeps everything" {
-  with_servers(() => {
-    write_file("table.csv", "{confusions}#ff7f0e,#bcbd22\n")
-    set_charts([chart_json("c")])
-    Peers.set_page("data c", crossing)
+  with_servers(table: two_rows, () => {
+    set_charts([Sketch {}])
     expect run_command(keep_command) == report_of(fixed_crossing, "A: the color #0072b2")
     expect_saved(colors: `"A":"#0072b2"`)
 
@@ -1168,19 +1145,22 @@ test "with no old file the report is as usual, and a second run keeps everything
 }
 
 test "a problem that an old color or pattern fixes gets nothing more" {
-  with_servers(() => {
+  with_servers(table: two_rows, () => {
     (colors, patterns, line) =
       each((`"B":"#5500aa"`, "", "B: the color #5500aa"), ("", `"B":"dots"`, "B: the pattern dots"))
-    set_yesterday(colors: colors, patterns: patterns)
+    set_old_file(colors: colors, patterns: patterns)
+    set_charts([Sketch {}])
     expect run_command(keep_command) == report_of(fixed_crossing, "{line} (kept)")
     expect_saved(colors, patterns)
   })
 }
 
 test "the other problems get help around what's kept" {
-  with_servers(() => {
-    set_yesterday(`{"palette": ["#d62728", "#2ca02c", "#ff7f0e", "#bcbd22"]}`, `"B":"#0072b2"`)
-    Peers.set_page("data c", series([("A", "1, 3"), ("B", "3, 1"), ("C", "5, 7"), ("D", "7, 5")]))
+  with_servers(table: two_rows, () => {
+    set_old_file(colors: `"B":"#0072b2"`)
+    style = `{"palette": ["#d62728", "#2ca02c", "#ff7f0e", "#bcbd22"]}`
+    data = series([("A", "1, 3"), ("B", "3, 1"), ("C", "5, 7"), ("D", "7, 5")])
+    set_charts([Sketch { style, data }])
     run = run_command(keep_command)
     expect run.exit_code == 0 and run.stdout.count("Fixed.") == 2
     expect run.stdout.ends_with(
@@ -1191,11 +1171,10 @@ test "the other problems get help around what's kept" {
 }
 
 test "an old color is dropped if it's now locked, or would paint an invisible series" {
-  with_servers(() => {
-    set_yesterday(colors: `"A":"#5500aa"`)
+  with_servers(table: two_rows, () => {
+    set_old_file(colors: `"A":"#5500aa"`)
     style = each(`{"locked": ["A"]}`, `{"colors": {"A": "transparent"}}`)
-    set_charts([chart_json("c"), chart_json("w", style)])
-    Peers.set_page("data w", crossing)
+    set_charts([Sketch {}, Sketch { id: "w", style }])
     expect run_command(keep_command).stdout
       .ends_with("Replacements\n- B: the color #0072b2\n\nDropped\n- A: the color #5500aa\n")
     expect_saved(colors: `"B":"#0072b2"`)
@@ -1203,13 +1182,14 @@ test "an old color is dropped if it's now locked, or would paint an invisible se
 }
 
 test "an old color is dropped if it would give her a new pair to confuse" {
-  with_servers(() => {
+  with_servers(table: two_rows, () => {
     (style, color, options) = each(
       (`{"palette": ["#d62728", "#1f77b4"]}`, "#2ca02c", ""),
       (`{"palette": ["#9467bd", "black"]}`, "#0072b2", " --vision protan"),
       (`{"palette": ["gold", "black"], "background": "#9467bd"}`, "#0072b2", " --vision protan"),
     )
-    set_yesterday(style, `"B":"` + color + `"`)
+    set_old_file(colors: `"B":"` + color + `"`)
+    set_charts([Sketch { style }])
     report = "Checked 1 chart, and found 0 problems.\n\nDropped\n- B: the color {color}\n"
     expect run_command("{keep_command}{options}") == CommandResult { stdout: report }
     expect_saved()
@@ -1217,8 +1197,6 @@ test "an old color is dropped if it would give her a new pair to confuse" {
 }
 
 const apart = series([("A", "1, 1"), ("B", "3, 3")])
-
-fn crosses(first: Str, second: Str) -> Text { series([(first, "1, 3"), (second, "3, 1")]) }
 
 // The report of a run with --keep, from its list of replacements on.
 fn replacements_reported() -> Text {
@@ -1228,24 +1206,25 @@ fn replacements_reported() -> Text {
 }
 
 test "an old color stays if the one series in its way can have another" {
-  with_servers(() => {
-    set_yesterday(colors: `"B":"#0072b2"`)
-    set_charts([chart_json("c"), chart_json("e", `{"palette": ["#1f77b4", "#d62728"]}`)])
-    Peers.set_page("data c", each(crosses("A", "B"), crosses("B", "A")))
-    Peers.set_page("data e", apart)
+  with_servers(table: two_rows, () => {
+    set_old_file(colors: `"B":"#0072b2"`)
+    set_charts([
+      Sketch { data: each(crosses("A", "B"), crosses("B", "A")) },
+      Sketch { id: "e", style: `{"palette": ["#1f77b4", "#d62728"]}`, data: apart },
+    ])
     expect replacements_reported() == "- B: the color #0072b2 (kept)\n- A: the color #e69f00\n"
     expect_saved(colors: `"B":"#0072b2","A":"#e69f00"`)
   })
 }
 
 test "of two old colors that clash, the later gives way though its own color is in the way too" {
-  with_servers(() => {
-    set_yesterday(colors: `"A":"#0072b2","B":"#0072b2"`)
-    third = chart_json("f", `{"palette": ["#9467bd", "#1f77b4"]}`)
-    set_charts([chart_json("c"), chart_json("e"), third])
-    Peers.set_page("data c", crosses("A", "C"))
-    Peers.set_page("data e", crosses("B", "D"))
-    Peers.set_page("data f", apart)
+  with_servers(table: two_rows, () => {
+    set_old_file(colors: `"A":"#0072b2","B":"#0072b2"`)
+    set_charts([
+      Sketch { data: crosses("A", "C") },
+      Sketch { id: "e", data: crosses("B", "D") },
+      Sketch { id: "f", style: `{"palette": ["#9467bd", "#1f77b4"]}`, data: apart },
+    ])
     ending = """
       - A: the color #0072b2 (kept)
       - B: the color #e69f00
@@ -1260,10 +1239,10 @@ test "of two old colors that clash, the later gives way though its own color is 
 }
 
 test "two old colors that fit only together outlast a third that has to go" {
-  with_servers(() => {
+  with_servers(table: two_rows, () => {
     style = `{"palette": ["#d62728", "#1f77b4", "#000000"], "locked": ["C"]}`
-    set_yesterday(style, `"C":"#d62728","A":"#1f77b4","B":"#d62728"`)
-    Peers.set_page("data c", series([("A", "1, 1"), ("B", "3, 3"), ("C", "5, 5")]))
+    set_old_file(colors: `"C":"#d62728","A":"#1f77b4","B":"#d62728"`)
+    set_charts([Sketch { style, data: series([("A", "1, 1"), ("B", "3, 3"), ("C", "5, 5")]) }])
     report = """
       Checked 1 chart, and found 0 problems.
 
@@ -1281,15 +1260,14 @@ test "two old colors that fit only together outlast a third that has to go" {
 }
 
 test "of two series that share an old pattern, the one that's later in the file changes" {
-  with_servers(() => {
+  with_servers(table: two_rows, () => {
     (earlier, later) = each(("A", "B"), ("B", "A"))
-    set_yesterday(patterns: "\"{earlier}\":\"stripes\",\"{later}\":\"stripes\"")
+    set_old_file(patterns: "\"{earlier}\":\"stripes\",\"{later}\":\"stripes\"")
     Peers.set_page("charts dashboards", `{"dashboards": ["d", "e"]}`)
     for (id, data) in [("d", crosses("A", "B")), ("e", crosses("B", "C"))] {
       style = with_member(red_and_green, `"locked": ["A", "B", "C"]`)
-      chart = with_member(chart_json(id, style), `"labels_all": true`)
+      chart = with_member(publish(Sketch { id, style, data }), `"labels_all": true`)
       Peers.set_page("charts dashboards/{id}", "\{\"charts\": [{chart}]}")
-      Peers.set_page("data {id}", data)
     }
 
     ending = """
@@ -1306,8 +1284,9 @@ test "of two series that share an old pattern, the one that's later in the file 
 }
 
 test "a replacement that changes is listed as new, and as dropped" {
-  with_servers(() => {
-    set_yesterday(`{"locked": ["A", "B"]}`, patterns: `"A":"dots","B":"dots"`)
+  with_servers(table: two_rows, () => {
+    set_old_file(patterns: `"A":"dots","B":"dots"`)
+    set_charts([Sketch { style: `{"locked": ["A", "B"]}` }])
     ending = """
       Replacements
       - A: the pattern dots (kept)
@@ -1323,9 +1302,9 @@ test "a replacement that changes is listed as new, and as dropped" {
 }
 
 test "when no chart can be checked, the file stays and nothing is called dropped" {
-  with_servers(() => {
-    set_yesterday(`{"locked": ["A"]}`, `"A":"#5500aa"`)
-    Peers.remove_page("data c")
+  with_servers(table: two_rows, () => {
+    set_old_file(colors: `"A":"#5500aa"`)
+    set_charts([Sketch { style: `{"locked": ["A"]}`, data: none }])
     run = run_command(keep_command)
     expect run.exit_code == 3 and run.stdout.ends_with("- A: the color #5500aa (kept)\n")
     expect read_file("mine.json") == replacements_json(`"A":"#5500aa"`)
@@ -1334,15 +1313,12 @@ test "when no chart can be checked, the file stays and nothing is called dropped
 
 // A has no problem today, and Z is in no chart.
 fn set_quiet_day() {
-  set_yesterday(colors: `"A":"#e69f00"`, patterns: `"Z":"grid"`, labels: `"Z"`)
-  Peers.set_page(
-    "charts dashboards/d",
-    Peers.pages["charts dashboards/d"].replace("#2ca02c", "#1f77b4"),
-  )
+  set_old_file(colors: `"A":"#e69f00"`, patterns: `"Z":"grid"`, labels: `"Z"`)
+  set_charts([Sketch {}], `{"palette": ["#d62728", "#1f77b4"]}`)
 }
 
 test "a category that's in no chart loses its replacements" {
-  with_servers(() => {
+  with_servers(table: two_rows, () => {
     set_quiet_day()
     report = """
       Checked 1 chart, and found 0 problems.
@@ -1361,10 +1337,11 @@ test "a category that's in no chart loses its replacements" {
 }
 
 test "it keeps them while a chart or a dashboard is unchecked" {
-  with_servers(() => {
+  with_servers(table: two_rows, () => {
     set_quiet_day()
+    down = publish(Sketch { id: "down", data: none })
     (page, before, after) = each(
-      ("charts dashboards/d", `"charts": [`, `"charts": [` + chart_json("down") + ", "),
+      ("charts dashboards/d", `"charts": [`, `"charts": [` + down + ", "),
       ("charts dashboards", `["d"`, `["d", "down"`),
     )
     Peers.set_page(page, Peers.pages[page].replace(before, after))
@@ -1382,29 +1359,34 @@ test "it keeps them while a chart or a dashboard is unchecked" {
 }
 
 test "a lock on an unchecked chart drops an old color, even one that no checked chart has" {
-  with_servers(() => {
-    set_yesterday(colors: `"Y":"#5500aa","Z":"#5500aa"`)
-    set_charts([chart_json("c"), chart_json("down", `{"locked": ["Z"]}`)])
+  with_servers(table: two_rows, () => {
+    set_old_file(colors: `"Y":"#5500aa","Z":"#5500aa"`)
+    set_charts([Sketch {}, Sketch { id: "down", style: `{"locked": ["Z"]}`, data: none }])
     expect run_command(keep_command).stdout.ends_with("Dropped\n- Z: the color #5500aa\n")
     expect_saved(colors: `"Y":"#5500aa","A":"#0072b2"`)
   })
 }
 
 test "two runs at once both keep her replacements" {
-  with_servers(() => {
-    set_yesterday(colors: `"B":"#5500aa"`)
+  with_servers(table: two_rows, () => {
+    set_old_file(colors: `"B":"#5500aa"`)
+    set_charts([Sketch {}])
     check_concurrent(keep_command, "{keep_command} --color gold")
   })
 }
 
 test "an old color stays, though that leaves another series with only a pattern" {
-  with_servers(() => {
-    set_yesterday(colors: `"B":"#0072b2"`)
-    third = chart_json("f", `{"palette": ["#1f77b4", "#d62728", "#000000"]}`)
-    set_charts([chart_json("c"), chart_json("e", `{"locked": ["E"]}`), third])
-    Peers.set_page("data c", crosses("A", "C"))
-    Peers.set_page("data e", crosses("D", "E"))
-    Peers.set_page("data f", series([("A", "1, 1"), ("B", "3, 3"), ("D", "5, 5")]))
+  with_servers(table: two_rows, () => {
+    set_old_file(colors: `"B":"#0072b2"`)
+    set_charts([
+      Sketch { data: crosses("A", "C") },
+      Sketch { id: "e", style: `{"locked": ["E"]}`, data: crosses("D", "E") },
+      Sketch {
+        id: "f",
+        style: `{"palette": ["#1f77b4", "#d62728", "#000000"]}`,
+        data: series([("A", "1, 1"), ("B", "3, 3"), ("D", "5, 5")]),
+      },
+    ])
     ending = """
       Replacements
       - B: the color #0072b2 (kept)
@@ -1419,7 +1401,7 @@ test "an old color stays, though that leaves another series with only a pattern"
 
 test "--keep needs --out, and the old file is read before the table" {
   without_servers(() => {
-    write_file("t.csv", confusions)
+    write_file("t.csv", one_row)
     write_file("typo.csv", "color,confused_with\nred,gren\n")
     write_file("o.json", `{"colors": {}, "patterns": {"A": "dots", "A": "grid"}, "labels": []}`)
     (options, complaint) = each(("t.csv", "--out"), ("typo.csv --out o.json", "overrides"))

@@ -222,8 +222,8 @@ The tests cover the rest, which includes these jobs:
 - So are the addresses that are asked, that a definition is filed under its own chart's id, and that a
   chart inherits from the right themes and dashboard in the right order.
 - So are which shades are near, how a kind sees a color, and how a translucent color blends.
-- So is most of the geometry. It's proved only that lines which change places are in contact, and that
-  consecutive bars or layers on one side of the axis are.
+- So is most of the geometry. It's proved only that lines which swap places between two points cross, and
+  that consecutive bars or layers on one side of the axis touch.
 - So are which of several fitting colors is chosen, that the old file's order is followed, and that an
   old color isn't lost just by being given to other series. That nothing is added for a problem that
   old colors fix is proved only for a day when they all still fit.

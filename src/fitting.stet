@@ -9,6 +9,7 @@ import ./vision { Vision }
 pub type Canvas {
   pub readonly charts: [Chart],
   pub readonly limits: read Limits,
+  wary: Vision,                  // her vision, with a margin
   homes: Map<Text, List<Size>>,  // the positions of the charts that have each category
 }
   claim every category: Text { are_homes(@homes.get(category) else [], category, @charts) }
@@ -44,12 +45,13 @@ pub fn Canvas.new(charts: [Chart], limits: Limits) -> Canvas {
     }
   }
 
-  Canvas { charts, limits, homes }
+  Canvas { charts, limits, wary: limits.vision.with_margin(), homes }
 }
 
 // The categories that she'd confuse with this one if it had this color, once for each chart. It's
 // none if a lock or a background rules the color out anyway.
-pub fn Canvas.in_way_of(self, colors: Colors, category: Str, color: Color) -> List<Text>? {
+pub fn Canvas.in_way_of(self, colors: Colors, category: Str, color: Color) -> List<Str>? {
+  from self
   claim if result is some(found) {
     every other in found {
       other != category and has_to_change(other, category, color, colors, @charts, @limits)
@@ -80,11 +82,10 @@ pub fn Canvas.best_color(self, colors: Colors, category: Str) -> Color? {
   }
 
   if @limits.locked.has(category) { return none }
-  wary = @limits.vision.with_margin()
   var fallback: Color? = none
   for color in @limits.palette {
     if not @fits(colors, category, color, @limits.vision) { continue }
-    if @fits(colors, category, color, wary) { return color }
+    if @fits(colors, category, color, @wary) { return color }
     if fallback is none { fallback = color }
   }
 
@@ -106,7 +107,8 @@ fn Canvas.find_clashes(
   color: Color,
   vision: Vision,
   stops_at_first: Bool,
-) -> List<Text>? {
+) -> List<Str>? {
+  from self
   claim (result is some([]))
     == every chart in @charts { would_stand_out(colors, category, color, chart, vision) }
 
@@ -118,7 +120,7 @@ fn Canvas.find_clashes(
     }
   }
 
-  var found = List<Text>()
+  var found = List<Str>()
   homes = @homes.get(category) else []
   for count, at in homes {
     invariant every name in found { @is_clash(name, colors, category, color, vision) }

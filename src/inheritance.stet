@@ -7,7 +7,7 @@ import ./theme_fetching { Themes }
 pub type WholeThemes = Map<Text, Outcome<Style>>
 
 // Each theme as it came.
-type ThemesById = Map<Text, read Outcome<Style>>
+type ThemesById = Map<Str, read Outcome<Style>>
 
 // A chain may be as long as the time limit allowed, so it's followed once and not for each chart.
 pub fn complete_themes(named: [Text], themes: Themes) -> WholeThemes {

@@ -109,7 +109,7 @@ fn Painter.restore_together(
   edit colors: Colors,
   first: Str,
   color: Color,
-  in_way: [Text],
+  in_way: [Str],
 ) -> Bool {
   spec charts = @canvas.charts
   spec limits = @canvas.limits

@@ -86,17 +86,17 @@ fn fetch_chains(api: web.Client, firsts: [Text]) -> List<List<Theme>> {
   tasks.map(firsts, max_tasks: max_calls_at_once, first => fetch_chain(api, first))
 }
 
-fn joined(chains: [List<Theme>]) -> List<Theme> {
-  claim every chain in chains {
+fn joined(take chains: List<List<Theme>>) -> List<Theme> {
+  claim every chain in old chains {
     every theme in chain { has_same(result, theme.id, theme.answer) }
   }
 
   claim every theme in result {
-    any chain in chains { has_same(chain, theme.id, theme.answer) }
+    any chain in old chains { has_same(chain, theme.id, theme.answer) }
   }
 
   var themes = List<Theme>()
-  for chain in chains { themes += chain }
+  for chain in take chains { themes += chain }
   themes
 }
 
